@@ -1,0 +1,24 @@
+// Helpers for the scenes, which run the real server on a simulated network, disk and clock.
+import json
+import server/scenarios { Reply, TestClient, anonymous, as_user }
+
+pub const chair_settings: List<Text> = ["CHAIR_NAME=chair", "CHAIR_PASSWORD=chair password"]
+
+pub fn sign_up(name: Str) -> TestClient {
+  as_user(name).with_login(anonymous().post("/join", "name={name}&password={name}+password", :form))
+}
+
+pub fn log_in(name: Str) -> TestClient {
+  as_user(name)
+    .with_login(anonymous().post("/login", "name={name}&password={name}+password", :form))
+}
+
+// Registers a boat with the same allowance in both winds.
+pub fn add_boat(client: TestClient, sail: Str, skipper: Str, allowance: Int = 0) -> Reply {
+  handicap = json.object().put("light", allowance).put("strong", allowance)
+  boat = json.object().put("sail", sail).put("name", "Tern").put("skipper", skipper)
+  client.post("/boats", boat.object("handicap", handicap).finish())
+}
+
+// A refusal's status and code, as in "409 sail_taken".
+pub fn refusal(reply: Reply) -> Text { "{reply.status()} {reply.text_at("error")}" }

@@ -1,0 +1,25 @@
+// Scenes about the whole server. Those about one group of routes are beside that group's module.
+import server/access_test { Customer }
+import server/request_search
+import server/scenarios
+import ./club { chair_settings, log_in, add_boat, sign_up }
+
+with scenarios
+
+pub fn with_server(scene: fn()) { scenarios.run(main, settings: chair_settings, scene) }
+
+// One skipper, and the requests that the generated tests start from.
+fn set_up_skipper(name: Str) -> Customer {
+  (skipper, chair) = (sign_up(name), log_in("chair"))
+  _ = add_boat(chair, name.upper_ascii(), name)
+  Customer { people: [skipper], staff: [chair], staff_only: ["POST /boats"] }
+}
+
+test "each route keeps skippers apart, and out of the committee's work" {
+  set_time_limit(5m)
+  access_test.run(with_server, set_up_skipper)
+}
+
+test "no sequence of requests breaks a rule or causes a panic" (seed: request_search.Seed) {
+  request_search.run(with_server, seed, set_up_skipper)
+}

@@ -1,0 +1,44 @@
+// The stored data, and the rules that every change to it follows.
+import server/saved_state { Tx }
+import server/store
+import ./handicap { Handicap, Sail }
+
+pub const committee_role = 1
+pub const max_boats = 1000
+
+pub type Name = Text
+  where 1 <= it.char_count() <= 100 and not it.is_blank(), "must be 1 to 100 characters"
+
+// A member's name can't change, so it's safe to keep beside their id.
+pub data Skipper { id: Text, name: Text }
+
+pub data Boat { name: Name, skipper: Skipper?, first_handicap: Handicap }
+
+pub type State {
+  pub boats: store.Table<Text, Boat> = store.Table(),  // by sail number
+}
+
+pub State is store.Tables
+
+pub const database = saved_state.Database<State>.new()
+
+pub State is saved_state.Stored {
+  keeps_members = true
+
+  // This runs after every change, and if a rule is broken, nothing is saved.
+  fn rules(before: State, after: State, edit tx: Tx) {
+    State { boats } = after  // A new table won't compile until it's listed here.
+
+    is_committee = tx.role >= committee_role
+    tx.guard_rule(
+      "only the committee changes the fleet",
+      boats.all_changes(before.boats, (_, _, _) => is_committee),
+    )
+
+    tx.guard_rule(
+      "the fleet has at most 1,000 boats",
+      boats.size() <= max_boats,
+      message: "The fleet is full.",
+    )
+  }
+}
