@@ -8,7 +8,16 @@ pub type Allowance = Int where lowest_allowance <= it <= highest_allowance
 pub const lowest_allowance = -2700
 pub const highest_allowance = 10_800
 
+pub type Wind = light | strong
+
 pub data Handicap is Json { light: Allowance, strong: Allowance }
+
+pub fn Handicap.in_wind(self, wind: Wind) -> Allowance {
+  match wind {
+    :light => @light
+    :strong => @strong
+  }
+}
 
 // A sail number has only one spelling, so that one boat can't be entered as two.
 pub type Sail = Text where is_sail_number(it), "must be 1 to 20 capitals, digits or hyphens"
