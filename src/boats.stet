@@ -1,19 +1,37 @@
 // The routes for the fleet's register.
 import error
 import json { Json }
-import server/http { Created, Reply, Request, Response, Staff }
+import server/http { Created, Reply, Request, Response, SignedIn, Staff }
 import server/saved_state { Tx }
 import server/verbs { Verbs }
 import ./handicap { Handicap, Sail }
 import ./state { Boat, database, Name, Skipper }
 
-pub fn add_routes(edit router: http.Router<Text>) { router.write("POST /boats", register) }
+pub fn add_routes(edit router: http.Router<Text>) {
+  router.read("GET /boats", list)
+  router.read("GET /boats/:sail", show)
+  router.write("POST /boats", register)
+  router.write("PUT /boats/:sail", change)
+  router.write("DELETE /boats/:sail", remove)
+}
 
 data BoatReply { sail: Text, name: Text, skipper: Text?, handicap: Handicap }
 BoatReply is Json { writes_null = true }
 
 fn reply_for(sail: Str, boat: Boat) -> BoatReply {
   BoatReply { sail, name: boat.name, skipper: boat.skipper?.name, handicap: boat.first_handicap }
+}
+
+data FleetReply is Json { boats: List<BoatReply> }
+
+fn list(_: SignedIn<Text>, request: Request) -> FleetReply {
+  database.read(request, state => {
+    FleetReply { boats: state.boats.all().map(row => reply_for(row.key(), row.value())) }
+  })
+}
+
+fn show(_: SignedIn<Text>, sail: Sail) -> BoatReply {
+  reply_for(sail, error.found(database.state().boats.get(sail)))
 }
 
 fn find_skipper(tx: Tx, name: Text?) -> Skipper? {
@@ -34,5 +52,27 @@ fn register(caller: Staff<Text>, request: Request, new: NewBoat) -> Response {
     boat = Boat { name: new.name, skipper, first_handicap: new.handicap }
     state.boats.insert(new.sail, boat)
     Created(reply_for(new.sail, boat)).respond()
+  })
+}
+
+data Details is Json { name: Name, skipper: Name?? }
+
+fn change(caller: Staff<Text>, request: Request, sail: Sail, details: Details) -> Response {
+  // Otherwise a request that only meant to rename a boat would take away her skipper.
+  skipper_name = error.check_field("skipper", details.skipper, "is needed, but may be null")
+  database.write(request, caller, (state, tx) => {
+    var boat = error.found(state.boats.get(sail))
+    boat.name = details.name
+    boat.skipper = find_skipper(tx, skipper_name)
+    state.boats.put(sail, boat)
+    http.json_of(200, reply_for(sail, boat))
+  })
+}
+
+fn remove(caller: Staff<Text>, request: Request, sail: Sail) -> Response {
+  database.write(request, caller, (state, _) => {
+    _ = error.found(state.boats.get(sail))
+    state.boats.remove(sail)
+    http.empty(204)
   })
 }

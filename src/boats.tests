@@ -26,3 +26,32 @@ test "a boat needs a sail number, a known skipper and a handicap in range" {
     expect add_boat(chair, "A", "chair", 10_801).status() == 400
   })
 }
+
+test "the committee renames a boat and changes her skipper, but not her handicap" {
+  with_server(() => {
+    (ann, chair) = (sign_up("ann"), log_in("chair"))
+    _ = add_boat(chair, "A", "chair", 120)
+    expect chair.put("/boats/A", `{"name":"Skua","skipper":"ann"}`).status() == 200
+    expect ann.get("/boats/A").body
+      == `{"sail":"A","name":"Skua","skipper":"ann","handicap":{"light":120,"strong":120}}`
+
+    with_handicap = `{"name":"Skua","skipper":"ann","handicap":{"light":0,"strong":0}}`
+    expect chair.put("/boats/A", with_handicap).status() == 400
+    expect chair.put("/boats/A", `{"name":"Skua"}`).status() == 400
+    expect chair.put("/boats/A", `{"name":"Skua","skipper":null}`).json_at("skipper") == "null"
+    expect chair.put("/boats/B", `{"name":"Skua","skipper":null}`).status() == 404
+  })
+}
+
+test "the fleet is listed by sail number, without a boat that was removed" {
+  with_server(() => {
+    chair = log_in("chair")
+    for sail in ["C", "B", "A"] { _ = add_boat(chair, sail, "chair") }
+    expect chair.delete("/boats/B").status() == 204
+    expect chair.delete("/boats/B").status() == 404
+
+    fleet = chair.get("/boats")
+    expect fleet.int_at("boats.size") == 2
+    expect fleet.text_at("boats.0.sail") == "A" and fleet.text_at("boats.1.sail") == "C"
+  })
+}

@@ -8,16 +8,20 @@ with scenarios
 
 pub fn with_server(scene: fn()) { scenarios.run(main, settings: chair_settings, scene) }
 
+const committee_routes: List<Text> = ["POST PUT DELETE /boats/*"]
+
 // One skipper, and the requests that the generated tests start from.
 fn set_up_skipper(name: Str) -> Customer {
   (skipper, chair) = (sign_up(name), log_in("chair"))
   _ = add_boat(chair, name.upper_ascii(), name)
-  Customer { people: [skipper], staff: [chair], staff_only: ["POST /boats"] }
+  Customer { people: [skipper], staff: [chair], staff_only: committee_routes }
 }
 
 test "each route keeps skippers apart, and out of the committee's work" {
   set_time_limit(5m)
-  access_test.run(with_server, set_up_skipper)
+
+  // These are the club's notice board, which every member may read.
+  access_test.run(with_server, set_up_skipper, [:shared("GET /boats/*")])
 }
 
 test "no sequence of requests breaks a rule or causes a panic" (seed: request_search.Seed) {
