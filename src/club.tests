@@ -20,5 +20,13 @@ pub fn add_boat(client: TestClient, sail: Str, skipper: Str, allowance: Int = 0)
   client.post("/boats", boat.object("handicap", handicap).finish())
 }
 
+data Finish is json.Json { sail: Text, elapsed: Int? }
+
+pub fn add_race(client: TestClient, season: Int, wind: Str, times: [(Str, Int?)]) -> Reply {
+  entries = times.map(((sail, elapsed)) => Finish { sail, elapsed })
+  race = json.object().put("name", "Spring Cup").put("wind", wind).put("entries", entries)
+  client.post("/seasons/{season}/races", race.finish())
+}
+
 // A refusal's status and code, as in "409 sail_taken".
 pub fn refusal(reply: Reply) -> Text { "{reply.status()} {reply.text_at("error")}" }

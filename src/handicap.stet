@@ -8,6 +8,9 @@ pub type Allowance = Int where lowest_allowance <= it <= highest_allowance
 pub const lowest_allowance = -2700
 pub const highest_allowance = 10_800
 
+// The year in which a season starts.
+pub type Season = Int where 1900 <= it <= 9999
+
 pub type Wind = light | strong
 
 pub data Handicap is Json { light: Allowance, strong: Allowance }

@@ -11,11 +11,13 @@ import server/members
 import server/saved_state
 import ./accounts
 import ./boats
+import ./races
 import ./state { committee_role, database }
 
 fn add_routes(edit router: http.Router<Text>) {
   accounts.add_routes(edit router)
   boats.add_routes(edit router)
+  races.add_routes(edit router)
   router.health("/healthz", () => true)
 }
 

@@ -1,7 +1,8 @@
 // The stored data, and the rules that every change to it follows.
 import server/saved_state { Tx }
 import server/store
-import ./handicap { Handicap, Sail }
+import ./handicap { Handicap, Sail, Wind }
+import ./scoring { Run }
 
 pub const committee_role = 1
 pub const max_boats = 1000
@@ -14,8 +15,13 @@ pub data Skipper { id: Text, name: Text }
 
 pub data Boat { name: Name, skipper: Skipper?, first_handicap: Handicap }
 
+// An entry keeps the allowance that it was scored with, so a later handicap doesn't alter a result.
+pub data Entry { sail: Sail, run: Run }
+pub data Race { name: Name, wind: Wind, entries: List<Entry> }
+
 pub type State {
-  pub boats: store.Table<Text, Boat> = store.Table(),  // by sail number
+  pub boats: store.Table<Text, Boat> = store.Table(),         // by sail number
+  pub races: store.Table<(Int, Text), Race> = store.Table(),  // by season and id
 }
 
 pub State is store.Tables
@@ -27,12 +33,17 @@ pub State is saved_state.Stored {
 
   // This runs after every change, and if a rule is broken, nothing is saved.
   fn rules(before: State, after: State, edit tx: Tx) {
-    State { boats } = after  // A new table won't compile until it's listed here.
+    State { boats, races } = after  // A new table won't compile until it's listed here.
 
     is_committee = tx.role >= committee_role
     tx.guard_rule(
       "only the committee changes the fleet",
       boats.all_changes(before.boats, (_, _, _) => is_committee),
+    )
+
+    tx.guard_rule(
+      "only the committee records or removes a race",
+      races.all_changes(before.races, (_, _, _) => is_committee),
     )
 
     tx.guard_rule(

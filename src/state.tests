@@ -20,6 +20,12 @@ test "only the committee changes the fleet" {
   expect not allows(State {}, "ann", state => add_boat(edit state, "A"))
 }
 
+test "only the committee records or removes a race" {
+  race = Race { name: "Spring Cup", wind: :light, entries: [] }
+  expect allows(State {}, "chair", state => state.races.put((2026, "1"), race))
+  expect not allows(State {}, "ann", state => state.races.put((2026, "1"), race))
+}
+
 test "the fleet has at most 1,000 boats" {
   expect allows(State {}, "chair", state => for i in 0..1000 { add_boat(edit state, "{i}") })
   expect not allows(State {}, "chair", state => for i in 0..1001 { add_boat(edit state, "{i}") })

@@ -1,0 +1,91 @@
+// The routes for races and their results.
+import error
+import json { Json }
+import server/http { Created, Reply, Request, Response, SignedIn, Staff }
+import server/verbs { Verbs }
+import ./handicap { Sail, Season, Wind }
+import ./scoring { Elapsed, Run, Score }
+import ./state { database, Entry, Name, Race, State }
+
+pub fn add_routes(edit router: http.Router<Text>) {
+  router.read("GET /seasons/:season/races", list)
+  router.write("DELETE /seasons/:season/races/:id", remove)
+
+  // The whole fleet may start in one race.
+  router.with(http.Options { max_body: 256_000 }, group => {
+    group.write("POST /seasons/:season/races", record)
+  })
+}
+
+data Placing { sail: Text, elapsed: Int?, score: Score }
+Placing is Json { writes_null = true }
+
+data RaceReply is Json { id: Text, name: Text, wind: Wind, results: List<Placing> }
+
+// The winner comes first, and boats that didn't finish come last.
+fn finishing_order(score: Score) -> Int { score.place else Int.max_value() }
+
+fn reply_for(id: Str, race: Race) -> RaceReply {
+  scores = scoring.score(race.entries.map(entry => entry.run))
+  var results = List<Placing>()
+  for i, entry in race.entries {
+    results.push(Placing { sail: entry.sail, elapsed: entry.run.elapsed, score: scores[i] })
+  }
+
+  results.sort_by(placing => finishing_order(placing.score))
+  RaceReply { id, name: race.name, wind: race.wind, results }
+}
+
+type PageSize = Int where 1 <= it <= 50
+data Wanted is http.Query { from: Text = "", limit: PageSize = 20 }
+
+data RacePage { races: List<RaceReply>, next: Text? }
+RacePage is Json { writes_null = true }
+
+fn list(_: SignedIn<Text>, request: Request, season: Season, wanted: Wanted) -> RacePage {
+  database.read(request, state => {
+    rows = state.races.all().under(season)
+    page = rows.page(wanted.from, wanted.limit, ((_, id), race) => reply_for(id, race))
+    RacePage { races: page.items, next: page.next }
+  })
+}
+
+data NewEntry { sail: Sail, elapsed: Elapsed? }
+data NewRace is Json { name: Name, wind: Wind, entries: List<NewEntry> }
+
+fn entries_for(state: State, race: NewRace) -> List<Entry> {
+  if race.entries.is_empty() {
+    fail error.new(422, "a race needs a boat", code: "no_entries")
+  }
+
+  var entries = List<Entry>(), seen = Set<Text>()
+  for i, entry in race.entries {
+    boat = state.boats.get(entry.sail)
+      else fail error.new(422, "entries[{i}] isn't a boat in the fleet", code: "unknown_boat")
+    if not seen.add(entry.sail) {
+      fail error.new(422, "entries[{i}] repeats an earlier boat", code: "repeated_boat")
+    }
+
+    allowance = boat.first_handicap.in_wind(race.wind)
+    entries.push(Entry { sail: entry.sail, run: Run { elapsed: entry.elapsed, allowance } })
+  }
+
+  entries
+}
+
+fn record(caller: Staff<Text>, request: Request, season: Season, new: NewRace) -> Response {
+  database.write(request, caller, (state, tx) => {
+    id = tx.new_id()
+    race = Race { name: new.name, wind: new.wind, entries: entries_for(state, new) }
+    state.races.insert((season, id), race)
+    Created(reply_for(id, race)).respond()
+  })
+}
+
+fn remove(caller: Staff<Text>, request: Request, season: Season, id: Str) -> Response {
+  database.write(request, caller, (state, _) => {
+    if not state.races.has((season, id)) { fail error.not_found() }
+    state.races.remove((season, id))
+    http.empty(204)
+  })
+}
