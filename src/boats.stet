@@ -72,6 +72,10 @@ fn change(caller: Staff<Text>, request: Request, sail: Sail, details: Details) -
 fn remove(caller: Staff<Text>, request: Request, sail: Sail) -> Response {
   database.write(request, caller, (state, _) => {
     _ = error.found(state.boats.get(sail))
+    if state.latest_round() is some((_, round)) and round.reference == sail {
+      fail error.conflict("she is the round's reference boat", code: "reference_boat")
+    }
+
     state.boats.remove(sail)
     http.empty(204)
   })

@@ -28,5 +28,10 @@ pub fn add_race(client: TestClient, season: Int, wind: Str, times: [(Str, Int?)]
   client.post("/seasons/{season}/races", race.finish())
 }
 
+pub fn open_round(client: TestClient, season: Int, reference: Str, max_change: Int = 30) -> Reply {
+  terms = json.object().put("reference", reference).put("max_change", max_change)
+  client.put("/rounds/{season}", terms.finish())
+}
+
 // A refusal's status and code, as in "409 sail_taken".
 pub fn refusal(reply: Reply) -> Text { "{reply.status()} {reply.text_at("error")}" }

@@ -8,6 +8,12 @@ pub type Allowance = Int where lowest_allowance <= it <= highest_allowance
 pub const lowest_allowance = -2700
 pub const highest_allowance = 10_800
 
+// The furthest apart that two allowances can be.
+pub const widest_gap = highest_allowance - lowest_allowance
+
+// How far an allowance may move in one year, in seconds an hour.
+pub type MaxChange = Int where 0 <= it <= widest_gap
+
 // The year in which a season starts.
 pub type Season = Int where 1900 <= it <= 9999
 

@@ -12,12 +12,14 @@ import server/saved_state
 import ./accounts
 import ./boats
 import ./races
+import ./rounds
 import ./state { committee_role, database }
 
 fn add_routes(edit router: http.Router<Text>) {
   accounts.add_routes(edit router)
   boats.add_routes(edit router)
   races.add_routes(edit router)
+  rounds.add_routes(edit router)
   router.health("/healthz", () => true)
 }
 

@@ -2,13 +2,27 @@
 import server/access_test { Customer }
 import server/request_search
 import server/scenarios
-import ./club { chair_settings, add_boat, add_race, log_in, sign_up }
+import ./club { chair_settings, add_boat, add_race, log_in, open_round, sign_up }
 
 with scenarios
 
 pub fn with_server(scene: fn()) { scenarios.run(main, settings: chair_settings, scene) }
 
-const committee_routes: List<Text> = ["POST PUT DELETE /boats/*", "POST DELETE /seasons/*"]
+const committee_routes: List<Text> = [
+  "POST PUT DELETE /boats/*",
+  "POST DELETE /seasons/*",
+  "PUT DELETE /rounds/:season",
+]
+
+// A club with two boats of the chair's, and a round that's open.
+fn with_open_round(scene: fn()) {
+  with_server(() => {
+    chair = log_in("chair")
+    for sail in ["A", "B"] { _ = add_boat(chair, sail, "chair") }
+    _ = open_round(chair, 2027, "A")
+    scene()
+  })
+}
 
 // One skipper, and the requests that the generated tests start from.
 fn set_up_skipper(name: Str) -> Customer {
@@ -16,6 +30,7 @@ fn set_up_skipper(name: Str) -> Customer {
   sail = name.upper_ascii()
   _ = add_boat(chair, sail, name)
   _ = add_race(chair, 2026, "light", [(sail, 3600)])
+  _ = open_round(chair, 2027, "A")
   Customer { people: [skipper], staff: [chair], staff_only: committee_routes }
 }
 
@@ -23,9 +38,13 @@ test "each route keeps skippers apart, and out of the committee's work" {
   set_time_limit(5m)
 
   // These are the club's notice board, which every member may read.
-  access_test.run(with_server, set_up_skipper, [:shared("GET /boats/*"), :shared("GET /seasons/*")])
+  access_test.run(with_open_round, set_up_skipper, [
+    :shared("GET /boats/*"),
+    :shared("GET /seasons/*"),
+    :shared("GET /rounds"),
+  ])
 }
 
 test "no sequence of requests breaks a rule or causes a panic" (seed: request_search.Seed) {
-  request_search.run(with_server, seed, set_up_skipper)
+  request_search.run(with_open_round, seed, set_up_skipper)
 }

@@ -1,7 +1,7 @@
 // The stored data, and the rules that every change to it follows.
 import server/saved_state { Tx }
 import server/store
-import ./handicap { Handicap, Sail, Wind }
+import ./handicap { Handicap, MaxChange, Sail, Wind }
 import ./scoring { Run }
 
 pub const committee_role = 1
@@ -19,21 +19,43 @@ pub data Boat { name: Name, skipper: Skipper?, first_handicap: Handicap }
 pub data Entry { sail: Sail, run: Run }
 pub data Race { name: Name, wind: Wind, entries: List<Entry> }
 
+// While a round is `counting`, its ballots and the fleet stand still so that they can be fitted.
+pub type Status = open | counting | closed
+
+pub data Round { reference: Sail, max_change: MaxChange, status: Status }
+
 pub type State {
   pub boats: store.Table<Text, Boat> = store.Table(),         // by sail number
   pub races: store.Table<(Int, Text), Race> = store.Table(),  // by season and id
+  pub rounds: store.Table<Int, Round> = store.Table(),        // by season
 }
 
 pub State is store.Tables
 
 pub const database = saved_state.Database<State>.new()
 
+// Every round before this one is closed.
+pub fn State.latest_round(self) -> (Int, Round)? {
+  @rounds.all().reversed().limit(1).to_list().first()
+}
+
+// A round's terms can change only while it's open, and it never goes back.
+fn is_round_step(before: Round?, after: Round?) -> Bool {
+  match (before?.status, after?.status) {
+    (none | some(:open), none | some(:open)) => true
+    (some(:open), some(:counting)) | (some(:counting), some(:closed)) => {
+      before?.reference == after?.reference and before?.max_change == after?.max_change
+    }
+    else => before == after
+  }
+}
+
 pub State is saved_state.Stored {
   keeps_members = true
 
   // This runs after every change, and if a rule is broken, nothing is saved.
   fn rules(before: State, after: State, edit tx: Tx) {
-    State { boats, races } = after  // A new table won't compile until it's listed here.
+    State { boats, races, rounds } = after  // A new table won't compile until it's listed here.
 
     is_committee = tx.role >= committee_role
     tx.guard_rule(
@@ -45,6 +67,23 @@ pub State is saved_state.Stored {
       "only the committee records or removes a race",
       races.all_changes(before.races, (_, _, _) => is_committee),
     )
+
+    tx.guard_rule(
+      "only the committee runs a round",
+      rounds.all_changes(before.rounds, (_, _, _) => is_committee),
+    )
+
+    tx.guard_rule(
+      "a round is opened, counted and closed, in that order",
+      rounds.all_changes(before.rounds, (_, was, now) => is_round_step(was, now)),
+    )
+
+    is_in_line = rounds.all_changes(before.rounds, (season, was, _) => {
+      (latest, round) = before.latest_round() else return true
+      was is not none or (latest < season and round.status is :closed)
+    })
+
+    tx.guard_rule("a new round follows the last one's closing", is_in_line)
 
     tx.guard_rule(
       "the fleet has at most 1,000 boats",

@@ -30,3 +30,36 @@ test "the fleet has at most 1,000 boats" {
   expect allows(State {}, "chair", state => for i in 0..1000 { add_boat(edit state, "{i}") })
   expect not allows(State {}, "chair", state => for i in 0..1001 { add_boat(edit state, "{i}") })
 }
+
+fn set_round(edit state: State, season: Int, status: Status, max_change: MaxChange = 30) {
+  state.rounds.put(season, Round { reference: "A", max_change, status })
+}
+
+// Boat A, and a round for 2027.
+fn with_round(status: Status) -> State {
+  var state = State {}
+  add_boat(edit state, "A")
+  set_round(edit state, 2027, status)
+  state
+}
+
+test "only the committee runs a round" {
+  expect allows(State {}, "chair", state => set_round(edit state, 2027, :open))
+  expect not allows(State {}, "ann", state => set_round(edit state, 2027, :open))
+}
+
+test "a round is opened, counted and closed, in that order" {
+  (from, to) = (each(Status.all), each(Status.all))
+  before = with_round(from)
+  expect allows(before, "chair", state => set_round(edit state, 2027, to))
+    == (0 <= Int(to) - Int(from) <= 1)
+  expect allows(before, "chair", state => set_round(edit state, 2027, to, max_change: 99))
+    == (from is :open and to is :open)
+  expect allows(before, "chair", state => state.rounds.remove(2027)) == (from is :open)
+}
+
+test "a new round follows the last one's closing" {
+  expect allows(with_round(:closed), "chair", state => set_round(edit state, 2028, :open))
+  expect not allows(with_round(:closed), "chair", state => set_round(edit state, 2026, :open))
+  expect not allows(with_round(:counting), "chair", state => set_round(edit state, 2028, :open))
+}

@@ -1,0 +1,82 @@
+// The routes for opening and canceling a round, in which the skippers set one season's handicaps.
+import error
+import json { Json }
+import time
+import server/http { Request, Response, SignedIn, Staff }
+import server/verbs { Verbs }
+import ./handicap { MaxChange, Sail, Season }
+import ./state { database, Round, State, Status }
+
+pub fn add_routes(edit router: http.Router<Text>) {
+  router.read("GET /rounds", list)
+  router.write("PUT /rounds/:season", open)
+  router.write("DELETE /rounds/:season", cancel)
+}
+
+data RoundReply is Json { season: Int, status: Status, reference: Text, max_change: Int }
+
+fn reply_for(season: Int, round: Round) -> RoundReply {
+  RoundReply {
+    season,
+    status: round.status,
+    reference: round.reference,
+    max_change: round.max_change,
+  }
+}
+
+data RoundsReply is Json { rounds: List<RoundReply> }
+
+fn list(_: SignedIn<Text>, request: Request) -> RoundsReply {
+  database.read(request, state => {
+    RoundsReply { rounds: state.rounds.all().map(row => reply_for(row.key(), row.value())) }
+  })
+}
+
+pub fn require_open(state: State, season: Season) {
+  if error.found(state.rounds.get(season)).status is not :open {
+    fail error.conflict("that round is no longer open", code: "not_open")
+  }
+}
+
+// Tying a season to the calendar is what makes the limit on a change a yearly one.
+fn require_next_in_line(state: State, season: Season, now: Moment) {
+  year = time.date(now).year
+  if not year <= season <= year + 1 {
+    fail error.new(422, "a round has to be for this year or the next", code: "wrong_season")
+  }
+
+  if state.latest_round() is some((latest, round)) {
+    if round.status is not :closed {
+      fail error.conflict("the round for {latest} hasn't closed", code: "round_in_progress")
+    }
+
+    if season < latest {
+      fail error.conflict("the handicaps for {latest} are already set", code: "later_round_closed")
+    }
+  }
+}
+
+data Terms is Json { reference: Sail, max_change: MaxChange = 30 }
+
+// Opens a round, or changes the terms of one that's still open.
+fn open(caller: Staff<Text>, request: Request, season: Season, terms: Terms) -> Response {
+  database.write(request, caller, (state, tx) => {
+    is_new = not state.rounds.has(season)
+    if is_new { require_next_in_line(state, season, tx.now) } else { require_open(state, season) }
+    if not state.boats.has(terms.reference) {
+      fail error.new(422, "the reference isn't a boat in the fleet", code: "unknown_boat")
+    }
+
+    round = Round { reference: terms.reference, max_change: terms.max_change, status: :open }
+    state.rounds.put(season, round)
+    http.json_of(if is_new { 201 } else { 200 }, reply_for(season, round))
+  })
+}
+
+fn cancel(caller: Staff<Text>, request: Request, season: Season) -> Response {
+  database.write(request, caller, (state, _) => {
+    require_open(state, season)
+    state.rounds.remove(season)
+    http.empty(204)
+  })
+}
