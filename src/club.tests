@@ -33,5 +33,21 @@ pub fn open_round(client: TestClient, season: Int, reference: Str, max_change: I
   client.put("/rounds/{season}", terms.finish())
 }
 
+// Signs a member up, and registers their boat.
+pub fn skipper_of(sail: Str, name: Str, allowance: Int = 0) -> TestClient {
+  skipper = sign_up(name)
+  expect add_boat(log_in("chair"), sail, name, allowance).status() == 201
+  skipper
+}
+
+data Opinion is json.Json { boat: Text, rival: Text, light: Int, strong: Int }
+
+// Casts a ballot that gives each gain for both winds.
+pub fn vote(client: TestClient, gains: [(Str, Str, Int)], season: Int = 2027) -> Reply {
+  comparisons =
+    gains.map(((boat, rival, gain)) => Opinion { boat, rival, light: gain, strong: gain })
+  client.put("/rounds/{season}/ballot", json.object().put("comparisons", comparisons).finish())
+}
+
 // A refusal's status and code, as in "409 sail_taken".
 pub fn refusal(reply: Reply) -> Text { "{reply.status()} {reply.text_at("error")}" }

@@ -8,18 +8,25 @@ import server/auth
 import server/config
 import server/http
 import server/members
+import server/private_rows
 import server/saved_state
+import ./access
 import ./accounts
+import ./ballots
 import ./boats
 import ./races
 import ./rounds
 import ./state { committee_role, database }
+
+// A stored ballot is only ever read for its own skipper.
+claim never uses private_rows.read_as except [access.own_ballot]
 
 fn add_routes(edit router: http.Router<Text>) {
   accounts.add_routes(edit router)
   boats.add_routes(edit router)
   races.add_routes(edit router)
   rounds.add_routes(edit router)
+  ballots.add_routes(edit router)
   router.health("/healthz", () => true)
 }
 

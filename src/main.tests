@@ -1,8 +1,9 @@
 // Scenes about the whole server. Those about one group of routes are beside that group's module.
 import server/access_test { Customer }
 import server/request_search
-import server/scenarios
-import ./club { chair_settings, add_boat, add_race, log_in, open_round, sign_up }
+import server/scenarios { anonymous }
+import server/two_worlds
+import ./club { chair_settings, add_boat, add_race, log_in, open_round, sign_up, skipper_of, vote }
 
 with scenarios
 
@@ -15,7 +16,7 @@ const committee_routes: List<Text> = [
 ]
 
 // A club with two boats of the chair's, and a round that's open.
-fn with_open_round(scene: fn()) {
+pub fn with_open_round(scene: fn()) {
   with_server(() => {
     chair = log_in("chair")
     for sail in ["A", "B"] { _ = add_boat(chair, sail, "chair") }
@@ -31,6 +32,7 @@ fn set_up_skipper(name: Str) -> Customer {
   _ = add_boat(chair, sail, name)
   _ = add_race(chair, 2026, "light", [(sail, 3600)])
   _ = open_round(chair, 2027, "A")
+  _ = vote(skipper, [("A", "B", 20)])
   Customer { people: [skipper], staff: [chair], staff_only: committee_routes }
 }
 
@@ -47,4 +49,18 @@ test "each route keeps skippers apart, and out of the committee's work" {
 
 test "no sequence of requests breaks a rule or causes a panic" (seed: request_search.Seed) {
   request_search.run(with_open_round, seed, set_up_skipper)
+}
+
+// The scene runs twice, with a different ballot from Ann. Then the others try every route, and it
+// fails if they're sent anything different.
+test "nobody else can tell what's on Ann's ballot" {
+  two_worlds.run(with_open_round, worlds => {
+    (ann, bo) = (skipper_of("C", "ann"), skipper_of("D", "bo"))
+    _ = worlds.secretly_either(
+      owner: ann,
+      outsiders: [log_in("chair"), bo, anonymous()],
+      () => vote(ann, [("A", "B", 20)]),
+      () => vote(ann, [("D", "B", -300), ("A", "D", 5)]),
+    )
+  })
 }

@@ -13,14 +13,21 @@ pub fn add_routes(edit router: http.Router<Text>) {
   router.write("DELETE /rounds/:season", cancel)
 }
 
-data RoundReply is Json { season: Int, status: Status, reference: Text, max_change: Int }
+data RoundReply is Json {
+  season: Int,
+  status: Status,
+  reference: Text,
+  max_change: Int,
+  ballots: Int,
+}
 
-fn reply_for(season: Int, round: Round) -> RoundReply {
+fn reply_for(state: State, season: Int, round: Round) -> RoundReply {
   RoundReply {
     season,
     status: round.status,
     reference: round.reference,
     max_change: round.max_change,
+    ballots: state.ballots.count_under(season),
   }
 }
 
@@ -28,7 +35,7 @@ data RoundsReply is Json { rounds: List<RoundReply> }
 
 fn list(_: SignedIn<Text>, request: Request) -> RoundsReply {
   database.read(request, state => {
-    RoundsReply { rounds: state.rounds.all().map(row => reply_for(row.key(), row.value())) }
+    RoundsReply { rounds: state.rounds.all().map(row => reply_for(state, row.key(), row.value())) }
   })
 }
 
@@ -69,7 +76,7 @@ fn open(caller: Staff<Text>, request: Request, season: Season, terms: Terms) -> 
 
     round = Round { reference: terms.reference, max_change: terms.max_change, status: :open }
     state.rounds.put(season, round)
-    http.json_of(if is_new { 201 } else { 200 }, reply_for(season, round))
+    http.json_of(if is_new { 201 } else { 200 }, reply_for(state, season, round))
   })
 }
 
@@ -77,6 +84,7 @@ fn cancel(caller: Staff<Text>, request: Request, season: Season) -> Response {
   database.write(request, caller, (state, _) => {
     require_open(state, season)
     state.rounds.remove(season)
+    _ = state.ballots.remove_range(:under(season))
     http.empty(204)
   })
 }

@@ -13,13 +13,13 @@ test "the committee opens a round, changes its terms and cancels it" {
 
     for sail in ["A", "B"] { _ = add_boat(chair, sail, "chair") }
     expect chair.put("/rounds/2027", `{"reference":"A"}`).body
-      == `{"season":2027,"status":"open","reference":"A","max_change":30}`
+      == `{"season":2027,"status":"open","reference":"A","max_change":30,"ballots":0}`
     expect refusal(chair.delete("/boats/A")) == "409 reference_boat"
 
     expect open_round(chair, 2027, "B", max_change: -1).status() == 400
     expect open_round(chair, 2027, "B", max_change: 45).status() == 200
     expect chair.get("/rounds").json_at("rounds")
-      == `[{"season":2027,"status":"open","reference":"B","max_change":45}]`
+      == `[{"season":2027,"status":"open","reference":"B","max_change":45,"ballots":0}]`
 
     expect chair.delete("/rounds/2027").status() == 204
     expect chair.get("/rounds").int_at("rounds.size") == 0

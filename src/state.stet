@@ -1,7 +1,9 @@
 // The stored data, and the rules that every change to it follows.
+import server/private_rows { Private }
 import server/saved_state { Tx }
 import server/store
 import ./handicap { Handicap, MaxChange, Sail, Wind }
+import ./opinions { Ballot }
 import ./scoring { Run }
 
 pub const committee_role = 1
@@ -28,11 +30,18 @@ pub type State {
   pub boats: store.Table<Text, Boat> = store.Table(),         // by sail number
   pub races: store.Table<(Int, Text), Race> = store.Table(),  // by season and id
   pub rounds: store.Table<Int, Round> = store.Table(),        // by season
+
+  // By season and skipper. Only access.stet can look inside one.
+  pub ballots: store.Table<(Int, Text), Private<Ballot>> = store.Table(),
 }
 
 pub State is store.Tables
 
 pub const database = saved_state.Database<State>.new()
+
+pub fn State.is_skipper(self, member_id: Str) -> Bool {
+  @boats.all().values().any(boat => boat.skipper?.id == member_id)
+}
 
 // Every round before this one is closed.
 pub fn State.latest_round(self) -> (Int, Round)? {
@@ -55,7 +64,8 @@ pub State is saved_state.Stored {
 
   // This runs after every change, and if a rule is broken, nothing is saved.
   fn rules(before: State, after: State, edit tx: Tx) {
-    State { boats, races, rounds } = after  // A new table won't compile until it's listed here.
+    // A new table won't compile until it's listed here.
+    State { boats, races, rounds, ballots } = after
 
     is_committee = tx.role >= committee_role
     tx.guard_rule(
@@ -84,6 +94,17 @@ pub State is saved_state.Stored {
     })
 
     tx.guard_rule("a new round follows the last one's closing", is_in_line)
+
+    is_own_and_in_time = ballots.all_changes(before.ballots, ((season, skipper_id), _, now) => {
+      status = rounds.get(season)?.status
+      is_canceled = status is none and now is none
+      is_canceled
+        or (status == :open
+          and skipper_id == tx.user_id
+          and (now is none or now?.owner == skipper_id))
+    })
+
+    tx.guard_rule("only its skipper changes a ballot, while the round is open", is_own_and_in_time)
 
     tx.guard_rule(
       "the fleet has at most 1,000 boats",

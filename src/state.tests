@@ -63,3 +63,22 @@ test "a new round follows the last one's closing" {
   expect not allows(with_round(:closed), "chair", state => set_round(edit state, 2026, :open))
   expect not allows(with_round(:counting), "chair", state => set_round(edit state, 2028, :open))
 }
+
+fn cast(edit state: State, skipper_id: Str, owner: Str) {
+  ballot = Ballot {
+    comparisons: [opinions.Comparison { boat: "A", rival: "B", light: 5, strong: 5 }],
+  }
+
+  state.ballots.put((2027, skipper_id), Private(owner, ballot))
+}
+
+test "only its skipper changes a ballot, while the round is open" {
+  status = each(Status.all)
+  var before = with_round(status)
+  cast(edit before, "ann", "ann")
+  expect allows(before, "bo", state => cast(edit state, "bo", "bo")) == (status is :open)
+  expect allows(before, "ann", state => state.ballots.remove((2027, "ann"))) == (status is :open)
+  expect not allows(before, "bo", state => cast(edit state, "bo", "ann"))
+  expect not allows(before, "chair", state => cast(edit state, "bo", "bo"))
+  expect not allows(before, "chair", state => state.ballots.remove((2027, "ann")))
+}

@@ -1,0 +1,62 @@
+// The routes for a skipper's own sealed ballot. No route names anyone else's.
+import error
+import server/http { Request, Response, SignedIn }
+import server/private_rows { Private }
+import server/verbs { Verbs }
+import ./access
+import ./handicap { Season }
+import ./opinions { Ballot }
+import ./rounds
+import ./state { database, State }
+
+pub fn add_routes(edit router: http.Router<Text>) {
+  router.read("GET /rounds/:season/ballot", show)
+
+  // allow(mass-assignment): all of a ballot is its skipper's to set.
+  router.write("PUT /rounds/:season/ballot", cast)
+  router.write("DELETE /rounds/:season/ballot", withdraw)
+}
+
+fn show(caller: SignedIn<Text>, season: Season) -> Ballot {
+  error.found(access.own_ballot(database.state(), season, caller))
+}
+
+fn require_fair(state: State, skipper_id: Str, ballot: Ballot) {
+  var pairs = Set<(Text, Text)>()
+  for i, comparison in ballot.comparisons {
+    for sail in [comparison.boat, comparison.rival] {
+      boat = state.boats.get(sail)
+        else fail error.new(422, "comparisons[{i}] has an unknown boat", code: "unknown_boat")
+      if boat.skipper?.id == skipper_id {
+        fail error.new(422, "comparisons[{i}] involves your own boat", code: "own_boat")
+      }
+    }
+
+    if not pairs.add(comparison.pair()) {
+      fail error.new(422, "comparisons[{i}] repeats an earlier pair", code: "repeated_pair")
+    }
+  }
+}
+
+// Replaces any ballot that the skipper has already cast in this round.
+fn cast(caller: SignedIn<Text>, request: Request, season: Season, ballot: Ballot) -> Response {
+  database.write(request, caller, (state, tx) => {
+    if not state.is_skipper(tx.user_id) {
+      fail error.forbidden("only a boat's skipper has a ballot", code: "not_a_skipper")
+    }
+
+    rounds.require_open(state, season)
+    require_fair(state, tx.user_id, ballot)
+    state.ballots.put((season, tx.user_id), Private(tx.user_id, ballot))
+    http.empty(204)
+  })
+}
+
+fn withdraw(caller: SignedIn<Text>, request: Request, season: Season) -> Response {
+  database.write(request, caller, (state, tx) => {
+    rounds.require_open(state, season)
+    if not state.ballots.has((season, tx.user_id)) { fail error.not_found() }
+    state.ballots.remove((season, tx.user_id))
+    http.empty(204)
+  })
+}
