@@ -1,0 +1,57 @@
+// Which boats a chain of comparisons links to the reference boat.
+
+// One comparison in one wind. Boats are numbered by their position in the fleet.
+pub data Estimate { boat: Size, rival: Size, gain: Int }
+
+// No estimate compares a boat inside this group with one outside it.
+pub spec fn is_cut_off(group: [Bool], estimates: [Estimate]) -> Bool {
+  every estimate in estimates { group.get(estimate.boat) == group.get(estimate.rival) }
+}
+
+// No chain leads from the reference to this boat, as a group that's cut off has one and not the
+// other.
+pub spec fn has_no_chain(estimates: [Estimate], reference: Int, boat: Int) -> Bool {
+  any group: List<Bool> {
+    is_cut_off(group, estimates) and group.get(reference) == true and group.get(boat) == false
+  }
+}
+
+// Returns whether each boat is linked. A comparison links its boats in both directions.
+pub fn linked_boats(fleet_size: Size, estimates: [Estimate], reference: Size) -> List<Bool> {
+  claim result.size == fleet_size and result[reference]
+  claim is_cut_off(result, estimates)
+  claim every boat in 0..fleet_size { result[boat] == not has_no_chain(estimates, reference, boat) }
+
+  var linked = List.filled(fleet_size, false)
+  linked[reference] = true
+  loop {
+    invariant linked.size == fleet_size and linked[reference]
+    invariant every boat in 0..fleet_size {
+      if linked[boat] { not has_no_chain(estimates, reference, boat) }
+    }
+
+    var has_grown = false
+    for at, estimate in estimates {
+      invariant linked.size == fleet_size and linked[reference]
+      invariant if not has_grown { is_cut_off(linked, estimates[..at]) }
+      invariant every boat in 0..fleet_size {
+        if linked[boat] { not has_no_chain(estimates, reference, boat) }
+      }
+
+      if linked[estimate.boat] != linked[estimate.rival] {
+        linked[estimate.boat] = true
+        linked[estimate.rival] = true
+        has_grown = true
+      }
+    }
+
+    if not has_grown { return linked }
+  }
+}
+
+test "a chain is followed in either direction and in any order" {
+  estimates =
+    [(2, 3), (5, 4), (2, 1), (0, 1)].map(((boat, rival)) => Estimate { boat, rival, gain: 0 })
+  expect linked_boats(7, estimates, 0) == [true, true, true, true, false, false, false]
+  expect linked_boats(7, estimates, 6) == [false, false, false, false, false, false, true]
+}
