@@ -1,0 +1,102 @@
+// Finds the gains that best agree with all of the skippers' rankings, without trusting outliers.
+//
+// Each ranking may slide up or down as a whole. A rating's *miss* is then how far it is from its
+// boat's gain, and it costs sqrt(tolerance² + miss²). That's the pseudo-Huber loss: small misses
+// are averaged, but a large one pulls no harder for being larger. The total cost has just one
+// minimum, apart from sliding everything together.
+//
+// It's found by Newton's method, in the primal-dual form of Chan, Golub and Mulet. The plain form
+// overshoots wildly on large misses, and reweighted least squares can take thousands of passes.
+import ./rankings { Ranking }
+import ./springs { Springs }
+
+// In seconds an hour. A miss of this size pulls 70% as hard as any can.
+const tolerance = 10.0
+
+// The search ends once no step of this many seconds an hour lowers the cost.
+const precision = 0.0001
+
+// `expected_pull` is the dual variable. It trails `pull()`, and meets it at the minimum.
+type Vote { boat: Size, miss: F64, expected_pull: F64 = 0.0 }
+
+fn cost(miss: F64) -> F64 { (tolerance * tolerance + miss * miss).sqrt() }
+
+// The slope of the cost, which is between -1 and 1.
+fn Vote.pull(self) -> F64 { @miss / cost(@miss) }
+
+fn Vote.stiffness(self) -> F64 { (1.0 - @expected_pull * @pull()) / cost(@miss) }
+
+// How much the cost changes if the miss shrinks by `shift`. Subtracting one cost from the other
+// would lose the small changes near the minimum.
+fn Vote.cost_change(self, shift: F64) -> F64 {
+  shift * (shift - 2.0 * @miss) / (cost(@miss - shift) + cost(@miss))
+}
+
+// The votes of one ranking.
+type Panel { votes: List<Vote> }
+
+// Adds the springs that the panel's votes amount to, given that it's free to slide.
+fn Panel.add_springs(self, edit springs: Springs) {
+  stiffnesses = @votes.map(vote => vote.stiffness())
+  (total_stiffness, total_pull) = (stiffnesses.sum(), @votes.sum(vote => vote.pull()))
+  for i, vote in @votes {
+    share = stiffnesses[i] / total_stiffness
+    springs.push(vote.boat, vote.pull() - share * total_pull)
+    for j in 0..i {
+      springs.join(vote.boat, @votes[j].boat, share * stiffnesses[j])
+    }
+  }
+}
+
+// How much each vote's miss shrinks if the boats make these moves, and the panel slides to suit.
+fn Panel.shifts(self, moves: [F64]) -> List<F64> {
+  slide = @votes.sum(vote => vote.pull() - vote.stiffness() * moves[vote.boat])
+    / @votes.sum(vote => vote.stiffness())
+  @votes.map(vote => slide + moves[vote.boat])
+}
+
+// Returns how much of a step to take so that the cost falls, or none if the search is over.
+fn step_fraction(panels: [Panel], shifts: [List<F64>]) -> F64? {
+  var longest = 0.0
+  for panel_shifts in shifts {
+    for shift in panel_shifts { longest = max(longest, shift.abs()) }
+  }
+
+  var fraction = 1.0
+  while fraction * longest >= precision {
+    var change = 0.0
+    for p, panel in panels {
+      for v, vote in panel.votes { change += vote.cost_change(fraction * shifts[p][v]) }
+    }
+
+    if change < 0.0 { return fraction }
+    fraction /= 2.0
+  }
+
+  none
+}
+
+// Returns each boat's gain on boat 0. The rankings have to link her to all the others.
+pub fn agreed_gains(boats: Size, rankings: [Ranking]) -> List<F64> {
+  var gains = List.filled(boats, 0.0)
+  var panels = rankings.map(ranking => Panel {
+    votes: ranking.ratings.map(rating => Vote { boat: rating.boat, miss: rating.gain }),
+  })
+
+  loop {
+    var springs = Springs(boats)
+    for panel in panels { panel.add_springs(edit springs) }
+    moves = springs.settle()
+    shifts = panels.map(panel => panel.shifts(moves))
+    fraction = step_fraction(panels, shifts) else return gains
+
+    for boat, edit gain in gains { gain += fraction * moves[boat] }
+    for p, edit panel in panels {
+      for v, edit vote in panel.votes {
+        // The method keeps this within the range of a pull, so that every stiffness is positive.
+        vote.expected_pull = (vote.pull() - vote.stiffness() * shifts[p][v]).clamp(-1.0, 1.0)
+        vote.miss -= fraction * shifts[p][v]
+      }
+    }
+  }
+}

@@ -1,0 +1,51 @@
+import random
+import ./rankings { Rating }
+
+// Returns the value that has the least total cost to these targets, by bisection.
+fn best_value(targets: [F64]) -> F64 {
+  var low = -100_000.0, high = 100_000.0
+  for _ in 0..45 {
+    middle = (low + high) / 2.0
+    slope = targets.sum(target => (middle - target) / (100.0 + (middle - target).powi(2)).sqrt())
+    if slope > 0.0 { high = middle } else { low = middle }
+  }
+
+  low
+}
+
+// The slope of the total cost at each boat, once every ranking has slid to its best place. The cost
+// is convex, so these are all 0 at its minimum and nowhere else.
+fn slopes(gains: [F64], rankings: [Ranking]) -> List<F64> {
+  var totals = List.filled(gains.size, 0.0)
+  for ranking in rankings {
+    slide = best_value(ranking.ratings.map(rating => rating.gain - gains[rating.boat]))
+    for rating in ranking.ratings {
+      miss = rating.gain - gains[rating.boat] - slide
+      totals[rating.boat] += miss / (100.0 + miss * miss).sqrt()
+    }
+  }
+
+  totals
+}
+
+test "the search ends at the minimum, however much the skippers disagree" (seed: u32) {
+  var rng = random.new(seed), rankings = List<Ranking>()
+  boats = 2 + rng.below(12)
+  spread = 30.0.powi(1 + rng.below(3))
+
+  // Each ranking has two neighbors, so that all the boats are linked, and some others.
+  for i in 0..boats + rng.below(20) {
+    var ratings = List<Rating>()
+    for boat in 0..boats {
+      if 0 <= boat - i % (boats - 1) <= 1 or rng.below(5) == 0 {
+        ratings.push(Rating { boat, gain: rng.float() * spread })
+      }
+    }
+
+    rankings.push(Ranking { ratings })
+  }
+
+  gains = agreed_gains(boats, rankings)
+  expect gains[0] == 0.0
+  for slope in slopes(gains, rankings) { expect slope.abs() < 0.0001 }
+}
