@@ -1,6 +1,6 @@
 // What skippers say about one another's boats.
 import json { Json }
-import ./handicap { Sail, widest_gap }
+import ./handicap { Sail, widest_gap, Wind }
 
 // Seconds an hour. It's negative for a boat that loses time.
 pub type Gain = Int where -widest_gap <= it <= widest_gap
@@ -19,4 +19,11 @@ pub data Ballot is Json { comparisons: Comparisons }
 // The two sail numbers in order, whichever way round they were compared.
 pub fn Comparison.pair(self) -> (Text, Text) {
   if @boat < @rival { (@boat, @rival) } else { (@rival, @boat) }
+}
+
+pub fn Comparison.gain_in(self, wind: Wind) -> Gain? {
+  match wind {
+    :light => @light
+    :strong => @strong
+  }
 }
