@@ -5,7 +5,7 @@ import server/http { Created, Reply, Request, Response, SignedIn, Staff }
 import server/saved_state { Tx }
 import server/verbs { Verbs }
 import ./handicap { Handicap, Sail }
-import ./state { Boat, database, Name, Skipper }
+import ./state { Boat, database, Name, Skipper, State }
 
 pub fn add_routes(edit router: http.Router<Text>) {
   router.read("GET /boats", list)
@@ -15,11 +15,26 @@ pub fn add_routes(edit router: http.Router<Text>) {
   router.write("DELETE /boats/:sail", remove)
 }
 
-data BoatReply { sail: Text, name: Text, skipper: Text?, handicap: Handicap }
+data RevisionReply is Json { season: Int, handicap: Handicap }
+
+data BoatReply {
+  sail: Text,
+  name: Text,
+  skipper: Text?,
+  handicap: Handicap,
+  revisions: List<RevisionReply>,
+}
+
 BoatReply is Json { writes_null = true }
 
 fn reply_for(sail: Str, boat: Boat) -> BoatReply {
-  BoatReply { sail, name: boat.name, skipper: boat.skipper?.name, handicap: boat.first_handicap }
+  BoatReply {
+    sail,
+    name: boat.name,
+    skipper: boat.skipper?.name,
+    handicap: boat.latest_handicap(),
+    revisions: boat.revisions.map(it => RevisionReply { season: it.season, handicap: it.handicap }),
+  }
 }
 
 data FleetReply is Json { boats: List<BoatReply> }
@@ -34,6 +49,12 @@ fn show(_: SignedIn<Text>, sail: Sail) -> BoatReply {
   reply_for(sail, error.found(database.state().boats.get(sail)))
 }
 
+fn require_no_count(state: State) {
+  if state.is_counting() {
+    fail error.conflict("the fleet can't change until the round has closed", code: "counting")
+  }
+}
+
 fn find_skipper(tx: Tx, name: Text?) -> Skipper? {
   member = tx.members.by_name(try name)
     else fail error.new(422, "no member has that skipper's name", code: "unknown_member")
@@ -44,6 +65,7 @@ data NewBoat is Json { sail: Sail, name: Name, skipper: Name?, handicap: Handica
 
 fn register(caller: Staff<Text>, request: Request, new: NewBoat) -> Response {
   database.write(request, caller, (state, tx) => {
+    require_no_count(state)
     if state.boats.has(new.sail) {
       fail error.conflict("a boat already has that sail number", code: "sail_taken")
     }
@@ -61,6 +83,7 @@ fn change(caller: Staff<Text>, request: Request, sail: Sail, details: Details) -
   // Otherwise a request that only meant to rename a boat would take away her skipper.
   skipper_name = error.check_field("skipper", details.skipper, "is needed, but may be null")
   database.write(request, caller, (state, tx) => {
+    require_no_count(state)
     var boat = error.found(state.boats.get(sail))
     boat.name = details.name
     boat.skipper = find_skipper(tx, skipper_name)
@@ -71,7 +94,11 @@ fn change(caller: Staff<Text>, request: Request, sail: Sail, details: Details) -
 
 fn remove(caller: Staff<Text>, request: Request, sail: Sail) -> Response {
   database.write(request, caller, (state, _) => {
-    _ = error.found(state.boats.get(sail))
+    require_no_count(state)
+    if not error.found(state.boats.get(sail)).revisions.is_empty() {
+      fail error.conflict("she has been through a closing", code: "boat_has_history")
+    }
+
     if state.latest_round() is some((_, round)) and round.reference == sail {
       fail error.conflict("she is the round's reference boat", code: "reference_boat")
     }

@@ -9,7 +9,8 @@ test "the committee registers a boat once, and she outlasts a crash" {
     (ann, chair) = (sign_up("ann"), log_in("chair"))
     expect add_boat(ann, "A", "ann").status() == 403
     expect add_boat(chair, "A", "Ann", 120).body
-      == `{"sail":"A","name":"Tern","skipper":"ann","handicap":{"light":120,"strong":120}}`
+      == `{"sail":"A","name":"Tern","skipper":"ann","handicap":{"light":120,"strong":120},`
+        + `"revisions":[]}`
 
     kill()
     start([])
@@ -33,7 +34,8 @@ test "the committee renames a boat and changes her skipper, but not her handicap
     _ = add_boat(chair, "A", "chair", 120)
     expect chair.put("/boats/A", `{"name":"Skua","skipper":"ann"}`).status() == 200
     expect ann.get("/boats/A").body
-      == `{"sail":"A","name":"Skua","skipper":"ann","handicap":{"light":120,"strong":120}}`
+      == `{"sail":"A","name":"Skua","skipper":"ann","handicap":{"light":120,"strong":120},`
+        + `"revisions":[]}`
 
     with_handicap = `{"name":"Skua","skipper":"ann","handicap":{"light":0,"strong":0}}`
     expect chair.put("/boats/A", with_handicap).status() == 400

@@ -49,5 +49,9 @@ pub fn vote(client: TestClient, gains: [(Str, Str, Int)], season: Int = 2027) ->
   client.put("/rounds/{season}/ballot", json.object().put("comparisons", comparisons).finish())
 }
 
+pub fn close_round(client: TestClient, season: Int = 2027) -> Reply {
+  client.post("/rounds/{season}/close", "")
+}
+
 // A refusal's status and code, as in "409 sail_taken".
 pub fn refusal(reply: Reply) -> Text { "{reply.status()} {reply.text_at("error")}" }

@@ -14,12 +14,13 @@ import ./access
 import ./accounts
 import ./ballots
 import ./boats
+import ./closing
 import ./races
 import ./rounds
 import ./state { committee_role, database }
 
-// A stored ballot is only ever read for its own skipper.
-claim never uses private_rows.read_as except [access.own_ballot]
+// A stored ballot is only ever read for its own skipper, or for the count.
+claim never uses private_rows.read_as except [access.own_ballot, access.count_ballots]
 
 fn add_routes(edit router: http.Router<Text>) {
   accounts.add_routes(edit router)
@@ -27,6 +28,7 @@ fn add_routes(edit router: http.Router<Text>) {
   races.add_routes(edit router)
   rounds.add_routes(edit router)
   ballots.add_routes(edit router)
+  closing.add_routes(edit router)
   router.health("/healthz", () => true)
 }
 

@@ -1,7 +1,7 @@
 // Scenes about the whole server. Those about one group of routes are beside that group's module.
 import server/access_test { Customer }
 import server/request_search
-import server/scenarios { anonymous }
+import server/scenarios { TestClient, anonymous }
 import server/two_worlds
 import ./club { chair_settings, add_boat, add_race, log_in, open_round, sign_up, skipper_of, vote }
 
@@ -13,6 +13,7 @@ const committee_routes: List<Text> = [
   "POST PUT DELETE /boats/*",
   "POST DELETE /seasons/*",
   "PUT DELETE /rounds/:season",
+  "POST /rounds/:season/close",
 ]
 
 // A club with two boats of the chair's, and a round that's open.
@@ -29,6 +30,8 @@ pub fn with_open_round(scene: fn()) {
 fn set_up_skipper(name: Str) -> Customer {
   (skipper, chair) = (sign_up(name), log_in("chair"))
   sail = name.upper_ascii()
+  _ = add_boat(chair, sail, name)
+  _ = chair.delete("/boats/{sail}")
   _ = add_boat(chair, sail, name)
   _ = add_race(chair, 2026, "light", [(sail, 3600)])
   _ = open_round(chair, 2027, "A")
@@ -56,11 +59,18 @@ test "no sequence of requests breaks a rule or causes a panic" (seed: request_se
 test "nobody else can tell what's on Ann's ballot" {
   two_worlds.run(with_open_round, worlds => {
     (ann, bo) = (skipper_of("C", "ann"), skipper_of("D", "bo"))
+    outsiders: List<TestClient> = [log_in("chair"), bo, anonymous()]
     _ = worlds.secretly_either(
       owner: ann,
-      outsiders: [log_in("chair"), bo, anonymous()],
+      outsiders,
       () => vote(ann, [("A", "B", 20)]),
       () => vote(ann, [("D", "B", -300), ("A", "D", 5)]),
     )
+
+    for outsider in outsiders {
+      _ = outsider.get("/rounds/2027/ballot")
+      _ = vote(outsider, [("A", "B", 20)])
+      _ = outsider.delete("/rounds/2027/ballot")
+    }
   })
 }

@@ -53,7 +53,7 @@ fn list(_: SignedIn<Text>, request: Request, season: Season, wanted: Wanted) -> 
 data NewEntry { sail: Sail, elapsed: Elapsed? }
 data NewRace is Json { name: Name, wind: Wind, entries: List<NewEntry> }
 
-fn entries_for(state: State, race: NewRace) -> List<Entry> {
+fn entries_for(state: State, season: Season, race: NewRace) -> List<Entry> {
   if race.entries.is_empty() {
     fail error.new(422, "a race needs a boat", code: "no_entries")
   }
@@ -66,7 +66,7 @@ fn entries_for(state: State, race: NewRace) -> List<Entry> {
       fail error.new(422, "entries[{i}] repeats an earlier boat", code: "repeated_boat")
     }
 
-    allowance = boat.first_handicap.in_wind(race.wind)
+    allowance = boat.handicap_in(season).in_wind(race.wind)
     entries.push(Entry { sail: entry.sail, run: Run { elapsed: entry.elapsed, allowance } })
   }
 
@@ -76,7 +76,7 @@ fn entries_for(state: State, race: NewRace) -> List<Entry> {
 fn record(caller: Staff<Text>, request: Request, season: Season, new: NewRace) -> Response {
   database.write(request, caller, (state, tx) => {
     id = tx.new_id()
-    race = Race { name: new.name, wind: new.wind, entries: entries_for(state, new) }
+    race = Race { name: new.name, wind: new.wind, entries: entries_for(state, season, new) }
     state.races.insert((season, id), race)
     Created(reply_for(id, race)).respond()
   })

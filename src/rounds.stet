@@ -13,7 +13,7 @@ pub fn add_routes(edit router: http.Router<Text>) {
   router.write("DELETE /rounds/:season", cancel)
 }
 
-data RoundReply is Json {
+pub data RoundReply is Json {
   season: Int,
   status: Status,
   reference: Text,
@@ -21,7 +21,7 @@ data RoundReply is Json {
   ballots: Int,
 }
 
-fn reply_for(state: State, season: Int, round: Round) -> RoundReply {
+pub fn reply_for(state: State, season: Int, round: Round) -> RoundReply {
   RoundReply {
     season,
     status: round.status,

@@ -2,9 +2,10 @@
 import server/private_rows { Private }
 import server/saved_state { Tx }
 import server/store
-import ./handicap { Handicap, MaxChange, Sail, Wind }
+import ./handicap { Handicap, MaxChange, Sail, Season, Wind }
 import ./opinions { Ballot }
 import ./scoring { Run }
+import ./tally { Outcome }
 
 pub const committee_role = 1
 pub const max_boats = 1000
@@ -15,7 +16,22 @@ pub type Name = Text
 // A member's name can't change, so it's safe to keep beside their id.
 pub data Skipper { id: Text, name: Text }
 
-pub data Boat { name: Name, skipper: Skipper?, first_handicap: Handicap }
+// What a season's round made of a boat's handicap.
+pub data Revision { season: Season, handicap: Handicap }
+
+// `revisions` are in the order of their seasons.
+pub data Boat {
+  name: Name,
+  skipper: Skipper?,
+  first_handicap: Handicap,
+  revisions: List<Revision> = [],
+}
+
+pub fn Boat.latest_handicap(self) -> Handicap { @revisions.last()?.handicap else @first_handicap }
+
+pub fn Boat.handicap_in(self, season: Season) -> Handicap {
+  @revisions.last_where(revision => revision.season <= season)?.handicap else @first_handicap
+}
 
 // An entry keeps the allowance that it was scored with, so a later handicap doesn't alter a result.
 pub data Entry { sail: Sail, run: Run }
@@ -30,6 +46,7 @@ pub type State {
   pub boats: store.Table<Text, Boat> = store.Table(),         // by sail number
   pub races: store.Table<(Int, Text), Race> = store.Table(),  // by season and id
   pub rounds: store.Table<Int, Round> = store.Table(),        // by season
+  pub outcomes: store.Table<Int, Outcome> = store.Table(),    // by season
 
   // By season and skipper. Only access.stet can look inside one.
   pub ballots: store.Table<(Int, Text), Private<Ballot>> = store.Table(),
@@ -46,6 +63,33 @@ pub fn State.is_skipper(self, member_id: Str) -> Bool {
 // Every round before this one is closed.
 pub fn State.latest_round(self) -> (Int, Round)? {
   @rounds.all().reversed().limit(1).to_list().first()
+}
+
+pub fn State.is_counting(self) -> Bool { @latest_round()?.1.status == :counting }
+
+// Returns the round for this season, if this is the change that closes it.
+fn closing_round(before: State, after: State, season: Int) -> Round? {
+  round = try before.rounds.get(season)
+  if round.status is :counting and after.rounds.get(season)?.status == :closed {
+    round
+  } else {
+    none
+  }
+}
+
+// A boat comes and goes only with no history, and her history grows only as a round closes.
+fn is_handicap_step(before: State, after: State, was: Boat?, now: Boat?) -> Bool {
+  (some(old_boat), some(new_boat)) =
+    (was, now) else return [was, now].all(it => it is none or it?.revisions.size == 0)
+  if new_boat.first_handicap != old_boat.first_handicap { return false }
+  if new_boat.revisions == old_boat.revisions { return true }
+
+  added = new_boat.revisions.last() else return false
+  round = closing_round(before, after, added.season) else return false
+  new_boat.revisions == old_boat.revisions + [added] and Wind.all.all(wind => {
+    change = added.handicap.in_wind(wind) - old_boat.latest_handicap().in_wind(wind)
+    change.abs() <= round.max_change
+  })
 }
 
 // A round's terms can change only while it's open, and it never goes back.
@@ -65,7 +109,7 @@ pub State is saved_state.Stored {
   // This runs after every change, and if a rule is broken, nothing is saved.
   fn rules(before: State, after: State, edit tx: Tx) {
     // A new table won't compile until it's listed here.
-    State { boats, races, rounds, ballots } = after
+    State { boats, races, rounds, outcomes, ballots } = after
 
     is_committee = tx.role >= committee_role
     tx.guard_rule(
@@ -105,6 +149,24 @@ pub State is saved_state.Stored {
     })
 
     tx.guard_rule("only its skipper changes a ballot, while the round is open", is_own_and_in_time)
+
+    tx.guard_rule(
+      "the fleet stands still during a count",
+      boats.all_changes(before.boats, (_, _, _) => not after.is_counting()),
+    )
+
+    tx.guard_rule(
+      "a handicap changes only at a closing, and within its limit",
+      boats.all_changes(before.boats, (_, was, now) => is_handicap_step(before, after, was, now)),
+    )
+
+    tx.guard_rule(
+      "an outcome is saved as its round closes, and never changes",
+      outcomes.all_changes(
+        before.outcomes,
+        (season, _, _) => closing_round(before, after, season) is not none,
+      ),
+    )
 
     tx.guard_rule(
       "the fleet has at most 1,000 boats",

@@ -82,3 +82,43 @@ test "only its skipper changes a ballot, while the round is open" {
   expect not allows(before, "chair", state => cast(edit state, "bo", "bo"))
   expect not allows(before, "chair", state => state.ballots.remove((2027, "ann")))
 }
+
+test "the fleet stands still during a count" {
+  status = each(Status.all)
+  expect allows(with_round(status), "chair", state => add_boat(edit state, "B"))
+    == (status is not :counting)
+}
+
+// Closes the round, and gives boat A this allowance in strong wind.
+fn close_with(edit state: State, strong: Int) {
+  set_round(edit state, 2027, :closed)
+  revision = Revision { season: 2027, handicap: Handicap { light: 0, strong } }
+  _ = state.boats.update("A", boat => boat.revisions.push(revision))
+}
+
+test "a handicap changes only at a closing, and within its limit" {
+  strong = each(-31, -30, 30, 31)
+  expect allows(with_round(:counting), "chair", state => close_with(edit state, strong))
+    == (strong.abs() == 30)
+  expect not allows(with_round(:closed), "chair", state => close_with(edit state, 1))
+  expect not allows(with_round(:open), "chair", state => {
+    _ = state.boats.update("A", boat => boat.first_handicap.light = 1)
+  })
+}
+
+test "a boat's history can't be erased" {
+  var before = with_round(:counting)
+  close_with(edit before, 30)
+  expect not allows(before, "chair", state => state.boats.remove("A"))
+  expect not allows(before, "chair", state => add_boat(edit state, "A"))
+}
+
+test "an outcome is saved as its round closes, and never changes" {
+  status = each(Status.counting, Status.closed)
+  is_allowed = allows(with_round(status), "chair", state => {
+    set_round(edit state, 2027, :closed)
+    state.outcomes.put(2027, Outcome { figures: [] })
+  })
+
+  expect is_allowed == (status is :counting)
+}
