@@ -16,6 +16,7 @@ import ./ballots
 import ./boats
 import ./closing
 import ./races
+import ./reports
 import ./rounds
 import ./state { committee_role, database }
 
@@ -29,6 +30,7 @@ fn add_routes(edit router: http.Router<Text>) {
   rounds.add_routes(edit router)
   ballots.add_routes(edit router)
   closing.add_routes(edit router)
+  reports.add_routes(edit router)
   router.health("/healthz", () => true)
 }
 

@@ -3,7 +3,9 @@ import server/access_test { Customer }
 import server/request_search
 import server/scenarios { TestClient, anonymous }
 import server/two_worlds
-import ./club { chair_settings, add_boat, add_race, log_in, open_round, sign_up, skipper_of, vote }
+import ./club {
+  chair_settings, add_boat, add_race, close_round, log_in, open_round, sign_up, skipper_of, vote,
+}
 
 with scenarios
 
@@ -14,6 +16,7 @@ const committee_routes: List<Text> = [
   "POST DELETE /seasons/*",
   "PUT DELETE /rounds/:season",
   "POST /rounds/:season/close",
+  "GET /rounds/:season/report",
 ]
 
 // A club with two boats of the chair's, and a round that's open.
@@ -26,6 +29,16 @@ pub fn with_open_round(scene: fn()) {
   })
 }
 
+// The same club a year on, so that there's a closed round as well as an open one.
+fn with_second_round(scene: fn()) {
+  with_open_round(() => {
+    chair = log_in("chair")
+    _ = close_round(chair)
+    _ = open_round(chair, 2028, "A")
+    scene()
+  })
+}
+
 // One skipper, and the requests that the generated tests start from.
 fn set_up_skipper(name: Str) -> Customer {
   (skipper, chair) = (sign_up(name), log_in("chair"))
@@ -34,8 +47,9 @@ fn set_up_skipper(name: Str) -> Customer {
   _ = chair.delete("/boats/{sail}")
   _ = add_boat(chair, sail, name)
   _ = add_race(chair, 2026, "light", [(sail, 3600)])
-  _ = open_round(chair, 2027, "A")
-  _ = vote(skipper, [("A", "B", 20)])
+  _ = open_round(chair, 2028, "A")
+  _ = vote(skipper, [("A", "B", 20)], 2028)
+  _ = chair.get("/rounds/2027/report")
   Customer { people: [skipper], staff: [chair], staff_only: committee_routes }
 }
 
@@ -43,7 +57,7 @@ test "each route keeps skippers apart, and out of the committee's work" {
   set_time_limit(5m)
 
   // These are the club's notice board, which every member may read.
-  access_test.run(with_open_round, set_up_skipper, [
+  access_test.run(with_second_round, set_up_skipper, [
     :shared("GET /boats/*"),
     :shared("GET /seasons/*"),
     :shared("GET /rounds"),
@@ -51,7 +65,7 @@ test "each route keeps skippers apart, and out of the committee's work" {
 }
 
 test "no sequence of requests breaks a rule or causes a panic" (seed: request_search.Seed) {
-  request_search.run(with_open_round, seed, set_up_skipper)
+  request_search.run(with_second_round, seed, set_up_skipper)
 }
 
 // The scene runs twice, with a different ballot from Ann. Then the others try every route, and it

@@ -117,7 +117,7 @@ test "an outcome is saved as its round closes, and never changes" {
   status = each(Status.counting, Status.closed)
   is_allowed = allows(with_round(status), "chair", state => {
     set_round(edit state, 2027, :closed)
-    state.outcomes.put(2027, Outcome { figures: [] })
+    state.outcomes.put(2027, Outcome { figures: [], disagreements: [] })
   })
 
   expect is_allowed == (status is :counting)

@@ -1,6 +1,7 @@
 // Counts a round's ballots, and gives every boat her new figures.
 import json { Json }
 import ./chains { has_no_chain }
+import ./disagreements { Disagreement }
 import ./eligibility { Cast, Fleet }
 import ./figures { Figure }
 import ./fit { all_of }
@@ -12,7 +13,7 @@ pub fn BoatFigures.new_handicap(self) -> Handicap {
   Handicap { light: @light.new, strong: @strong.new }
 }
 
-pub data Outcome { figures: List<BoatFigures> }
+pub data Outcome { figures: List<BoatFigures>, disagreements: List<Disagreement> }
 
 // What a round's count starts from. `reference` is a position in the fleet.
 pub data Poll { fleet: Fleet, casts: List<Cast>, reference: Size, max_change: MaxChange }
@@ -39,6 +40,11 @@ fn figures_for(poll: Poll, wind: Wind) -> List<Figure> {
   })
 }
 
+fn disagreements_in(poll: Poll, wind: Wind, revised: [Figure]) -> List<Disagreement> {
+  estimates = all_of(poll.fleet.usable_ballots(poll.casts, wind))
+  disagreements.find(poll.fleet.boats, wind, estimates, revised)
+}
+
 // Returns the figures in the fleet's order.
 pub fn count(poll: Poll) -> Outcome {
   claim result.figures.size == poll.fleet.boats.size
@@ -49,11 +55,13 @@ pub fn count(poll: Poll) -> Outcome {
   }
 
   (light, strong) = (figures_for(poll, :light), figures_for(poll, :strong))
+  disputed = disagreements_in(poll, :light, light) + disagreements_in(poll, :strong, strong)
   Outcome {
     figures: List.filled_by(poll.fleet.boats.size, at => BoatFigures {
       sail: poll.fleet.boats[at].sail,
       light: light[at],
       strong: strong[at],
     }),
+    disagreements: disagreements.strongest(disputed),
   }
 }
