@@ -16,7 +16,7 @@ const committee_routes: List<Text> = [
   "POST DELETE /seasons/*",
   "PUT DELETE /rounds/:season",
   "POST /rounds/:season/close",
-  "GET /rounds/:season/report",
+  "GET /rounds/:season/report/*",
 ]
 
 // A club with two boats of the chair's, and a round that's open.
@@ -50,6 +50,7 @@ fn set_up_skipper(name: Str) -> Customer {
   _ = open_round(chair, 2028, "A")
   _ = vote(skipper, [("A", "B", 20)], 2028)
   _ = chair.get("/rounds/2027/report")
+  _ = chair.get("/rounds/2027/report/races")
   Customer { people: [skipper], staff: [chair], staff_only: committee_routes }
 }
 

@@ -23,7 +23,7 @@ Placing is Json { writes_null = true }
 data RaceReply is Json { id: Text, name: Text, wind: Wind, results: List<Placing> }
 
 // The winner comes first, and boats that didn't finish come last.
-fn finishing_order(score: Score) -> Int { score.place else Int.max_value() }
+pub fn finishing_order(score: Score) -> Int { score.place else Int.max_value() }
 
 fn reply_for(id: Str, race: Race) -> RaceReply {
   scores = scoring.score(race.entries.map(entry => entry.run))
@@ -36,8 +36,8 @@ fn reply_for(id: Str, race: Race) -> RaceReply {
   RaceReply { id, name: race.name, wind: race.wind, results }
 }
 
-type PageSize = Int where 1 <= it <= 50
-data Wanted is http.Query { from: Text = "", limit: PageSize = 20 }
+pub type PageSize = Int where 1 <= it <= 50
+pub data Wanted is http.Query { from: Text = "", limit: PageSize = 20 }
 
 data RacePage { races: List<RaceReply>, next: Text? }
 RacePage is Json { writes_null = true }

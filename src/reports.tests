@@ -1,6 +1,6 @@
 import server/scenarios { Reply, TestClient }
 import server/two_worlds
-import ./club { close_round, log_in, refusal, skipper_of, vote }
+import ./club { add_boat, add_race, close_round, open_round, log_in, refusal, skipper_of, vote }
 import ./main { with_open_round }
 
 with scenarios
@@ -51,4 +51,51 @@ test "after closing, nobody else can tell which skipper gave which estimate" {
 fn vote_in_turn(first: TestClient, second: TestClient) -> Reply {
   _ = vote(first, [("B", "A", 40)])
   vote(second, [("A", "B", 300)])
+}
+
+// Each boat's recorded and rescored time and place, in one race of the 2027 report.
+fn placings(chair: TestClient, race: Int) -> List<Text> {
+  page = chair.get("/rounds/2027/report/races")
+  List.filled_by(page.int_at("races.{race}.results.size"), i => {
+    fields = ["recorded.corrected", "recorded.place", "rescored.corrected", "rescored.place"]
+    values = fields.map(field => page.json_at("races.{race}.results.{i}.{field}"))
+    "{page.text_at("races.{race}.results.{i}.sail")} {values.join(" ")}"
+  })
+}
+
+test "last season's races are rescored with the new handicap for their wind" {
+  with_open_round(() => {
+    (ann, chair) = (skipper_of("C", "ann"), log_in("chair"))
+    times: List<(Str, Int?)> = [("B", 3600), ("C", none), ("A", 3630)]
+    for wind in ["light", "strong"] { _ = add_race(chair, 2026, wind, times) }
+    for season in [2025, 2027] { _ = add_race(chair, season, "light", times) }
+    recorded = ann.get("/seasons/2026/races").body
+
+    ballot = `{"comparisons":[{"boat":"B","rival":"A","light":30,"strong":500}]}`
+    _ = ann.put("/rounds/2027/ballot", ballot)
+    _ = open_round(chair, 2027, "A", max_change: 50)
+    expect refusal(chair.get("/rounds/2027/report/races")) == "409 not_closed"
+    _ = close_round(chair)
+
+    expect chair.get("/rounds/2027/report/races").int_at("races.size") == 2
+    expect placings(chair, 0) == ["B 3600 1 3630 1", "A 3630 2 3630 1", "C null null null null"]
+    expect placings(chair, 1) == ["A 3630 2 3630 1", "B 3600 1 3650 2", "C null null null null"]
+    expect ann.get("/seasons/2026/races").body == recorded
+  })
+}
+
+test "a later round doesn't alter a report, and a boat that missed the round keeps her allowance" {
+  with_open_round(() => {
+    (ann, chair) = (skipper_of("C", "ann"), log_in("chair"))
+    _ = add_boat(chair, "D", "chair", 99)
+    _ = add_race(chair, 2026, "light", [("B", 3600), ("D", 3600)])
+    expect chair.delete("/boats/D").status() == 204
+
+    for season in [2027, 2028] {
+      _ = open_round(chair, season, "A")
+      _ = vote(ann, [("B", "A", 500)], season)
+      expect close_round(chair, season).status() == 200
+      expect placings(chair, 0) == ["B 3600 1 3630 1", "D 3699 2 3699 2"]
+    }
+  })
 }
