@@ -15,6 +15,7 @@ import ./accounts
 import ./ballots
 import ./boats
 import ./closing
+import ./committee { chair_role }
 import ./races
 import ./reports
 import ./rounds
@@ -25,6 +26,7 @@ claim never uses private_rows.read_as except [access.own_ballot, access.count_ba
 
 fn add_routes(edit router: http.Router<Text>) {
   accounts.add_routes(edit router)
+  committee.add_routes(edit router)
   boats.add_routes(edit router)
   races.add_routes(edit router)
   rounds.add_routes(edit router)
@@ -47,7 +49,7 @@ fn main() {
   // Check the settings first, since opening the data may upgrade it, and that can't be undone.
   http_config.validate(host)
   with saved_state.Store = database.open() {
-    members.add_admin_from_env("CHAIR_NAME", "CHAIR_PASSWORD", database, role: committee_role)
+    members.add_admin_from_env("CHAIR_NAME", "CHAIR_PASSWORD", database, role: chair_role)
     cores.each(config.core_count(port), _ => {
       http.serve(
         host,

@@ -12,6 +12,7 @@ with scenarios
 pub fn with_server(scene: fn()) { scenarios.run(main, settings: chair_settings, scene) }
 
 const committee_routes: List<Text> = [
+  "/committee/*",
   "POST PUT DELETE /boats/*",
   "POST DELETE /seasons/*",
   "PUT DELETE /rounds/:season",
@@ -42,6 +43,8 @@ fn with_second_round(scene: fn()) {
 // One skipper, and the requests that the generated tests start from.
 fn set_up_skipper(name: Str) -> Customer {
   (skipper, chair) = (sign_up(name), log_in("chair"))
+  _ = chair.put("/committee/{name}", "")
+  _ = chair.delete("/committee/{name}")
   sail = name.upper_ascii()
   _ = add_boat(chair, sail, name)
   _ = chair.delete("/boats/{sail}")

@@ -1,0 +1,21 @@
+import server/scenarios
+import ./club { add_boat, log_in, refusal, sign_up }
+import ./main { with_server }
+
+with scenarios
+
+test "anyone on the committee appoints, and only the chair dismisses" {
+  with_server(() => {
+    (ann, bo, chair) = (sign_up("ann"), sign_up("bo"), log_in("chair"))
+    expect ann.put("/committee/ann", "").status() == 403
+    expect chair.put("/committee/nobody", "").status() == 404
+    expect chair.put("/committee/ann", "").status() == 204
+    expect ann.put("/committee/bo", "").status() == 204
+    expect add_boat(bo, "A", "bo").status() == 201
+
+    expect refusal(ann.delete("/committee/bo")) == "403 outranked"
+    expect refusal(chair.delete("/committee/chair")) == "403 outranked"
+    expect chair.delete("/committee/bo").status() == 204
+    expect add_boat(bo, "B", "bo").status() == 403
+  })
+}
