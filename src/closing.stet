@@ -40,6 +40,7 @@ fn start_count(edit state: State, season: Season) {
 // Does nothing if another request has already closed the round.
 fn finish_count(edit state: State, season: Season, outcome: Outcome) -> Round {
   var round = state.rounds.get(season) else panic("a round can't be canceled during its count")
+  if round.status is :open { panic("a round can't reopen during its count") }
   if round.status is :closed { return round }
 
   for figures in outcome.figures {

@@ -53,6 +53,13 @@ pub fn score(runs: [Run]) -> List<Score> {
     }
   }
 
+  // A boat's place is one more than the number of boats that beat her.
+  claim every scored in result {
+    if scored.corrected is some(time) {
+      scored.place == 1 + result.count(other => other.corrected is some(faster) and faster < time)
+    }
+  }
+
   times = runs.map(corrected_time)
   List.filled_by(runs.size, i => Score {
     allowance: runs[i].allowance,

@@ -127,10 +127,11 @@ pub State is saved_state.Stored {
       rounds.all_changes(before.rounds, (_, _, _) => is_committee),
     )
 
-    tx.guard_rule(
+    kept_order = tx.keeps_rule(
       "a round is opened, counted and closed, in that order",
       rounds.all_changes(before.rounds, (_, was, now) => is_round_step(was, now)),
     )
+    proved require kept_order
 
     is_in_line = rounds.all_changes(before.rounds, (season, was, _) => {
       (latest, round) = before.latest_round() else return true
@@ -148,7 +149,11 @@ pub State is saved_state.Stored {
           and (now is none or now?.owner == skipper_id))
     })
 
-    tx.guard_rule("only its skipper changes a ballot, while the round is open", is_own_and_in_time)
+    kept_ballots = tx.keeps_rule(
+      "only its skipper changes a ballot, while the round is open",
+      is_own_and_in_time,
+    )
+    proved require kept_ballots
 
     tx.guard_rule(
       "the fleet stands still during a count",
@@ -160,13 +165,14 @@ pub State is saved_state.Stored {
       boats.all_changes(before.boats, (_, was, now) => is_handicap_step(before, after, was, now)),
     )
 
-    tx.guard_rule(
+    kept_outcomes = tx.keeps_rule(
       "an outcome is saved as its round closes, and never changes",
       outcomes.all_changes(
         before.outcomes,
         (season, _, _) => closing_round(before, after, season) is not none,
       ),
     )
+    proved require kept_outcomes
 
     tx.guard_rule(
       "the fleet has at most 1,000 boats",
