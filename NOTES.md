@@ -19,3 +19,32 @@
 5. One rival's wild estimate can't drag my handicap far from what the others agree on.
 6. My corrected time is rounded once, to a whole second, and equal times share a place.
 7. Once a round is closed, its figures never change.
+
+## Other rules
+- Anyone can sign up, and then read the fleet, the rounds and race results. The committee should check
+  whose account a name is before making it a boat's skipper. Accounts can't be deleted or renamed.
+- A boat has one skipper or none, and a skipper may have several boats but one ballot. A committee
+  member who is a skipper votes like any other.
+- A ballot is refused whole (422) if it involves the skipper's own boat or an unknown boat, or compares
+  a pair twice. Casting another replaces it.
+- Ownership is checked again at closing. A comparison is then dropped if one of its boats has become
+  the skipper's or been removed, and a whole ballot if its skipper no longer has a boat.
+- Chains are followed in each wind separately, so a boat may get a new figure in one and not the other.
+- An outlier can only be outvoted. One skipper alone can move a boat as far as the yearly limit, and two
+  who disagree meet in the middle.
+- Every boat is fitted before any is limited, so one boat's limit doesn't hold back another.
+- A fitted gain is rounded to whole seconds an hour, with a half going away from zero.
+- A round is for the current year (UTC) or the next. Only one is open at a time, and its season is later
+  than any that has closed. It closes when the committee says so, and has no deadline.
+- While a round is `counting`, ballots and changes to the fleet are refused (409).
+- The committee can't edit a handicap. To correct a new boat's, remove her and register her again.
+- A race is scored with the handicaps that its season had when it was recorded, and keeps them. So a race
+  that's recorded before its season's round closes keeps the previous figures.
+- After a shared place the next is skipped (1, 1, 3). A boat that didn't finish has no time or place.
+- Rescoring covers last season's races as they now stand, even those recorded after closing. A boat that
+  wasn't in the fleet at closing keeps her recorded allowance.
+- A pair isn't listed as a disagreement if it has no chain to the reference, or all its estimates equal
+  the fit.
+- Sizes: 1,000 boats (retired ones included), 200 comparisons on a ballot, names of 100 characters, sail
+  numbers of 20 capitals, digits or hyphens, allowances from -2,700 to 10,800 (which also limits a new
+  figure), gains up to 13,500 either way, and elapsed times from a second to a year.
