@@ -16,7 +16,18 @@ pub fn gains_on(reference: Size, fleet_size: Size, ballots: [List<Estimate>]) ->
   List.filled_by(fleet_size, boat => if linked[boat] { whole_seconds(gains[boat]) } else { none })
 }
 
-pub fn all_of(ballots: [List<Estimate>]) -> List<Estimate> { ballots.flat_map(ballot => ballot) }
+pub fn all_of(ballots: [List<Estimate>]) -> List<Estimate> {
+  // The claims about chains rest on this, so it mustn't lose an estimate or make one up.
+  claim every ballot in ballots {
+    every estimate in ballot { result.has(estimate) }
+  }
+
+  claim every estimate in result {
+    any ballot in ballots { ballot.has(estimate) }
+  }
+
+  ballots.flat_map(ballot => ballot)
+}
 
 // Returns the gains of the linked boats, by boat.
 fn fit_linked(reference: Size, linked: [Bool], ballots: [List<Estimate>]) -> Map<Size, F64> {
