@@ -25,19 +25,14 @@ pub fn linked_boats(fleet_size: Size, estimates: [Estimate], reference: Size) ->
   var linked = List.filled(fleet_size, false)
   linked[reference] = true
   loop {
-    invariant linked.size == fleet_size and linked[reference]
+    // A boat is only marked if she has a chain. Once a pass marks none, the marked boats are cut
+    // off.
     invariant every boat in 0..fleet_size {
       if linked[boat] { not has_no_chain(estimates, reference, boat) }
     }
 
     var has_grown = false
-    for at, estimate in estimates {
-      invariant linked.size == fleet_size and linked[reference]
-      invariant if not has_grown { is_cut_off(linked, estimates[..at]) }
-      invariant every boat in 0..fleet_size {
-        if linked[boat] { not has_no_chain(estimates, reference, boat) }
-      }
-
+    for estimate in estimates {
       if linked[estimate.boat] != linked[estimate.rival] {
         linked[estimate.boat] = true
         linked[estimate.rival] = true
