@@ -1,3 +1,4 @@
+import random
 import ./eligibility { Entrant }
 import ./opinions { Comparison, Gain }
 
@@ -47,4 +48,88 @@ test "nothing that skippers say about their own boats changes the outcome" (
   outcome = count_with(all)
   expect outcome == count_with(fair)
   expect new_allowances(outcome)[0] == (100, 200)
+}
+
+// The rest is about a fleet of two classes, P1, P2, … and Q1, Q2, …, in which every boat starts on
+// 0 and has a skipper of the same name. P1 is the reference.
+data Said { skipper: Text, boat: Text, rival: Text, gain: Int }
+
+// Each skipper says that their classmates are level, and from P2 on, `witnesses` of them say that
+// Q1 is level with P1.
+fn fair_ballots(class_size: Size, witnesses: Size) -> List<Said> {
+  var said = List<Said>()
+  for letter in ["P", "Q"] {
+    sails = List.filled_by(class_size, i => "{letter}{i + 1}")
+    for skipper in sails {
+      others = sails.filter(sail => sail != skipper)
+      for boat in others[1..] { said.push(Said { skipper, boat, rival: others[0], gain: 0 }) }
+    }
+  }
+
+  said
+    + List.filled_by(witnesses, i => Said { skipper: "P{i + 2}", boat: "Q1", rival: "P1", gain: 0 })
+}
+
+// The last P boat's skipper says that every Q boat gains this much on P1.
+fn smear(class_size: Size, gain: Int) -> List<Said> {
+  List.filled_by(class_size, i => Said {
+    skipper: "P{class_size}",
+    boat: "Q{i + 1}",
+    rival: "P1",
+    gain,
+  })
+}
+
+// Returns the figures of the P boats, and then of the Q boats.
+fn count_classes(class_size: Size, said: [Said], wind: Wind = :light) -> List<Figure> {
+  sails = ["P", "Q"].flat_map(letter => List.filled_by(class_size, i => "{letter}{i + 1}"))
+  handicap = Handicap { light: 0, strong: 0 }
+  fleet = Fleet(sails.map(sail => Entrant { sail, skipper_id: sail, handicap }))
+  casts = said.group_by(it => it.skipper).map((skipper_id, own) => Cast {
+    skipper_id,
+    comparisons: own.map(it => Comparison {
+      boat: it.boat,
+      rival: it.rival,
+      light: if wind is :light { it.gain } else { none },
+      strong: if wind is :strong { it.gain } else { none },
+    }),
+  })
+
+  outcome = count(Poll { fleet, casts, reference: 0, max_change: 30 })
+  outcome.figures.map(boat => if wind is :light { boat.light } else { boat.strong })
+}
+
+test "two classes that everyone calls level are fitted level" {
+  expect count_classes(5, fair_ballots(5, 3)).all(figure => figure.fitted == 0)
+}
+
+test "one skipper who smears a whole class doesn't outvote two or three" {
+  said = fair_ballots(5, each(3, 2)) + smear(5, each(300, 60, -3000))
+  for figure in count_classes(5, said, each(Wind.all)) {
+    expect figure.fitted is some(-15..=15) and figure.basis == :fitted
+  }
+}
+
+test "nor does one who does it in separate pairs" {
+  pairs = [1, 2, 3, 4].map(i => Said { skipper: "P5", boat: "Q{i}", rival: "P{i}", gain: 300 })
+  said = fair_ballots(5, 3).filter(it => it.skipper != "P5") + pairs
+  for figure in count_classes(5, said) { expect figure.fitted is some(-15..=15) }
+}
+
+test "skippers who agree only roughly still outvote one who smears a class" {
+  fits = List
+    .filled_by(20, seed => {
+      var rng = random.new(seed), said = fair_ballots(8, 5) + smear(8, 300)
+      for edit it in said { it.gain += rng.below(21) - 10 }
+      count_classes(8, said)[8].fitted else panic("Q1 is linked")
+    })
+    .sorted()
+
+  expect -15 <= fits[9] and fits[10] <= 15
+}
+
+test "a skipper whom nobody contradicts is believed about a whole class, up to the limit" {
+  for figure in count_classes(5, fair_ballots(5, 0) + smear(5, 300))[5..] {
+    expect figure == Figure { previous: 0, fitted: 300, new: 30, basis: :limited }
+  }
 }
