@@ -1,3 +1,4 @@
+import random
 import ./opinions { Gain }
 
 fn ballot(gains: [(Size, Size, Int)]) -> List<Estimate> {
@@ -60,4 +61,63 @@ test "neither the order of the ballots nor the direction of a comparison matters
   forward = drawn.map(((skipper, boat, rival, gain)) => (skipper, boat, rival, Int(gain)))
   backward = forward.reversed().map(((skipper, boat, rival, gain)) => (skipper, rival, boat, -gain))
   expect gains_on(0, 6, ballots_from(forward)) == gains_on(0, 6, ballots_from(backward).reversed())
+}
+
+// Pairs the boats as a star, as a chain, two by two or at random.
+fn draw_pairs(edit rng: random.Rng, take boats: List<Size>) -> List<(Size, Size)> {
+  rng.shuffle(edit boats)
+  shape = rng.below(4)
+  var pairs = List<(Size, Size)>()
+  for i, boat in boats {
+    for j, rival in boats[..i] {
+      is_paired = match shape {
+        0 => j == 0
+        1 => j == i - 1
+        2 => j == i - 1 and j % 2 == 0
+        else => rng.below(2) == 0
+      }
+
+      if is_paired { pairs.push((max(boat, rival), min(boat, rival))) }
+    }
+  }
+
+  pairs
+}
+
+// Returns the true gains, some fair ballots, and one rival's. A fair skipper mostly rates one
+// class, and is out by up to `error`. The rival pushes whole classes, by a little or a lot.
+fn draw_round(seed: Int, error: Int) -> (List<Int>, List<List<Estimate>>, List<Estimate>) {
+  var rng = random.new(seed)
+  fleet: List<Size> = List.filled_by(4 + rng.below(17), boat => boat)
+  truth = fleet.map(_ => rng.below(600))
+  classes = 2 + rng.below(3)
+  fair = List.filled_by(2 + rng.below(12), _ => {
+    class = rng.below(classes)
+    rated = fleet.filter(boat => rng.below(12) < if boat % classes == class { 9 } else { 1 })
+    pairs = draw_pairs(edit rng, rated)
+    ballot(pairs.map(((a, b)) => (a, b, truth[a] - truth[b] + rng.below(2 * error + 1) - error)))
+  })
+
+  (push, scatter) = ([12, -25, 60, 300, -3000][rng.below(5)], [1, 1, 30, 3000][rng.below(4)])
+  story = fleet.map(boat => truth[boat] + push * (boat % classes))
+  pairs = draw_pairs(edit rng, fleet)
+  (truth, fair, ballot(pairs.map(((a, b)) => (a, b, story[a] - story[b] + rng.below(scatter)))))
+}
+
+// How far the fit is from the truth, on each pair that at least `witnesses` fair ballots compare.
+fn misses(seed: Int, error: Int, witnesses: Int) -> List<Int> {
+  (truth, fair, unfair) = draw_round(seed, error)
+  gains = gains_on(0, truth.size, fair + [unfair])
+  all_of(fair).group_by(it => (it.boat, it.rival)).filter_map(((boat, rival), estimates) => {
+    if estimates.size < witnesses { return none }
+    ((try gains[boat]) - (try gains[rival]) - (truth[boat] - truth[rival])).abs()
+  })
+}
+
+test "if all ballots but one agree, a pair that two of them compare is fitted within 15" (
+  seed: u32,
+) {
+  for round in 0..10 {
+    for miss in misses(Int(seed) + round, error: 0, witnesses: 2) { expect miss <= 15 }
+  }
 }
