@@ -1,7 +1,7 @@
 // Fits the comparisons for one wind.
 import ./chains { Estimate, has_no_chain }
 import ./consensus
-import ./rankings { Ranking, Rating }
+import ./rankings { Ranking, Rating, whole_seconds }
 
 // Returns how many seconds an hour each boat gains on the reference, or none for a boat that no
 // chain links to it. Each of `ballots` is one skipper's estimates.
@@ -47,9 +47,4 @@ fn fit_linked(reference: Size, linked: [Bool], ballots: [List<Estimate>]) -> Map
 
   gains = consensus.agreed_gains(points.size, all_rankings)
   Map.of_pairs(points.map((boat, point) => (boat, gains[point])))
-}
-
-// A half rounds away from 0. The search's last digits are dropped first, or they would decide it.
-fn whole_seconds(gain: F64) -> Int {
-  ((gain * 1000.0).round() / 1000.0).round().to_int() else panic("the fit isn't a number")
 }

@@ -39,3 +39,8 @@ fn rank(estimates: [Estimate]) -> Ranking {
   gains = springs.settle()
   Ranking { ratings: points.map((boat, point) => Rating { boat, gain: gains[point] }) }
 }
+
+// A half rounds away from 0. The search's last digits are dropped first, or they would decide it.
+pub fn whole_seconds(gain: F64) -> Int {
+  ((gain * 1000.0).round() / 1000.0).round().to_int() else panic("the fit isn't a number")
+}
