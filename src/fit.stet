@@ -1,7 +1,12 @@
 // Fits the comparisons for one wind.
 import ./chains { Estimate, has_no_chain }
 import ./consensus
-import ./rankings { Ranking, Rating, whole_seconds }
+import ./majority { Place }
+import ./rankings { rankings_of, whole_seconds }
+
+// How far the consensus may put a boat from where the majority does, in seconds an hour. Two boats
+// can go opposite ways, so this is at most half of the 15 that NOTES.md promises for a pair.
+const leeway = 7
 
 // Returns how many seconds an hour each boat gains on the reference, or none for a boat that no
 // chain links to it. Each of `ballots` is one skipper's estimates.
@@ -13,7 +18,7 @@ pub fn gains_on(reference: Size, fleet_size: Size, ballots: [List<Estimate>]) ->
 
   linked = chains.linked_boats(fleet_size, all_of(ballots), reference)
   gains = fit_linked(reference, linked, ballots)
-  List.filled_by(fleet_size, boat => if linked[boat] { whole_seconds(gains[boat]) } else { none })
+  List.filled_by(fleet_size, boat => if linked[boat] { gains[boat] } else { none })
 }
 
 pub fn all_of(ballots: [List<Estimate>]) -> List<Estimate> {
@@ -30,21 +35,79 @@ pub fn all_of(ballots: [List<Estimate>]) -> List<Estimate> {
 }
 
 // Returns the gains of the linked boats, by boat.
-fn fit_linked(reference: Size, linked: [Bool], ballots: [List<Estimate>]) -> Map<Size, F64> {
+fn fit_linked(reference: Size, linked: [Bool], ballots: [List<Estimate>]) -> Map<Size, Int> {
   var points = Map<Size, Size>()  // by boat
   points[reference] = 0
   for boat, is_linked in linked {
     if is_linked and boat != reference { points[boat] = points.size }
   }
 
-  var all_rankings = List<Ranking>()
-  for ballot in ballots {
-    for ranking in rankings.rankings_of(ballot.filter(estimate => linked[estimate.boat])) {
-      ratings = ranking.ratings.map(rating => Rating { ..rating, boat: points[rating.boat] })
-      all_rankings.push(Ranking { ratings })
-    }
+  renumbered = ballots.map(ballot => ballot.filter_map(estimate => Estimate {
+    ..estimate,
+    boat: try points.get(estimate.boat),
+    rival: try points.get(estimate.rival),
+  }))
+
+  gains = fit_all(points.size, in_standard_order(renumbered))
+  Map.of_pairs(points.map((boat, point) => (boat, gains[point])))
+}
+
+// Rounding depends on which boat or ballot comes first, and can tip a close vote. So the same
+// opinions are always fitted in the same order, and the same way round.
+fn in_standard_order(ballots: [List<Estimate>]) -> List<List<Estimate>> {
+  keys = ballots.map(ballot => {
+    ballot.map(it => min((it.boat, it.rival, it.gain), (it.rival, it.boat, -it.gain))).sorted()
+  })
+
+  keys.sorted().map(key => key.map(((boat, rival, gain)) => Estimate { boat, rival, gain }))
+}
+
+// Returns each boat's gain on boat 0. The ballots have to link her to all the others.
+fn fit_all(boats: Size, ballots: [List<Estimate>]) -> List<Int> {
+  (blocks, places) = fit_within_blocks(boats, ballots)
+
+  // Each block now moves as one boat. The estimates within it are left out, so that one which was
+  // outvoted doesn't bend what its skipper says about other boats.
+  between = ballots.flat_map(ballot => rankings_of(ballot.filter_map(estimate => {
+    (boat, rival) = (places[estimate.boat], places[estimate.rival])
+    if boat.block == rival.block { return none }
+    Estimate { boat: boat.block, rival: rival.block, gain: estimate.gain - boat.gain + rival.gain }
+  })))
+
+  gains = consensus.agreed_gains(blocks, between)
+  places.map(place => whole_seconds(gains[place.block]) + place.gain)
+}
+
+// Returns the number of blocks, and each boat's place. Boat 0 is in block 0, with a gain of 0.
+fn fit_within_blocks(boats: Size, ballots: [List<Estimate>]) -> (Size, List<Place>) {
+  ranked = ballots.map(ballot => rankings_of(ballot))
+  agreed = consensus.agreed_gains(boats, ranked.flat_map(own => own))
+  var places = majority.places(boats, ranked)
+  blocks = List.filled_by(boats, boat => boat).group_by(boat => places[boat].block).values()
+  for block, members in blocks {
+    gains = refine(
+      members.map(boat => places[boat].gain),
+      members.map(boat => whole_seconds(agreed[boat] - agreed[members[0]])),
+    )
+
+    for i, boat in members { places[boat] = Place { block, gain: gains[i] - gains[0] } }
   }
 
-  gains = consensus.agreed_gains(points.size, all_rankings)
-  Map.of_pairs(points.map((boat, point) => (boat, gains[point])))
+  (blocks.size, places)
+}
+
+// Chooses the gains of one block's boats. The consensus averages out small errors better than the
+// vote does, but a skipper who rates many boats can drag it anywhere. So it's only followed for the
+// boats that it puts near their voted places.
+fn refine(voted: [Int], agreed: [Int]) -> List<Int> {
+  claim result.size == voted.size
+  claim every a in 0..voted.size {
+    every b in 0..voted.size { -14 <= (result[a] - result[b]) - (voted[a] - voted[b]) <= 14 }
+  }
+
+  slide = majority.median(List.filled_by(voted.size, boat => agreed[boat] - voted[boat]))
+  List.filled_by(voted.size, boat => {
+    proposed = agreed[boat] - slide
+    if (proposed - voted[boat]).abs() <= leeway { proposed } else { voted[boat] }
+  })
 }

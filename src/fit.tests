@@ -63,6 +63,25 @@ test "neither the order of the ballots nor the direction of a comparison matters
   expect gains_on(0, 6, ballots_from(forward)) == gains_on(0, 6, ballots_from(backward).reversed())
 }
 
+test "nor do they decide which way a gain of half a second is rounded" {
+  said: List<(Boat, Boat, Boat, Int)> = [
+    (0, 1, 0, -182),
+    (2, 0, 2, 8305),
+    (1, 2, 1, 0),
+    (2, 2, 1, 4425),
+    (0, 2, 0, 0),
+    (2, 0, 1, 0),
+  ]
+  turned = said.reversed().map(((skipper, boat, rival, gain)) => (skipper, rival, boat, -gain))
+  expect gains_on(0, 6, ballots_from(said)) == gains_on(0, 6, ballots_from(turned).reversed())
+}
+
+test "an outvoted skipper is still believed about a boat that nobody else rates" {
+  fair = ballot([(1, 0, 0), (2, 0, 0)])
+  outvoted = ballot([(1, 0, 300), (2, 0, 300), (3, 0, 20)])
+  expect gains_on(0, 4, [fair, fair, outvoted])[3] == 20
+}
+
 // Pairs the boats as a star, as a chain, two by two or at random.
 fn draw_pairs(edit rng: random.Rng, take boats: List<Size>) -> List<(Size, Size)> {
   rng.shuffle(edit boats)

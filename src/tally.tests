@@ -133,3 +133,16 @@ test "a skipper whom nobody contradicts is believed about a whole class, up to t
     expect figure == Figure { previous: 0, fitted: 300, new: 30, basis: :limited }
   }
 }
+
+test "skippers outvote a smear even if each compares a different pair across the classes" {
+  across = [2, 3].map(i => Said { skipper: "P{i}", boat: "Q{i}", rival: "P{i + 1}", gain: 0 })
+  for figure in count_classes(5, fair_ballots(5, 0) + across + smear(5, 300)) {
+    expect figure.fitted is some(-15..=15)
+  }
+}
+
+test "two skippers who disagree about a class meet in the middle, though one names more boats" {
+  for figure in count_classes(5, fair_ballots(5, 1) + smear(5, 300))[5..] {
+    expect figure.fitted is some(135..=165)
+  }
+}
