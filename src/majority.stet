@@ -5,9 +5,9 @@
 // blocks with the most votes are joined at the median, and so on while any two have a majority.
 //
 // Suppose that all the skippers but one agree. Then the median of three or more votes is what they
-// say, and so is that of two equal votes. Those joins come before any other, and a join moves
-// nothing within a block. So each pair that two of them ranked ends up in one block, exactly as
-// they said.
+// say, and so is that of two equal votes. Those votes are taken before any other, and the boats
+// that they join only move together after that. So each pair that two of those skippers ranked ends
+// up in one block, exactly as they said.
 import ./rankings { Ranking, whole_seconds }
 
 // If there are only two votes, they make a majority when they're this close, in seconds an hour.
@@ -29,9 +29,10 @@ fn is_stronger(a: Link, b: Link) -> Bool {
 }
 
 type Blocks {
-  opinions: List<Opinion>,    // in order of skipper
-  places: List<Place>,        // by boat
-  mentions: List<Set<Size>>,  // the opinions that rate each block, or none once it's been joined
+  opinions: List<Opinion>,  // in order of skipper
+  places: List<Place>,      // by boat
+  // The opinions that rate each block. It's empty once the block has been joined to another.
+  mentions: List<Set<Size>>,
 }
 
 fn Blocks.new(boats: Size, ballots: [List<Ranking>]) -> Blocks {
@@ -47,19 +48,39 @@ fn Blocks.new(boats: Size, ballots: [List<Ranking>]) -> Blocks {
   Blocks { opinions, places: List.filled_by(boats, block => Place { block, gain: 0 }), mentions }
 }
 
-// Where an opinion puts a block as a whole.
-fn Blocks.level(self, opinion: Opinion, block: Size) -> Int {
-  median(opinion.gains.filter_map(((boat, gain)) => {
-    if @places[boat].block == block { gain - @places[boat].gain } else { none }
-  }))
+// How far above their places an opinion rates the boats in `group`, or none if it rates none of
+// them.
+fn Blocks.level(self, opinion: Opinion, group: fn(Size) -> Bool) -> Int? {
+  levels = opinion.gains.filter_map(((boat, gain)) => {
+    if group(boat) { gain - @places[boat].gain } else { none }
+  })
+
+  if levels.is_empty() { none } else { median(levels) }
 }
 
-// What `block` gains on `rival`, according to each skipper who has ranked them together.
+// How far `group` should move against `rivals`, according to each skipper who has ranked them
+// together in one of these opinions.
+fn Blocks.poll(
+  self,
+  opinions: Set<Size>,
+  group: fn(Size) -> Bool,
+  rivals: fn(Size) -> Bool,
+) -> List<Int> {
+  var moves = Map<Size, List<Int>>()  // by skipper
+  for at in opinions {
+    opinion = @opinions[at]
+    if @level(opinion, group) is some(level) and @level(opinion, rivals) is some(rival_level) {
+      moves.get_or_insert(opinion.skipper, []).push(level - rival_level)
+    }
+  }
+
+  moves.map((_, own) => median(own))
+}
+
+// The votes on what `block` gains on `rival`.
 fn Blocks.votes(self, block: Size, rival: Size) -> List<Int> {
-  shared = @mentions[block].intersection(@mentions[rival]).into_list()
-  shared.group_by(at => @opinions[at].skipper).map((_, own) => {
-    median(own.map(at => @level(@opinions[at], block) - @level(@opinions[at], rival)))
-  })
+  shared = @mentions[block].intersection(@mentions[rival])
+  @poll(shared, boat => @places[boat].block == block, boat => @places[boat].block == rival)
 }
 
 // How many votes there are on `block` and each other. It's far quicker than working them out.
@@ -78,11 +99,11 @@ fn Blocks.turnouts(self, block: Size) -> List<Int> {
 }
 
 // Adds the links between `block` and those made before it.
-fn Blocks.add_links(self, block: Size, edit links: Heap<Link>) {
+fn Blocks.add_links(self, block: Size, max_gap: Int, edit links: Heap<Link>) {
   for rival, votes in @turnouts(block)[..block] {
     if votes < 2 { continue }
     gap = if votes == 2 and @votes(block, rival) is [a, b] { (a - b).abs() } else { 0 }
-    if gap <= widest_agreement { links.push(Link { block, rival, votes, gap }, is_stronger) }
+    if gap <= max_gap { links.push(Link { block, rival, votes, gap }, is_stronger) }
   }
 }
 
@@ -99,14 +120,41 @@ fn Blocks.join(edit self, block: Size, rival: Size) -> Size {
   joined
 }
 
+fn Blocks.join_all(edit self, max_gap: Int) {
+  var links = Heap<Link>()
+  for block in 0..@mentions.size { @add_links(block, max_gap, edit links) }
+  while links.pop(is_stronger) is some(link) {
+    if @mentions[link.block].is_empty() or @mentions[link.rival].is_empty() { continue }
+    joined = @join(link.block, link.rival)
+    @add_links(joined, max_gap, edit links)
+  }
+}
+
+// Votes again on where a boat stands in her block. She may have joined it when it was small, on the
+// word of only a few of the skippers who rate her.
+fn Blocks.recount(edit self, boat: Size, opinions: Set<Size>) {
+  block = @places[boat].block
+  votes = @poll(
+    opinions,
+    other => other == boat,
+    other => other != boat and @places[other].block == block,
+  )
+  if votes.size >= 3 { @places[boat].gain += median(votes) }
+}
+
 // Returns each boat's place. Each of `ballots` is one skipper's rankings.
 pub fn places(boats: Size, ballots: [List<Ranking>]) -> List<Place> {
-  var blocks = Blocks(boats, ballots), links = Heap<Link>()
-  for block in 0..boats { blocks.add_links(block, edit links) }
-  while links.pop(is_stronger) is some(link) {
-    if blocks.mentions[link.block].is_empty() or blocks.mentions[link.rival].is_empty() { continue }
-    joined = blocks.join(link.block, link.rival)
-    blocks.add_links(joined, edit links)
+  var blocks = Blocks(boats, ballots)
+  boat_mentions = copy blocks.mentions
+  blocks.join_all(max_gap: 0)
+  for boat, opinions in boat_mentions { blocks.recount(boat, opinions) }
+
+  // One skipper can sway a join on two unequal votes. So those come last, and after them only the
+  // boats that were still alone are recounted.
+  groups = List.filled_by(boats, boat => boat).group_by(boat => blocks.places[boat].block)
+  blocks.join_all(max_gap: widest_agreement)
+  for _, members in groups {
+    if members is [boat] { blocks.recount(boat, boat_mentions[boat]) }
   }
 
   blocks.places

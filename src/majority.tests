@@ -32,5 +32,22 @@ test "a skipper has one vote between two blocks, whichever of their boats are co
 test "more votes go before fewer, and equal votes before close ones" {
   (first, second, across): (Said, Said, Said) = ([(1, 0, 0)], [(2, 1, 0)], [(2, 0, 300)])
   expect voted(3, [across, across, first, first, first, second, second, second])[2] == 0
-  expect voted(3, [across, across, first, [(1, 0, 1)], second, second])[2] == 300
+
+  (equal, unfair): (Said, Said) = ([(2, 0, 0), (3, 1, 0)], [(1, 0, 30), (3, 2, -30)])
+  expect voted(4, [equal, equal, first, [(3, 2, 0)], unfair]).all(gain => gain == 0)
+}
+
+test "a majority on one pair doesn't stand against more skippers who compare the boat with others" {
+  class: Said = [(1, 0, 0), (2, 0, 0), (3, 0, 0)]
+  wild: Said = [(4, 0, 300)]
+  fair: List<Said> = List.filled_by(4, rival => [(4, rival, 0)])
+  expect voted(5, fair + [class, class, wild, wild])[4] == 0
+}
+
+test "nor does it when no two votes are equal" {
+  classes: List<Said> = [0, 2].map(step => List.filled_by(4, i => (i + 1, 0, step * (i + 1))))
+  wild: List<Said> = [[(5, 0, 300)], [(5, 0, 301)]]
+  fair: List<Said> = List.filled_by(4, i => [(5, i + 1, 0)])
+  gains = voted(6, classes + wild + fair).map(gain => gain else panic("they're all joined"))
+  expect 0 <= gains[1] <= gains[5] <= gains[4] <= 15
 }
