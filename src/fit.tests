@@ -140,3 +140,26 @@ test "if all ballots but one agree, a pair that two of them compare is fitted wi
     for miss in misses(Int(seed) + round, error: 0, witnesses: 2) { expect miss <= 15 }
   }
 }
+
+// No bound holds for every round of rough estimates, so these rounds are fixed.
+test "ballots that are each out by up to 5 still prevail over a rival's" {
+  for seed in 0..500 {
+    for miss in misses(seed, error: 5, witnesses: 2) { expect miss <= 15 + 5 }
+  }
+}
+
+test "a round with a rival is fitted the same when it's shuffled and turned round" (seed: u32) {
+  (truth, fair, unfair) = draw_round(seed, error: 20)
+  var rng = random.new(seed), shuffled = fair + [unfair]
+  rng.shuffle(edit shuffled)
+  for edit estimates in shuffled {
+    rng.shuffle(edit estimates)
+    for edit it in estimates {
+      if rng.below(2) == 0 {
+        it = Estimate { boat: it.rival, rival: it.boat, gain: -it.gain }
+      }
+    }
+  }
+
+  expect gains_on(0, truth.size, shuffled) == gains_on(0, truth.size, fair + [unfair])
+}
