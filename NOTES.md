@@ -1,24 +1,19 @@
 # Notes
 
 ## Open questions about the spec
-- **Is "one set of handicaps" one figure for each boat, or one for each wind?** Here each boat has a
-  light-wind and a strong-wind figure. They're fitted separately, and a race uses the one for its wind.
-- **Do the new handicaps need the committee's approval?** Here they don't. They take effect at
-  closing, and a closed round can't be reopened, so nobody can try again for a result that they prefer.
-- **How large may a yearly change be?** The committee sets that for each round. The default is 30
-  seconds an hour.
-- **Do opinions stay sealed after closing?** Here their authors do. The committee sees the lowest and
-  highest estimate for a disputed pair, without names. In a very small fleet it may guess who gave
-  one: with three boats, only one skipper may compare any two.
+None.
 
 ## Rules that must always hold
 1. What I say about my own boat is never used, even if she became mine after I said it.
 2. Nobody else can read or change my ballot, and nothing from it is shown before closing.
 3. If no chain of comparisons links my boat to the reference boat, she keeps her old handicap.
 4. My handicap changes only at a closing, once a season, and by no more than that round's limit.
-5. One rival's wild estimate can't drag my handicap far from what the others agree on.
+5. One rival can't outvote several who agree, however long that rival's ballot is. In each wind, if
+   all ballots but one agree exactly, and at least two of those compare a pair of boats, the pair's
+   fitted gain is within 15 seconds an hour of what they say.
 6. My corrected time is rounded once, to a whole second, and equal times share a place.
 7. Once a round is closed, its figures never change.
+8. The order of the ballots, and which way round a comparison is put, make no difference.
 
 ## Other rules
 - Anyone can sign up, and then read the fleet, the rounds and race results. The committee should check
@@ -30,12 +25,13 @@
 - Ownership is checked again at closing. A comparison is then dropped if one of its boats has become
   the skipper's or been removed, and a whole ballot if its skipper no longer has a boat.
 - Chains are followed in each wind separately, so a boat may get a new figure in one and not the other.
-- An outlier can only be outvoted. One skipper alone can move a boat as far as the yearly limit, and two
-  who disagree meet in the middle.
 - Every boat is fitted before any is limited, so one boat's limit doesn't hold back another.
 - A fitted gain is rounded to whole seconds an hour, with a half going away from zero.
 - A round is for the current year (UTC) or the next. Only one is open at a time, and its season is later
   than any that has closed. It closes when the committee says so, and has no deadline.
+- New handicaps take effect at closing. They need no approval, and a closed round can't be reopened.
+- Authors stay unnamed after closing. But in a very small fleet the committee may guess who gave a
+  disputed pair's lowest or highest estimate: with three boats, only one skipper may compare any two.
 - While a round is `counting`, ballots and changes to the fleet are refused (409).
 - The committee can't edit a handicap. To correct a new boat's, remove her and register her again.
 - A race is scored with the handicaps that its season had when it was recorded, and keeps them. So a race
