@@ -8,9 +8,10 @@ pub data Entrant { sail: Text, skipper_id: Text?, handicap: Handicap }
 
 pub type Fleet { pub readonly boats: List<Entrant>, positions: Map<Text, Size> }
   claim every sail, at in @positions { at < @boats.size and @boats[at].sail == sail }
-  claim every boat in @boats { @positions.has(boat.sail) }
+  claim every at, boat in @boats { @positions.get(boat.sail) == at }
 
 pub fn Fleet.new(boats: [Entrant]) -> Fleet {
+  proved require boats.all_distinct(boat => boat.sail)
   claim result.boats == boats
 
   var positions = Map<Text, Size>()
@@ -45,6 +46,30 @@ fn Fleet.usable_estimates(self, cast: Cast, wind: Wind) -> List<Estimate> {
   })
 }
 
+spec fn Fleet.is_rival(self, skipper_id: Text, sail: Text) -> Bool {
+  any boat in @boats { boat.sail == sail and boat.skipper_id != skipper_id }
+}
+
+// A skipper who still has a boat said this about two rivals in the fleet, and for this wind.
+spec fn Fleet.is_usable(self, skipper_id: Text, said: Comparison, wind: Wind) -> Bool {
+  (any boat in @boats { boat.skipper_id == skipper_id })
+    and @is_rival(skipper_id, said.boat)
+    and @is_rival(skipper_id, said.rival)
+    and (if wind is :light { said.light } else { said.strong }) is not none
+}
+
+spec fn Fleet.restates(self, estimate: Estimate, said: Comparison, wind: Wind) -> Bool {
+  @boats.get(estimate.boat)?.sail == said.boat
+    and @boats.get(estimate.rival)?.sail == said.rival
+    and (if wind is :light { said.light } else { said.strong }) == estimate.gain
+}
+
+// The estimates are just the ballot's usable comparisons, each once.
+spec fn Fleet.is_all_usable(self, estimates: [Estimate], cast: Cast, wind: Wind) -> Bool {
+  usable = cast.comparisons.filter(said => @is_usable(cast.skipper_id, said, wind))
+  estimates.size == usable.size and every i, said in usable { @restates(estimates[i], said, wind) }
+}
+
 // Returns the estimates that count from each ballot.
 pub fn Fleet.usable_ballots(self, casts: [Cast], wind: Wind) -> List<List<Estimate>> {
   claim result.size == casts.size
@@ -62,13 +87,12 @@ pub fn Fleet.usable_ballots(self, casts: [Cast], wind: Wind) -> List<List<Estima
   // Each is something that this skipper said about those two boats, in this wind.
   claim every i in 0..casts.size {
     every estimate in result[i] {
-      any said in casts[i].comparisons {
-        @boats.get(estimate.boat)?.sail == said.boat
-          and @boats.get(estimate.rival)?.sail == said.rival
-          and (if wind is :light { said.light } else { said.strong }) == estimate.gain
-      }
+      any said in casts[i].comparisons { @restates(estimate, said, wind) }
     }
   }
+
+  // Nothing else is dropped, and nothing is counted twice.
+  claim every i in 0..casts.size { @is_all_usable(result[i], casts[i], wind) }
 
   casts.map(cast => @usable_estimates(cast, wind))
 }
