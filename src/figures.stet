@@ -9,19 +9,23 @@ pub type Basis = fitted | limited | no_chain
 pub data Figure { previous: Allowance, fitted: Int?, new: Allowance, basis: Basis }
 pub Figure is Json { writes_null = true }
 
+// The new allowance is within the limit, and no other that's within it is nearer to the fit. With
+// no fit, it's the previous one.
+pub spec fn Figure.follows_fit(self, max_change: Int) -> Bool {
+  target = @fitted else return @new == @previous and @basis is :no_chain
+  distance(@new, @previous) <= max_change
+    and (if @new == target { @basis is :fitted } else { @basis is :limited })
+    and every other: Allowance {
+      if distance(other, @previous) <= max_change {
+        distance(@new, target) <= distance(other, target)
+      }
+    }
+}
+
 pub fn revise(previous: Allowance, fitted: Int?, max_change: MaxChange) -> Figure {
   claim result.previous == previous and result.fitted == fitted
   claim previous - max_change <= result.new <= previous + max_change
-  claim if fitted is none { result.new == previous }
-
-  // No allowance within the limit is nearer to the fit.
-  claim if fitted is some(target) {
-    every other: Allowance {
-      if (other - previous).abs() <= max_change {
-        distance(result.new, target) <= distance(other, target)
-      }
-    }
-  }
+  claim result.follows_fit(max_change)
 
   target = fitted else return Figure { previous, fitted, new: previous, basis: :no_chain }
   low = max(previous - max_change, lowest_allowance)

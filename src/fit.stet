@@ -11,14 +11,15 @@ const leeway = 7
 // Returns how many seconds an hour each boat gains on the reference, or none for a boat that no
 // chain links to it. Each of `ballots` is one skipper's estimates.
 pub fn gains_on(reference: Size, fleet_size: Size, ballots: [List<Estimate>]) -> List<Int?> {
-  claim result.size == fleet_size
+  claim result.size == fleet_size and result[reference] == 0
   claim every boat in 0..fleet_size {
     (result[boat] is none) == has_no_chain(all_of(ballots), reference, boat)
   }
 
-  linked = chains.linked_boats(fleet_size, all_of(ballots), reference)
-  gains = fit_linked(reference, linked, ballots)
-  List.filled_by(fleet_size, boat => if linked[boat] { gains[boat] } else { none })
+  lineup = line_up(reference, chains.linked_boats(fleet_size, all_of(ballots), reference))
+  points = List.filled_by(fleet_size, boat => lineup.find(boat))
+  gains = fit_all(lineup.size, in_standard_order(ballots.map(ballot => renumber(ballot, points))))
+  points.map(point => gains[try point] - gains[0])
 }
 
 pub fn all_of(ballots: [List<Estimate>]) -> List<Estimate> {
@@ -34,22 +35,19 @@ pub fn all_of(ballots: [List<Estimate>]) -> List<Estimate> {
   ballots.flat_map(ballot => ballot)
 }
 
-// Returns the gains of the linked boats, by boat.
-fn fit_linked(reference: Size, linked: [Bool], ballots: [List<Estimate>]) -> Map<Size, Int> {
-  var points = Map<Size, Size>()  // by boat
-  points[reference] = 0
-  for boat, is_linked in linked {
-    if is_linked and boat != reference { points[boat] = points.size }
-  }
+// Returns the linked boats, from the reference on. The fit knows each by her position here, which
+// is her *point*.
+fn line_up(reference: Size, linked: [Bool]) -> List<Size> {
+  boats: List<Size> = List.filled_by(linked.size, boat => boat)
+  [reference] + boats.filter(boat => linked[boat] and boat != reference)
+}
 
-  renumbered = ballots.map(ballot => ballot.filter_map(estimate => Estimate {
+fn renumber(ballot: [Estimate], points: [Int?]) -> List<Estimate> {
+  ballot.filter_map(estimate => Estimate {
     ..estimate,
-    boat: try points.get(estimate.boat),
-    rival: try points.get(estimate.rival),
-  }))
-
-  gains = fit_all(points.size, in_standard_order(renumbered))
-  Map.of_pairs(points.map((boat, point) => (boat, gains[point])))
+    boat: try points[estimate.boat],
+    rival: try points[estimate.rival],
+  })
 }
 
 // Rounding depends on which boat or ballot comes first, and can tip a close vote. So the same

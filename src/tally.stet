@@ -19,13 +19,18 @@ pub data Outcome { figures: List<BoatFigures>, disagreements: List<Disagreement>
 pub data Poll { fleet: Fleet, casts: List<Cast>, reference: Size, max_change: MaxChange }
 
 // A boat moves by no more than the limit. She's fitted just if a chain of the comparisons that
-// count links her to the reference, and otherwise she doesn't move at all.
+// count links her to the reference, and otherwise she doesn't move at all. If she's fitted, she
+// goes as near to the fit as the limit allows. The reference is fitted where she is, and stays
+// there.
 spec fn is_fair(poll: Poll, wind: Wind, boat: Int, previous: Int, figure: Figure) -> Bool {
   estimates = all_of(poll.fleet.usable_ballots(poll.casts, wind))
   is_unlinked = has_no_chain(estimates, poll.reference, boat)
   previous - poll.max_change <= figure.new <= previous + poll.max_change
     and (figure.fitted is none) == is_unlinked
     and (if is_unlinked { figure.new == previous })
+    and figure.previous == previous
+    and figure.follows_fit(poll.max_change)
+    and (if boat == poll.reference { figure.fitted == previous and figure.new == previous })
 }
 
 fn figures_for(poll: Poll, wind: Wind) -> List<Figure> {
