@@ -4,7 +4,7 @@ import server/private_rows { Private }
 import ./eligibility { Cast, Entrant, Fleet }
 import ./handicap { Season }
 import ./opinions { Ballot }
-import ./state { State }
+import ./state { Round, State }
 import ./tally { Outcome, Poll }
 
 pub fn own_ballot(state: State, season: Season, caller: SignedIn<Text>) -> Ballot? {
@@ -13,6 +13,16 @@ pub fn own_ballot(state: State, season: Season, caller: SignedIn<Text>) -> Ballo
   sealed = try state.ballots.get((season, caller.id))
   sealed.read(private_rows.read_as(caller.id))
 }
+
+// An outcome, and the round that it was counted for. Only `count_ballots` makes one.
+pub type Count {
+  pub readonly season: Season,
+  pub readonly round: Round,
+  pub readonly outcome: Outcome,
+}
+  claim every figures in @outcome.figures {
+    figures.light.follows_fit(@round.max_change) and figures.strong.follows_fit(@round.max_change)
+  }
 
 // The fleet is every stored boat, with the skipper and the handicap that she has now.
 spec fn is_stored_fleet(fleet: Fleet, state: State) -> Bool {
@@ -44,9 +54,10 @@ spec fn are_stored_ballots(casts: [Cast], state: State, season: Season) -> Bool 
 
 // Unseals a round's ballots, once voting has ended. Only their outcome leaves this function, and it
 // names no skipper.
-pub fn count_ballots(state: State, season: Season) -> Outcome {
+pub fn count_ballots(state: State, season: Season) -> Count {
   claim state.rounds.row(season)?.status == :counting
-  claim any tally.count(_) returned outcome { outcome == result }
+  claim any tally.count(_) returned outcome { outcome == result.outcome }
+  claim result.season == season and state.rounds.row(season) == result.round
   claim before tally.count(poll) { is_stored_fleet(poll.fleet, state) }
   claim before tally.count(poll) { are_stored_ballots(poll.casts, state, season) }
   claim before tally.count(poll) {
@@ -66,7 +77,8 @@ pub fn count_ballots(state: State, season: Season) -> Outcome {
   }))
 
   reference = fleet.position(round.reference) else panic("a reference boat can't be removed")
-  tally.count(Poll { fleet, casts, reference, max_change: round.max_change })
+  outcome = tally.count(Poll { fleet, casts, reference, max_change: round.max_change })
+  Count { season, round, outcome }
 }
 
 fn unseal(state: State, season: Season) -> List<Cast> {

@@ -5,12 +5,13 @@
 // the server stops in between, the round stays `counting`, and the same request finishes it.
 import error
 import server/http { Request, Response, Staff }
+import server/store
 import server/verbs { Verbs }
-import ./access
+import ./access { Count }
 import ./handicap { Season }
 import ./rounds
-import ./state { database, Revision, Round, State }
-import ./tally { Outcome }
+import ./tally { BoatFigures }
+import ./state { Boat, database, Revision, Round, State }
 
 pub fn add_routes(edit router: http.Router<Text>) {
   router.with(http.Options { time_limit: 10m, cpu: 60s }, group => {
@@ -20,12 +21,12 @@ pub fn add_routes(edit router: http.Router<Text>) {
 
 fn close(caller: Staff<Text>, request: Request, season: Season) -> Response {
   database.change(caller, (state, _) => start_count(edit state, season))
-  outcome = database.read(request, state => {
-    state.outcomes.get(season) else access.count_ballots(state, season)
+  count = database.read(request, state => {
+    if state.outcomes.has(season) { none } else { some(access.count_ballots(state, season)) }
   })
 
   database.write(request, caller, (state, _) => {
-    round = finish_count(edit state, season, outcome)
+    round = finish_count(edit state, season, count)
     http.json_of(200, rounds.reply_for(state, season, round))
   })
 }
@@ -38,19 +39,31 @@ fn start_count(edit state: State, season: Season) {
 }
 
 // Does nothing if another request has already closed the round.
-fn finish_count(edit state: State, season: Season, outcome: Outcome) -> Round {
+fn finish_count(edit state: State, season: Season, counted: Count?) -> Round {
   var round = state.rounds.get(season) else panic("a round can't be canceled during its count")
   if round.status is :open { panic("a round can't reopen during its count") }
   if round.status is :closed { return round }
 
-  for figures in outcome.figures {
-    revision = Revision { season, handicap: figures.new_handicap() }
-    is_found = state.boats.update(figures.sail, boat => boat.revisions.push(revision))
-    if not is_found { panic("the fleet can't change during a count") }
-  }
-
+  count = counted else panic("only a closed round has an outcome")
+  if count.season != season or count.round != round { panic("a count is for one round's terms") }
+  revise_fleet(edit state.boats, season, count.outcome.figures)
   round.status = :closed
   state.rounds.put(season, round)
-  state.outcomes.insert(season, outcome)
+  state.outcomes.insert(season, count.outcome)
   round
+}
+
+fn revise_fleet(edit boats: store.Table<Text, Boat>, season: Season, revised: [BoatFigures]) {
+  sails = boats.keys_in(:all)
+  if sails.size != revised.size { panic("the fleet can't change during a count") }
+
+  for at, sail in sails {
+    var boat = boats.get(sail) else panic("she was just listed")
+    if revised[at].sail != sail or revised[at].previous_handicap() != boat.latest_handicap() {
+      panic("the fleet can't change during a count")
+    }
+
+    boat.revisions.push(Revision { season, handicap: revised[at].new_handicap() })
+    boats.put(sail, boat)
+  }
 }

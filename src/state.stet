@@ -160,10 +160,11 @@ pub State is saved_state.Stored {
       boats.all_changes(before.boats, (_, _, _) => not after.is_counting()),
     )
 
-    tx.guard_rule(
+    kept_limit = tx.keeps_rule(
       "a handicap changes only at a closing, and within its limit",
       boats.all_changes(before.boats, (_, was, now) => is_handicap_step(before, after, was, now)),
     )
+    proved require kept_limit
 
     kept_outcomes = tx.keeps_rule(
       "an outcome is saved as its round closes, and never changes",

@@ -9,6 +9,10 @@ import ./handicap { Handicap, MaxChange, Wind }
 
 pub data BoatFigures is Json { sail: Text, light: Figure, strong: Figure }
 
+pub fn BoatFigures.previous_handicap(self) -> Handicap {
+  Handicap { light: @light.previous, strong: @strong.previous }
+}
+
 pub fn BoatFigures.new_handicap(self) -> Handicap {
   Handicap { light: @light.new, strong: @strong.new }
 }
