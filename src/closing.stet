@@ -11,7 +11,7 @@ import ./access { Count }
 import ./handicap { Season }
 import ./rounds
 import ./tally { BoatFigures }
-import ./state { Boat, database, Revision, Round, State }
+import ./state { Boat, database, is_revised_to, Revision, Round, State }
 
 pub fn add_routes(edit router: http.Router<Text>) {
   router.with(http.Options { time_limit: 10m, cpu: 60s }, group => {
@@ -54,10 +54,24 @@ fn finish_count(edit state: State, season: Season, counted: Count?) -> Round {
 }
 
 fn revise_fleet(edit boats: store.Table<Text, Boat>, season: Season, revised: [BoatFigures]) {
+  claim revised.size == (old boats).keys_in(:all).size
+  claim every at, sail in (old boats).keys_in(:all) {
+    is_revised_to(revised[at], sail, season, (old boats).row(sail), boats.row(sail))
+  }
+
+  claim every sail: Text { boats.has(sail) == (old boats).has(sail) }
+
   sails = boats.keys_in(:all)
   if sails.size != revised.size { panic("the fleet can't change during a count") }
 
   for at, sail in sails {
+    invariant every i in 0..at {
+      is_revised_to(revised[i], sails[i], season, (old boats).row(sails[i]), boats.row(sails[i]))
+    }
+
+    invariant every i in at..sails.size { boats.row(sails[i]) == (old boats).row(sails[i]) }
+    invariant every other: Text { boats.has(other) == (old boats).has(other) }
+
     var boat = boats.get(sail) else panic("she was just listed")
     if revised[at].sail != sail or revised[at].previous_handicap() != boat.latest_handicap() {
       panic("the fleet can't change during a count")

@@ -5,7 +5,7 @@ import server/store
 import ./handicap { Handicap, MaxChange, Sail, Season, Wind }
 import ./opinions { Ballot }
 import ./scoring { Run }
-import ./tally { Outcome }
+import ./tally { BoatFigures, Outcome }
 
 pub const committee_role = 1
 pub const max_boats = 1000
@@ -92,6 +92,26 @@ fn is_handicap_step(before: State, after: State, was: Boat?, now: Boat?) -> Bool
   })
 }
 
+// The outcome lists each boat once, with the handicap that she had, and her history has gained just
+// its new figures for her.
+fn is_in_effect(before: State, after: State, season: Int, outcome: Outcome) -> Bool {
+  sails = before.boats.keys_in(:all)
+  outcome.figures.size == sails.size and every at, sail in sails {
+    is_revised_to(outcome.figures[at], sail, season, before.boats.get(sail), after.boats.get(sail))
+  }
+}
+
+pub fn is_revised_to(figures: BoatFigures, sail: Str, season: Int, was: Boat?, now: Boat?) -> Bool {
+  (some(old_boat), some(new_boat)) = (was, now) else return false
+  added = new_boat.revisions.last() else return false
+  figures.sail == sail
+    and new_boat.revisions == old_boat.revisions + [added]
+    and added.season == season
+    and added.handicap == Handicap { light: figures.light.new, strong: figures.strong.new }
+    and old_boat.latest_handicap()
+      == Handicap { light: figures.light.previous, strong: figures.strong.previous }
+}
+
 // A round's terms can change only while it's open, and it never goes back.
 fn is_round_step(before: Round?, after: Round?) -> Bool {
   match (before?.status, after?.status) {
@@ -165,6 +185,16 @@ pub State is saved_state.Stored {
       boats.all_changes(before.boats, (_, was, now) => is_handicap_step(before, after, was, now)),
     )
     proved require kept_limit
+
+    is_applied = rounds.all_changes(before.rounds, (season, _, _) => {
+      closing_round(before, after, season) is none
+        or (outcomes.get(season) is some(outcome)
+          and is_in_effect(before, after, season, outcome)
+          and boats.all_changes(before.boats, (_, was, _) => was is not none))
+    })
+
+    kept_figures = tx.keeps_rule("a closing gives every boat the figures in its report", is_applied)
+    proved require kept_figures
 
     kept_outcomes = tx.keeps_rule(
       "an outcome is saved as its round closes, and never changes",

@@ -1,5 +1,6 @@
 // These tests break each rule in `State.rules` on purpose. The routes never do, so nothing else
 // would notice if a rule were weakened or removed.
+import ./figures
 
 // Returns whether the rules let a member make this edit. "chair" is on the committee.
 fn allows(before: State, user_id: Str, make_edit: fn(edit State)) -> Bool {
@@ -51,10 +52,20 @@ test "only the committee runs a round" {
 test "a round is opened, counted and closed, in that order" {
   (from, to) = (each(Status.all), each(Status.all))
   before = with_round(from)
-  expect allows(before, "chair", state => set_round(edit state, 2027, to))
-    == (0 <= Int(to) - Int(from) <= 1)
-  expect allows(before, "chair", state => set_round(edit state, 2027, to, max_change: 99))
-    == (from is :open and to is :open)
+  for max_change in [30, 99] {
+    is_allowed = allows(before, "chair", state => {
+      if from is :counting and to is :closed { close_with(edit state, 0) }
+      set_round(edit state, 2027, to, max_change)
+    })
+
+    expect is_allowed
+      == if max_change == 30 {
+        0 <= Int(to) - Int(from) <= 1
+      } else {
+        from is :open and to is :open
+      }
+  }
+
   expect allows(before, "chair", state => state.rounds.remove(2027)) == (from is :open)
 }
 
@@ -89,18 +100,33 @@ test "the fleet stands still during a count" {
     == (status is not :counting)
 }
 
+fn revise(edit state: State, strong: Int) {
+  revision = Revision { season: 2027, handicap: Handicap { light: 0, strong } }
+  _ = state.boats.update("A", boat => boat.revisions.push(revision))
+}
+
+fn report(edit state: State, sails: [Str], strong: Int, previous: Int = 0) {
+  listed = sails.map(sail => BoatFigures {
+    sail,
+    light: figures.revise(0, none, 0),
+    strong: figures.revise(previous, strong, 99),
+  })
+
+  state.outcomes.put(2027, Outcome { figures: listed, disagreements: [] })
+}
+
 // Closes the round, and gives boat A this allowance in strong wind.
 fn close_with(edit state: State, strong: Int) {
   set_round(edit state, 2027, :closed)
-  revision = Revision { season: 2027, handicap: Handicap { light: 0, strong } }
-  _ = state.boats.update("A", boat => boat.revisions.push(revision))
+  revise(edit state, strong)
+  report(edit state, ["A"], strong)
 }
 
 test "a handicap changes only at a closing, and within its limit" {
   strong = each(-31, -30, 30, 31)
   expect allows(with_round(:counting), "chair", state => close_with(edit state, strong))
     == (strong.abs() == 30)
-  expect not allows(with_round(:closed), "chair", state => close_with(edit state, 1))
+  expect not allows(with_round(:closed), "chair", state => revise(edit state, 1))
   expect not allows(with_round(:open), "chair", state => {
     _ = state.boats.update("A", boat => boat.first_handicap.light = 1)
   })
@@ -113,12 +139,33 @@ test "a boat's history can't be erased" {
   expect not allows(before, "chair", state => add_boat(edit state, "A"))
 }
 
-test "an outcome is saved as its round closes, and never changes" {
-  status = each(Status.counting, Status.closed)
-  is_allowed = allows(with_round(status), "chair", state => {
-    set_round(edit state, 2027, :closed)
-    state.outcomes.put(2027, Outcome { figures: [], disagreements: [] })
+// Whether the rules allow a closing that moves boat A to 10, and then makes this edit too.
+fn allows_closing(make_edit: fn(edit State)) -> Bool {
+  allows(with_round(:counting), "chair", state => {
+    close_with(edit state, 10)
+    make_edit(edit state)
   })
+}
 
-  expect is_allowed == (status is :counting)
+test "a closing gives every boat the figures in its report" {
+  expect allows_closing(state => report(edit state, ["A"], 10))
+  expect not allows_closing(state => report(edit state, ["A"], 11))
+  expect not allows_closing(state => report(edit state, ["A"], 10, previous: 1))
+  expect not allows_closing(state => report(edit state, ["B"], 10))
+  expect not allows_closing(state => report(edit state, ["A", "A"], 10))
+  expect not allows_closing(state => report(edit state, [], 10))
+  expect not allows_closing(state => state.outcomes.remove(2027))
+  expect not allows_closing(state => revise(edit state, 10))
+  expect not allows_closing(state => add_boat(edit state, "A"))
+  expect not allows_closing(state => add_boat(edit state, "B"))
+}
+
+test "an outcome is saved as its round closes, and never changes" {
+  var before = with_round(:counting)
+  expect not allows(before, "chair", state => report(edit state, ["A"], 10))
+  expect allows(before, "chair", state => close_with(edit state, 10))
+
+  close_with(edit before, 10)
+  expect not allows(before, "chair", state => report(edit state, ["A"], 11))
+  expect not allows(before, "chair", state => state.outcomes.remove(2027))
 }
