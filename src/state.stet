@@ -62,8 +62,26 @@ pub fn State.is_skipper(self, member_id: Str) -> Bool {
 
 // Every round before this one is closed.
 pub fn State.latest_round(self) -> (Int, Round)? {
-  @rounds.all().reversed().limit(1).to_list().first()
+  claim if result is some((season, round)) { @rounds.row(season) == round }
+  claim every season: Int {
+    if @rounds.has(season) { result is some((latest, _)) and season <= latest }
+  }
+
+  @rounds.all().to_list().last()
 }
+
+// Only the latest round can be open or counting, which `is_counting` relies on.
+spec fn State.has_rounds_in_line(self) -> Bool {
+  every season: Int {
+    every later: Int {
+      if season < later and @rounds.row(season) is some(round) and @rounds.row(later) is not none {
+        round.status is :closed
+      }
+    }
+  }
+}
+
+pub proof fn new_state_has_rounds_in_line() { claim State {}.has_rounds_in_line() }
 
 pub fn State.is_counting(self) -> Bool { @latest_round()?.1.status == :counting }
 
@@ -132,20 +150,23 @@ pub State is saved_state.Stored {
     State { boats, races, rounds, outcomes, ballots } = after
 
     is_committee = tx.role >= committee_role
-    tx.guard_rule(
+    kept_fleet = tx.keeps_rule(
       "only the committee changes the fleet",
       boats.all_changes(before.boats, (_, _, _) => is_committee),
     )
+    proved require kept_fleet
 
-    tx.guard_rule(
+    kept_races = tx.keeps_rule(
       "only the committee records or removes a race",
       races.all_changes(before.races, (_, _, _) => is_committee),
     )
+    proved require kept_races
 
-    tx.guard_rule(
+    kept_rounds = tx.keeps_rule(
       "only the committee runs a round",
       rounds.all_changes(before.rounds, (_, _, _) => is_committee),
     )
+    proved require kept_rounds
 
     kept_order = tx.keeps_rule(
       "a round is opened, counted and closed, in that order",
@@ -158,7 +179,8 @@ pub State is saved_state.Stored {
       was is not none or (latest < season and round.status is :closed)
     })
 
-    tx.guard_rule("a new round follows the last one's closing", is_in_line)
+    kept_line = tx.keeps_rule("a new round follows the last one's closing", is_in_line)
+    proved require kept_line
 
     is_own_and_in_time = ballots.all_changes(before.ballots, ((season, skipper_id), _, now) => {
       status = rounds.get(season)?.status
@@ -175,10 +197,11 @@ pub State is saved_state.Stored {
     )
     proved require kept_ballots
 
-    tx.guard_rule(
-      "the fleet stands still during a count",
-      boats.all_changes(before.boats, (_, _, _) => not after.is_counting()),
-    )
+    is_still = not after.is_counting() or boats.all_changes(before.boats, (_, _, _) => false)
+    tx.guard_rule("the fleet stands still during a count", is_still)
+    if not tx.skips_proof {
+      proved require if before.has_rounds_in_line() { after.has_rounds_in_line() and is_still }
+    }
 
     kept_limit = tx.keeps_rule(
       "a handicap changes only at a closing, and within its limit",
