@@ -17,7 +17,7 @@ pub fn add_routes(edit router: http.Router<Text>) {
   })
 }
 
-data Placing { sail: Text, elapsed: Int?, score: Score }
+data Placing { sail: Sail, elapsed: Elapsed?, score: Score }
 Placing is Json { writes_null = true }
 
 data RaceReply is Json { id: Text, name: Text, wind: Wind, results: List<Placing> }
@@ -25,14 +25,22 @@ data RaceReply is Json { id: Text, name: Text, wind: Wind, results: List<Placing
 // The winner comes first, and boats that didn't finish come last.
 pub fn finishing_order(score: Score) -> Int { score.place else Int.max_value() }
 
-fn reply_for(id: Str, race: Race) -> RaceReply {
-  scores = scoring.score(race.entries.map(entry => entry.run))
-  var results = List<Placing>()
-  for i, entry in race.entries {
-    results.push(Placing { sail: entry.sail, elapsed: entry.run.elapsed, score: scores[i] })
-  }
+fn placings_in(race: Race) -> List<Placing> {
+  claim result.map(it => (it.sail, it.elapsed)) == race.entries.map(it => (it.sail, it.run.elapsed))
+  claim result.map(it => it.score) == scoring.score(race.entries.map(it => it.run))
 
-  results.sort_by(placing => finishing_order(placing.score))
+  scores = scoring.score(race.entries.map(entry => entry.run))
+  List.filled_by(race.entries.size, i => Placing {
+    sail: race.entries[i].sail,
+    elapsed: race.entries[i].run.elapsed,
+    score: scores[i],
+  })
+}
+
+fn reply_for(id: Str, race: Race) -> RaceReply {
+  claim is_permutation(result.results, placings_in(race))
+
+  results = placings_in(race).sorted_by(placing => finishing_order(placing.score))
   RaceReply { id, name: race.name, wind: race.wind, results }
 }
 
@@ -54,6 +62,15 @@ data NewEntry { sail: Sail, elapsed: Elapsed? }
 data NewRace is Json { name: Name, wind: Wind, entries: List<NewEntry> }
 
 fn entries_for(state: State, season: Season, race: NewRace) -> List<Entry> {
+  claim if succeeds {
+    result.size == race.entries.size and every i, given in race.entries {
+      result[i].sail == given.sail
+        and result[i].run.elapsed == given.elapsed
+        and state.boats.row(given.sail) is some(boat)
+        and result[i].run.allowance == boat.handicap_in(season).in_wind(race.wind)
+    }
+  }
+
   if race.entries.is_empty() {
     fail error.new(422, "a race needs a boat", code: "no_entries")
   }

@@ -4,9 +4,9 @@ import json { Json }
 import server/http { Request, Staff }
 import server/verbs { Verbs }
 import ./disagreements { Disagreement }
-import ./handicap { Handicap, Season, Wind }
+import ./handicap { Handicap, Sail, Season, Wind }
 import ./races { finishing_order, Wanted }
-import ./scoring { Run, Score }
+import ./scoring { Elapsed, Run, Score }
 import ./state { database, Race, State }
 import ./tally { BoatFigures, Outcome }
 
@@ -28,42 +28,78 @@ fn show(_: Staff<Text>, season: Season) -> Report {
   Report { figures: outcome.figures, disagreements: outcome.disagreements }
 }
 
-data Placings { sail: Text, elapsed: Int?, recorded: Score, rescored: Score }
+data Placings { sail: Sail, elapsed: Elapsed?, recorded: Score, rescored: Score }
 Placings is Json { writes_null = true }
 
 data RescoredRace is Json { id: Text, name: Text, wind: Wind, results: List<Placings> }
 
-fn rescore(id: Str, race: Race, new_handicaps: Map<Text, Handicap>) -> RescoredRace {
+fn placings_in(race: Race, new_handicaps: Map<Text, Handicap>) -> List<Placings> {
+  claim result.map(it => (it.sail, it.elapsed)) == race.entries.map(it => (it.sail, it.run.elapsed))
+  claim result.map(it => it.recorded) == scoring.score(race.entries.map(it => it.run))
+  claim result.map(it => it.rescored) == scoring.score(result.map(it => Run {
+    elapsed: it.elapsed,
+    allowance: it.rescored.allowance,
+  }))
+
+  // A boat that wasn't in the fleet at closing has no new handicap.
+  claim every it in result {
+    it.rescored.allowance == match new_handicaps.get(it.sail) {
+      some(new) => if race.wind is :light { new.light } else { new.strong }
+      none => it.recorded.allowance
+    }
+  }
+
   recorded = scoring.score(race.entries.map(entry => entry.run))
   rescored = scoring.score(race.entries.map(entry => {
-    // A boat that wasn't in the fleet at closing has no new handicap.
     allowance = new_handicaps.get(entry.sail)?.in_wind(race.wind) else entry.run.allowance
     Run { elapsed: entry.run.elapsed, allowance }
   }))
 
-  var results = List<Placings>()
-  for i, entry in race.entries {
-    results.push(Placings {
-      sail: entry.sail,
-      elapsed: entry.run.elapsed,
-      recorded: recorded[i],
-      rescored: rescored[i],
-    })
+  List.filled_by(race.entries.size, i => Placings {
+    sail: race.entries[i].sail,
+    elapsed: race.entries[i].run.elapsed,
+    recorded: recorded[i],
+    rescored: rescored[i],
+  })
+}
+
+fn rescore(id: Str, race: Race, new_handicaps: Map<Text, Handicap>) -> RescoredRace {
+  claim result.id == id and is_permutation(result.results, placings_in(race, new_handicaps))
+
+  results = placings_in(race, new_handicaps).sorted_by(it => finishing_order(it.rescored))
+  RescoredRace { id, name: race.name, wind: race.wind, results }
+}
+
+fn new_handicaps_in(outcome: Outcome) -> Map<Text, Handicap> {
+  claim every boat in outcome.figures { result.has(boat.sail) }
+  claim every sail, new in result {
+    any boat in outcome.figures {
+      boat.sail == sail and boat.light.new == new.light and boat.strong.new == new.strong
+    }
   }
 
-  results.sort_by(placings => finishing_order(placings.rescored))
-  RescoredRace { id, name: race.name, wind: race.wind, results }
+  Map.of(outcome.figures, it => (it.sail, it.new_handicap()))
 }
 
 data RescoredPage { season: Int, races: List<RescoredRace>, next: Text? }
 RescoredPage is Json { writes_null = true }
 
-// Tries the round's new handicaps on the season before it. The recorded results don't change.
 fn list_rescored(_: Staff<Text>, request: Request, season: Season, wanted: Wanted) -> RescoredPage {
-  database.read(request, state => {
-    new_handicaps = Map.of(outcome_of(state, season).figures, it => (it.sail, it.new_handicap()))
-    rows = state.races.all().under(season - 1)
-    page = rows.page(wanted.from, wanted.limit, ((_, id), race) => rescore(id, race, new_handicaps))
-    RescoredPage { season: season - 1, races: page.items, next: page.next }
-  })
+  database.read(request, state => rescored_page(state, season, wanted))
+}
+
+// Tries the round's new handicaps on the season before it. The recorded results don't change.
+fn rescored_page(state: State, season: Season, wanted: Wanted) -> RescoredPage {
+  claim if succeeds {
+    every shown in result.races {
+      state.races.row((season - 1, shown.id)) is some(race)
+        and state.outcomes.row(season) is some(outcome)
+        and is_permutation(shown.results, placings_in(race, new_handicaps_in(outcome)))
+    }
+  }
+
+  new_handicaps = new_handicaps_in(outcome_of(state, season))
+  rows = state.races.all().under(season - 1)
+  page = rows.page(wanted.from, wanted.limit, ((_, id), race) => rescore(id, race, new_handicaps))
+  RescoredPage { season: season - 1, races: page.items, next: page.next }
 }

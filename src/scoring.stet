@@ -60,6 +60,8 @@ pub fn score(runs: [Run]) -> List<Score> {
     }
   }
 
+  claim every i, run in runs { result[i].allowance == run.allowance }
+
   times = runs.map(corrected_time)
   List.filled_by(runs.size, i => Score {
     allowance: runs[i].allowance,
