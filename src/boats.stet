@@ -15,9 +15,9 @@ pub fn add_routes(edit router: http.Router<Text>) {
   router.write("DELETE /boats/:sail", remove)
 }
 
-data RevisionReply is Json { season: Int, handicap: Handicap }
+pub data RevisionReply is Json { season: Int, handicap: Handicap }
 
-data BoatReply {
+pub data BoatReply {
   sail: Text,
   name: Text,
   skipper: Text?,
@@ -37,16 +37,20 @@ fn reply_for(sail: Str, boat: Boat) -> BoatReply {
   }
 }
 
-data FleetReply is Json { boats: List<BoatReply> }
+pub data FleetReply is Json { boats: List<BoatReply> }
 
 fn list(_: SignedIn<Text>, request: Request) -> FleetReply {
-  database.read(request, state => {
-    FleetReply { boats: state.boats.all().map(row => reply_for(row.key(), row.value())) }
-  })
+  database.read(request, state => all_boats(state))
 }
 
-fn show(_: SignedIn<Text>, sail: Sail) -> BoatReply {
-  reply_for(sail, error.found(database.state().boats.get(sail)))
+pub fn all_boats(state: State) -> FleetReply {
+  FleetReply { boats: state.boats.all().map(row => reply_for(row.key(), row.value())) }
+}
+
+fn show(_: SignedIn<Text>, sail: Sail) -> BoatReply { one_boat(database.state(), sail) }
+
+pub fn one_boat(state: State, sail: Sail) -> BoatReply {
+  reply_for(sail, error.found(state.boats.get(sail)))
 }
 
 fn require_no_count(state: State) {

@@ -16,6 +16,7 @@ import ./ballots
 import ./boats
 import ./closing
 import ./committee { chair_role }
+import ./privacy
 import ./races
 import ./reports
 import ./rounds
@@ -23,6 +24,8 @@ import ./state { committee_role, database }
 
 // A stored ballot is only ever read for its own skipper, or for the count.
 claim never uses private_rows.read_as except [access.own_ballot, access.count_ballots]
+claim never uses private_rows.Private.read_for_index
+claim never uses access.count_ballots except [closing.close]
 
 fn add_routes(edit router: http.Router<Text>) {
   accounts.add_routes(edit router)

@@ -17,10 +17,10 @@ pub fn add_routes(edit router: http.Router<Text>) {
   })
 }
 
-data Placing { sail: Sail, elapsed: Elapsed?, score: Score }
+pub data Placing { sail: Sail, elapsed: Elapsed?, score: Score }
 Placing is Json { writes_null = true }
 
-data RaceReply is Json { id: Text, name: Text, wind: Wind, results: List<Placing> }
+pub data RaceReply is Json { id: Text, name: Text, wind: Wind, results: List<Placing> }
 
 // The winner comes first, and boats that didn't finish come last.
 pub fn finishing_order(score: Score) -> Int { score.place else Int.max_value() }
@@ -47,15 +47,17 @@ fn reply_for(id: Str, race: Race) -> RaceReply {
 pub type PageSize = Int where 1 <= it <= 50
 pub data Wanted is http.Query { from: Text = "", limit: PageSize = 20 }
 
-data RacePage { races: List<RaceReply>, next: Text? }
+pub data RacePage { races: List<RaceReply>, next: Text? }
 RacePage is Json { writes_null = true }
 
 fn list(_: SignedIn<Text>, request: Request, season: Season, wanted: Wanted) -> RacePage {
-  database.read(request, state => {
-    rows = state.races.all().under(season)
-    page = rows.page(wanted.from, wanted.limit, ((_, id), race) => reply_for(id, race))
-    RacePage { races: page.items, next: page.next }
-  })
+  database.read(request, state => results_page(state, season, wanted))
+}
+
+pub fn results_page(state: State, season: Season, wanted: Wanted) -> RacePage {
+  rows = state.races.all().under(season)
+  page = rows.page(wanted.from, wanted.limit, ((_, id), race) => reply_for(id, race))
+  RacePage { races: page.items, next: page.next }
 }
 
 data NewEntry { sail: Sail, elapsed: Elapsed? }

@@ -21,17 +21,24 @@ fn outcome_of(state: State, season: Season) -> Outcome {
     else fail error.conflict("that round hasn't closed", code: "not_closed")
 }
 
-data Report is Json { figures: List<BoatFigures>, disagreements: List<Disagreement> }
+pub data Report is Json { figures: List<BoatFigures>, disagreements: List<Disagreement> }
 
-fn show(_: Staff<Text>, season: Season) -> Report {
-  outcome = outcome_of(database.state(), season)
+fn show(_: Staff<Text>, season: Season) -> Report { report_on(database.state(), season) }
+
+pub fn report_on(state: State, season: Season) -> Report {
+  claim if succeeds {
+    state.outcomes.row(season)
+      == Outcome { figures: result.figures, disagreements: result.disagreements }
+  }
+
+  outcome = outcome_of(state, season)
   Report { figures: outcome.figures, disagreements: outcome.disagreements }
 }
 
-data Placings { sail: Sail, elapsed: Elapsed?, recorded: Score, rescored: Score }
+pub data Placings { sail: Sail, elapsed: Elapsed?, recorded: Score, rescored: Score }
 Placings is Json { writes_null = true }
 
-data RescoredRace is Json { id: Text, name: Text, wind: Wind, results: List<Placings> }
+pub data RescoredRace is Json { id: Text, name: Text, wind: Wind, results: List<Placings> }
 
 fn placings_in(race: Race, new_handicaps: Map<Text, Handicap>) -> List<Placings> {
   claim result.map(it => (it.sail, it.elapsed)) == race.entries.map(it => (it.sail, it.run.elapsed))
@@ -81,7 +88,7 @@ fn new_handicaps_in(outcome: Outcome) -> Map<Text, Handicap> {
   Map.of(outcome.figures, it => (it.sail, it.new_handicap()))
 }
 
-data RescoredPage { season: Int, races: List<RescoredRace>, next: Text? }
+pub data RescoredPage { season: Int, races: List<RescoredRace>, next: Text? }
 RescoredPage is Json { writes_null = true }
 
 fn list_rescored(_: Staff<Text>, request: Request, season: Season, wanted: Wanted) -> RescoredPage {
@@ -89,7 +96,7 @@ fn list_rescored(_: Staff<Text>, request: Request, season: Season, wanted: Wante
 }
 
 // Tries the round's new handicaps on the season before it. The recorded results don't change.
-fn rescored_page(state: State, season: Season, wanted: Wanted) -> RescoredPage {
+pub fn rescored_page(state: State, season: Season, wanted: Wanted) -> RescoredPage {
   claim if succeeds {
     every shown in result.races {
       state.races.row((season - 1, shown.id)) is some(race)

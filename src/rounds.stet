@@ -31,12 +31,15 @@ pub fn reply_for(state: State, season: Int, round: Round) -> RoundReply {
   }
 }
 
-data RoundsReply is Json { rounds: List<RoundReply> }
+pub data RoundsReply is Json { rounds: List<RoundReply> }
 
 fn list(_: SignedIn<Text>, request: Request) -> RoundsReply {
-  database.read(request, state => {
-    RoundsReply { rounds: state.rounds.all().map(row => reply_for(state, row.key(), row.value())) }
-  })
+  database.read(request, state => all_rounds(state))
+}
+
+pub fn all_rounds(state: State) -> RoundsReply {
+  rounds = state.rounds.all().to_list()
+  RoundsReply { rounds: rounds.map(((season, round)) => reply_for(state, season, round)) }
 }
 
 pub fn require_open(state: State, season: Season) {
