@@ -38,25 +38,33 @@ fn require_fair(state: State, skipper_id: Str, ballot: Ballot) {
   }
 }
 
-// Replaces any ballot that the skipper has already cast in this round.
 fn cast(caller: SignedIn<Text>, request: Request, season: Season, ballot: Ballot) -> Response {
-  database.write(request, caller, (state, tx) => {
-    if not state.is_skipper(tx.user_id) {
-      fail error.forbidden("only a boat's skipper has a ballot", code: "not_a_skipper")
-    }
+  database.write(request, caller, (state, tx) => put_ballot(edit state, season, tx.user_id, ballot))
+}
 
-    rounds.require_open(state, season)
-    require_fair(state, tx.user_id, ballot)
-    state.ballots.put((season, tx.user_id), Private(tx.user_id, ballot))
-    http.empty(204)
-  })
+// Replaces any ballot that the skipper has already cast in this round.
+pub fn put_ballot(edit state: State, season: Season, skipper_id: Str, ballot: Ballot) -> Response {
+  claim if succeeds {
+    state.ballots.row((season, skipper_id)) == Private(skipper_id, ballot)
+  }
+
+  if not state.is_skipper(skipper_id) {
+    fail error.forbidden("only a boat's skipper has a ballot", code: "not_a_skipper")
+  }
+
+  rounds.require_open(state, season)
+  require_fair(state, skipper_id, ballot)
+  state.ballots.put((season, skipper_id), Private(skipper_id, ballot))
+  http.empty(204)
 }
 
 fn withdraw(caller: SignedIn<Text>, request: Request, season: Season) -> Response {
-  database.write(request, caller, (state, tx) => {
-    rounds.require_open(state, season)
-    if not state.ballots.has((season, tx.user_id)) { fail error.not_found() }
-    state.ballots.remove((season, tx.user_id))
-    http.empty(204)
-  })
+  database.write(request, caller, (state, tx) => remove_ballot(edit state, season, tx.user_id))
+}
+
+pub fn remove_ballot(edit state: State, season: Season, skipper_id: Str) -> Response {
+  rounds.require_open(state, season)
+  if not state.ballots.has((season, skipper_id)) { fail error.not_found() }
+  state.ballots.remove((season, skipper_id))
+  http.empty(204)
 }

@@ -65,49 +65,59 @@ fn find_skipper(tx: Tx, name: Text?) -> Skipper? {
   Skipper { id: member.id, name: member.name }
 }
 
-data NewBoat is Json { sail: Sail, name: Name, skipper: Name?, handicap: Handicap }
+pub data NewBoat is Json { sail: Sail, name: Name, skipper: Name?, handicap: Handicap }
 
 fn register(caller: Staff<Text>, request: Request, new: NewBoat) -> Response {
-  database.write(request, caller, (state, tx) => {
-    require_no_count(state)
-    if state.boats.has(new.sail) {
-      fail error.conflict("a boat already has that sail number", code: "sail_taken")
-    }
+  database.write(request, caller, (state, tx) => insert_boat(edit state, tx, new))
+}
 
-    skipper = find_skipper(tx, new.skipper)
-    boat = Boat { name: new.name, skipper, first_handicap: new.handicap }
-    state.boats.insert(new.sail, boat)
-    Created(reply_for(new.sail, boat)).respond()
-  })
+pub fn insert_boat(edit state: State, tx: Tx, new: NewBoat) -> Response {
+  require_no_count(state)
+  if state.boats.has(new.sail) {
+    fail error.conflict("a boat already has that sail number", code: "sail_taken")
+  }
+
+  skipper = find_skipper(tx, new.skipper)
+  boat = Boat { name: new.name, skipper, first_handicap: new.handicap }
+  state.boats.insert(new.sail, boat)
+  Created(reply_for(new.sail, boat)).respond()
 }
 
 data Details is Json { name: Name, skipper: Name?? }
 
 fn change(caller: Staff<Text>, request: Request, sail: Sail, details: Details) -> Response {
   // Otherwise a request that only meant to rename a boat would take away her skipper.
-  skipper_name = error.check_field("skipper", details.skipper, "is needed, but may be null")
-  database.write(request, caller, (state, tx) => {
-    require_no_count(state)
-    var boat = error.found(state.boats.get(sail))
-    boat.name = details.name
-    boat.skipper = find_skipper(tx, skipper_name)
-    state.boats.put(sail, boat)
-    http.json_of(200, reply_for(sail, boat))
-  })
+  skipper = error.check_field("skipper", details.skipper, "is needed, but may be null")
+  database.write(
+    request,
+    caller,
+    (state, tx) => change_boat(edit state, tx, sail, details.name, skipper),
+  )
+}
+
+pub fn change_boat(edit state: State, tx: Tx, sail: Sail, name: Name, skipper: Name?) -> Response {
+  require_no_count(state)
+  var boat = error.found(state.boats.get(sail))
+  boat.name = name
+  boat.skipper = find_skipper(tx, skipper)
+  state.boats.put(sail, boat)
+  http.json_of(200, reply_for(sail, boat))
 }
 
 fn remove(caller: Staff<Text>, request: Request, sail: Sail) -> Response {
-  database.write(request, caller, (state, _) => {
-    require_no_count(state)
-    if not error.found(state.boats.get(sail)).revisions.is_empty() {
-      fail error.conflict("she has been through a closing", code: "boat_has_history")
-    }
+  database.write(request, caller, (state, _) => remove_boat(edit state, sail))
+}
 
-    if state.latest_round() is some((_, round)) and round.reference == sail {
-      fail error.conflict("she is the round's reference boat", code: "reference_boat")
-    }
+pub fn remove_boat(edit state: State, sail: Sail) -> Response {
+  require_no_count(state)
+  if not error.found(state.boats.get(sail)).revisions.is_empty() {
+    fail error.conflict("she has been through a closing", code: "boat_has_history")
+  }
 
-    state.boats.remove(sail)
-    http.empty(204)
-  })
+  if state.latest_round() is some((_, round)) and round.reference == sail {
+    fail error.conflict("she is the round's reference boat", code: "reference_boat")
+  }
+
+  state.boats.remove(sail)
+  http.empty(204)
 }

@@ -25,17 +25,19 @@ fn close(caller: Staff<Text>, request: Request, season: Season) -> Response {
     if state.outcomes.has(season) { none } else { some(access.count_ballots(state, season)) }
   })
 
-  database.write(request, caller, (state, _) => {
-    round = finish_count(edit state, season, count)
-    http.json_of(200, rounds.reply_for(state, season, round))
-  })
+  database.write(request, caller, (state, _) => save_count(edit state, season, count))
 }
 
-fn start_count(edit state: State, season: Season) {
+pub fn start_count(edit state: State, season: Season) {
   round = error.found(state.rounds.get(season))
   if round.status is :open {
     state.rounds.put(season, Round { ..round, status: :counting })
   }
+}
+
+pub fn save_count(edit state: State, season: Season, count: Count?) -> Response {
+  round = finish_count(edit state, season, count)
+  http.json_of(200, rounds.reply_for(state, season, round))
 }
 
 // Does nothing if another request has already closed the round.

@@ -3,16 +3,19 @@
 // Each handler passes its inputs to a function that's named here, so put any new logic in that
 // function, and add a case for any new route.
 import error
-import server/http { SignedIn }
+import server/http { Response, SignedIn }
 import server/private_rows { Private }
-import ./access
-import ./boats
+import server/saved_state { Tx }
+import ./access { Count }
+import ./ballots
+import ./boats { NewBoat }
+import ./closing
 import ./handicap { Sail, Season }
 import ./opinions { Ballot }
-import ./races { Wanted }
+import ./races { NewRace, Wanted }
 import ./reports
-import ./rounds
-import ./state { State }
+import ./rounds { Terms }
+import ./state { Name, State }
 
 // Every route that reads the tables, with its inputs.
 pub type Read =
@@ -66,4 +69,73 @@ pub fn ballot_changes_no_read(
     :rescored(season, wanted) =>
       reads_alike(state, changed, it => reports.rescored_page(it, season, wanted))
   }
+}
+
+// Every change that a route makes to the tables, with its inputs. A closing makes the last two, and
+// counts the ballots in between.
+pub type Write =
+  | insert_boat(NewBoat)
+  | change_boat(Sail, Name, Name?)
+  | remove_boat(Sail)
+  | insert_race(Season, Text, NewRace)
+  | remove_race(Season, Text)
+  | set_terms(Season, Terms)
+  | remove_round(Season)
+  | put_ballot(Season, Ballot)
+  | remove_ballot(Season)
+  | start_count(Season)
+  | save_count(Season, Count?)
+
+fn apply(edit state: State, tx: Tx, write: Write) -> Response {
+  match write {
+    :insert_boat(new) => boats.insert_boat(edit state, tx, new)
+    :change_boat(sail, name, skipper) => boats.change_boat(edit state, tx, sail, name, skipper)
+    :remove_boat(sail) => boats.remove_boat(edit state, sail)
+    :insert_race(season, id, new) => races.insert_race(edit state, season, id, new)
+    :remove_race(season, id) => races.remove_race(edit state, season, id)
+    :set_terms(season, terms) => rounds.set_terms(edit state, season, terms, tx.now)
+    :remove_round(season) => rounds.remove_round(edit state, season)
+    :put_ballot(season, ballot) => ballots.put_ballot(edit state, season, tx.user_id, ballot)
+    :remove_ballot(season) => ballots.remove_ballot(edit state, season, tx.user_id)
+    :start_count(season) => {
+      closing.start_count(edit state, season)
+      http.empty(204)
+    }
+    :save_count(season, count) => closing.save_count(edit state, season, count)
+  }
+}
+
+fn attempt(edit state: State, tx: Tx, write: Write) -> Answer<Response> {
+  :replied(apply(edit state, tx, write) catch refusal { return :refused(refusal) })
+}
+
+// The two states have the same rows, apart from what's inside this ballot.
+spec fn differ_only_inside(a: State, b: State, key: (Int, Text)) -> Bool {
+  (every sail: Text { a.boats.row(sail) == b.boats.row(sail) })
+    and (every id: (Int, Text) { a.races.row(id) == b.races.row(id) })
+    and (every season: Int { a.rounds.row(season) == b.rounds.row(season) })
+    and (every season: Int { a.outcomes.row(season) == b.outcomes.row(season) })
+    and (every id: (Int, Text) { id == key or a.ballots.row(id) == b.ballots.row(id) })
+    and a.ballots.row(key)?.owner == b.ballots.row(key)?.owner
+}
+
+// Nor does anyone's write get another reply or refusal, or copy any of the ballot to another row.
+pub fn ballot_changes_no_write(
+  edit state: State,
+  key: (Int, Text),
+  other: Ballot,
+  tx: Tx,
+  write: Write,
+) -> ProofOnly<Bool> fails nothing {
+  claim result
+
+  sealed = state.ballots.get(key) else return proof_only(true)
+  var changed = with_ballot(copy state, key, Private(sealed.owner, other))
+  first = attempt(edit state, tx, write)
+
+  // allow(lost-edit): this copy is only compared.
+  second = attempt(edit changed, tx, write)
+  prove identical(first, second) by { cases write }
+  prove differ_only_inside(state, changed, key) by { cases write }
+  proof_only(identical(first, second) and differ_only_inside(state, changed, key))
 }

@@ -60,8 +60,8 @@ pub fn results_page(state: State, season: Season, wanted: Wanted) -> RacePage {
   RacePage { races: page.items, next: page.next }
 }
 
-data NewEntry { sail: Sail, elapsed: Elapsed? }
-data NewRace is Json { name: Name, wind: Wind, entries: List<NewEntry> }
+pub data NewEntry { sail: Sail, elapsed: Elapsed? }
+pub data NewRace is Json { name: Name, wind: Wind, entries: List<NewEntry> }
 
 fn entries_for(state: State, season: Season, race: NewRace) -> List<Entry> {
   claim if succeeds {
@@ -93,18 +93,21 @@ fn entries_for(state: State, season: Season, race: NewRace) -> List<Entry> {
 }
 
 fn record(caller: Staff<Text>, request: Request, season: Season, new: NewRace) -> Response {
-  database.write(request, caller, (state, tx) => {
-    id = tx.new_id()
-    race = Race { name: new.name, wind: new.wind, entries: entries_for(state, season, new) }
-    state.races.insert((season, id), race)
-    Created(reply_for(id, race)).respond()
-  })
+  database.write(request, caller, (state, tx) => insert_race(edit state, season, tx.new_id(), new))
+}
+
+pub fn insert_race(edit state: State, season: Season, id: Str, new: NewRace) -> Response {
+  race = Race { name: new.name, wind: new.wind, entries: entries_for(state, season, new) }
+  state.races.insert((season, id), race)
+  Created(reply_for(id, race)).respond()
 }
 
 fn remove(caller: Staff<Text>, request: Request, season: Season, id: Str) -> Response {
-  database.write(request, caller, (state, _) => {
-    if not state.races.has((season, id)) { fail error.not_found() }
-    state.races.remove((season, id))
-    http.empty(204)
-  })
+  database.write(request, caller, (state, _) => remove_race(edit state, season, id))
+}
+
+pub fn remove_race(edit state: State, season: Season, id: Str) -> Response {
+  if not state.races.has((season, id)) { fail error.not_found() }
+  state.races.remove((season, id))
+  http.empty(204)
 }

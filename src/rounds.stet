@@ -66,28 +66,32 @@ fn require_next_in_line(state: State, season: Season, now: Moment) {
   }
 }
 
-data Terms is Json { reference: Sail, max_change: MaxChange = 30 }
+pub data Terms is Json { reference: Sail, max_change: MaxChange = 30 }
+
+fn open(caller: Staff<Text>, request: Request, season: Season, terms: Terms) -> Response {
+  database.write(request, caller, (state, tx) => set_terms(edit state, season, terms, tx.now))
+}
 
 // Opens a round, or changes the terms of one that's still open.
-fn open(caller: Staff<Text>, request: Request, season: Season, terms: Terms) -> Response {
-  database.write(request, caller, (state, tx) => {
-    is_new = not state.rounds.has(season)
-    if is_new { require_next_in_line(state, season, tx.now) } else { require_open(state, season) }
-    if not state.boats.has(terms.reference) {
-      fail error.new(422, "the reference isn't a boat in the fleet", code: "unknown_boat")
-    }
+pub fn set_terms(edit state: State, season: Season, terms: Terms, now: Moment) -> Response {
+  is_new = not state.rounds.has(season)
+  if is_new { require_next_in_line(state, season, now) } else { require_open(state, season) }
+  if not state.boats.has(terms.reference) {
+    fail error.new(422, "the reference isn't a boat in the fleet", code: "unknown_boat")
+  }
 
-    round = Round { reference: terms.reference, max_change: terms.max_change, status: :open }
-    state.rounds.put(season, round)
-    http.json_of(if is_new { 201 } else { 200 }, reply_for(state, season, round))
-  })
+  round = Round { reference: terms.reference, max_change: terms.max_change, status: :open }
+  state.rounds.put(season, round)
+  http.json_of(if is_new { 201 } else { 200 }, reply_for(state, season, round))
 }
 
 fn cancel(caller: Staff<Text>, request: Request, season: Season) -> Response {
-  database.write(request, caller, (state, _) => {
-    require_open(state, season)
-    state.rounds.remove(season)
-    _ = state.ballots.remove_range(:under(season))
-    http.empty(204)
-  })
+  database.write(request, caller, (state, _) => remove_round(edit state, season))
+}
+
+pub fn remove_round(edit state: State, season: Season) -> Response {
+  require_open(state, season)
+  state.rounds.remove(season)
+  _ = state.ballots.remove_range(:under(season))
+  http.empty(204)
 }
