@@ -1,7 +1,14 @@
 // Which boats a chain of comparisons links to the reference boat.
 
+// Seconds an hour. It's any number that can be negated, to put it the other way round.
+pub type Lead = Int where it > Int.min_value()
+
 // One comparison in one wind. Boats are numbered by their position in the fleet.
-pub data Estimate { boat: Size, rival: Size, gain: Int }
+pub data Estimate { boat: Size, rival: Size, gain: Lead }
+
+pub spec fn joined(ballots: [List<Estimate>]) -> List<Estimate> {
+  ballots.flat_map(ballot => ballot)
+}
 
 // No estimate compares a boat inside this group with one outside it.
 pub spec fn is_cut_off(group: [Bool], estimates: [Estimate]) -> Bool {

@@ -1,7 +1,8 @@
 // Fits the comparisons for one wind.
-import ./chains { Estimate, has_no_chain }
+import ./chains { Estimate, has_no_chain, joined }
 import ./consensus
 import ./majority { Place }
+import ./ordering { in_standard_order }
 import ./rankings { rankings_of, whole_seconds }
 
 // How far the consensus may put a boat from where the majority does, in seconds an hour. Two boats
@@ -18,11 +19,15 @@ pub fn gains_on(reference: Size, fleet_size: Size, ballots: [List<Estimate>]) ->
 
   lineup = line_up(reference, chains.linked_boats(fleet_size, all_of(ballots), reference))
   points = List.filled_by(fleet_size, boat => lineup.find(boat))
+
+  // Rounding depends on which boat or ballot comes first, and can tip a close vote.
   gains = fit_all(lineup.size, in_standard_order(ballots.map(ballot => renumber(ballot, points))))
   points.map(point => gains[try point] - gains[0])
 }
 
 pub fn all_of(ballots: [List<Estimate>]) -> List<Estimate> {
+  claim result == joined(ballots)
+
   // The claims about chains rest on this, so it mustn't lose an estimate or make one up.
   claim every ballot in ballots {
     every estimate in ballot { result.has(estimate) }
@@ -48,16 +53,6 @@ fn renumber(ballot: [Estimate], points: [Int?]) -> List<Estimate> {
     boat: try points[estimate.boat],
     rival: try points[estimate.rival],
   })
-}
-
-// Rounding depends on which boat or ballot comes first, and can tip a close vote. So the same
-// opinions are always fitted in the same order, and the same way round.
-fn in_standard_order(ballots: [List<Estimate>]) -> List<List<Estimate>> {
-  keys = ballots.map(ballot => {
-    ballot.map(it => min((it.boat, it.rival, it.gain), (it.rival, it.boat, -it.gain))).sorted()
-  })
-
-  keys.sorted().map(key => key.map(((boat, rival, gain)) => Estimate { boat, rival, gain }))
 }
 
 // Returns each boat's gain on boat 0. The ballots have to link her to all the others.

@@ -1,11 +1,12 @@
 // Counts a round's ballots, and gives every boat her new figures.
 import json { Json }
-import ./chains { Estimate, has_no_chain }
+import ./chains { Estimate, has_no_chain, joined }
 import ./disagreements { Disagreement, miss }
 import ./eligibility { Cast, Fleet }
 import ./figures { Figure }
 import ./fit { all_of }
 import ./handicap { Handicap, MaxChange, Wind }
+import ./ordering { are_alike, in_standard_order }
 
 pub data BoatFigures is Json { sail: Text, light: Figure, strong: Figure }
 
@@ -22,8 +23,31 @@ pub data Outcome { figures: List<BoatFigures>, disagreements: List<Disagreement>
 // What a round's count starts from. `reference` is a position in the fleet.
 pub data Poll { fleet: Fleet, casts: List<Cast>, reference: Size, max_change: MaxChange }
 
-fn estimates_in(poll: Poll, wind: Wind) -> List<Estimate> {
-  all_of(poll.fleet.usable_ballots(poll.casts, wind))
+// A poll with just the estimates that count, and nothing to say who gave them. The ballots came in
+// order of skipper, so even that order is gone.
+data Pool {
+  fleet: Fleet,
+  light: List<List<Estimate>>,
+  strong: List<List<Estimate>>,
+  reference: Size,
+  max_change: MaxChange,
+}
+
+fn pool_of(poll: Poll) -> Pool {
+  Pool {
+    fleet: poll.fleet,
+    light: in_standard_order(poll.fleet.usable_ballots(poll.casts, :light)),
+    strong: in_standard_order(poll.fleet.usable_ballots(poll.casts, :strong)),
+    reference: poll.reference,
+    max_change: poll.max_change,
+  }
+}
+
+fn Pool.ballots(self, wind: Wind) -> [List<Estimate>] {
+  match wind {
+    :light => @light
+    :strong => @strong
+  }
 }
 
 // A boat moves by no more than the limit. She's fitted just if a chain of the comparisons that
@@ -31,7 +55,7 @@ fn estimates_in(poll: Poll, wind: Wind) -> List<Estimate> {
 // goes as near to the fit as the limit allows. The reference is fitted where she is, and stays
 // there.
 spec fn is_fair(poll: Poll, wind: Wind, boat: Int, previous: Int, figure: Figure) -> Bool {
-  estimates = estimates_in(poll, wind)
+  estimates = joined(poll.fleet.usable_ballots(poll.casts, wind))
   is_unlinked = has_no_chain(estimates, poll.reference, boat)
   previous - poll.max_change <= figure.new <= previous + poll.max_change
     and (figure.fitted is none) == is_unlinked
@@ -43,8 +67,8 @@ spec fn is_fair(poll: Poll, wind: Wind, boat: Int, previous: Int, figure: Figure
 
 // What's listed for this wind is true. An estimate that differs from the fit is only left out if
 // twenty pairs are listed that differ as much.
-spec fn lists_strongest(poll: Poll, wind: Wind, revised: [Figure], listed: [Disagreement]) -> Bool {
-  (boats, estimates) = (poll.fleet.boats, estimates_in(poll, wind))
+spec fn lists_strongest(pool: Pool, wind: Wind, revised: [Figure], listed: [Disagreement]) -> Bool {
+  (boats, estimates) = (pool.fleet.boats, all_of(pool.ballots(wind)))
   (every it in listed { it.wind != wind or it.is_true_of(boats, estimates, revised) })
     and every estimate in estimates {
       miss(estimate, revised) == 0
@@ -60,47 +84,68 @@ spec fn is_ranked(listed: [Disagreement]) -> Bool {
     and every i in 1..listed.size { listed[i - 1].gap >= listed[i].gap }
 }
 
-fn figures_for(poll: Poll, wind: Wind) -> List<Figure> {
-  boats = poll.fleet.boats
-  gains = fit.gains_on(poll.reference, boats.size, poll.fleet.usable_ballots(poll.casts, wind))
+fn figures_for(pool: Pool, wind: Wind) -> List<Figure> {
+  claim result.size == pool.fleet.boats.size
+  claim every at, boat in pool.fleet.boats {
+    result[at].previous == boat.handicap.in_wind(wind)
+      and result[at].follows_fit(pool.max_change)
+      and (result[at].fitted is none)
+        == has_no_chain(all_of(pool.ballots(wind)), pool.reference, at)
+      and (if at == pool.reference { result[at].fitted == result[at].previous })
+  }
+
+  boats = pool.fleet.boats
+  gains = fit.gains_on(pool.reference, boats.size, pool.ballots(wind))
 
   // The reference keeps her allowance, and the others are measured from it.
-  anchor = boats[poll.reference].handicap.in_wind(wind)
+  anchor = boats[pool.reference].handicap.in_wind(wind)
   List.filled_by(boats.size, boat => {
     fitted = gains[boat].map(gain => anchor + gain)
-    figures.revise(boats[boat].handicap.in_wind(wind), fitted, poll.max_change)
+    figures.revise(boats[boat].handicap.in_wind(wind), fitted, pool.max_change)
   })
 }
 
-fn disagreements_in(poll: Poll, wind: Wind, revised: [Figure]) -> List<Disagreement> {
-  disagreements.find(poll.fleet.boats, wind, estimates_in(poll, wind), revised)
+fn disagreements_in(pool: Pool, wind: Wind, revised: [Figure]) -> List<Disagreement> {
+  disagreements.find(pool.fleet.boats, wind, all_of(pool.ballots(wind)), revised)
 }
 
-fn strongest_disagreements(poll: Poll, light: [Figure], strong: [Figure]) -> List<Disagreement> {
-  claim lists_strongest(poll, :light, light, result)
-  claim lists_strongest(poll, :strong, strong, result)
+fn strongest_disagreements(pool: Pool, light: [Figure], strong: [Figure]) -> List<Disagreement> {
+  claim lists_strongest(pool, :light, light, result)
+  claim lists_strongest(pool, :strong, strong, result)
   claim is_ranked(result)
 
-  disputed = disagreements_in(poll, :light, light) + disagreements_in(poll, :strong, strong)
-  prove poll.fleet.boats.all_distinct(boat => boat.sail)
+  disputed = disagreements_in(pool, :light, light) + disagreements_in(pool, :strong, strong)
+  prove pool.fleet.boats.all_distinct(boat => boat.sail)
   prove disputed.all_distinct(it => it.subject())
-  prove every estimate in estimates_in(poll, :light) {
+  prove every estimate in all_of(pool.ballots(:light)) {
     miss(estimate, light) == 0 or any it in disputed {
       it.wind is :light
-        and it.is_about(estimate, poll.fleet.boats)
+        and it.is_about(estimate, pool.fleet.boats)
         and it.gap >= miss(estimate, light)
     }
   }
 
-  prove every estimate in estimates_in(poll, :strong) {
+  prove every estimate in all_of(pool.ballots(:strong)) {
     miss(estimate, strong) == 0 or any it in disputed {
       it.wind is :strong
-        and it.is_about(estimate, poll.fleet.boats)
+        and it.is_about(estimate, pool.fleet.boats)
         and it.gap >= miss(estimate, strong)
     }
   }
 
   disagreements.strongest(disputed)
+}
+
+fn count_pool(pool: Pool) -> Outcome {
+  (light, strong) = (figures_for(pool, :light), figures_for(pool, :strong))
+  Outcome {
+    figures: List.filled_by(pool.fleet.boats.size, at => BoatFigures {
+      sail: pool.fleet.boats[at].sail,
+      light: light[at],
+      strong: strong[at],
+    }),
+    disagreements: strongest_disagreements(pool, light, strong),
+  }
 }
 
 // Returns the figures in the fleet's order.
@@ -112,17 +157,59 @@ pub fn count(poll: Poll) -> Outcome {
       and is_fair(poll, :strong, at, boat.handicap.strong, result.figures[at].strong)
   }
 
-  claim lists_strongest(poll, :light, result.figures.map(it => it.light), result.disagreements)
-  claim lists_strongest(poll, :strong, result.figures.map(it => it.strong), result.disagreements)
+  claim lists_strongest(
+    pool_of(poll),
+    :light,
+    result.figures.map(it => it.light),
+    result.disagreements,
+  )
+  claim lists_strongest(
+    pool_of(poll),
+    :strong,
+    result.figures.map(it => it.strong),
+    result.disagreements,
+  )
   claim is_ranked(result.disagreements)
 
-  (light, strong) = (figures_for(poll, :light), figures_for(poll, :strong))
-  Outcome {
-    figures: List.filled_by(poll.fleet.boats.size, at => BoatFigures {
-      sail: poll.fleet.boats[at].sail,
-      light: light[at],
-      strong: strong[at],
-    }),
-    disagreements: strongest_disagreements(poll, light, strong),
+  pool = pool_of(poll)
+  outcome = count_pool(pool)
+  spec light = poll.fleet.usable_ballots(poll.casts, :light)
+  spec strong = poll.fleet.usable_ballots(poll.casts, :strong)
+  proof ordering.chains_survive(light, poll.reference)
+  proof ordering.chains_survive(strong, poll.reference)
+  prove every at, boat in poll.fleet.boats {
+    is_fair(poll, :light, at, boat.handicap.light, outcome.figures[at].light)
   }
+
+  prove every at, boat in poll.fleet.boats {
+    is_fair(poll, :strong, at, boat.handicap.strong, outcome.figures[at].strong)
+  }
+
+  outcome
+}
+
+// The outcome depends only on the estimates that count from each ballot. It doesn't matter who cast
+// which ballot, what order the ballots or their estimates are in, or which way round those are put.
+pub proof fn only_estimates_matter(poll: Poll, casts: List<Cast>) {
+  require are_alike(
+    poll.fleet.usable_ballots(casts, :light),
+    poll.fleet.usable_ballots(poll.casts, :light),
+  )
+  require are_alike(
+    poll.fleet.usable_ballots(casts, :strong),
+    poll.fleet.usable_ballots(poll.casts, :strong),
+  )
+  claim if count(poll) returns first and count(Poll { ..poll, casts }) returns second {
+    first == second
+  }
+
+  ordering.alike_ballots_agree(
+    poll.fleet.usable_ballots(casts, :light),
+    poll.fleet.usable_ballots(poll.casts, :light),
+  )
+  ordering.alike_ballots_agree(
+    poll.fleet.usable_ballots(casts, :strong),
+    poll.fleet.usable_ballots(poll.casts, :strong),
+  )
+  prove identical(pool_of(Poll { ..poll, casts }), pool_of(poll))
 }

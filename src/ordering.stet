@@ -1,0 +1,158 @@
+// One order for the ballots and their estimates, which depends only on what they say.
+import ./chains { Estimate, has_no_chain, is_cut_off, joined, Lead }
+
+// An estimate's boat, rival and gain, with the lower boat first.
+type Key = (Size, Size, Lead)
+
+// Each estimate in `a` is also in `b`, though perhaps the other way round.
+pub spec fn is_within(a: [Estimate], b: [Estimate]) -> Bool {
+  every it in a {
+    any other in b { meaning(it) == meaning(other) }
+  }
+}
+
+// The ballots have the same estimates, as many times each, in any order and either way round.
+pub spec fn say_the_same(a: [Estimate], b: [Estimate]) -> Bool {
+  is_permutation(a.map(it => meaning(it)), b.map(it => meaning(it)))
+}
+
+spec fn meaning(it: Estimate) -> Key {
+  if it.boat < it.rival or (it.boat == it.rival and it.gain <= 0) {
+    (it.boat, it.rival, it.gain)
+  } else {
+    (it.rival, it.boat, 0 - it.gain)
+  }
+}
+
+fn keys_of(ballot: [Estimate]) -> List<Key> {
+  claim result.is_sorted() and is_permutation(result, ballot.map(it => meaning(it)))
+
+  ballot.map(it => key_of(it)).sorted()
+}
+
+fn key_of(estimate: Estimate) -> Key {
+  forward: Key = (estimate.boat, estimate.rival, estimate.gain)
+  backward: Key = (estimate.rival, estimate.boat, -estimate.gain)
+  if forward <= backward { forward } else { backward }
+}
+
+fn ballot_of(keys: [Key]) -> List<Estimate> {
+  keys.map(((boat, rival, gain)) => Estimate { boat, rival, gain })
+}
+
+fn sorted_keys(ballots: [List<Estimate>]) -> List<List<Key>> {
+  claim result.is_sorted() and is_permutation(result, ballots.map(ballot => keys_of(ballot)))
+
+  ballots.map(ballot => keys_of(ballot)).sorted()
+}
+
+// What `in_standard_order` makes of one ballot. Only proofs call this.
+pub fn in_order(ballot: [Estimate]) -> List<Estimate> {
+  claim say_the_same(result, ballot)
+  claim is_within(result, ballot) and is_within(ballot, result)
+
+  keys = keys_of(ballot)
+  prove every key in keys { key.0 < key.1 or (key.0 == key.1 and key.2 <= 0) }
+  ordered = ballot_of(keys)
+  prove ordered.map(it => meaning(it)) == keys
+  prove every it in ballot { keys.has(meaning(it)) }
+  prove every key in keys {
+    any it in ballot { meaning(it) == key }
+  }
+
+  ordered
+}
+
+pub fn in_standard_order(ballots: [List<Estimate>]) -> List<List<Estimate>> {
+  claim is_permutation(result, ballots.map(ballot => in_order(ballot)))
+
+  sorted = sorted_keys(ballots)
+  proof permutation_map(sorted, ballots.map(ballot => keys_of(ballot)), keys => ballot_of(keys))
+  sorted.map(keys => ballot_of(keys))
+}
+
+// The two have the same ballots, in any order, and each says the same as its match.
+pub spec fn are_alike(a: [List<Estimate>], b: [List<Estimate>]) -> Bool {
+  any matched: List<List<Estimate>> { is_permutation(a, matched) and match_up(matched, b) }
+}
+
+spec fn match_up(a: [List<Estimate>], b: [List<Estimate>]) -> Bool {
+  a.size == b.size and every i in 0..a.size { say_the_same(a[i], b[i]) }
+}
+
+pub proof fn alike_ballots_agree(a: List<List<Estimate>>, b: List<List<Estimate>>) {
+  require are_alike(a, b)
+  claim in_standard_order(a) == in_standard_order(b)
+
+  prove every matched: List<List<Estimate>> {
+    if is_permutation(a, matched) and match_up(matched, b) {
+      in_standard_order(a) == in_standard_order(b)
+    }
+  } by {
+    order_of_ballots_is_lost(a, matched)
+    order_of_estimates_is_lost(matched, b)
+  }
+}
+
+proof fn keys_compare(a: List<Key>, b: List<Key>) { claim a < b or b < a or a == b }
+
+proof fn order_of_ballots_is_lost(a: List<List<Estimate>>, b: List<List<Estimate>>) {
+  require is_permutation(a, b)
+  claim in_standard_order(a) == in_standard_order(b)
+
+  (x, y) = (sorted_keys(a), sorted_keys(b))
+  permutation_map(a, b, ballot => keys_of(ballot))
+  prove is_permutation(x, y)
+  prove y.is_sorted()
+  prove every i in 1..y.size { y[i - 1] < y[i] or y[i - 1] == y[i] } by {
+    keys_compare(y[i - 1], y[i])
+  }
+
+  permutation_sorted(x, y, (p, q) => p < q)
+}
+
+proof fn order_of_estimates_is_lost(a: List<List<Estimate>>, b: List<List<Estimate>>) {
+  require a.size == b.size, every i in 0..a.size { say_the_same(a[i], b[i]) }
+  claim in_standard_order(a) == in_standard_order(b)
+
+  prove every i in 0..a.size { keys_of(a[i]) == keys_of(b[i]) } by { same_keys(a[i], b[i]) }
+}
+
+proof fn same_keys(a: List<Estimate>, b: List<Estimate>) {
+  require say_the_same(a, b)
+  claim keys_of(a) == keys_of(b)
+}
+
+pub proof fn chains_survive(ballots: List<List<Estimate>>, reference: Size) {
+  claim every boat: Int {
+    has_no_chain(joined(in_standard_order(ballots)), reference, boat)
+      == has_no_chain(joined(ballots), reference, boat)
+  }
+
+  ordered = in_standard_order(ballots)
+  prove every ballot in ballots { ordered.has(in_order(ballot)) }
+  prove every ballot in ordered {
+    any given in ballots { in_order(given) == ballot }
+  }
+
+  stays_cut_off(ordered, ballots)
+  stays_cut_off(ballots, ordered)
+}
+
+proof fn stays_cut_off(a: [List<Estimate>], b: [List<Estimate>]) {
+  require every ballot in a {
+    any other in b { is_within(ballot, other) }
+  }
+
+  claim every group: List<Bool> {
+    if is_cut_off(group, joined(b)) { is_cut_off(group, joined(a)) }
+  }
+
+  prove every ballot in b {
+    every it in ballot { joined(b).has(it) }
+  }
+
+  prove every it in joined(a) {
+    any ballot in a { ballot.has(it) }
+  }
+}
