@@ -37,6 +37,8 @@ fn Fleet.rival_of(self, skipper_id: Str, sail: Str) -> Size? {
 }
 
 fn Fleet.usable_estimates(self, cast: Cast, wind: Wind) -> List<Estimate> {
+  claim @is_all_usable(result, cast, wind)
+
   if not @boats.any(boat => boat.skipper_id == cast.skipper_id) { return [] }
 
   cast.comparisons.filter_map(comparison => Estimate {
@@ -95,4 +97,55 @@ pub fn Fleet.usable_ballots(self, casts: [Cast], wind: Wind) -> List<List<Estima
   claim every i in 0..casts.size { @is_all_usable(result[i], casts[i], wind) }
 
   casts.map(cast => @usable_estimates(cast, wind))
+}
+
+// This member has a boat, and the comparisons name none of theirs.
+spec fn Fleet.could_cast(self, cast: Cast) -> Bool {
+  (any boat in @boats { boat.skipper_id == cast.skipper_id }) and every said in cast.comparisons {
+    every boat in @boats {
+      if boat.skipper_id == cast.skipper_id { boat.sail != said.boat and boat.sail != said.rival }
+    }
+  }
+}
+
+// The skippers at `a` and `b` have exchanged ballots, and each could have cast either.
+pub spec fn Fleet.is_fair_swap(self, casts: [Cast], swapped: [Cast], a: Size, b: Size) -> Bool {
+  a < b < casts.size
+    and swapped
+      == casts
+        .with_item_at(a, Cast { ..casts[a], comparisons: casts[b].comparisons })
+        .with_item_at(b, Cast { ..casts[b], comparisons: casts[a].comparisons })
+    and @could_cast(casts[a])
+    and @could_cast(casts[b])
+    and @could_cast(swapped[a])
+    and @could_cast(swapped[b])
+}
+
+pub proof fn swap_only_reorders(
+  fleet: Fleet,
+  casts: List<Cast>,
+  swapped: List<Cast>,
+  a: Size,
+  b: Size,
+  wind: Wind,
+) {
+  require fleet.is_fair_swap(casts, swapped, a, b)
+  claim is_permutation(fleet.usable_ballots(swapped, wind), fleet.usable_ballots(casts, wind))
+
+  author_is_ignored(fleet, casts[a], swapped[b], wind)
+  author_is_ignored(fleet, casts[b], swapped[a], wind)
+  prove fleet.usable_ballots(swapped, wind) == fleet.usable_ballots(casts, wind).swapped(a, b)
+}
+
+proof fn author_is_ignored(fleet: Fleet, a: Cast, b: Cast, wind: Wind) {
+  require a.comparisons == b.comparisons, fleet.could_cast(a), fleet.could_cast(b)
+  claim fleet.usable_estimates(a, wind) == fleet.usable_estimates(b, wind)
+
+  prove every said in a.comparisons {
+    fleet.is_usable(a.skipper_id, said, wind) == fleet.is_usable(b.skipper_id, said, wind)
+  }
+
+  (x, y) = (fleet.usable_estimates(a, wind), fleet.usable_estimates(b, wind))
+  prove x.size == y.size
+  prove every i in 0..x.size { x[i] == y[i] }
 }

@@ -156,3 +156,10 @@ proof fn stays_cut_off(a: [List<Estimate>], b: [List<Estimate>]) {
     any ballot in a { ballot.has(it) }
   }
 }
+
+pub proof fn permutations_are_alike(a: List<List<Estimate>>, b: List<List<Estimate>>) {
+  require is_permutation(a, b)
+  claim are_alike(a, b)
+
+  prove match_up(b, b)
+}

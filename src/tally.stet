@@ -213,3 +213,25 @@ pub proof fn only_estimates_matter(poll: Poll, casts: List<Cast>) {
   )
   prove identical(pool_of(Poll { ..poll, casts }), pool_of(poll))
 }
+
+// If two skippers had cast each other's ballots, the outcome would be the same. Neither ballot may
+// name a boat of theirs, since then only one of them could have cast it.
+pub proof fn swap_is_hidden(poll: Poll, a: Size, b: Size, swapped: List<Cast>) {
+  require poll.fleet.is_fair_swap(poll.casts, swapped, a, b)
+  claim if count(poll) returns first and count(Poll { ..poll, casts: swapped }) returns second {
+    first == second
+  }
+
+  fleet = poll.fleet
+  eligibility.swap_only_reorders(fleet, poll.casts, swapped, a, b, :light)
+  eligibility.swap_only_reorders(fleet, poll.casts, swapped, a, b, :strong)
+  ordering.permutations_are_alike(
+    fleet.usable_ballots(swapped, :light),
+    fleet.usable_ballots(poll.casts, :light),
+  )
+  ordering.permutations_are_alike(
+    fleet.usable_ballots(swapped, :strong),
+    fleet.usable_ballots(poll.casts, :strong),
+  )
+  only_estimates_matter(poll, swapped)
+}
