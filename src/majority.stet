@@ -164,6 +164,23 @@ pub fn places(boats: Size, ballots: [List<Ranking>]) -> List<Place> {
 pub fn median(take gains: List<Int>) -> Int {
   require not gains.is_empty()
 
+  // No more than half of the gains are on either side of it.
+  claim 2 * (old gains).count(gain => gain < result) <= (old gains).size
+  claim 2 * (old gains).count(gain => gain > result) <= (old gains).size
+  claim (any gain in old gains { gain <= result }) and (any gain in old gains { gain >= result })
+
+  // So a majority has its way, whatever the rest say.
+  claim every agreed: Int {
+    if 2 * (old gains).count(gain => gain == agreed) > (old gains).size { result == agreed }
+  }
+
   gains.sort()
-  (gains[(gains.size - 1) / 2] + gains[gains.size / 2]) / 2
+  spec (low, high) = ((gains.size - 1) / 2, gains.size / 2)
+  middle = (gains[(gains.size - 1) / 2] + gains[gains.size / 2]) / 2
+  prove gains[low] <= middle <= gains[high]
+  prove gains[high..].count(gain => gain < middle) == 0
+  prove gains[..low + 1].count(gain => gain > middle) == 0
+  prove gains.count(gain => gain < middle) <= high
+  prove gains.count(gain => gain > middle) <= high
+  middle
 }
