@@ -75,7 +75,7 @@ fn fit_all(boats: Size, ballots: [List<Estimate>]) -> List<Int> {
 fn fit_within_blocks(boats: Size, ballots: [List<Estimate>]) -> (Size, List<Place>) {
   ranked = ballots.map(ballot => rankings_of(ballot))
   agreed = consensus.agreed_gains(boats, ranked.flat_map(own => own))
-  var places = majority.places(boats, ranked)
+  var places = majority.places(boats, majority.opinions_in(ranked))
   blocks = List.filled_by(boats, boat => boat).group_by(boat => places[boat].block).values()
   for block, members in blocks {
     gains = refine(

@@ -8,6 +8,9 @@
 // say, and so is that of two equal votes. Those votes are taken before any other, and the boats
 // that they join only move together after that. So each pair that two of those skippers ranked ends
 // up in one block, exactly as they said.
+part proofs/majority
+
+import ./agreement { Accord, Opinion, Pair }
 import ./rankings { Ranking, whole_seconds }
 
 // If there are only two votes, they make a majority when they're this close, in seconds an hour.
@@ -15,10 +18,6 @@ const widest_agreement = 30
 
 // Only the differences between the gains in one block mean anything.
 pub data Place { block: Size, gain: Int }
-
-// One of a skipper's rankings, as (boat, gain). It's in whole seconds so that equal votes are
-// equal.
-type Opinion { skipper: Size, gains: List<(Size, Int)> }
 
 // Two blocks that have a majority. `gap` is how far apart the votes are if there are just two, and
 // otherwise 0.
@@ -34,59 +33,196 @@ type Blocks {
   // The opinions that rate each block. It's empty once the block has been joined to another.
   mentions: List<Set<Size>>,
 }
-
-fn Blocks.new(boats: Size, ballots: [List<Ranking>]) -> Blocks {
-  var opinions = List<Opinion>(), mentions = List.filled(boats, Set<Size>())
-  for skipper, ballot in ballots {
-    for ranking in ballot {
-      gains = ranking.ratings.map(rating => (rating.boat, whole_seconds(rating.gain)))
-      for (boat, _) in gains { mentions[boat].add(opinions.size) }
-      opinions.push(Opinion { skipper, gains })
+  claim every place in @places { place.block < @mentions.size }
+  claim every at, opinion in @opinions {
+    every (boat, _) in opinion.gains {
+      @places.get(boat) is some(place) and @mentions.get(place.block)?.has(at) == true
     }
+  }
+
+fn Blocks.new(boats: Size, opinions: [Opinion]) -> Blocks {
+  claim result.opinions == opinions and result.places.size == boats
+  claim every boat, place in result.places { place.block == boat }
+
+  var mentions = List.filled(boats, Set<Size>())
+  for at, opinion in opinions {
+    invariant every i in 0..at {
+      every (boat, _) in opinions[i].gains { mentions.get(boat)?.has(i) == true }
+    }
+
+    for (boat, _) in opinion.gains { mentions[boat].add(at) }
   }
 
   Blocks { opinions, places: List.filled_by(boats, block => Place { block, gain: 0 }), mentions }
 }
 
+// Some of the boats in one block.
+type Group = whole(block: Size) | only(boat: Size) | rest(block: Size, without: Size)
+
+fn Group.has(self, boat: Size, block: Size) -> Bool {
+  match self {
+    :whole(own) => block == own
+    :only(one) => boat == one
+    :rest(own, without) => block == own and boat != without
+  }
+}
+
 // How far above their places an opinion rates the boats in `group`, or none if it rates none of
 // them.
-fn Blocks.level(self, opinion: Opinion, group: fn(Size) -> Bool) -> Int? {
+fn Blocks.level(self, opinion: Opinion, group: Group) -> Int? {
+  claim (result is none) == every (boat, _) in opinion.gains { not @is_in(group, boat) }
+  claim if result is some(level) {
+    (any (boat, gain) in opinion.gains { @is_in(group, boat) and gain - @gain_of(boat) <= level })
+      and any (boat, gain) in opinion.gains {
+        @is_in(group, boat) and gain - @gain_of(boat) >= level
+      }
+  }
+
   levels = opinion.gains.filter_map(((boat, gain)) => {
-    if group(boat) { gain - @places[boat].gain } else { none }
+    if group.has(boat, @places[boat].block) { gain - @places[boat].gain } else { none }
   })
 
   if levels.is_empty() { none } else { median(levels) }
 }
 
-// How far `group` should move against `rivals`, according to each skipper who has ranked them
-// together in one of these opinions.
-fn Blocks.poll(
-  self,
-  opinions: Set<Size>,
-  group: fn(Size) -> Bool,
-  rivals: fn(Size) -> Bool,
-) -> List<Int> {
-  var moves = Map<Size, List<Int>>()  // by skipper
-  for at in opinions {
-    opinion = @opinions[at]
-    if @level(opinion, group) is some(level) and @level(opinion, rivals) is some(rival_level) {
-      moves.get_or_insert(opinion.skipper, []).push(level - rival_level)
+// How far an opinion would move `group` against `rivals`, or none if it doesn't rate both.
+fn Blocks.move(self, opinion: Opinion, group: Group, rivals: Group) -> Int? {
+  claim (result is not none) == @has_say(opinion, group, rivals)
+  claim every move: Move {
+    if @calls_for(opinion, group, rivals, move) { result is none or result == move.gain }
+  }
+
+  (try @level(opinion, group)) - (try @level(opinion, rivals))
+}
+
+// The moves that these opinions call for, by skipper.
+fn Blocks.moves(self, opinions: Set<Size>, group: Group, rivals: Group) -> Map<Size, List<Int>> {
+  claim every at in opinions {
+    if @opinions.get(at) is some(opinion) and @has_say(opinion, group, rivals) {
+      result.has(opinion.skipper)
     }
   }
 
-  moves.map((_, own) => median(own))
+  claim every skipper, own in result {
+    every given in own {
+      every move: Move {
+        if @says(skipper, group, rivals, move) { given == move.gain }
+      }
+    }
+  }
+
+  var moves = Map<Size, List<Int>>()
+  for at in opinions {
+    invariant every skipper, own in moves {
+      every given in own {
+        every move: Move {
+          if @says(skipper, group, rivals, move) { given == move.gain }
+        }
+      }
+    }
+
+    opinion = @opinions[at]
+    if @move(opinion, group, rivals) is some(move) {
+      moves.get_or_insert(opinion.skipper, []).push(move)
+    }
+  }
+
+  moves
+}
+
+// How far `group` should move against `rivals`, according to each skipper who has ranked them
+// together in one of these opinions.
+fn Blocks.poll(self, opinions: Set<Size>, group: Group, rivals: Group) -> List<Int> {
+  // A skipper has only one vote.
+  claim every accord: Accord {
+    every move: Move {
+      if @others_say(accord.dissenter, group, rivals, move) { all_but_one_are(result, move) }
+    }
+  }
+
+  claim every accord: Accord {
+    every move: Move {
+      every first in opinions {
+        every second in opinions {
+          if @others_say(accord.dissenter, group, rivals, move)
+              and @opinions.get(first) is some(a)
+              and @opinions.get(second) is some(b)
+              and a.skipper != b.skipper
+              and a.skipper != accord.dissenter
+              and b.skipper != accord.dissenter
+              and @has_say(a, group, rivals)
+              and @has_say(b, group, rivals) {
+            two_are(result, move)
+          }
+        }
+      }
+    }
+  }
+
+  @moves(opinions, group, rivals).map((_, own) => median(own))
 }
 
 // The votes on what `block` gains on `rival`.
 fn Blocks.votes(self, block: Size, rival: Size) -> List<Int> {
+  claim every accord: Accord {
+    every a in 0..@places.size {
+      every b in 0..@places.size {
+        if @follows(accord) and @places[a].block == block and @places[b].block == rival {
+          all_but_one_are(result, @due(accord, a, b))
+        }
+      }
+    }
+  }
+
+  claim every accord: Accord {
+    every pair: Pair {
+      if @follows(accord)
+          and accord.covers(@opinions, pair)
+          and @block_of(pair.boat) == block
+          and @block_of(pair.rival) == rival {
+        two_are(result, @due(accord, pair.boat, pair.rival))
+      }
+    }
+  }
+
+  prove every accord: Accord {
+    every a in 0..@places.size {
+      every b in 0..@places.size {
+        if @follows(accord) and @places[a].block == block and @places[b].block == rival {
+          @others_say(accord.dissenter, :whole(block), :whole(rival), @due(accord, a, b))
+        }
+      }
+    }
+  }
+
   shared = @mentions[block].intersection(@mentions[rival])
-  @poll(shared, boat => @places[boat].block == block, boat => @places[boat].block == rival)
+  @poll(shared, :whole(block), :whole(rival))
 }
 
 // How many votes there are on `block` and each other. It's far quicker than working them out.
 fn Blocks.turnouts(self, block: Size) -> List<Int> {
+  claim result.size == @mentions.size
+  claim every accord: Accord {
+    every pair: Pair {
+      if accord.covers(@opinions, pair) and @block_of(pair.boat) == block {
+        result.get(@block_of(pair.rival)) is some(votes) and votes >= 2
+      }
+    }
+  }
+
   var turnouts = List.filled(@mentions.size, 0), last_voters = List.filled(@mentions.size, -1)
-  for at in @mentions[block].keys().sorted() {
+  mentions = @mentions[block].keys().sorted()
+  for done, at in mentions {
+    invariant every rival in 0..turnouts.size {
+      turnouts[rival] >= 0 and (last_voters[rival] == -1 or turnouts[rival] >= 1)
+    }
+
+    invariant every i in 0..done {
+      @opinions.get(mentions[i]) is some(earlier) and every (boat, _) in earlier.gains {
+        is_counted(turnouts, last_voters, @block_of(boat), earlier.skipper)
+      }
+    }
+
     opinion = @opinions[at]
     for (boat, _) in opinion.gains {
       rival = @places[boat].block
@@ -95,12 +231,36 @@ fn Blocks.turnouts(self, block: Size) -> List<Int> {
     }
   }
 
+  prove every at in @mentions[block] { mentions.has(at) }
   turnouts
 }
 
 // Adds the links between `block` and those made before it.
-fn Blocks.add_links(self, block: Size, max_gap: Int, edit links: Heap<Link>) {
+fn Blocks.add_links(self, block: Size, max_gap: Size, edit links: Heap<Link>) {
+  claim every link in (old links).items() { links.items().has(link) }
+  claim every accord: Accord {
+    every pair: Pair {
+      if @follows(accord)
+          and accord.covers(@opinions, pair)
+          and @block_of(pair.boat) == block
+          and @block_of(pair.rival) < block {
+        has_link(links.items(), block, @block_of(pair.rival))
+      }
+    }
+  }
+
   for rival, votes in @turnouts(block)[..block] {
+    invariant every accord: Accord {
+      every pair: Pair {
+        if @follows(accord)
+            and accord.covers(@opinions, pair)
+            and @block_of(pair.boat) == block
+            and @block_of(pair.rival) < rival {
+          has_link(links.items(), block, @block_of(pair.rival))
+        }
+      }
+    }
+
     if votes < 2 { continue }
     gap = if votes == 2 and @votes(block, rival) is [a, b] { (a - b).abs() } else { 0 }
     if gap <= max_gap { links.push(Link { block, rival, votes, gap }, is_stronger) }
@@ -108,8 +268,16 @@ fn Blocks.add_links(self, block: Size, max_gap: Int, edit links: Heap<Link>) {
 }
 
 // Replaces two blocks with a new one, and returns it.
-fn Blocks.join(edit self, block: Size, rival: Size) -> Size {
-  (joined, gain) = (@mentions.size, median(@votes(block, rival)))
+fn Blocks.join(edit self, block: Size, rival: Size, gain: Int) -> Size {
+  claim result == old @mentions.size and @opinions == old @opinions
+  claim @places.size == old @places.size
+  claim every boat, was in old @places {
+    @places[boat].block
+        == (if was.block == block or was.block == rival { result } else { was.block })
+      and @places[boat].gain == was.gain + if was.block == block { gain } else { 0 }
+  }
+
+  joined = @mentions.size
   for edit place in @places {
     if place.block == block { place.gain += gain }
     if place.block == block or place.block == rival { place.block = joined }
@@ -120,44 +288,159 @@ fn Blocks.join(edit self, block: Size, rival: Size) -> Size {
   joined
 }
 
-fn Blocks.join_all(edit self, max_gap: Int) {
-  var links = Heap<Link>()
-  for block in 0..@mentions.size { @add_links(block, max_gap, edit links) }
-  while links.pop(is_stronger) is some(link) {
-    if @mentions[link.block].is_empty() or @mentions[link.rival].is_empty() { continue }
-    joined = @join(link.block, link.rival)
-    @add_links(joined, max_gap, edit links)
+fn is_majority(votes: [Int], max_gap: Size) -> Bool {
+  claim every move: Move {
+    if two_are(votes, move) { result }
   }
+
+  claim every move: Move {
+    if result and max_gap == 0 and all_but_one_are(votes, move) {
+      2 * votes.count(vote => vote == move.gain) > votes.size
+    }
+  }
+
+  votes.size >= 3 or (votes is [a, b] and (a - b).abs() <= max_gap)
+}
+
+fn Blocks.join_all(edit self, max_gap: Size) {
+  claim @opinions == old @opinions and keeps_blocks(old @places, @places)
+  claim every accord: Accord {
+    if max_gap == 0 and (old self).follows(accord) { @follows(accord) and @has_joined(accord) }
+  }
+
+  var links = Heap<Link>()
+  for block in 0..@mentions.size {
+    invariant every accord: Accord {
+      if @follows(accord) { @are_queued(accord, links.items(), block) }
+    }
+
+    @add_links(block, max_gap, edit links)
+  }
+
+  while links.pop(is_stronger) is some(link) {
+    invariant every accord: Accord {
+      if max_gap == 0 and (old self).follows(accord) {
+        @follows(accord) and @are_queued(accord, links.items(), @mentions.size)
+      }
+    }
+
+    @settle(link, max_gap, edit links)
+  }
+
+  prove every accord: Accord {
+    if @are_queued(accord, links.items(), @mentions.size) { @has_joined(accord) }
+  } by {
+    nothing_left_to_join(self, accord, links.items())
+  }
+}
+
+// Joins the link's blocks, if they have a majority.
+fn Blocks.settle(edit self, link: Link, max_gap: Size, edit links: Heap<Link>) {
+  claim @opinions == old @opinions and keeps_blocks(old @places, @places)
+  claim every accord: Accord {
+    if max_gap == 0 and (old self).follows(accord) { @follows(accord) }
+  }
+
+  claim every accord: Accord {
+    if max_gap == 0
+        and (old self).follows(accord)
+        and (old self).are_queued(accord, (old links).items() + [link], old @mentions.size) {
+      @are_queued(accord, links.items(), @mentions.size)
+    }
+  }
+
+  // There are no votes if either block has been joined to another since.
+  votes = @votes(link.block, link.rival)
+  if not is_majority(votes, max_gap) { return }
+  joined = @join(link.block, link.rival, median(votes))
+  @add_links(joined, max_gap, edit links)
 }
 
 // Votes again on where a boat stands in her block. She may have joined it when it was small, on the
 // word of only a few of the skippers who rate her.
 fn Blocks.recount(edit self, boat: Size, opinions: Set<Size>) {
+  claim @opinions == old @opinions and @places.size == old @places.size
+  claim every other, was in old @places { other == boat or @places[other] == was }
+  claim every accord: Accord {
+    if (old self).follows(accord) { @places == old @places }
+  }
+
   block = @places[boat].block
-  votes = @poll(
-    opinions,
-    other => other == boat,
-    other => other != boat and @places[other].block == block,
-  )
+  votes = @poll(opinions, :only(boat), :rest(block, boat))
+  prove every accord: Accord {
+    if @follows(accord) {
+      @others_say(accord.dissenter, :only(boat), :rest(block, boat), Move { gain: 0 })
+    }
+  }
+
+  proof one_is_outvoted(votes)
   if votes.size >= 3 { @places[boat].gain += median(votes) }
 }
 
-// Returns each boat's place. Each of `ballots` is one skipper's rankings.
-pub fn places(boats: Size, ballots: [List<Ranking>]) -> List<Place> {
-  var blocks = Blocks(boats, ballots)
+// Each of `ballots` is one skipper's rankings.
+pub fn opinions_in(ballots: [List<Ranking>]) -> List<Opinion> {
+  var opinions = List<Opinion>()
+  for skipper, ballot in ballots {
+    for ranking in ballot {
+      gains = ranking.ratings.map(rating => (rating.boat, whole_seconds(rating.gain)))
+      opinions.push(Opinion { skipper, gains })
+    }
+  }
+
+  opinions
+}
+
+// Returns each boat's place. The opinions are in order of skipper.
+pub fn places(boats: Size, opinions: [Opinion]) -> List<Place> {
+  claim result.size == boats
+
+  // If all the skippers but one agree, a pair that two of them rank together is in one block, and
+  // exactly as far apart as they say.
+  claim every accord: Accord {
+    every pair: Pair {
+      if accord.is_shared_by(opinions) and accord.covers(opinions, pair) {
+        result.get(pair.boat) is some(a)
+          and result.get(pair.rival) is some(b)
+          and a.block == b.block
+          and accord.excess(pair.boat, a.gain) == accord.excess(pair.rival, b.gain)
+      }
+    }
+  }
+
+  var blocks = Blocks(boats, opinions)
   boat_mentions = copy blocks.mentions
   blocks.join_all(max_gap: 0)
-  for boat, opinions in boat_mentions { blocks.recount(boat, opinions) }
+  for boat, mentions in boat_mentions {
+    invariant every accord: Accord {
+      if accord.is_shared_by(opinions) { blocks.follows(accord) and blocks.has_joined(accord) }
+    }
+
+    blocks.recount(boat, mentions)
+  }
 
   // One skipper can sway a join on two unequal votes. So those come last, and after them only the
   // boats that were still alone are recounted.
-  groups = List.filled_by(boats, boat => boat).group_by(boat => blocks.places[boat].block)
+  spec settled = blocks.places
+  loners = alone_in(blocks.places)
   blocks.join_all(max_gap: widest_agreement)
-  for _, members in groups {
-    if members is [boat] { blocks.recount(boat, boat_mentions[boat]) }
+  for boat in loners {
+    invariant keeps_blocks(settled, blocks.places)
+
+    blocks.recount(boat, boat_mentions[boat])
   }
 
   blocks.places
+}
+
+// Returns the boats that have a block to themselves.
+fn alone_in(all: [Place]) -> List<Size> {
+  claim every boat in result {
+    boat < all.size
+      and every other, place in all { other == boat or place.block != all[boat].block }
+  }
+
+  boats: List<Size> = List.filled_by(all.size, boat => boat)
+  boats.filter(boat => boats.all(other => other == boat or all[other].block != all[boat].block))
 }
 
 // A half rounds toward 0, so it doesn't matter which way round the gains are put.

@@ -4,10 +4,11 @@ type Said = List<(Size, Size, Int)>
 
 // What each boat gains on boat 0, if they end up in one block.
 fn voted(boats: Size, ballots: [Said]) -> List<Int?> {
-  found = places(boats, ballots.map(said => {
+  ranked = ballots.map(said => {
     rankings.rankings_of(said.map(((boat, rival, gain)) => Estimate { boat, rival, gain }))
-  }))
+  })
 
+  found = places(boats, opinions_in(ranked))
   found.map(place => if place.block == found[0].block { place.gain - found[0].gain } else { none })
 }
 
