@@ -1,9 +1,10 @@
 // Fits the comparisons for one wind.
+import ./agreement { Accord, Opinion, Pair }
 import ./chains { Estimate, has_no_chain, joined }
 import ./consensus
 import ./majority { Place }
 import ./ordering { in_standard_order }
-import ./rankings { rankings_of, whole_seconds }
+import ./rankings { Ranking, rankings_of, whole_seconds }
 
 // How far the consensus may put a boat from where the majority does, in seconds an hour. Two boats
 // can go opposite ways, so this is at most half of the 15 that NOTES.md promises for a pair.
@@ -55,9 +56,30 @@ fn renumber(ballot: [Estimate], points: [Int?]) -> List<Estimate> {
   })
 }
 
+fn rank_all(ballots: [List<Estimate>]) -> List<List<Ranking>> {
+  ballots.map(ballot => rankings_of(ballot))
+}
+
+fn opinions_of(ballots: [List<Estimate>]) -> List<Opinion> {
+  majority.opinions_in(rank_all(ballots))
+}
+
 // Returns each boat's gain on boat 0. The ballots have to link her to all the others.
 fn fit_all(boats: Size, ballots: [List<Estimate>]) -> List<Int> {
-  (blocks, places) = fit_within_blocks(boats, ballots)
+  claim result.size == boats
+  claim every accord: Accord {
+    every pair: Pair {
+      if accord.is_shared_by(opinions_of(ballots)) and accord.covers(opinions_of(ballots), pair) {
+        result.get(pair.boat) is some(a)
+          and result.get(pair.rival) is some(b)
+          and -14 <= accord.excess(pair.boat, a) - accord.excess(pair.rival, b) <= 14
+      }
+    }
+  }
+
+  ranked = rank_all(ballots)
+  agreed = consensus.agreed_gains(boats, ranked.flat_map(own => own))
+  (blocks, places) = fit_within_blocks(majority.places(boats, majority.opinions_in(ranked)), agreed)
 
   // Each block now moves as one boat. The estimates within it are left out, so that one which was
   // outvoted doesn't bend what its skipper says about other boats.
@@ -71,19 +93,58 @@ fn fit_all(boats: Size, ballots: [List<Estimate>]) -> List<Int> {
   places.map(place => whole_seconds(gains[place.block]) + place.gain)
 }
 
+// Two boats that were voted into one block are still in one, and within 14 of the vote.
+spec fn is_near(voted: [Place], places: [Place]) -> Bool {
+  places.size == voted.size and every a in 0..voted.size {
+    every b in 0..voted.size {
+      if voted[a].block == voted[b].block {
+        places[a].block == places[b].block
+          and -14 <= (places[a].gain - places[b].gain) - (voted[a].gain - voted[b].gain) <= 14
+      }
+    }
+  }
+}
+
 // Returns the number of blocks, and each boat's place. Boat 0 is in block 0, with a gain of 0.
-fn fit_within_blocks(boats: Size, ballots: [List<Estimate>]) -> (Size, List<Place>) {
-  ranked = ballots.map(ballot => rankings_of(ballot))
-  agreed = consensus.agreed_gains(boats, ranked.flat_map(own => own))
-  var places = majority.places(boats, majority.opinions_in(ranked))
-  blocks = List.filled_by(boats, boat => boat).group_by(boat => places[boat].block).values()
+fn fit_within_blocks(voted: [Place], agreed: [F64]) -> (Size, List<Place>) {
+  claim is_near(voted, result.1)
+
+  var places = copy voted
+  boats: List<Size> = List.filled_by(voted.size, boat => boat)
+  blocks = boats.group_by(boat => voted[boat].block).values()
   for block, members in blocks {
+    invariant is_near(voted, places)
+
     gains = refine(
-      members.map(boat => places[boat].gain),
+      members.map(boat => voted[boat].gain),
       members.map(boat => whole_seconds(agreed[boat] - agreed[members[0]])),
     )
 
-    for i, boat in members { places[boat] = Place { block, gain: gains[i] - gains[0] } }
+    prove every member in members {
+      member < voted.size and voted[member].block == voted[members[0]].block
+    }
+
+    prove every boat in 0..voted.size {
+      if voted[boat].block == voted[members[0]].block { members.has(boat) }
+    }
+
+    spec earlier = places
+    for i, boat in members {
+      invariant places.size == voted.size
+      invariant every other in 0..voted.size {
+        if members[..i].has(other) {
+          any j in 0..i {
+            members[j] == other
+              and places[other].block == block
+              and places[other].gain == gains[j] - gains[0]
+          }
+        } else {
+          places[other] == earlier[other]
+        }
+      }
+
+      places[boat] = Place { block, gain: gains[i] - gains[0] }
+    }
   }
 
   (blocks.size, places)
