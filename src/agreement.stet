@@ -1,4 +1,5 @@
 // What the vote starts from, and what it means for all the skippers but one to agree.
+import ./chains { Estimate }
 
 // One of a skipper's rankings, as (boat, gain). It's in whole seconds so that equal votes are
 // equal.
@@ -37,4 +38,131 @@ pub spec fn Accord.covers(self, opinions: [Opinion], pair: Pair) -> Bool {
     and opinions[pair.first].rates(pair.rival)
     and opinions[pair.second].rates(pair.boat)
     and opinions[pair.second].rates(pair.rival)
+}
+
+// A gain for each boat.
+pub spec data View { gains: List<Int> }
+
+pub spec fn View.gain(self, boat: Int, rival: Int) -> Int {
+  (@gains.get(boat) else 0) - (@gains.get(rival) else 0)
+}
+
+pub spec fn View.is_held_by(self, ballot: [Estimate]) -> Bool {
+  every estimate in ballot { estimate.gain == @gain(estimate.boat, estimate.rival) }
+}
+
+pub spec fn compares(ballot: [Estimate], boat: Int, rival: Int) -> Bool {
+  any it in ballot {
+    (it.boat == boat and it.rival == rival) or (it.boat == rival and it.rival == boat)
+  }
+}
+
+// All the ballots but one hold this view exactly, and at least two of those compare the pair.
+pub spec fn View.prevails(self, ballots: [List<Estimate>], boat: Int, rival: Int) -> Bool {
+  ballots.count(ballot => not @is_held_by(ballot)) <= 1
+    and ballots.count(ballot => @is_held_by(ballot) and compares(ballot, boat, rival)) >= 2
+}
+
+// Each pair on a ballot is ranked together, and a ballot that adds up is ranked just as it says.
+// Ranking uses floating point, so this is tested, and the proofs take it as a condition.
+pub spec fn are_faithful(opinions: [Opinion], ballots: [List<Estimate>]) -> Bool {
+  (every skipper, ballot in ballots {
+    every estimate in ballot {
+      any opinion in opinions {
+        opinion.skipper == skipper
+          and opinion.rates(estimate.boat)
+          and opinion.rates(estimate.rival)
+      }
+    }
+  })
+    and every opinion in opinions {
+      opinion.skipper < ballots.size and every view: View {
+        if view.is_held_by(ballots[opinion.skipper]) {
+          every a in opinion.gains {
+            every b in opinion.gains { a.1 - b.1 == view.gain(a.0, b.0) }
+          }
+        }
+      }
+    }
+}
+
+pub spec fn View.accord(self, ballots: [List<Estimate>]) -> Accord {
+  Accord { gains: @gains, dissenter: ballots.find_where(ballot => not @is_held_by(ballot)) else -1 }
+}
+
+// What prevails on the ballots is an accord among the opinions.
+pub proof fn prevailing_view_is_accord(
+  view: View,
+  ballots: [List<Estimate>],
+  opinions: [Opinion],
+  boat: Size,
+  rival: Size,
+) {
+  require view.prevails(ballots, boat, rival), are_faithful(opinions, ballots)
+  require opinions.size <= Size.max_items()
+  claim view.accord(ballots).is_shared_by(opinions)
+  claim any pair: Pair {
+    pair.boat == boat and pair.rival == rival and view.accord(ballots).covers(opinions, pair)
+  }
+
+  accord = view.accord(ballots)
+  two_pass(ballots, ballot => not view.is_held_by(ballot))
+  prove every i in 0..ballots.size { view.is_held_by(ballots[i]) == (i != accord.dissenter) }
+  two_pass(ballots, ballot => view.is_held_by(ballot) and compares(ballot, boat, rival))
+  prove every j in 0..ballots.size {
+    every i in 0..j {
+      if view.is_held_by(ballots[i])
+          and compares(ballots[i], boat, rival)
+          and view.is_held_by(ballots[j])
+          and compares(ballots[j], boat, rival) {
+        any pair: Pair {
+          pair.boat == boat and pair.rival == rival and accord.covers(opinions, pair)
+        }
+      }
+    }
+  } by {
+    first = opinions.find_where(it => it.skipper == i and it.rates(boat) and it.rates(rival)) else 0
+    second =
+      opinions.find_where(it => it.skipper == j and it.rates(boat) and it.rates(rival)) else 0
+    prove accord.covers(opinions, Pair { boat, rival, first, second })
+  }
+}
+
+proof fn two_pass<T: Exact>(items: [T], passes: fn(T) -> Bool) {
+  claim (items.count(passes) >= 2) == any j in 0..items.size {
+    any i in 0..j { passes(items[i]) and passes(items[j]) }
+  }
+
+  if items.size > 0 { two_pass(items[..items.size - 1], passes) }
+}
+
+// A view still prevails if each ballot is put another way that keeps its place in the count.
+pub proof fn still_prevails(
+  view: View,
+  ballots: [List<Estimate>],
+  pair: (Int, Int),
+  new_view: View,
+  new_ballots: [List<Estimate>],
+  new_pair: (Int, Int),
+) {
+  require new_ballots.size == ballots.size
+  require every i, ballot in ballots {
+    if view.is_held_by(ballot) { new_view.is_held_by(new_ballots[i]) }
+  }
+
+  require every i, ballot in ballots {
+    if compares(ballot, pair.0, pair.1) { compares(new_ballots[i], new_pair.0, new_pair.1) }
+  }
+
+  claim if view.prevails(ballots, pair.0, pair.1) {
+    new_view.prevails(new_ballots, new_pair.0, new_pair.1)
+  }
+
+  two_pass(ballots, ballot => not view.is_held_by(ballot))
+  two_pass(new_ballots, ballot => not new_view.is_held_by(ballot))
+  two_pass(ballots, ballot => view.is_held_by(ballot) and compares(ballot, pair.0, pair.1))
+  two_pass(
+    new_ballots,
+    ballot => new_view.is_held_by(ballot) and compares(ballot, new_pair.0, new_pair.1),
+  )
 }

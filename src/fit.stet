@@ -1,5 +1,5 @@
 // Fits the comparisons for one wind.
-import ./agreement { Accord, Opinion, Pair }
+import ./agreement { are_faithful, compares, Opinion, View }
 import ./chains { Estimate, has_no_chain, joined }
 import ./consensus
 import ./majority { Place }
@@ -18,12 +18,50 @@ pub fn gains_on(reference: Size, fleet_size: Size, ballots: [List<Estimate>]) ->
     (result[boat] is none) == has_no_chain(all_of(ballots), reference, boat)
   }
 
-  lineup = line_up(reference, chains.linked_boats(fleet_size, all_of(ballots), reference))
-  points = List.filled_by(fleet_size, boat => lineup.find(boat))
+  // One rival can't outvote several who agree.
+  claim every view: View {
+    every boat in 0..fleet_size {
+      every rival in 0..fleet_size {
+        if view.prevails(ballots, boat, rival)
+            and is_ranked_faithfully(reference, fleet_size, ballots)
+            and result[boat] is some(a)
+            and result[rival] is some(b) {
+          -14 <= (a - b) - view.gain(boat, rival) <= 14
+        }
+      }
+    }
+  }
 
-  // Rounding depends on which boat or ballot comes first, and can tip a close vote.
-  gains = fit_all(lineup.size, in_standard_order(ballots.map(ballot => renumber(ballot, points))))
-  points.map(point => gains[try point] - gains[0])
+  lineup = line_up(reference, fleet_size, ballots)
+  gains = fit_all(lineup.boats.size, lineup.ballots)
+  prove every view: View {
+    every boat in 0..fleet_size {
+      every rival in 0..fleet_size {
+        if view.prevails(ballots, boat, rival)
+            and is_ranked_faithfully(reference, fleet_size, ballots)
+            and lineup.points[boat] is some(a)
+            and lineup.points[rival] is some(b) {
+          -14 <= (gains[a] - gains[b]) - view.gain(boat, rival) <= 14
+        }
+      }
+    }
+  } by {
+    (a, b) = (lineup.points[boat] else 0, lineup.points[rival] else 0)
+    prove renumbered(view, lineup.boats).prevails(lineup.ballots, a, b)
+    prove renumbered(view, lineup.boats).gain(a, b) == view.gain(boat, rival)
+    prove -14 <= (gains[a] - gains[b]) - renumbered(view, lineup.boats).gain(a, b) <= 14
+  }
+
+  lineup.points.map(point => gains[try point] - gains[0])
+}
+
+pub spec fn is_ranked_faithfully(
+  reference: Size,
+  fleet_size: Size,
+  ballots: [List<Estimate>],
+) -> Bool {
+  lineup = line_up(reference, fleet_size, ballots)
+  are_faithful(opinions_of(lineup.ballots), lineup.ballots)
 }
 
 pub fn all_of(ballots: [List<Estimate>]) -> List<Estimate> {
@@ -41,11 +79,75 @@ pub fn all_of(ballots: [List<Estimate>]) -> List<Estimate> {
   ballots.flat_map(ballot => ballot)
 }
 
-// Returns the linked boats, from the reference on. The fit knows each by her position here, which
-// is her *point*.
-fn line_up(reference: Size, linked: [Bool]) -> List<Size> {
-  boats: List<Size> = List.filled_by(linked.size, boat => boat)
-  [reference] + boats.filter(boat => linked[boat] and boat != reference)
+// The linked boats, from the reference on. The fit knows each by her position here, which is her
+// *point*, and so do these ballots.
+type Lineup { boats: List<Size>, points: List<Int?>, ballots: List<List<Estimate>> }
+
+spec fn renumbered(view: View, boats: [Size]) -> View {
+  View { gains: boats.map(boat => view.gains.get(boat) else 0) }
+}
+
+fn line_up(reference: Size, fleet_size: Size, ballots: [List<Estimate>]) -> Lineup {
+  claim result.points.size == fleet_size and result.points.get(reference) == some(some(0))
+  claim every boat, point in result.points {
+    (point is none) == has_no_chain(all_of(ballots), reference, boat)
+      and (if point is some(at) { result.boats.get(at) == boat })
+  }
+
+  claim every view: View {
+    every boat in 0..fleet_size {
+      every rival in 0..fleet_size {
+        if view.prevails(ballots, boat, rival)
+            and result.points[boat] is some(a)
+            and result.points[rival] is some(b) {
+          renumbered(view, result.boats).prevails(result.ballots, a, b)
+        }
+      }
+    }
+  }
+
+  linked = chains.linked_boats(fleet_size, all_of(ballots), reference)
+  fleet: List<Size> = List.filled_by(fleet_size, boat => boat)
+  boats = [reference] + fleet.filter(boat => linked[boat] and boat != reference)
+  points = fleet.map(boat => boats.find(boat))
+  by_point = ballots.map(ballot => renumber(ballot, points))
+  prove every boat, point in points {
+    if point is some(at) { boats.get(at) == boat }
+  }
+
+  prove every view: View {
+    every boat in 0..fleet_size {
+      every rival in 0..fleet_size {
+        if view.prevails(ballots, boat, rival)
+            and points[boat] is some(a)
+            and points[rival] is some(b) {
+          renumbered(view, boats).prevails(in_standard_order(by_point), a, b)
+        }
+      }
+    }
+  } by {
+    (a, b) = (points[boat] else 0, points[rival] else 0)
+    prove every i in 0..ballots.size {
+      if view.is_held_by(ballots[i]) { renumbered(view, boats).is_held_by(by_point[i]) }
+    }
+
+    prove every i in 0..ballots.size {
+      if compares(ballots[i], boat, rival) { compares(by_point[i], a, b) }
+    }
+
+    agreement.still_prevails(
+      view,
+      ballots,
+      (boat, rival),
+      renumbered(view, boats),
+      by_point,
+      (a, b),
+    )
+    ordering.view_survives(renumbered(view, boats), by_point, a, b)
+  }
+
+  // Rounding depends on which boat or ballot comes first, and can tip a close vote.
+  Lineup { boats, points, ballots: in_standard_order(by_point) }
 }
 
 fn renumber(ballot: [Estimate], points: [Int?]) -> List<Estimate> {
@@ -67,19 +169,34 @@ fn opinions_of(ballots: [List<Estimate>]) -> List<Opinion> {
 // Returns each boat's gain on boat 0. The ballots have to link her to all the others.
 fn fit_all(boats: Size, ballots: [List<Estimate>]) -> List<Int> {
   claim result.size == boats
-  claim every accord: Accord {
-    every pair: Pair {
-      if accord.is_shared_by(opinions_of(ballots)) and accord.covers(opinions_of(ballots), pair) {
-        result.get(pair.boat) is some(a)
-          and result.get(pair.rival) is some(b)
-          and -14 <= accord.excess(pair.boat, a) - accord.excess(pair.rival, b) <= 14
+  claim every view: View {
+    every boat in 0..boats {
+      every rival in 0..boats {
+        if view.prevails(ballots, boat, rival) and are_faithful(opinions_of(ballots), ballots) {
+          -14 <= (result[boat] - result[rival]) - view.gain(boat, rival) <= 14
+        }
       }
     }
   }
 
   ranked = rank_all(ballots)
   agreed = consensus.agreed_gains(boats, ranked.flat_map(own => own))
-  (blocks, places) = fit_within_blocks(majority.places(boats, majority.opinions_in(ranked)), agreed)
+  opinions = majority.opinions_in(ranked)
+  voted = majority.places(boats, opinions)
+  prove every view: View {
+    every boat in 0..boats {
+      every rival in 0..boats {
+        if view.prevails(ballots, boat, rival) and are_faithful(opinions, ballots) {
+          voted[boat].block == voted[rival].block
+            and voted[boat].gain - voted[rival].gain == view.gain(boat, rival)
+        }
+      }
+    }
+  } by {
+    agreement.prevailing_view_is_accord(view, ballots, opinions, boat, rival)
+  }
+
+  (blocks, places) = fit_within_blocks(voted, agreed)
 
   // Each block now moves as one boat. The estimates within it are left out, so that one which was
   // outvoted doesn't bend what its skipper says about other boats.

@@ -163,3 +163,40 @@ test "a round with a rival is fitted the same when it's shuffled and turned roun
 
   expect gains_on(0, truth.size, shuffled) == gains_on(0, truth.size, fair + [unfair])
 }
+
+// The proof that one rival can't outvote several takes `are_faithful` as a condition. These check
+// it for a ballot that gives the true gain of each pair.
+fn expect_faithful(truth: [Int], pairs: [(Size, Size)]) {
+  fair = ballot(pairs.map(((boat, rival)) => (boat, rival, truth[boat] - truth[rival])))
+  wild = ballot(pairs.map(((boat, rival)) => (boat, rival, truth[boat])))
+  opinions = opinions_of([wild, [], fair])
+  for opinion in opinions {
+    expect opinion.skipper is 0 | 2
+    excesses = opinion.gains.map(((boat, gain)) => gain - truth[boat])
+    if opinion.skipper == 2 { expect excesses.min() == excesses.max() }
+  }
+
+  for (boat, rival) in pairs {
+    together =
+      opinions.filter(it => [boat, rival].all(one => it.gains.any(rated => rated.0 == one)))
+    expect together.map(it => it.skipper) == [0, 2]
+  }
+}
+
+test "a ballot that adds up is ranked exactly, and each of its pairs is ranked together" (
+  seed: u32,
+) {
+  var rng = random.new(seed)
+  fleet: List<Size> = List.filled_by(2 + rng.below(20), boat => boat)
+  truth = fleet.map(_ => rng.below(13_501))
+  expect_faithful(truth, draw_pairs(edit rng, fleet))
+}
+
+test "so is the longest ballot, with the largest gains" {
+  chain: List<(Size, Size)> = List.filled_by(200, boat => (boat + 1, boat))
+  expect_faithful(List.filled_by(201, boat => boat * 13_500), chain)
+  expect_faithful(List.filled_by(201, boat => boat * 13_499), chain.reversed())
+
+  ring: List<(Size, Size)> = List.filled_by(200, boat => ((boat + 1) % 200, boat))
+  expect_faithful(List.filled_by(200, boat => min(boat, 200 - boat) * 13_499), ring)
+}

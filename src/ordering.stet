@@ -1,4 +1,5 @@
 // One order for the ballots and their estimates, which depends only on what they say.
+import ./agreement { compares, View }
 import ./chains { Estimate, has_no_chain, is_cut_off, joined, Lead }
 
 // An estimate's boat, rival and gain, with the lower boat first.
@@ -162,4 +163,31 @@ pub proof fn permutations_are_alike(a: List<List<Estimate>>, b: List<List<Estima
   claim are_alike(a, b)
 
   prove match_up(b, b)
+}
+
+pub proof fn view_survives(view: View, ballots: List<List<Estimate>>, boat: Int, rival: Int) {
+  claim view.prevails(in_standard_order(ballots), boat, rival)
+    == view.prevails(ballots, boat, rival)
+
+  (ordered, tidied) = (in_standard_order(ballots), ballots.map(ballot => in_order(ballot)))
+  prove every i in 0..ballots.size { view.is_held_by(tidied[i]) == view.is_held_by(ballots[i]) }
+  prove every i in 0..ballots.size {
+    compares(tidied[i], boat, rival) == compares(ballots[i], boat, rival)
+  }
+
+  prove view.prevails(tidied, boat, rival) == view.prevails(ballots, boat, rival)
+  prove view.prevails(ordered, boat, rival) == view.prevails(tidied, boat, rival)
+}
+
+pub proof fn views_survive(ballots: List<List<Estimate>>) {
+  claim every view: View {
+    every boat: Int {
+      every rival: Int {
+        view.prevails(in_standard_order(ballots), boat, rival)
+          == view.prevails(ballots, boat, rival)
+      }
+    }
+  } by {
+    view_survives(view, ballots, boat, rival)
+  }
 }

@@ -1,5 +1,6 @@
 // Counts a round's ballots, and gives every boat her new figures.
 import json { Json }
+import ./agreement { View }
 import ./chains { Estimate, has_no_chain, joined }
 import ./disagreements { Disagreement, miss }
 import ./eligibility { Cast, Fleet }
@@ -65,6 +66,26 @@ spec fn is_fair(poll: Poll, wind: Wind, boat: Int, previous: Int, figure: Figure
     and (if boat == poll.reference { figure.fitted == previous and figure.new == previous })
 }
 
+// If all the ballots but one agree exactly, and two of those compare a pair of linked boats, the
+// pair's fitted gain is within 15 of what they say.
+spec fn resists_one_rival(poll: Poll, wind: Wind, revised: [Figure]) -> Bool {
+  every view: View {
+    every boat, figure in revised {
+      every rival, other in revised {
+        if view.prevails(poll.fleet.usable_ballots(poll.casts, wind), boat, rival)
+            and figure.fitted is some(a)
+            and other.fitted is some(b) {
+          -15 <= (a - b) - view.gain(boat, rival) <= 15
+        }
+      }
+    }
+  }
+}
+
+spec fn Pool.is_ranked_faithfully(self, wind: Wind) -> Bool {
+  fit.is_ranked_faithfully(@reference, @fleet.boats.size, @ballots(wind))
+}
+
 // What's listed for this wind is true. An estimate that differs from the fit is only left out if
 // twenty pairs are listed that differ as much.
 spec fn lists_strongest(pool: Pool, wind: Wind, revised: [Figure], listed: [Disagreement]) -> Bool {
@@ -92,6 +113,19 @@ fn figures_for(pool: Pool, wind: Wind) -> List<Figure> {
       and (result[at].fitted is none)
         == has_no_chain(all_of(pool.ballots(wind)), pool.reference, at)
       and (if at == pool.reference { result[at].fitted == result[at].previous })
+  }
+
+  claim every view: View {
+    every boat, figure in result {
+      every rival, other in result {
+        if pool.is_ranked_faithfully(wind)
+            and view.prevails(pool.ballots(wind), boat, rival)
+            and figure.fitted is some(a)
+            and other.fitted is some(b) {
+          -15 <= (a - b) - view.gain(boat, rival) <= 15
+        }
+      }
+    }
   }
 
   boats = pool.fleet.boats
@@ -170,11 +204,20 @@ pub fn count(poll: Poll) -> Outcome {
     result.disagreements,
   )
   claim is_ranked(result.disagreements)
+  claim if pool_of(poll).is_ranked_faithfully(:light) {
+    resists_one_rival(poll, :light, result.figures.map(it => it.light))
+  }
+
+  claim if pool_of(poll).is_ranked_faithfully(:strong) {
+    resists_one_rival(poll, :strong, result.figures.map(it => it.strong))
+  }
 
   pool = pool_of(poll)
   outcome = count_pool(pool)
   spec light = poll.fleet.usable_ballots(poll.casts, :light)
   spec strong = poll.fleet.usable_ballots(poll.casts, :strong)
+  proof ordering.views_survive(light)
+  proof ordering.views_survive(strong)
   proof ordering.chains_survive(light, poll.reference)
   proof ordering.chains_survive(strong, poll.reference)
   prove every at, boat in poll.fleet.boats {
