@@ -36,6 +36,13 @@ pub fn start_count(edit state: State, season: Season) {
 }
 
 pub fn save_count(edit state: State, season: Season, count: Count?) -> Response {
+  claim if (old state).rounds.row(season)?.status == :counting {
+    state.rounds.row(season)?.status == :closed
+      and count is some(saved)
+      and saved.season == season
+      and state.outcomes.row(season) == saved.outcome
+  }
+
   round = finish_count(edit state, season, count)
   http.json_of(200, rounds.reply_for(state, season, round))
 }

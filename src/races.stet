@@ -38,7 +38,7 @@ fn placings_in(race: Race) -> List<Placing> {
 }
 
 fn reply_for(id: Str, race: Race) -> RaceReply {
-  claim is_permutation(result.results, placings_in(race))
+  claim result.id == id and is_permutation(result.results, placings_in(race))
 
   results = placings_in(race).sorted_by(placing => finishing_order(placing.score))
   RaceReply { id, name: race.name, wind: race.wind, results }
@@ -55,6 +55,13 @@ fn list(_: SignedIn<Text>, request: Request, season: Season, wanted: Wanted) -> 
 }
 
 pub fn results_page(state: State, season: Season, wanted: Wanted) -> RacePage {
+  claim if succeeds {
+    every shown in result.races {
+      state.races.row((season, shown.id)) is some(race)
+        and is_permutation(shown.results, placings_in(race))
+    }
+  }
+
   rows = state.races.all().under(season)
   page = rows.page(wanted.from, wanted.limit, ((_, id), race) => reply_for(id, race))
   RacePage { races: page.items, next: page.next }
