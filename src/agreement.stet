@@ -158,6 +158,7 @@ pub proof fn still_prevails(
     new_view.prevails(new_ballots, new_pair.0, new_pair.1)
   }
 
+  // Each of the four counts is only a question of whether two ballots pass.
   two_pass(ballots, ballot => not view.is_held_by(ballot))
   two_pass(new_ballots, ballot => not new_view.is_held_by(ballot))
   two_pass(ballots, ballot => view.is_held_by(ballot) and compares(ballot, pair.0, pair.1))

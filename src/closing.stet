@@ -79,7 +79,6 @@ fn revise_fleet(edit boats: store.Table<Text, Boat>, season: Season, revised: [B
     }
 
     invariant every i in at..sails.size { boats.row(sails[i]) == (old boats).row(sails[i]) }
-    invariant every other: Text { boats.has(other) == (old boats).has(other) }
 
     var boat = boats.get(sail) else panic("she was just listed")
     if revised[at].sail != sail or revised[at].previous_handicap() != boat.latest_handicap() {

@@ -134,7 +134,6 @@ pub proof fn swap_only_reorders(
 
   author_is_ignored(fleet, casts[a], swapped[b], wind)
   author_is_ignored(fleet, casts[b], swapped[a], wind)
-  prove fleet.usable_ballots(swapped, wind) == fleet.usable_ballots(casts, wind).swapped(a, b)
 }
 
 proof fn author_is_ignored(fleet: Fleet, a: Cast, b: Cast, wind: Wind) {

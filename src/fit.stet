@@ -47,9 +47,7 @@ pub fn gains_on(reference: Size, fleet_size: Size, ballots: [List<Estimate>]) ->
     }
   } by {
     (a, b) = (lineup.points[boat] else 0, lineup.points[rival] else 0)
-    prove renumbered(view, lineup.boats).prevails(lineup.ballots, a, b)
     prove renumbered(view, lineup.boats).gain(a, b) == view.gain(boat, rival)
-    prove -14 <= (gains[a] - gains[b]) - renumbered(view, lineup.boats).gain(a, b) <= 14
   }
 
   lineup.points.map(point => gains[try point] - gains[0])
@@ -111,9 +109,6 @@ fn line_up(reference: Size, fleet_size: Size, ballots: [List<Estimate>]) -> Line
   boats = [reference] + fleet.filter(boat => linked[boat] and boat != reference)
   points = fleet.map(boat => boats.find(boat))
   by_point = ballots.map(ballot => renumber(ballot, points))
-  prove every boat, point in points {
-    if point is some(at) { boats.get(at) == boat }
-  }
 
   prove every view: View {
     every boat in 0..fleet_size {
@@ -129,10 +124,6 @@ fn line_up(reference: Size, fleet_size: Size, ballots: [List<Estimate>]) -> Line
     (a, b) = (points[boat] else 0, points[rival] else 0)
     prove every i in 0..ballots.size {
       if view.is_held_by(ballots[i]) { renumbered(view, boats).is_held_by(by_point[i]) }
-    }
-
-    prove every i in 0..ballots.size {
-      if compares(ballots[i], boat, rival) { compares(by_point[i], a, b) }
     }
 
     agreement.still_prevails(

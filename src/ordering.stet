@@ -53,13 +53,8 @@ pub fn in_order(ballot: [Estimate]) -> List<Estimate> {
   claim is_within(result, ballot) and is_within(ballot, result)
 
   keys = keys_of(ballot)
-  prove every key in keys { key.0 < key.1 or (key.0 == key.1 and key.2 <= 0) }
   ordered = ballot_of(keys)
   prove ordered.map(it => meaning(it)) == keys
-  prove every it in ballot { keys.has(meaning(it)) }
-  prove every key in keys {
-    any it in ballot { meaning(it) == key }
-  }
 
   ordered
 }
@@ -95,8 +90,6 @@ pub proof fn alike_ballots_agree(a: List<List<Estimate>>, b: List<List<Estimate>
   }
 }
 
-proof fn keys_compare(a: List<Key>, b: List<Key>) { claim a < b or b < a or a == b }
-
 proof fn order_of_ballots_is_lost(a: List<List<Estimate>>, b: List<List<Estimate>>) {
   require is_permutation(a, b)
   claim in_standard_order(a) == in_standard_order(b)
@@ -104,10 +97,7 @@ proof fn order_of_ballots_is_lost(a: List<List<Estimate>>, b: List<List<Estimate
   (x, y) = (sorted_keys(a), sorted_keys(b))
   permutation_map(a, b, ballot => keys_of(ballot))
   prove is_permutation(x, y)
-  prove y.is_sorted()
-  prove every i in 1..y.size { y[i - 1] < y[i] or y[i - 1] == y[i] } by {
-    keys_compare(y[i - 1], y[i])
-  }
+  prove every i in 1..y.size { y[i - 1] < y[i] or y[i - 1] == y[i] }
 
   permutation_sorted(x, y, (p, q) => p < q)
 }
@@ -131,10 +121,6 @@ pub proof fn chains_survive(ballots: List<List<Estimate>>, reference: Size) {
   }
 
   ordered = in_standard_order(ballots)
-  prove every ballot in ballots { ordered.has(in_order(ballot)) }
-  prove every ballot in ordered {
-    any given in ballots { in_order(given) == ballot }
-  }
 
   stays_cut_off(ordered, ballots)
   stays_cut_off(ballots, ordered)
@@ -161,8 +147,6 @@ proof fn stays_cut_off(a: [List<Estimate>], b: [List<Estimate>]) {
 pub proof fn permutations_are_alike(a: List<List<Estimate>>, b: List<List<Estimate>>) {
   require is_permutation(a, b)
   claim are_alike(a, b)
-
-  prove match_up(b, b)
 }
 
 pub proof fn view_survives(view: View, ballots: List<List<Estimate>>, boat: Int, rival: Int) {
@@ -174,9 +158,6 @@ pub proof fn view_survives(view: View, ballots: List<List<Estimate>>, boat: Int,
   prove every i in 0..ballots.size {
     compares(tidied[i], boat, rival) == compares(ballots[i], boat, rival)
   }
-
-  prove view.prevails(tidied, boat, rival) == view.prevails(ballots, boat, rival)
-  prove view.prevails(ordered, boat, rival) == view.prevails(tidied, boat, rival)
 }
 
 pub proof fn views_survive(ballots: List<List<Estimate>>) {

@@ -149,8 +149,6 @@ fn strongest_disagreements(pool: Pool, light: [Figure], strong: [Figure]) -> Lis
   claim is_ranked(result)
 
   disputed = disagreements_in(pool, :light, light) + disagreements_in(pool, :strong, strong)
-  prove pool.fleet.boats.all_distinct(boat => boat.sail)
-  prove disputed.all_distinct(it => it.subject())
   prove every estimate in all_of(pool.ballots(:light)) {
     miss(estimate, light) == 0 or any it in disputed {
       it.wind is :light
@@ -246,6 +244,7 @@ pub proof fn only_estimates_matter(poll: Poll, casts: List<Cast>) {
     first == second
   }
 
+  // In both winds the pool is the same, and the rest of the count sees nothing else.
   ordering.alike_ballots_agree(
     poll.fleet.usable_ballots(casts, :light),
     poll.fleet.usable_ballots(poll.casts, :light),
@@ -266,6 +265,8 @@ pub proof fn swap_is_hidden(poll: Poll, a: Size, b: Size, swapped: List<Cast>) {
   }
 
   fleet = poll.fleet
+
+  // In both winds, the swap only reorders the ballots that count.
   eligibility.swap_only_reorders(fleet, poll.casts, swapped, a, b, :light)
   eligibility.swap_only_reorders(fleet, poll.casts, swapped, a, b, :strong)
   ordering.permutations_are_alike(
