@@ -1,4 +1,6 @@
 // What the vote starts from, and what it means for all the skippers but one to agree.
+part proofs/agreement
+
 import ./chains { Estimate }
 
 // One of a skipper's rankings, as (boat, gain). It's in whole seconds so that equal votes are
@@ -84,86 +86,4 @@ pub spec fn are_faithful(opinions: [Opinion], ballots: [List<Estimate>]) -> Bool
         }
       }
     }
-}
-
-pub spec fn View.accord(self, ballots: [List<Estimate>]) -> Accord {
-  Accord { gains: @gains, dissenter: ballots.find_where(ballot => not @is_held_by(ballot)) else -1 }
-}
-
-// What prevails on the ballots is an accord among the opinions.
-pub proof fn prevailing_view_is_accord(
-  view: View,
-  ballots: [List<Estimate>],
-  opinions: [Opinion],
-  boat: Size,
-  rival: Size,
-) {
-  require view.prevails(ballots, boat, rival), are_faithful(opinions, ballots)
-  require opinions.size <= Size.max_items()
-  claim view.accord(ballots).is_shared_by(opinions)
-  claim any pair: Pair {
-    pair.boat == boat and pair.rival == rival and view.accord(ballots).covers(opinions, pair)
-  }
-
-  accord = view.accord(ballots)
-  two_pass(ballots, ballot => not view.is_held_by(ballot))
-  prove every i in 0..ballots.size { view.is_held_by(ballots[i]) == (i != accord.dissenter) }
-  two_pass(ballots, ballot => view.is_held_by(ballot) and compares(ballot, boat, rival))
-  prove every j in 0..ballots.size {
-    every i in 0..j {
-      if view.is_held_by(ballots[i])
-          and compares(ballots[i], boat, rival)
-          and view.is_held_by(ballots[j])
-          and compares(ballots[j], boat, rival) {
-        any pair: Pair {
-          pair.boat == boat and pair.rival == rival and accord.covers(opinions, pair)
-        }
-      }
-    }
-  } by {
-    first = opinions.find_where(it => it.skipper == i and it.rates(boat) and it.rates(rival)) else 0
-    second =
-      opinions.find_where(it => it.skipper == j and it.rates(boat) and it.rates(rival)) else 0
-    prove accord.covers(opinions, Pair { boat, rival, first, second })
-  }
-}
-
-proof fn two_pass<T: Exact>(items: [T], passes: fn(T) -> Bool) {
-  claim (items.count(passes) >= 2) == any j in 0..items.size {
-    any i in 0..j { passes(items[i]) and passes(items[j]) }
-  }
-
-  if items.size > 0 { two_pass(items[..items.size - 1], passes) }
-}
-
-// A view still prevails if each ballot is put another way that keeps its place in the count.
-pub proof fn still_prevails(
-  view: View,
-  ballots: [List<Estimate>],
-  pair: (Int, Int),
-  new_view: View,
-  new_ballots: [List<Estimate>],
-  new_pair: (Int, Int),
-) {
-  require new_ballots.size == ballots.size
-  require every i, ballot in ballots {
-    if view.is_held_by(ballot) { new_view.is_held_by(new_ballots[i]) }
-  }
-
-  require every i, ballot in ballots {
-    if compares(ballot, pair.0, pair.1) { compares(new_ballots[i], new_pair.0, new_pair.1) }
-  }
-
-  claim if view.prevails(ballots, pair.0, pair.1) {
-    new_view.prevails(new_ballots, new_pair.0, new_pair.1)
-  }
-
-  // Each of the four counts is only a question of whether two ballots pass.
-  two_pass(ballots, ballot => not view.is_held_by(ballot))
-  two_pass(new_ballots, ballot => not new_view.is_held_by(ballot))
-  two_pass(ballots, ballot => view.is_held_by(ballot) and compares(ballot, pair.0, pair.1))
-  two_pass(
-    new_ballots,
-    ballot => new_view.is_held_by(ballot) and compares(ballot, new_pair.0, new_pair.1),
-  )
 }

@@ -1,5 +1,7 @@
 // Which comparisons count. This goes by the fleet at closing, since a boat may have changed hands
 // or been removed after a ballot was cast.
+part proofs/eligibility
+
 import ./chains { Estimate }
 import ./handicap { Handicap, Wind }
 import ./opinions { Comparison }
@@ -119,32 +121,4 @@ pub spec fn Fleet.is_fair_swap(self, casts: [Cast], swapped: [Cast], a: Size, b:
     and @could_cast(casts[b])
     and @could_cast(swapped[a])
     and @could_cast(swapped[b])
-}
-
-pub proof fn swap_only_reorders(
-  fleet: Fleet,
-  casts: List<Cast>,
-  swapped: List<Cast>,
-  a: Size,
-  b: Size,
-  wind: Wind,
-) {
-  require fleet.is_fair_swap(casts, swapped, a, b)
-  claim is_permutation(fleet.usable_ballots(swapped, wind), fleet.usable_ballots(casts, wind))
-
-  author_is_ignored(fleet, casts[a], swapped[b], wind)
-  author_is_ignored(fleet, casts[b], swapped[a], wind)
-}
-
-proof fn author_is_ignored(fleet: Fleet, a: Cast, b: Cast, wind: Wind) {
-  require a.comparisons == b.comparisons, fleet.could_cast(a), fleet.could_cast(b)
-  claim fleet.usable_estimates(a, wind) == fleet.usable_estimates(b, wind)
-
-  prove every said in a.comparisons {
-    fleet.is_usable(a.skipper_id, said, wind) == fleet.is_usable(b.skipper_id, said, wind)
-  }
-
-  (x, y) = (fleet.usable_estimates(a, wind), fleet.usable_estimates(b, wind))
-  prove x.size == y.size
-  prove every i in 0..x.size { x[i] == y[i] }
 }
