@@ -22,6 +22,8 @@ pub type Wind = light | strong
 pub data Handicap is Json { light: Allowance, strong: Allowance }
 
 pub fn Handicap.in_wind(self, wind: Wind) -> Allowance {
+  claim result == if wind is :light { @light } else { @strong }
+
   match wind {
     :light => @light
     :strong => @strong

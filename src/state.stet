@@ -27,9 +27,26 @@ pub data Boat {
   revisions: List<Revision> = [],
 }
 
-pub fn Boat.latest_handicap(self) -> Handicap { @revisions.last()?.handicap else @first_handicap }
+pub fn Boat.latest_handicap(self) -> Handicap {
+  claim result
+    == if @revisions.is_empty() {
+      @first_handicap
+    } else {
+      @revisions[@revisions.size - 1].handicap
+    }
+
+  @revisions.last()?.handicap else @first_handicap
+}
 
 pub fn Boat.handicap_in(self, season: Season) -> Handicap {
+  // A revision applies from its own season until the next one's.
+  claim if @revisions.all(it => it.season > season) { result == @first_handicap }
+  claim every at, revision in @revisions {
+    if revision.season <= season and @revisions[at + 1..].all(it => it.season > season) {
+      result == revision.handicap
+    }
+  }
+
   @revisions.last_where(revision => revision.season <= season)?.handicap else @first_handicap
 }
 
@@ -83,7 +100,13 @@ spec fn State.has_rounds_in_line(self) -> Bool {
 
 pub proof fn new_state_has_rounds_in_line() { claim State {}.has_rounds_in_line() }
 
-pub fn State.is_counting(self) -> Bool { @latest_round()?.1.status == :counting }
+pub fn State.is_counting(self) -> Bool {
+  claim if @has_rounds_in_line() {
+    result == any season: Int { @rounds.row(season)?.status == :counting }
+  }
+
+  @latest_round()?.1.status == :counting
+}
 
 // Returns the round for this season, if this is the change that closes it.
 fn closing_round(before: State, after: State, season: Int) -> Round? {
