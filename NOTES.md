@@ -25,6 +25,8 @@ None.
 - Ownership is checked again at closing. A comparison is then dropped if one of its boats has become
   the skipper's or been removed, and a whole ballot if its skipper no longer has a boat.
 - Chains are followed in each wind separately, so a boat may get a new figure in one and not the other.
+- Ballots whose comparisons don't add up don't "agree exactly" in rule 5, even if they're identical. If
+  they say that B is level with A and C with B, but that C gains 300 on A, each pair is 100 off.
 - Every boat is fitted before any is limited, so one boat's limit doesn't hold back another.
 - A fitted gain is rounded to whole seconds an hour, with a half going away from zero.
 - A round is for the current year (UTC) or the next. Only one is open at a time, and its season is later

@@ -200,3 +200,8 @@ test "so is the longest ballot, with the largest gains" {
   ring: List<(Size, Size)> = List.filled_by(200, boat => ((boat + 1) % 200, boat))
   expect_faithful(List.filled_by(200, boat => min(boat, 200 - boat) * 13_499), ring)
 }
+
+test "two ballots that say the same but don't add up share the difference, and aren't an agreement" {
+  circle = ballot([(1, 0, 0), (2, 1, 0), (2, 0, 300)])
+  expect gains_on(0, 3, [circle, circle]) == [some(0), some(100), some(200)]
+}

@@ -43,7 +43,8 @@ fn reads_alike<T>(a: State, b: State, reply: fn(State) -> T fails error.Error) -
   proof_only(identical(first, second))
 }
 
-// Whatever `author` has put on their ballot, anyone else who reads gets the same reply or refusal.
+// Whatever is on the ballot at `key`, anyone but its skipper gets the same reply or refusal. That's
+// so whether its round is open or closed.
 pub fn ballot_changes_no_read(
   state: State,
   key: (Int, Text),
