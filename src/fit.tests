@@ -76,6 +76,16 @@ test "nor do they decide which way a gain of half a second is rounded" {
   expect gains_on(0, 6, ballots_from(said)) == gains_on(0, 6, ballots_from(turned).reversed())
 }
 
+test "a tie with the far end of a wild chain is settled in the middle" {
+  chain: List<Size> = [0, 3, 4, 6, 9, 5, 7, 8, 1, 2]
+  wild = ballot(List.filled_by(9, i => (chain[i + 1], chain[i], 13_500)))
+  fair = ballot([(2, 3, 259), (3, 4, 233)])
+  gains = gains_on(0, 10, [wild, fair])
+
+  // They put boat 2 at 121,500 and 27,492, and boat 3 at 13,500 and 27,233.
+  expect gains[2..5] == [some(74_496), some(20_367), some(27_000)]
+}
+
 test "an outvoted skipper is still believed about a boat that nobody else rates" {
   fair = ballot([(1, 0, 0), (2, 0, 0)])
   outvoted = ballot([(1, 0, 300), (2, 0, 300), (3, 0, 20)])
