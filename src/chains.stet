@@ -32,14 +32,19 @@ pub fn linked_boats(fleet_size: Size, estimates: [Estimate], reference: Size) ->
   var linked = List.filled(fleet_size, false)
   linked[reference] = true
   loop {
+    decreases unmarked(linked)
+
     // A boat is only marked if she has a chain. Once a pass marks none, the marked boats are cut
     // off.
     invariant every boat in 0..fleet_size {
       if linked[boat] { not has_no_chain(estimates, reference, boat) }
     }
 
+    spec at_first = unmarked(linked)
     var has_grown = false
     for estimate in estimates {
+      invariant unmarked(linked) <= at_first - if has_grown { 1 } else { 0 }
+
       if linked[estimate.boat] != linked[estimate.rival] {
         linked[estimate.boat] = true
         linked[estimate.rival] = true
@@ -50,6 +55,8 @@ pub fn linked_boats(fleet_size: Size, estimates: [Estimate], reference: Size) ->
     if not has_grown { return linked }
   }
 }
+
+spec fn unmarked(linked: [Bool]) -> Int { linked.count(is_linked => not is_linked) }
 
 test "a chain is followed in either direction and in any order" {
   estimates =

@@ -3,8 +3,8 @@ import ./rankings { Rating }
 
 // Returns the value that has the least total cost to these targets, by bisection.
 fn best_value(targets: [F64]) -> F64 {
-  var low = -100_000.0, high = 100_000.0
-  for _ in 0..45 {
+  var low = -1e6, high = 1e6
+  for _ in 0..50 {
     middle = (low + high) / 2.0
     slope = targets.sum(target => (middle - target) / (100.0 + (middle - target).powi(2)).sqrt())
     if slope > 0.0 { high = middle } else { low = middle }
@@ -48,4 +48,24 @@ test "the search ends at the minimum, however much the skippers disagree" (seed:
   gains = agreed_gains(boats, rankings)
   expect gains[0] == 0.0
   for slope in slopes(gains, rankings) { expect slope.abs() < 0.0001 }
+}
+
+// Two skippers each chain all the boats in a drawn order, with the largest gain at every link. That
+// makes the widest ties that a fleet can have.
+fn draw_wild_chains(seed: Int, boats: Size) -> List<Ranking> {
+  var rng = random.new(seed), order: List<Size> = List.filled_by(boats, boat => boat)
+  List.filled_by(2, _ => {
+    rng.shuffle(edit order)
+    Ranking {
+      ratings: List.filled_by(boats, i => Rating { boat: order[i], gain: F64(i * 13_500) }),
+    }
+  })
+}
+
+test "it also ends at the minimum of the widest ties" {
+  for seed in 0..1000 {
+    boats = 6 + seed % 15
+    rankings = draw_wild_chains(seed, boats)
+    for slope in slopes(agreed_gains(boats, rankings), rankings) { expect slope.abs() < 0.0001 }
+  }
 }

@@ -97,6 +97,7 @@ fn Blocks.move(self, opinion: Opinion, group: Group, rivals: Group) -> Int? {
 
 // The moves that these opinions call for, by skipper.
 fn Blocks.moves(self, opinions: Set<Size>, group: Group, rivals: Group) -> Map<Size, List<Int>> {
+  claim if opinions.is_empty() { result.is_empty() }
   claim every at in opinions {
     if @opinions.get(at) is some(opinion) and @has_say(opinion, group, rivals) {
       result.has(opinion.skipper)
@@ -133,6 +134,8 @@ fn Blocks.moves(self, opinions: Set<Size>, group: Group, rivals: Group) -> Map<S
 // How far `group` should move against `rivals`, according to each skipper who has ranked them
 // together in one of these opinions.
 fn Blocks.poll(self, opinions: Set<Size>, group: Group, rivals: Group) -> List<Int> {
+  claim if opinions.is_empty() { result.is_empty() }
+
   // A skipper has only one vote.
   claim every accord: Accord {
     every move: Move {
@@ -164,6 +167,7 @@ fn Blocks.poll(self, opinions: Set<Size>, group: Group, rivals: Group) -> List<I
 
 // The votes on what `block` gains on `rival`.
 fn Blocks.votes(self, block: Size, rival: Size) -> List<Int> {
+  claim result.is_empty() or (@is_rated(block) and @is_rated(rival))
   claim every accord: Accord {
     every a in 0..@places.size {
       every b in 0..@places.size {
@@ -238,6 +242,7 @@ fn Blocks.turnouts(self, block: Size) -> List<Int> {
 // Adds the links between `block` and those made before it.
 fn Blocks.add_links(self, block: Size, max_gap: Size, edit links: Heap<Link>) {
   claim every link in (old links).items() { links.items().has(link) }
+  claim if are_between_two((old links).items()) { are_between_two(links.items()) }
   claim every accord: Accord {
     every pair: Pair {
       if @follows(accord)
@@ -271,6 +276,10 @@ fn Blocks.add_links(self, block: Size, max_gap: Size, edit links: Heap<Link>) {
 fn Blocks.join(edit self, block: Size, rival: Size, gain: Int) -> Size {
   claim result == old @mentions.size and @opinions == old @opinions
   claim @places.size == old @places.size
+  claim if block != rival and (old self).is_rated(block) and (old self).is_rated(rival) {
+    @rated_blocks() < (old self).rated_blocks()
+  }
+
   claim every boat, was in old @places {
     @places[boat].block
         == (if was.block == block or was.block == rival { result } else { was.block })
@@ -310,6 +319,7 @@ fn Blocks.join_all(edit self, max_gap: Size) {
 
   var links = Heap<Link>()
   for block in 0..@mentions.size {
+    invariant are_between_two(links.items())
     invariant every accord: Accord {
       if @follows(accord) { @are_queued(accord, links.items(), block) }
     }
@@ -318,6 +328,9 @@ fn Blocks.join_all(edit self, max_gap: Size) {
   }
 
   while links.pop(is_stronger) is some(link) {
+    // Only a join adds links, and it leaves one block fewer.
+    decreases (@rated_blocks(), links.items().size)
+    invariant are_between_two(links.items())
     invariant every accord: Accord {
       if max_gap == 0 and (old self).follows(accord) {
         @follows(accord) and @are_queued(accord, links.items(), @mentions.size)
@@ -337,6 +350,12 @@ fn Blocks.join_all(edit self, max_gap: Size) {
 // Joins the link's blocks, if they have a majority.
 fn Blocks.settle(edit self, link: Link, max_gap: Size, edit links: Heap<Link>) {
   claim @opinions == old @opinions and keeps_blocks(old @places, @places)
+  claim if are_between_two((old links).items()) { are_between_two(links.items()) }
+  claim if link.block != link.rival {
+    @rated_blocks() < (old self).rated_blocks()
+      or (@mentions == old @mentions and links.items().size == (old links).items().size)
+  }
+
   claim every accord: Accord {
     if max_gap == 0 and (old self).follows(accord) { @follows(accord) }
   }

@@ -182,6 +182,8 @@ fn count_pool(pool: Pool) -> Outcome {
 
 // Returns the figures in the fleet's order.
 pub fn count(poll: Poll) -> Outcome {
+  // Until a count ends, its round can't be closed or canceled, and the fleet can't change.
+  claim terminates
   claim result.figures.size == poll.fleet.boats.size
   claim every at, boat in poll.fleet.boats {
     result.figures[at].sail == boat.sail

@@ -83,6 +83,14 @@ spec fn has_link(links: [Link], block: Int, rival: Int) -> Bool {
   any link in links { link.block == block and link.rival == rival }
 }
 
+spec fn are_between_two(links: [Link]) -> Bool {
+  every link in links { link.block != link.rival }
+}
+
+spec fn Blocks.is_rated(self, block: Size) -> Bool { @mentions.get(block)?.is_empty() == false }
+
+spec fn Blocks.rated_blocks(self) -> Int { @mentions.count(opinions => not opinions.is_empty()) }
+
 proof fn one_is_outvoted(votes: [Int]) {
   claim every move: Move {
     if all_but_one_are(votes, move) { votes.count(vote => vote == move.gain) >= votes.size - 1 }
