@@ -14,6 +14,7 @@ None.
 6. My corrected time is rounded once, to a whole second, and equal times share a place.
 7. Once a round is closed, its figures never change.
 8. The order of the ballots, and which way round a comparison is put, make no difference.
+9. Nothing that's on a ballot can keep a round from closing.
 
 ## Other rules
 - Anyone can sign up, and then read the fleet, the rounds and race results. The committee should check

@@ -16,6 +16,18 @@ const tolerance = 10.0
 // The search ends once no step of this many seconds an hour lowers the cost.
 const precision = 0.0001
 
+// A fall in the cost only counts if it's more than this share of the changes that add up to it.
+// Between two estimates that are far apart, the cost is so flat that rounding can make both a step
+// and the step back seem to lower it.
+const rounding = 1e-15
+
+// Ordinary ballots take a few dozen steps. If wild ones would take more than this, the search ends
+// with the best gains that it has found, so that even the largest round closes within minutes.
+const step_limit = 500
+
+// Enough to bring a step of 10^26 down to `precision`.
+const max_halvings = 100
+
 // `expected_pull` is the dual variable. It trails `pull()`, and meets it at the minimum.
 type Vote { boat: Size, miss: F64, expected_pull: F64 = 0.0 }
 
@@ -63,13 +75,19 @@ fn step_fraction(panels: [Panel], shifts: [List<F64>]) -> F64? {
   }
 
   var fraction = 1.0
-  while fraction * longest >= precision {
-    var change = 0.0
+  for _ in 0..max_halvings {
+    if fraction * longest < precision { break }
+
+    var change = 0.0, turnover = 0.0
     for p, panel in panels {
-      for v, vote in panel.votes { change += vote.cost_change(fraction * shifts[p][v]) }
+      for v, vote in panel.votes {
+        own = vote.cost_change(fraction * shifts[p][v])
+        change += own
+        turnover += own.abs()
+      }
     }
 
-    if change < 0.0 { return fraction }
+    if change < -rounding * turnover { return fraction }
     fraction /= 2.0
   }
 
@@ -77,18 +95,18 @@ fn step_fraction(panels: [Panel], shifts: [List<F64>]) -> F64? {
 }
 
 // Returns each boat's gain on boat 0. The rankings have to link her to all the others.
-pub fn agreed_gains(boats: Size, rankings: [Ranking]) -> List<F64> {
+pub fn agreed_gains(boats: Size, rankings: [Ranking], max_steps: Size = step_limit) -> List<F64> {
   var gains = List.filled(boats, 0.0)
   var panels = rankings.map(ranking => Panel {
     votes: ranking.ratings.map(rating => Vote { boat: rating.boat, miss: rating.gain }),
   })
 
-  loop {
+  for _ in 0..max_steps {
     var springs = Springs(boats)
     for panel in panels { panel.add_springs(edit springs) }
     moves = springs.settle()
     shifts = panels.map(panel => panel.shifts(moves))
-    fraction = step_fraction(panels, shifts) else return gains
+    fraction = step_fraction(panels, shifts) else break
 
     for boat, edit gain in gains { gain += fraction * moves[boat] }
     for p, edit panel in panels {
@@ -99,4 +117,6 @@ pub fn agreed_gains(boats: Size, rankings: [Ranking]) -> List<F64> {
       }
     }
   }
+
+  gains
 }

@@ -62,10 +62,14 @@ fn draw_wild_chains(seed: Int, boats: Size) -> List<Ranking> {
   })
 }
 
-test "it also ends at the minimum of the widest ties" {
+test "it also ends at the minimum of the widest ties, and long before its limit" {
   for seed in 0..1000 {
     boats = 6 + seed % 15
     rankings = draw_wild_chains(seed, boats)
-    for slope in slopes(agreed_gains(boats, rankings), rankings) { expect slope.abs() < 0.0001 }
+    gains = agreed_gains(boats, rankings)
+    for slope in slopes(gains, rankings) { expect slope.abs() < 0.0001 }
+
+    // A search that only went to and fro would be somewhere else after one of these.
+    for max_steps in [50, 51] { expect agreed_gains(boats, rankings, max_steps) == gains }
   }
 }
