@@ -27,6 +27,16 @@ test "closing sets the new handicaps, and ends the voting" {
   })
 }
 
+test "a closing that's refused for its idempotency key doesn't end the voting" {
+  with_open_round(() => {
+    ann = skipper_of("C", "ann")
+    chair = log_in("chair").with_header("idempotency-key", "round-2027")
+    expect open_round(chair, 2027, "A").status() == 200
+    expect refusal(close_round(chair)) == "409 key_reused"
+    expect vote(ann, [("B", "A", 20)]).status() == 204
+  })
+}
+
 test "a comparison isn't used if its skipper has since taken over one of the boats" {
   with_open_round(() => {
     (ann, chair) = (skipper_of("C", "ann"), log_in("chair"))
