@@ -1,7 +1,7 @@
 // Scenes about the whole server. Those about one group of routes are beside that group's module.
 import server/access_test { Customer }
 import server/request_search
-import server/scenarios { TestClient, anonymous }
+import server/scenarios { Reply, TestClient, anonymous }
 import server/two_worlds
 import ./club {
   chair_settings, add_boat, add_race, close_round, log_in, open_round, sign_up, skipper_of, vote,
@@ -70,6 +70,56 @@ test "each route keeps skippers apart, and out of the committee's work" {
 
 test "no sequence of requests breaks a rule or causes a panic" (seed: request_search.Seed) {
   request_search.run(with_second_round, seed, set_up_skipper)
+}
+
+type Write =
+  | register
+  | rename
+  | remove_boat
+  | record_race
+  | remove_race
+  | set_terms
+  | cancel
+  | cast
+  | withdraw
+  | close
+
+fn send(client: TestClient, write: Write, race_id: Str) -> Reply {
+  match write {
+    :register => add_boat(client, "E", "chair")
+    :rename => client.put("/boats/D", `{"name":"Skua","skipper":null}`)
+    :remove_boat => client.delete("/boats/D")
+    :record_race => add_race(client, 2026, "strong", [("A", 3600)])
+    :remove_race => client.delete("/seasons/2026/races/{race_id}")
+    :set_terms => open_round(client, 2027, "D")
+    :cancel => client.delete("/rounds/2027")
+    :cast => vote(client, [("C", "D", 5)])
+    :withdraw => client.delete("/rounds/2027/ballot")
+    :close => close_round(client)
+  }
+}
+
+fn seen_by(client: TestClient) -> List<Text> {
+  paths = ["/boats", "/rounds", "/rounds/2027/ballot", "/seasons/2026/races"]
+  paths.map(path => client.get(path).body)
+}
+
+// The second may be refused by the state that the first leaves, or for having the same key.
+test "whichever write follows another, it changes nothing if it's refused" {
+  set_time_limit(5m)
+  (first, second, shares_key) = (each(Write.all), each(Write.all), each(false, true))
+  with_open_round(() => {
+    chair = log_in("chair")
+    for sail in ["C", "D"] { _ = skipper_of(sail, "skipper{sail}") }
+    race_id = add_race(chair, 2026, "light", [("A", 3600)]).text_at("id")
+    _ = vote(chair, [("C", "D", 20)])
+
+    keyed = chair.with_header("idempotency-key", "first")
+    expect send(keyed, first, race_id).status() < 300
+    before = seen_by(chair)
+    reply = send(if shares_key { keyed } else { chair }, second, race_id)
+    if reply.status() >= 400 { expect seen_by(chair) == before }
+  })
 }
 
 // The scene runs twice, with a different ballot from Ann. Then the others try every route, and it
