@@ -20,19 +20,23 @@ pub fn add_routes(edit router: http.Router<Text>) {
 }
 
 fn close(caller: Staff<Text>, request: Request, season: Season) -> Response {
-  database.change(caller, (state, _) => start_count(edit state, season))
+  // Only `write` checks the request's idempotency key, so it comes before anything is saved. A
+  // repeat skips it, and goes on to finish the count.
+  _ = database.write(request, caller, (state, _) => start_count(edit state, season))
   count = database.read(request, state => {
     if state.outcomes.has(season) { none } else { some(access.count_ballots(state, season)) }
   })
 
-  database.write(request, caller, (state, _) => save_count(edit state, season, count))
+  database.change(caller, (state, _) => save_count(edit state, season, count))
 }
 
-pub fn start_count(edit state: State, season: Season) {
+pub fn start_count(edit state: State, season: Season) -> Response {
   round = error.found(state.rounds.get(season))
   if round.status is :open {
     state.rounds.put(season, Round { ..round, status: :counting })
   }
+
+  http.empty(202)
 }
 
 pub fn save_count(edit state: State, season: Season, count: Count?) -> Response {

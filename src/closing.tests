@@ -94,10 +94,12 @@ test "as a round closes twice at once, a ballot or a new boat is either refused 
 }
 
 test "whatever fails during a closing, it can be finished, and it takes effect once" {
+  has_key = each(false, true)
   with_open_round(() => {
     (ann, chair) = (skipper_of("C", "ann"), log_in("chair"))
+    closer = if has_key { chair.with_header("idempotency-key", "close-2027") } else { chair }
     _ = vote(ann, [("B", "A", 500)])
-    reply = simulate(() => close_round(chair))
+    reply = simulate(() => close_round(closer))
 
     status = chair.get("/rounds").text_at("rounds.0.status")
     if reply.end is :status(200) { expect status == "closed" }
@@ -107,7 +109,7 @@ test "whatever fails during a closing, it can be finished, and it takes effect o
       expect refusal(vote(ann, [("B", "A", 5)])) == "409 not_open"
     }
 
-    expect close_round(chair).status() == 200
+    expect close_round(closer).text_at("status") == "closed"
     expect allowance_of(chair, "B") == 30
   })
 }

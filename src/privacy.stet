@@ -98,10 +98,7 @@ fn apply(edit state: State, tx: Tx, write: Write) -> Response {
     :remove_round(season) => rounds.remove_round(edit state, season)
     :put_ballot(season, ballot) => ballots.put_ballot(edit state, season, tx.user_id, ballot)
     :remove_ballot(season) => ballots.remove_ballot(edit state, season, tx.user_id)
-    :start_count(season) => {
-      closing.start_count(edit state, season)
-      http.empty(204)
-    }
+    :start_count(season) => closing.start_count(edit state, season)
     :save_count(season, count) => closing.save_count(edit state, season, count)
   }
 }
