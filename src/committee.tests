@@ -19,3 +19,14 @@ test "anyone on the committee appoints, and only the chair dismisses" {
     expect add_boat(bo, "B", "bo").status() == 403
   })
 }
+
+test "a member whose name is an e-mail address can be a skipper, and be on the committee" {
+  with_server(() => {
+    (ann, chair) = (sign_up("ann@example.com"), log_in("chair"))
+    expect add_boat(chair, "A", "ann@example.com").text_at("skipper") == "ann@example.com"
+    expect chair.put("/committee/ann@example.com", "").status() == 204
+    expect add_boat(ann, "B", "chair").status() == 201
+    expect chair.delete("/committee/ann@example.com").status() == 204
+    expect add_boat(ann, "C", "chair").status() == 403
+  })
+}
