@@ -18,7 +18,8 @@ None.
 
 ## Other rules
 - Anyone can sign up, and then read the fleet, the rounds and race results. The committee should check
-  whose account a name is before making it a boat's skipper. Accounts can't be deleted or renamed.
+  whose account a name is before making it a boat's skipper or appointing it. That goes for a name
+  that's an e-mail address too, since no mail is sent to confirm it. Accounts can't be deleted or renamed.
 - A boat has one skipper or none, and a skipper may have several boats but one ballot. A committee
   member who is a skipper votes like any other.
 - A ballot is refused whole (422) if it involves the skipper's own boat or an unknown boat, or compares

@@ -60,7 +60,7 @@ fn require_no_count(state: State) {
 }
 
 fn find_skipper(tx: Tx, name: Text?) -> Skipper? {
-  member = tx.members.by_name(try name)
+  member = tx.members.any_by_name(try name)
     else fail error.new(422, "no member has that skipper's name", code: "unknown_member")
   Skipper { id: member.id, name: member.name }
 }

@@ -23,7 +23,7 @@ fn dismiss(caller: Staff<Text>, request: Request, name: Str) -> Response {
 
 fn set_role(caller: Staff<Text>, request: Request, name: Str, role: Int) -> Response {
   database.write(request, caller, (_, tx) => {
-    member = error.found(tx.members.by_name(name))
+    member = error.found(tx.members.any_by_name(name))
     members.set_role(edit tx, member.id, role, members.as_staff(caller), database)
     http.empty(204)
   })
