@@ -1,7 +1,16 @@
 # Notes
 
 ## Open questions about the spec
-None.
+1. May the committee change a boat's skipper once ballots are in? Today it may, with no record. So it
+   can get round rules 1 and 2: a member can disown a boat and vote on her, or leave one skipper with a
+   boat and read that ballot in the report. We could keep a history of skippers, or fix them as a round opens.
+2. Should rule 5 have a bound for rough agreement, or for ballots that don't add up? Today it has none,
+   and README.md has an example. One would need another method of fitting.
+3. If a boat is removed and her sail number is registered again, is that the same boat? Today it is, so
+   comparisons of the old boat count for the new, whose handicap rescores the old one's races. We could
+   drop them, but then correcting a new boat's handicap would lose what was said about her.
+4. Should changing an open round's reference keep its limit? Today a `max_change` that's left out goes
+   back to 30. We could keep it, or require it.
 
 ## Rules that must always hold
 1. What I say about my own boat is never used, even if she became mine after I said it.
@@ -25,7 +34,7 @@ None.
 - A ballot is refused whole (422) if it involves the skipper's own boat or an unknown boat, or compares
   a pair twice. Casting another replaces it.
 - Ownership is checked again at closing. A comparison is then dropped if one of its boats has become
-  the skipper's or been removed, and a whole ballot if its skipper no longer has a boat.
+  the skipper's or is gone, and a whole ballot if its skipper no longer has a boat.
 - Chains are followed in each wind separately, so a boat may get a new figure in one and not the other.
 - Ballots whose comparisons don't add up don't "agree exactly" in rule 5, even if they're identical. If
   they say that B is level with A and C with B, but that C gains 300 on A, each pair is 100 off.
