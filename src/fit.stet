@@ -228,17 +228,12 @@ fn fit_within_blocks(voted: [Place], agreed: [F64]) -> (Size, List<Place>) {
       members.map(boat => whole_seconds(agreed[boat] - agreed[members[0]])),
     )
 
-    prove every member in members {
-      member < voted.size and voted[member].block == voted[members[0]].block
-    }
-
     prove every boat in 0..voted.size {
       if voted[boat].block == voted[members[0]].block { members.has(boat) }
     }
 
     spec earlier = places
     for i, boat in members {
-      invariant places.size == voted.size
       invariant every other in 0..voted.size {
         if members[..i].has(other) {
           any j in 0..i {

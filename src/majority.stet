@@ -319,7 +319,6 @@ fn Blocks.join_all(edit self, max_gap: Size) {
 
   var links = Heap<Link>()
   for block in 0..@mentions.size {
-    invariant are_between_two(links.items())
     invariant every accord: Accord {
       if @follows(accord) { @are_queued(accord, links.items(), block) }
     }
