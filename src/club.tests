@@ -20,6 +20,12 @@ pub fn add_boat(client: TestClient, sail: Str, skipper: Str, allowance: Int = 0)
   client.post("/boats", boat.object("handicap", handicap).finish())
 }
 
+// Gives a boat to a member, or to nobody.
+pub fn set_skipper(client: TestClient, sail: Str, skipper: Str?) -> Reply {
+  name = if skipper is some(member) { json.quote(member) } else { "null" }
+  client.put("/boats/{sail}", `{"name":"Tern","skipper":` + name + "}")
+}
+
 data Finish is json.Json { sail: Text, elapsed: Int? }
 
 pub fn add_race(client: TestClient, season: Int, wind: Str, times: [(Str, Int?)]) -> Reply {
@@ -40,12 +46,18 @@ pub fn skipper_of(sail: Str, name: Str, allowance: Int = 0) -> TestClient {
   skipper
 }
 
-data Opinion is json.Json { boat: Text, rival: Text, light: Int, strong: Int }
+data Opinion is json.Json { boat: Text, rival: Text, light: Int, strong: Int? }
 
 // Casts a ballot that gives each gain for both winds.
 pub fn vote(client: TestClient, gains: [(Str, Str, Int)], season: Int = 2027) -> Reply {
   comparisons =
     gains.map(((boat, rival, gain)) => Opinion { boat, rival, light: gain, strong: gain })
+  client.put("/rounds/{season}/ballot", json.object().put("comparisons", comparisons).finish())
+}
+
+// Casts a ballot of one comparison, for light wind.
+pub fn say(client: TestClient, boat: Str, gain: Int, rival: Str, season: Int = 2027) -> Reply {
+  comparisons: List<Opinion> = [Opinion { boat, rival, light: gain, strong: none }]
   client.put("/rounds/{season}/ballot", json.object().put("comparisons", comparisons).finish())
 }
 
