@@ -54,10 +54,9 @@ spec fn Fleet.is_rival(self, skipper_id: Text, sail: Text) -> Bool {
   any boat in @boats { boat.sail == sail and boat.skipper_id != skipper_id }
 }
 
-// A skipper who still has a boat said this about two rivals in the fleet, and for this wind.
+// This is about two rivals in the fleet, and for this wind. Its author needn't still have a boat.
 spec fn Fleet.is_usable(self, skipper_id: Text, said: Comparison, wind: Wind) -> Bool {
-  (any boat in @boats { boat.skipper_id == skipper_id })
-    and @is_rival(skipper_id, said.boat)
+  @is_rival(skipper_id, said.boat)
     and @is_rival(skipper_id, said.rival)
     and (if wind is :light { said.light } else { said.strong }) is not none
 }
@@ -101,9 +100,9 @@ pub fn Fleet.usable_ballots(self, casts: [Cast], wind: Wind) -> List<List<Estima
   casts.map(cast => @usable_estimates(cast, wind))
 }
 
-// This member has a boat, and the comparisons name none of theirs.
+// The comparisons name none of this member's boats.
 spec fn Fleet.could_cast(self, cast: Cast) -> Bool {
-  (any boat in @boats { boat.skipper_id == cast.skipper_id }) and every said in cast.comparisons {
+  every said in cast.comparisons {
     every boat in @boats {
       if boat.skipper_id == cast.skipper_id { boat.sail != said.boat and boat.sail != said.rival }
     }

@@ -1,0 +1,154 @@
+// Runs drawn sequences of edits, ballots and closings on the server, and on a plain model of the
+// rules in NOTES.md. Boat A is the reference and has no skipper, and each ballot compares one other
+// boat with her.
+import json
+import server/scenarios { Reply, day, kill, move_clock, start }
+import ./club { add_boat, close_round, log_in, open_round, refusal, say, set_skipper, sign_up }
+import ./main { with_server }
+
+with scenarios
+
+type Member = ann | bo | cy
+type Hull = b | c | d
+
+fn Hull.sail(self) -> Text { @name.upper_ascii() }
+
+// No two members give the same gain, so the report shows whose ballots counted.
+fn Member.gain(self) -> Int { 10 * (Int(self) + 1) }
+
+type Step =
+  | give(Hull, Member?)  // This registers her again if she was removed.
+  | remove(Hull)
+  | cast(Member, Hull)
+  | withdraw(Member)
+  | cancel  // This and `close` also open a new round.
+  | close
+  | restart
+
+type Steps = List<Step> where it.size <= 24
+
+data Model {
+  season: Int = 2027,
+  fleet: Map<Hull, Member?> = Map(),
+  has_history: Set<Hull> = Set(),
+  ballots: Map<Member, Hull> = Map(),
+}
+
+fn Model.is_skipper_of(self, member: Member, hull: Hull) -> Bool {
+  @fleet.any((boat, skipper) => boat == hull and skipper == member)
+}
+
+fn Model.give(edit self, hull: Hull, member: Member?) {
+  chair = log_in("chair")
+  if @fleet.has(hull) {
+    expect set_skipper(chair, hull.sail(), member?.name).status() == 200
+  } else {
+    expect add_boat(chair, hull.sail(), member?.name).status() == 201
+  }
+
+  @fleet[hull] = member
+}
+
+fn Model.remove(edit self, hull: Hull) {
+  status = log_in("chair").delete("/boats/{hull.sail()}").status()
+  expect status == if @has_history.has(hull) { 409 } else if @fleet.has(hull) { 204 } else { 404 }
+  if status == 204 { _ = @fleet.swap_remove(hull) }
+}
+
+fn Model.cast(edit self, member: Member, hull: Hull) {
+  reply = say(log_in(member.name), hull.sail(), member.gain(), "A", @season)
+  if not Hull.all.any(boat => @is_skipper_of(member, boat)) {
+    expect refusal(reply) == "403 not_a_skipper"
+  } else if @is_skipper_of(member, hull) {
+    expect refusal(reply) == "422 own_boat"
+  } else if not @fleet.has(hull) {
+    expect refusal(reply) == "422 unknown_boat"
+  } else {
+    expect reply.status() == 204
+    @ballots[member] = hull
+  }
+}
+
+fn Model.withdraw(edit self, member: Member) {
+  status = log_in(member.name).delete("/rounds/{@season}/ballot").status()
+  expect status == if @ballots.swap_remove(member) is none { 404 } else { 204 }
+}
+
+fn Model.open(edit self) {
+  expect open_round(log_in("chair"), @season, "A").status() == 201
+  @ballots = Map()
+}
+
+// The number of estimates that counted for this boat, and their lowest and highest, if any did.
+fn counted_for(sail: Str, report: Reply) -> (Int, Int, Int)? {
+  body = json.parse(report.body)
+  for pair in body.at("disagreements").items() {
+    if pair.at("rival").text() == sail {
+      return (pair.at("estimates").int(), -pair.at("highest").int(), -pair.at("lowest").int())
+    }
+  }
+
+  figures = try body.at("figures").items().first_where(it => it.at("sail").text() == sail)
+  fitted = try figures.at("light").at("fitted").opt_int()
+  (1, fitted, fitted)
+}
+
+fn Model.close(edit self) {
+  chair = log_in("chair")
+  expect close_round(chair, @season).status() == 200
+  report = chair.get("/rounds/{@season}/report")
+  for hull in @fleet.keys() {
+    gains = Member.all
+      .filter(member => @ballots.get(member) == hull and not @is_skipper_of(member, hull))
+      .map(member => member.gain())
+    expect counted_for(hull.sail(), report)
+      == if gains.is_empty() { none } else { (Int(gains.size), gains[0], gains[gains.size - 1]) }
+    @has_history.add(hull)
+  }
+
+  @season += 1
+  move_clock(day * 365)
+}
+
+test "whatever is done to the register, just the right ballots are accepted and counted" (
+  steps: Steps,
+) {
+  set_time_limit(5m)
+  with_server(() => {
+    var model = Model {}
+    expect add_boat(log_in("chair"), "A", none).status() == 201
+    for member in Member.all {
+      _ = sign_up(member.name)
+      model.give(Hull.all[Int(member)], member)
+    }
+
+    // With ballots in from the start, even a short sequence has something to lose.
+    model.open()
+    for member in Member.all {
+      model.cast(member, if member is :ann { :c } else { :b })
+    }
+
+    for step in steps {
+      match step {
+        :give(hull, member) => model.give(hull, member)
+        :remove(hull) => model.remove(hull)
+        :cast(member, hull) => model.cast(member, hull)
+        :withdraw(member) => model.withdraw(member)
+        :cancel => {
+          expect log_in("chair").delete("/rounds/{model.season}").status() == 204
+          model.open()
+        }
+        :close => {
+          model.close()
+          model.open()
+        }
+        :restart => {
+          kill()
+          start([])
+        }
+      }
+    }
+
+    model.close()
+  })
+}
