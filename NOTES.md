@@ -24,6 +24,7 @@
 7. Once a round is closed, its figures never change.
 8. The order of the ballots, and which way round a comparison is put, make no difference.
 9. Nothing that's on a ballot can keep a round from closing.
+10. Once my ballot is accepted, taking my boat away doesn't stop it from counting.
 
 ## Other rules
 - Anyone can sign up, and then read the fleet, the rounds and race results. The committee should check
@@ -34,7 +35,10 @@
 - A ballot is refused whole (422) if it involves the skipper's own boat or an unknown boat, or compares
   a pair twice. Casting another replaces it.
 - Ownership is checked again at closing. A comparison is then dropped if one of its boats has become
-  the skipper's or is gone, and a whole ballot if its skipper no longer has a boat.
+  its author's or is gone.
+- A ballot counts until its author withdraws or replaces it, or the round is canceled. Someone with no
+  boat can read and withdraw theirs, but can't cast one (403). If a boat is sold during a round, the
+  seller's ballot and the buyer's may both count.
 - Chains are followed in each wind separately, so a boat may get a new figure in one and not the other.
 - Ballots whose comparisons don't add up don't "agree exactly" in rule 5, even if they're identical. If
   they say that B is level with A and C with B, but that C gains 300 on A, each pair is 100 off.

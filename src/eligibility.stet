@@ -41,8 +41,6 @@ fn Fleet.rival_of(self, skipper_id: Str, sail: Str) -> Size? {
 fn Fleet.usable_estimates(self, cast: Cast, wind: Wind) -> List<Estimate> {
   claim @is_all_usable(result, cast, wind)
 
-  if not @boats.any(boat => boat.skipper_id == cast.skipper_id) { return [] }
-
   cast.comparisons.filter_map(comparison => Estimate {
     boat: try @rival_of(cast.skipper_id, comparison.boat),
     rival: try @rival_of(cast.skipper_id, comparison.rival),

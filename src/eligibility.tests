@@ -21,6 +21,6 @@ test "a comparison counts only in the wind that it was given for" {
   expect counted("bo", :strong).is_empty()
 }
 
-test "a ballot doesn't count if its skipper no longer has a boat" {
-  expect counted("cy", :light).is_empty()
+test "a ballot counts even if its author no longer has a boat" {
+  expect counted("cy", :light) == [1, 2, 3, 4]
 }
