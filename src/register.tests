@@ -1,6 +1,9 @@
 // Scenes in which the committee edits the register during a round.
-import server/scenarios { Reply, TestClient }
-import ./club { close_round, log_in, open_round, refusal, say, set_skipper, sign_up, skipper_of }
+import tasks
+import server/scenarios { Reply, TestClient, kill, start }
+import ./club {
+  add_boat, close_round, log_in, open_round, refusal, say, set_skipper, sign_up, skipper_of, vote,
+}
 import ./main { with_server }
 
 with scenarios
@@ -74,5 +77,92 @@ test "when a boat is sold, the seller's ballot and the buyer's both count" {
     report = close_and_report(chair)
     expect report.json_at("figures.1.light.fitted") == "20"
     expect report.json_at("figures.3.light.fitted") == "10"
+  })
+}
+
+test "a skipper who disowns a boat can't vote on her, whatever is done short of a closing" {
+  with_six_boats(chair => {
+    bob = log_in("bob")
+    expect set_skipper(chair, "C", "bob").status() == 200
+    expect set_skipper(chair, "B", none).status() == 200
+    expect refusal(say(bob, "B", -30, "A")) == "422 own_boat"
+    expect refusal(vote(bob, [("D", "A", 5), ("A", "B", 30)])) == "422 own_boat"
+
+    kill()
+    start([])
+    expect refusal(say(bob, "B", -30, "A")) == "422 own_boat"
+
+    expect chair.delete("/rounds/2027").status() == 204
+    expect open_round(chair, 2027, "A").status() == 201
+    expect refusal(say(bob, "B", -30, "A")) == "422 own_boat"
+
+    expect chair.delete("/boats/B").status() == 204
+    expect refusal(say(bob, "B", -30, "A")) == "422 own_boat"
+    expect add_boat(chair, "B", none).status() == 201
+    expect refusal(say(bob, "B", -30, "A")) == "422 own_boat"
+
+    expect bob.get("/rounds/2027/ballot").status() == 404
+    expect say(bob, "D", 5, "A").status() == 204
+  })
+}
+
+test "skippers who swap boats can name neither, until a closing frees the ones that they gave up" {
+  with_six_boats(chair => {
+    (bob, cat) = (log_in("bob"), log_in("cat"))
+    expect set_skipper(chair, "B", "cat").status() == 200
+    expect set_skipper(chair, "C", "bob").status() == 200
+    for skipper in [bob, cat] {
+      for sail in ["B", "C"] { expect refusal(say(skipper, sail, 5, "A")) == "422 own_boat" }
+    }
+
+    expect close_round(chair).status() == 200
+    expect open_round(chair, 2028, "A").status() == 201
+    expect say(bob, "B", 5, "A", 2028).status() == 204
+    expect say(cat, "C", 5, "A", 2028).status() == 204
+    expect refusal(say(bob, "C", 5, "A", 2028)) == "422 own_boat"
+    expect refusal(say(cat, "B", 5, "A", 2028)) == "422 own_boat"
+  })
+}
+
+test "a boat that's given up between rounds is remembered, even if the last closing is repeated" {
+  with_six_boats(chair => {
+    expect close_round(chair).status() == 200
+    expect set_skipper(chair, "C", "bob").status() == 200
+    expect set_skipper(chair, "B", none).status() == 200
+    expect close_round(chair).status() == 200
+    expect open_round(chair, 2028, "A").status() == 201
+    expect refusal(say(log_in("bob"), "B", -30, "A", 2028)) == "422 own_boat"
+  })
+}
+
+test "what was said about a boat outlasts a loan of her, unless the round closes during it" {
+  is_returned = each(true, false)
+  with_six_boats(chair => {
+    dan = log_in("dan")
+    expect say(dan, "B", 20, "A").status() == 204
+    expect set_skipper(chair, "B", "dan").status() == 200
+    if is_returned { expect set_skipper(chair, "B", "bob").status() == 200 }
+    expect refusal(say(dan, "B", 5, "A")) == "422 own_boat"
+    expect dan.get("/rounds/2027/ballot").int_at("comparisons.0.light") == 20
+
+    expect close_and_report(chair).json_at("figures.1.light")
+      == if is_returned {
+        `{"previous":0,"fitted":20,"new":20,"basis":"fitted"}`
+      } else {
+        `{"previous":0,"fitted":null,"new":0,"basis":"no_chain"}`
+      }
+  })
+}
+
+test "a skipper can't slip a ballot in while their boat is being taken away" {
+  with_six_boats(chair => {
+    bob = log_in("bob")
+    expect set_skipper(chair, "C", "bob").status() == 200
+    statuses = simulate(only: [], () => tasks.map_index(2, i => match i {
+      0 => set_skipper(chair, "B", none).status()
+      else => say(bob, "B", -30, "A").status()
+    }))
+
+    expect statuses == [200, 422]
   })
 }
