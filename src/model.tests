@@ -31,6 +31,7 @@ data Model {
   season: Int = 2027,
   fleet: Map<Hull, Member?> = Map(),
   has_history: Set<Hull> = Set(),
+  had_since_closing: Set<(Member, Hull)> = Set(),
   ballots: Map<Member, Hull> = Map(),
 }
 
@@ -47,6 +48,7 @@ fn Model.give(edit self, hull: Hull, member: Member?) {
   }
 
   @fleet[hull] = member
+  if member is some(skipper) { @had_since_closing.add((skipper, hull)) }
 }
 
 fn Model.remove(edit self, hull: Hull) {
@@ -59,7 +61,7 @@ fn Model.cast(edit self, member: Member, hull: Hull) {
   reply = say(log_in(member.name), hull.sail(), member.gain(), "A", @season)
   if not Hull.all.any(boat => @is_skipper_of(member, boat)) {
     expect refusal(reply) == "403 not_a_skipper"
-  } else if @is_skipper_of(member, hull) {
+  } else if @had_since_closing.has((member, hull)) {
     expect refusal(reply) == "422 own_boat"
   } else if not @fleet.has(hull) {
     expect refusal(reply) == "422 unknown_boat"
@@ -106,12 +108,21 @@ fn Model.close(edit self) {
     @has_history.add(hull)
   }
 
+  @had_since_closing = Set.of(@fleet.filter_map((hull, skipper) => (try skipper, hull)))
   @season += 1
   move_clock(day * 365)
 }
 
+// Everyone tries a ballot on every boat.
+fn Model.try_all_ballots(edit self) {
+  for member in Member.all {
+    for hull in Hull.all { @cast(member, hull) }
+  }
+}
+
 test "whatever is done to the register, just the right ballots are accepted and counted" (
   steps: Steps,
+  ends_with_ballots: Bool,
 ) {
   set_time_limit(5m)
   with_server(() => {
@@ -149,6 +160,7 @@ test "whatever is done to the register, just the right ballots are accepted and 
       }
     }
 
+    if ends_with_ballots { model.try_all_ballots() }
     model.close()
   })
 }
