@@ -13,7 +13,8 @@
    back to 30. We could keep it, or require it.
 
 ## Rules that must always hold
-1. What I say about my own boat is never used, even if she became mine after I said it.
+1. I can't cast a ballot about a boat that has been mine since the last closing, and nothing that I
+   said about a boat counts if she's mine when the round closes.
 2. Nobody else can read or change my ballot, and nothing from it is shown before closing.
 3. If no chain of comparisons links my boat to the reference boat, she keeps her old handicap.
 4. My handicap changes only at a closing, once a season, and by no more than that round's limit.
@@ -33,9 +34,13 @@
 - A boat has one skipper or none, and a skipper may have several boats but one ballot. A committee
   member who is a skipper votes like any other.
 - A ballot is refused whole (422) if it involves the skipper's own boat or an unknown boat, or compares
-  a pair twice. Casting another replaces it.
-- Ownership is checked again at closing. A comparison is then dropped if one of its boats has become
-  its author's or is gone.
+  a pair twice. Casting another replaces it, unless that one is refused.
+- When a ballot is cast, a skipper's own boats (`own_boat`) are all that have been registered to them
+  since the latest closing, or ever if there has been none, even one that's now removed. Only a closing
+  starts that record afresh, from the skippers of that moment. Data that was saved before there was a
+  record starts from the skippers that it has.
+- Ownership is checked again at closing. A comparison is then dropped if one of its boats is gone, or is
+  its author's at that moment. One that they only had for a while after casting it still counts.
 - A ballot counts until its author withdraws or replaces it, or the round is canceled. Someone with no
   boat can read and withdraw theirs, but can't cast one (403). If a boat is sold during a round, the
   seller's ballot and the buyer's may both count.

@@ -25,10 +25,12 @@ fn require_fair(state: State, skipper_id: Str, ballot: Ballot) {
   var pairs = Set<(Text, Text)>()
   for i, comparison in ballot.comparisons {
     for sail in [comparison.boat, comparison.rival] {
-      boat = state.boats.get(sail)
-        else fail error.new(422, "comparisons[{i}] has an unknown boat", code: "unknown_boat")
-      if boat.skipper?.id == skipper_id {
+      if state.has_had(skipper_id, sail) {
         fail error.new(422, "comparisons[{i}] involves your own boat", code: "own_boat")
+      }
+
+      if not state.boats.has(sail) {
+        fail error.new(422, "comparisons[{i}] has an unknown boat", code: "unknown_boat")
       }
     }
 

@@ -98,8 +98,10 @@ fn change(caller: Staff<Text>, request: Request, sail: Sail, details: Details) -
 pub fn change_boat(edit state: State, tx: Tx, sail: Sail, name: Name, skipper: Name?) -> Response {
   require_no_count(state)
   var boat = error.found(state.boats.get(sail))
+  new_skipper = find_skipper(tx, skipper)
+  if new_skipper != boat.skipper { state.remember_skipper(sail, boat.skipper) }
   boat.name = name
-  boat.skipper = find_skipper(tx, skipper)
+  boat.skipper = new_skipper
   state.boats.put(sail, boat)
   http.json_of(200, reply_for(sail, boat))
 }
@@ -110,7 +112,8 @@ fn remove(caller: Staff<Text>, request: Request, sail: Sail) -> Response {
 
 pub fn remove_boat(edit state: State, sail: Sail) -> Response {
   require_no_count(state)
-  if not error.found(state.boats.get(sail)).revisions.is_empty() {
+  boat = error.found(state.boats.get(sail))
+  if not boat.revisions.is_empty() {
     fail error.conflict("she has been through a closing", code: "boat_has_history")
   }
 
@@ -118,6 +121,7 @@ pub fn remove_boat(edit state: State, sail: Sail) -> Response {
     fail error.conflict("she is the round's reference boat", code: "reference_boat")
   }
 
+  state.remember_skipper(sail, boat.skipper)
   state.boats.remove(sail)
   http.empty(204)
 }

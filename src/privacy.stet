@@ -113,6 +113,7 @@ spec fn differ_only_inside(a: State, b: State, key: (Int, Text)) -> Bool {
     and (every id: (Int, Text) { a.races.row(id) == b.races.row(id) })
     and (every season: Int { a.rounds.row(season) == b.rounds.row(season) })
     and (every season: Int { a.outcomes.row(season) == b.outcomes.row(season) })
+    and (every id: (Text, Text) { a.former_skippers.row(id) == b.former_skippers.row(id) })
     and (every id: (Int, Text) { id == key or a.ballots.row(id) == b.ballots.row(id) })
     and a.ballots.row(key)?.owner == b.ballots.row(key)?.owner
 }

@@ -67,6 +67,10 @@ pub type State {
 
   // By season and skipper. Only access.stet can look inside one.
   pub ballots: store.Table<(Int, Text), Private<Ballot>> = store.Table(),
+
+  // By sail number and member, how many rounds had closed when that member last lost that boat. So
+  // a closing puts every row out of date, and has no work to do here however many there are.
+  pub former_skippers: store.Table<(Text, Text), Int> = store.Table(),
 }
 
 pub State is store.Tables
@@ -75,6 +79,17 @@ pub const database = saved_state.Database<State>.new()
 
 pub fn State.is_skipper(self, member_id: Str) -> Bool {
   @boats.all().values().any(boat => boat.skipper?.id == member_id)
+}
+
+// Whether this boat has been registered to this member at any time since the latest closing.
+pub fn State.has_had(self, member_id: Str, sail: Str) -> Bool {
+  @boats.get(sail)?.skipper?.id == member_id
+    or @former_skippers.get((sail, member_id)) == @outcomes.size()
+}
+
+// Call this when a boat is removed, or is taken from her skipper.
+pub fn State.remember_skipper(edit self, sail: Str, skipper: Skipper?) {
+  if skipper is some(former) { @former_skippers.put((sail, former.id), @outcomes.size()) }
 }
 
 // Every round before this one is closed.
@@ -170,7 +185,7 @@ pub State is saved_state.Stored {
   // This runs after every change, and if a rule is broken, nothing is saved.
   fn rules(before: State, after: State, edit tx: Tx) {
     // A new table won't compile until it's listed here.
-    State { boats, races, rounds, outcomes, ballots } = after
+    State { boats, races, rounds, outcomes, ballots, former_skippers: _ } = after
 
     is_committee = tx.role >= committee_role
     kept_fleet = tx.keeps_rule(
