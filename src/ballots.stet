@@ -50,6 +50,12 @@ pub fn put_ballot(edit state: State, season: Season, skipper_id: Str, ballot: Ba
     state.ballots.row((season, skipper_id)) == Private(skipper_id, ballot)
   }
 
+  claim if succeeds {
+    every said in ballot.comparisons {
+      not state.has_had(skipper_id, said.boat) and not state.has_had(skipper_id, said.rival)
+    }
+  }
+
   if not state.is_skipper(skipper_id) {
     fail error.forbidden("only a boat's skipper has a ballot", code: "not_a_skipper")
   }

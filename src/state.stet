@@ -81,8 +81,17 @@ pub fn State.is_skipper(self, member_id: Str) -> Bool {
   @boats.all().values().any(boat => boat.skipper?.id == member_id)
 }
 
+spec fn State.is_registered_to(self, member_id: Text, sail: Text) -> Bool {
+  @boats.row(sail)?.skipper?.id == member_id
+}
+
 // Whether this boat has been registered to this member at any time since the latest closing.
 pub fn State.has_had(self, member_id: Str, sail: Str) -> Bool {
+  claim if @is_registered_to(member_id, sail) { result }
+  claim if @former_skippers.row((sail, member_id)) is none {
+    result == @is_registered_to(member_id, sail)
+  }
+
   @boats.get(sail)?.skipper?.id == member_id
     or @former_skippers.get((sail, member_id)) == @outcomes.size()
 }
@@ -91,6 +100,15 @@ pub fn State.has_had(self, member_id: Str, sail: Str) -> Bool {
 pub fn State.remember_skipper(edit self, sail: Str, skipper: Skipper?) {
   if skipper is some(former) { @former_skippers.put((sail, former.id), @outcomes.size()) }
 }
+
+// No row of `former_skippers` is waiting for a closing that's still to come.
+spec fn State.remembers_only_the_past(self) -> Bool {
+  every key: (Text, Text) {
+    if @former_skippers.row(key) is some(closings) { closings <= @outcomes.size() }
+  }
+}
+
+pub proof fn new_state_remembers_only_the_past() { claim State {}.remembers_only_the_past() }
 
 // Every round before this one is closed.
 pub fn State.latest_round(self) -> (Int, Round)? {
@@ -130,6 +148,19 @@ fn closing_round(before: State, after: State, season: Int) -> Round? {
     round
   } else {
     none
+  }
+}
+
+// Those who have had a boat are her skipper, and unless this change is a closing, those who had had
+// her before it.
+spec fn is_record_step(before: State, after: State) -> Bool {
+  is_closing = any season: Int { closing_round(before, after, season) is not none }
+  every member_id: Text {
+    every sail: Text {
+      after.has_had(member_id, sail)
+        == (after.is_registered_to(member_id, sail)
+          or (before.has_had(member_id, sail) and not is_closing))
+    }
   }
 }
 
@@ -239,6 +270,13 @@ pub State is saved_state.Stored {
     tx.guard_rule("the fleet stands still during a count", is_still)
     if not tx.skips_proof {
       proved require if before.has_rounds_in_line() { after.has_rounds_in_line() and is_still }
+    }
+
+    // This rule is about rows that the change doesn't touch too, so it's proved and isn't run.
+    if not tx.skips_proof {
+      proved require if before.remembers_only_the_past() {
+        after.remembers_only_the_past() and is_record_step(before, after)
+      }
     }
 
     kept_limit = tx.keeps_rule(
