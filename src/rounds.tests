@@ -1,6 +1,6 @@
 import tasks
 import server/scenarios
-import ./club { add_boat, log_in, open_round, refusal }
+import ./club { add_boat, close_round, log_in, open_round, refusal, say, skipper_of }
 import ./main { with_server }
 
 // A scene starts on 1 March 2027.
@@ -23,6 +23,29 @@ test "the committee opens a round, changes its terms and cancels it" {
 
     expect chair.delete("/rounds/2027").status() == 204
     expect chair.get("/rounds").int_at("rounds.size") == 0
+  })
+}
+
+test "an open round keeps its limit when only its reference is changed, and a new one gets 30" {
+  with_server(() => {
+    (dan, chair) = (skipper_of("D", "dan"), log_in("chair"))
+    for sail in ["A", "B", "C"] { _ = add_boat(chair, sail, "chair") }
+    _ = open_round(chair, 2027, "A")
+    expect open_round(chair, 2027, "A", max_change: 10).status() == 200
+    expect chair.put("/rounds/2027", `{"reference":"C"}`).body
+      == `{"season":2027,"status":"open","reference":"C","max_change":10,"ballots":0}`
+    expect chair.put("/rounds/2027", `{"reference":"C","max_change":null}`).status() == 400
+
+    expect say(dan, "B", 25, "C").status() == 204
+    expect close_round(chair).status() == 200
+    expect chair.get("/rounds/2027/report").json_at("figures.1.light")
+      == `{"previous":0,"fitted":25,"new":10,"basis":"limited"}`
+    expect chair.put("/rounds/2028", `{"reference":"A"}`).int_at("max_change") == 30
+
+    _ = open_round(chair, 2028, "A", max_change: 0)
+    expect chair.put("/rounds/2028", `{"reference":"B"}`).int_at("max_change") == 0
+    expect chair.delete("/rounds/2028").status() == 204
+    expect chair.put("/rounds/2028", `{"reference":"B"}`).int_at("max_change") == 30
   })
 }
 
