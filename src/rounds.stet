@@ -66,7 +66,9 @@ fn require_next_in_line(state: State, season: Season, now: Moment) {
   }
 }
 
-pub data Terms is Json { reference: Sail, max_change: MaxChange = 30 }
+// `max_change` may be left out, but may not be null.
+pub data Terms { reference: Sail, max_change: MaxChange? }
+pub Terms is Json { null_is_none = false }
 
 fn open(caller: Staff<Text>, request: Request, season: Season, terms: Terms) -> Response {
   database.write(request, caller, (state, tx) => set_terms(edit state, season, terms, tx.now))
@@ -74,13 +76,28 @@ fn open(caller: Staff<Text>, request: Request, season: Season, terms: Terms) -> 
 
 // Opens a round, or changes the terms of one that's still open.
 pub fn set_terms(edit state: State, season: Season, terms: Terms, now: Moment) -> Response {
+  // The limit is the one that was given, or else the one that the round had. A new round's is 30.
+  claim if succeeds {
+    state.rounds.row(season)?.max_change
+      == match (terms.max_change, (old state).rounds.row(season)) {
+        (some(given), _) => given
+        (none, some(before)) => before.max_change
+        (none, none) => 30
+      }
+  }
+
+  claim every other: Int {
+    if fails or other != season { state.rounds.row(other) == (old state).rounds.row(other) }
+  }
+
   is_new = not state.rounds.has(season)
   if is_new { require_next_in_line(state, season, now) } else { require_open(state, season) }
   if not state.boats.has(terms.reference) {
     fail error.new(422, "the reference isn't a boat in the fleet", code: "unknown_boat")
   }
 
-  round = Round { reference: terms.reference, max_change: terms.max_change, status: :open }
+  max_change = terms.max_change else 30
+  round = Round { reference: terms.reference, max_change, status: :open }
   state.rounds.put(season, round)
   http.json_of(if is_new { 201 } else { 200 }, reply_for(state, season, round))
 }
