@@ -26,6 +26,7 @@
 8. The order of the ballots, and which way round a comparison is put, make no difference.
 9. Nothing that's on a ballot can keep a round from closing.
 10. Once my ballot is accepted, taking my boat away doesn't stop it from counting.
+11. A round's limit changes only when the committee gives a new one.
 
 ## Other rules
 - Anyone can sign up, and then read the fleet, the rounds and race results. The committee should check

@@ -96,7 +96,7 @@ pub fn set_terms(edit state: State, season: Season, terms: Terms, now: Moment) -
     fail error.new(422, "the reference isn't a boat in the fleet", code: "unknown_boat")
   }
 
-  max_change = terms.max_change else 30
+  max_change = terms.max_change else state.rounds.get(season)?.max_change else 30
   round = Round { reference: terms.reference, max_change, status: :open }
   state.rounds.put(season, round)
   http.json_of(if is_new { 201 } else { 200 }, reply_for(state, season, round))
