@@ -1,16 +1,11 @@
 # Notes
 
 ## Open questions about the spec
-1. May the committee change a boat's skipper once ballots are in? Today it may, with no record. So it
-   can get round rules 1 and 2: a member can disown a boat and vote on her, or leave one skipper with a
-   boat and read that ballot in the report. We could keep a history of skippers, or fix them as a round opens.
-2. Should rule 5 have a bound for rough agreement, or for ballots that don't add up? Today it has none,
-   and README.md has an example. One would need another method of fitting.
-3. If a boat is removed and her sail number is registered again, is that the same boat? Today it is, so
-   comparisons of the old boat count for the new, whose handicap rescores the old one's races. We could
-   drop them, but then correcting a new boat's handicap would lose what was said about her.
-4. Should changing an open round's reference keep its limit? Today a `max_change` that's left out goes
-   back to 30. We could keep it, or require it.
+1. Should the committee be able to single out a ballot by lending boats? Today it can, in two ways that
+   follow from rule 1. If three skippers compare A with B, and two of them hold A and B at closing, the
+   report shows the third's estimate. And a moment's loan keeps a boat off someone's new ballots until
+   the next closing. We could show members each change of skipper, or hold back a figure that rests on
+   few estimates. README.md lists what else the committee can do.
 
 ## Rules that must always hold
 1. I can't cast a ballot about a boat that has been mine since the last closing, and nothing that I
@@ -45,6 +40,8 @@
 - A ballot counts until its author withdraws or replaces it, or the round is canceled. Someone with no
   boat can read and withdraw theirs, but can't cast one (403). If a boat is sold during a round, the
   seller's ballot and the buyer's may both count.
+- A sail number that's removed and registered again is the same boat. Comparisons of her still count,
+  her new handicap rescores her old races, and those who have had her still can't name her.
 - Chains are followed in each wind separately, so a boat may get a new figure in one and not the other.
 - Ballots whose comparisons don't add up don't "agree exactly" in rule 5, even if they're identical. If
   they say that B is level with A and C with B, but that C gains 300 on A, each pair is 100 off.
