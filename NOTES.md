@@ -1,11 +1,7 @@
 # Notes
 
 ## Open questions about the spec
-1. Should the committee be able to single out a ballot by lending boats? Today it can, in two ways that
-   follow from rule 1. If three skippers compare A with B, and two of them hold A and B at closing, the
-   report shows the third's estimate. And a moment's loan keeps a boat off someone's new ballots until
-   the next closing. We could show members each change of skipper, or hold back a figure that rests on
-   few estimates. README.md lists what else the committee can do.
+None.
 
 ## Rules that must always hold
 1. I can't cast a ballot about a boat that has been mine since the last closing, and nothing that I
@@ -22,6 +18,11 @@
 9. Nothing that's on a ballot can keep a round from closing.
 10. Once my ballot is accepted, taking my boat away doesn't stop it from counting.
 11. A round's limit changes only when the committee gives a new one.
+12. If I score no more than a rival in every race of a series, and less in one, I rank ahead of her,
+    whatever is discarded.
+13. My points come from the very places that the races' own results show, recorded or rescored, and a
+    closing never changes my recorded standing.
+14. A series never names a race that's gone.
 
 ## Other rules
 - Anyone can sign up, and then read the fleet, the rounds and race results. The committee should check
@@ -59,6 +60,14 @@
 - After a shared place the next is skipped (1, 1, 3). A boat that didn't finish has no time or place.
 - Rescoring covers last season's races as they now stand, even those recorded after closing. A boat that
   wasn't in the fleet at closing keeps her recorded allowance.
+- A series can be changed or removed at any time, even during a count or after a closing. Its standings,
+  recorded or rescored, follow it as it now stands.
+- A series with no races, or over 100, gets 400, and a name that isn't allowed gets 404, like any bad path.
+  Otherwise its first bad id decides between `unknown_race` and `repeated_race`, and `too_many_discards`
+  comes last.
+- `race_in_series` names the first such series, in order of name.
+- Series' names and sail numbers are ordered as text, so 10 comes before 9. A removed boat is listed
+  where her sail number would be.
 - A pair isn't listed as a disagreement if it has no chain to the reference, or all its estimates equal
   the fit.
 - Sizes: 1,000 boats (retired ones included), 200 comparisons on a ballot, names of 100 characters, sail
