@@ -34,6 +34,18 @@ pub fn add_race(client: TestClient, season: Int, wind: Str, times: [(Str, Int?)]
   client.post("/seasons/{season}/races", race.finish())
 }
 
+// Records a race of last year's in light wind, which these boats finish in order. Returns its id.
+pub fn sail_race(client: TestClient, order: Str) -> Text {
+  var times = List<(Str, Int?)>()
+  for sail in order.words() { times.push((sail, 3600 + times.size)) }
+  add_race(client, 2026, "light", times).text_at("id")
+}
+
+pub fn define_series(client: TestClient, name: Str, races: [Text], discards: Int = 0) -> Reply {
+  series = json.object().put("races", copy races).put("discards", discards)
+  client.put("/seasons/2026/series/{name}", series.finish())
+}
+
 pub fn open_round(client: TestClient, season: Int, reference: Str, max_change: Int = 30) -> Reply {
   terms = json.object().put("reference", reference).put("max_change", max_change)
   client.put("/rounds/{season}", terms.finish())

@@ -20,6 +20,7 @@ import ./privacy
 import ./races
 import ./reports
 import ./rounds
+import ./series
 import ./state { committee_role, database }
 
 // A stored ballot is only ever read for its own skipper, or for the count.
@@ -32,6 +33,7 @@ fn add_routes(edit router: http.Router<Text>) {
   committee.add_routes(edit router)
   boats.add_routes(edit router)
   races.add_routes(edit router)
+  series.add_routes(edit router)
   rounds.add_routes(edit router)
   ballots.add_routes(edit router)
   closing.add_routes(edit router)

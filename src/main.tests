@@ -4,7 +4,8 @@ import server/request_search
 import server/scenarios { Reply, TestClient, anonymous }
 import server/two_worlds
 import ./club {
-  chair_settings, add_boat, add_race, close_round, log_in, open_round, sign_up, skipper_of, vote,
+  chair_settings, add_boat, add_race, close_round, log_in, open_round, define_series, sail_race,
+  sign_up, skipper_of, vote,
 }
 
 with scenarios
@@ -14,7 +15,7 @@ pub fn with_server(scene: fn()) { scenarios.run(main, settings: chair_settings, 
 const committee_routes: List<Text> = [
   "/committee/*",
   "POST PUT DELETE /boats/*",
-  "POST DELETE /seasons/*",
+  "POST PUT DELETE /seasons/*",
   "PUT DELETE /rounds/:season",
   "POST /rounds/:season/close",
   "GET /rounds/:season/report/*",
@@ -50,6 +51,10 @@ fn set_up_skipper(name: Str) -> Customer {
   _ = chair.delete("/boats/{sail}")
   _ = add_boat(chair, sail, name)
   _ = add_race(chair, 2026, "light", [(sail, 3600)])
+  race_id = sail_race(chair, "A {sail}")
+  _ = define_series(chair, name, [race_id])
+  _ = chair.delete("/seasons/2026/series/{name}")
+  _ = define_series(chair, name, [race_id])
   _ = open_round(chair, 2028, "A")
   _ = vote(skipper, [("A", "B", 20)], 2028)
   _ = chair.get("/rounds/2027/report")
@@ -78,6 +83,8 @@ type Write =
   | remove_boat
   | record_race
   | remove_race
+  | define_series
+  | remove_series
   | set_terms
   | cancel
   | cast
@@ -91,6 +98,8 @@ fn send(client: TestClient, write: Write, race_id: Str) -> Reply {
     :remove_boat => client.delete("/boats/D")
     :record_race => add_race(client, 2026, "strong", [("A", 3600)])
     :remove_race => client.delete("/seasons/2026/races/{race_id}")
+    :define_series => define_series(client, "spring", [race_id])
+    :remove_series => client.delete("/seasons/2026/series/spring")
     :set_terms => open_round(client, 2027, "D")
     :cancel => client.delete("/rounds/2027")
     :cast => vote(client, [("C", "D", 5)])
@@ -100,7 +109,9 @@ fn send(client: TestClient, write: Write, race_id: Str) -> Reply {
 }
 
 fn seen_by(client: TestClient) -> List<Text> {
-  paths = ["/boats", "/rounds", "/rounds/2027/ballot", "/seasons/2026/races"]
+  paths = [
+    "/boats", "/rounds", "/rounds/2027/ballot", "/seasons/2026/races", "/seasons/2026/series",
+  ]
   paths.map(path => client.get(path).body)
 }
 
@@ -112,6 +123,7 @@ test "whichever write follows another, it changes nothing if it's refused" {
     chair = log_in("chair")
     for sail in ["C", "D"] { _ = skipper_of(sail, "skipper{sail}") }
     race_id = add_race(chair, 2026, "light", [("A", 3600)]).text_at("id")
+    _ = define_series(chair, "spring", [sail_race(chair, "A B")])
     _ = vote(chair, [("C", "D", 20)])
 
     keyed = chair.with_header("idempotency-key", "first")

@@ -15,6 +15,7 @@ import ./opinions { Ballot }
 import ./races { NewRace, Wanted }
 import ./reports
 import ./rounds { Terms }
+import ./series { NewSeries, SeriesName }
 import ./state { Name, State }
 
 // Every route that reads the tables, with its inputs.
@@ -22,6 +23,7 @@ pub type Read =
   | all_boats
   | one_boat(Sail)
   | results(Season, Wanted)
+  | all_series(Season)
   | all_rounds
   | own_ballot(Season)
   | report(Season)
@@ -63,6 +65,7 @@ pub fn ballot_changes_no_read(
     :one_boat(sail) => reads_alike(state, changed, it => boats.one_boat(it, sail))
     :results(season, wanted) =>
       reads_alike(state, changed, it => races.results_page(it, season, wanted))
+    :all_series(season) => reads_alike(state, changed, it => series.all_series(it, season))
     :all_rounds => reads_alike(state, changed, it => rounds.all_rounds(it))
     :own_ballot(season) =>
       reads_alike(state, changed, it => error.found(access.own_ballot(it, season, caller)))
@@ -80,6 +83,8 @@ pub type Write =
   | remove_boat(Sail)
   | insert_race(Season, Text, NewRace)
   | remove_race(Season, Text)
+  | put_series(Season, SeriesName, NewSeries)
+  | remove_series(Season, SeriesName)
   | set_terms(Season, Terms)
   | remove_round(Season)
   | put_ballot(Season, Ballot)
@@ -94,6 +99,8 @@ fn apply(edit state: State, tx: Tx, write: Write) -> Response {
     :remove_boat(sail) => boats.remove_boat(edit state, sail)
     :insert_race(season, id, new) => races.insert_race(edit state, season, id, new)
     :remove_race(season, id) => races.remove_race(edit state, season, id)
+    :put_series(season, name, new) => series.put_series(edit state, season, name, new)
+    :remove_series(season, name) => series.remove_series(edit state, season, name)
     :set_terms(season, terms) => rounds.set_terms(edit state, season, terms, tx.now)
     :remove_round(season) => rounds.remove_round(edit state, season)
     :put_ballot(season, ballot) => ballots.put_ballot(edit state, season, tx.user_id, ballot)
@@ -111,6 +118,7 @@ fn attempt(edit state: State, tx: Tx, write: Write) -> Answer<Response> {
 spec fn differ_only_inside(a: State, b: State, key: (Int, Text)) -> Bool {
   (every sail: Text { a.boats.row(sail) == b.boats.row(sail) })
     and (every id: (Int, Text) { a.races.row(id) == b.races.row(id) })
+    and (every id: (Int, Text) { a.series.row(id) == b.series.row(id) })
     and (every season: Int { a.rounds.row(season) == b.rounds.row(season) })
     and (every season: Int { a.outcomes.row(season) == b.outcomes.row(season) })
     and (every id: (Text, Text) { a.former_skippers.row(id) == b.former_skippers.row(id) })

@@ -54,6 +54,12 @@ pub fn Boat.handicap_in(self, season: Season) -> Handicap {
 pub data Entry { sail: Sail, run: Run }
 pub data Race { name: Name, wind: Wind, entries: List<Entry> }
 
+pub type RaceIds = List<Text> where 1 <= it.size <= 100, "must have 1 to 100 races"
+pub type Discards = Int where it >= 0
+
+// `races` are in the order sailed. Standings aren't stored, but are worked out from those races.
+pub data Series { races: RaceIds, discards: Discards } where @discards < @races.size
+
 // While a round is `counting`, its ballots and the fleet stand still so that they can be fitted.
 pub type Status = open | counting | closed
 
@@ -64,6 +70,9 @@ pub type State {
   pub races: store.Table<(Int, Text), Race> = store.Table(),  // by season and id
   pub rounds: store.Table<Int, Round> = store.Table(),        // by season
   pub outcomes: store.Table<Int, Outcome> = store.Table(),    // by season
+
+  // By season and name.
+  pub series: store.Table<(Int, Text), Series> = store.Table(),
 
   // By season and skipper. Only access.stet can look inside one.
   pub ballots: store.Table<(Int, Text), Private<Ballot>> = store.Table(),
@@ -216,7 +225,7 @@ pub State is saved_state.Stored {
   // This runs after every change, and if a rule is broken, nothing is saved.
   fn rules(before: State, after: State, edit tx: Tx) {
     // A new table won't compile until it's listed here.
-    State { boats, races, rounds, outcomes, ballots, former_skippers: _ } = after
+    State { boats, races, series, rounds, outcomes, ballots, former_skippers: _ } = after
 
     is_committee = tx.role >= committee_role
     kept_fleet = tx.keeps_rule(
@@ -230,6 +239,12 @@ pub State is saved_state.Stored {
       races.all_changes(before.races, (_, _, _) => is_committee),
     )
     proved require kept_races
+
+    kept_series = tx.keeps_rule(
+      "only the committee defines or removes a series",
+      series.all_changes(before.series, (_, _, _) => is_committee),
+    )
+    proved require kept_series
 
     kept_rounds = tx.keeps_rule(
       "only the committee runs a round",

@@ -27,6 +27,25 @@ test "only the committee records or removes a race" {
   expect not allows(State {}, "ann", state => state.races.put((2026, "1"), race))
 }
 
+fn add_race(edit state: State, season: Int, id: Str) {
+  state.races.put((season, id), Race { name: "Spring Cup", wind: :light, entries: [] })
+}
+
+fn add_series(edit state: State, races: RaceIds) {
+  state.series.put((2026, "spring"), Series { races, discards: 0 })
+}
+
+test "only the committee defines or removes a series" {
+  user_id = each("chair", "ann")
+  var before = State {}
+  add_race(edit before, 2026, "1")
+  expect allows(before, user_id, state => add_series(edit state, ["1"])) == (user_id == "chair")
+
+  add_series(edit before, ["1"])
+  expect allows(before, user_id, state => state.series.remove((2026, "spring")))
+    == (user_id == "chair")
+}
+
 test "the fleet has at most 1,000 boats" {
   expect allows(State {}, "chair", state => for i in 0..1000 { add_boat(edit state, "{i}") })
   expect not allows(State {}, "chair", state => for i in 0..1001 { add_boat(edit state, "{i}") })

@@ -1,0 +1,79 @@
+// The routes for series, which are the sets of races that trophies go by.
+import error
+import json { Json }
+import server/http { Request, Response, SignedIn, Staff }
+import server/verbs { Verbs }
+import ./handicap { Season }
+import ./state { database, Discards, RaceIds, Series, State }
+
+pub fn add_routes(edit router: http.Router<Text>) {
+  router.read("GET /seasons/:season/series", list)
+  router.write("PUT /seasons/:season/series/:name", define)
+  router.write("DELETE /seasons/:season/series/:name", remove)
+}
+
+pub type SeriesName = Text where is_series_name(it)
+
+fn is_series_name(text: Str) -> Bool {
+  1 <= text.size <= 40 and text.bytes.all(byte => byte is 'a'..='z' | '0'..='9' | '-')
+}
+
+pub data Definition is Json { name: Text, races: List<Text>, discards: Int }
+
+fn definition_of(name: Str, series: Series) -> Definition {
+  Definition { name, races: series.races, discards: series.discards }
+}
+
+pub data SeriesList is Json { series: List<Definition> }
+
+fn list(_: SignedIn<Text>, request: Request, season: Season) -> SeriesList {
+  database.read(request, state => all_series(state, season))
+}
+
+pub fn all_series(state: State, season: Season) -> SeriesList {
+  rows = state.series.all().under(season).to_list()
+  SeriesList { series: rows.map((((_, name), series)) => definition_of(name, series)) }
+}
+
+pub data NewSeries is Json { races: RaceIds, discards: Discards }
+
+fn define(
+  caller: Staff<Text>,
+  request: Request,
+  season: Season,
+  name: SeriesName,
+  new: NewSeries,
+) -> Response {
+  database.write(request, caller, (state, _) => put_series(edit state, season, name, new))
+}
+
+pub fn put_series(edit state: State, season: Season, name: SeriesName, new: NewSeries) -> Response {
+  for i, id in new.races {
+    if not state.races.has((season, id)) {
+      fail error.new(422, "races[{i}] isn't a race of that season", code: "unknown_race")
+    }
+
+    if new.races[..i].has(id) {
+      fail error.new(422, "races[{i}] repeats an earlier race", code: "repeated_race")
+    }
+  }
+
+  if new.discards >= new.races.size {
+    fail error.new(422, "no race would be left to count", code: "too_many_discards")
+  }
+
+  is_new = not state.series.has((season, name))
+  series = Series { races: new.races, discards: new.discards }
+  state.series.put((season, name), series)
+  http.json_of(if is_new { 201 } else { 200 }, definition_of(name, series))
+}
+
+fn remove(caller: Staff<Text>, request: Request, season: Season, name: SeriesName) -> Response {
+  database.write(request, caller, (state, _) => remove_series(edit state, season, name))
+}
+
+pub fn remove_series(edit state: State, season: Season, name: SeriesName) -> Response {
+  if not state.series.has((season, name)) { fail error.not_found() }
+  state.series.remove((season, name))
+  http.empty(204)
+}
