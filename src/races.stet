@@ -113,8 +113,16 @@ fn remove(caller: Staff<Text>, request: Request, season: Season, id: Str) -> Res
   database.write(request, caller, (state, _) => remove_race(edit state, season, id))
 }
 
+// The body of any refusal. An `error.Error` can't be used for one whose message has stored text.
+data Refusal is Json { error: Text, message: Text }
+
 pub fn remove_race(edit state: State, season: Season, id: Str) -> Response {
   if not state.races.has((season, id)) { fail error.not_found() }
+  if state.series_with(season, id) is some(name) {
+    message = "that race is in the series {name}"
+    return http.json(409, json.encode(Refusal { error: "race_in_series", message }))
+  }
+
   state.races.remove((season, id))
   http.empty(204)
 }

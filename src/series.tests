@@ -1,4 +1,5 @@
 import json
+import tasks
 import server/scenarios { TestClient, kill, start }
 import ./club { add_boat, add_race, log_in, define_series, refusal, sail_race, sign_up }
 import ./main { with_server }
@@ -92,5 +93,38 @@ test "a series has up to 100 races, and a name of up to 40 lower-case letters, d
     for name in ["a".repeat(41), "Spring", "a_b", "%C3%A9"] {
       expect define_series(chair, name, races[..1]).status() == 404
     }
+  })
+}
+
+test "a race can't be removed until it has left every series" {
+  with_fleet(chair => {
+    races = spring_races(chair)
+    _ = define_series(chair, "spring", races)
+    _ = define_series(chair, "whole-year", races.reversed())
+    first_race = "/seasons/2026/races/{races[0]}"
+
+    // Like any other refusal, this one doesn't use up its idempotency key.
+    keyed = chair.with_header("idempotency-key", "first race")
+    expect refusal(keyed.delete(first_race)) == "409 race_in_series"
+    expect chair.delete(first_race).text_at("message") == "that race is in the series spring"
+    _ = define_series(chair, "spring", races[1..])
+    expect chair.delete(first_race).text_at("message") == "that race is in the series whole-year"
+    _ = chair.delete("/seasons/2026/series/whole-year")
+    expect keyed.delete(first_race).status() == 204
+  })
+}
+
+test "if a race is removed just as it's put in a series, one of the two is refused" {
+  with_fleet(chair => {
+    race = sail_race(chair, "A B")
+    statuses = simulate(only: [], () => tasks.map_index(2, i => match i {
+      0 => define_series(chair, "spring", [race]).status()
+      else => chair.delete("/seasons/2026/races/{race}").status()
+    }))
+
+    expect statuses is [201, 409] | [422, 204]
+    left = if statuses[0] == 201 { 1 } else { 0 }
+    expect chair.get("/seasons/2026/series").int_at("series.size") == left
+    expect chair.get("/seasons/2026/races").int_at("races.size") == left
   })
 }

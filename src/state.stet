@@ -119,6 +119,15 @@ spec fn State.remembers_only_the_past(self) -> Bool {
 
 pub proof fn new_state_remembers_only_the_past() { claim State {}.remembers_only_the_past() }
 
+// The name of the first series that has this race.
+pub fn State.series_with(self, season: Int, race_id: Str) -> Text? {
+  for ((_, name), series) in @series.all().under(season).to_list() {
+    if series.races.has(race_id) { return name }
+  }
+
+  none
+}
+
 // Every round before this one is closed.
 pub fn State.latest_round(self) -> (Int, Round)? {
   claim if result is some((season, round)) { @rounds.row(season) == round }
@@ -245,6 +254,19 @@ pub State is saved_state.Stored {
       series.all_changes(before.series, (_, _, _) => is_committee),
     )
     proved require kept_series
+
+    has_races = series.all_changes(before.series, ((season, _), _, now) => {
+      saved = now else return true
+      saved.races.all(id => races.has((season, id)))
+    })
+
+    leaves_races = races.all_changes(before.races, ((season, id), was, _) => {
+      was is none or after.series_with(season, id) is none
+    })
+
+    kept_series_races =
+      tx.keeps_rule("a series' races exist, and don't change", has_races and leaves_races)
+    proved require kept_series_races
 
     kept_rounds = tx.keeps_rule(
       "only the committee runs a round",

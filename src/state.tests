@@ -46,6 +46,21 @@ test "only the committee defines or removes a series" {
     == (user_id == "chair")
 }
 
+test "a series' races exist, and don't change" {
+  var before = State {}
+  for id in ["1", "2"] { add_race(edit before, 2026, id) }
+  for id in ["1", "3"] { add_race(edit before, 2025, id) }
+  expect not allows(before, "chair", state => add_series(edit state, ["1", "3"]))
+
+  add_series(edit before, ["1"])
+  expect allows(before, "chair", state => state.races.remove((2026, "2")))
+  expect allows(before, "chair", state => state.races.remove((2025, "1")))
+  expect not allows(before, "chair", state => state.races.remove((2026, "1")))
+  expect not allows(before, "chair", state => {
+    _ = state.races.update((2026, "1"), race => race.wind = :strong)
+  })
+}
+
 test "the fleet has at most 1,000 boats" {
   expect allows(State {}, "chair", state => for i in 0..1000 { add_boat(edit state, "{i}") })
   expect not allows(State {}, "chair", state => for i in 0..1001 { add_boat(edit state, "{i}") })
