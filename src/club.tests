@@ -46,6 +46,29 @@ pub fn define_series(client: TestClient, name: Str, races: [Text], discards: Int
   client.put("/seasons/2026/series/{name}", series.finish())
 }
 
+// The standing at `path`, as in "2: 1.5, (5 dnc) = 6.5, net 1.5". Discarded scores are in brackets.
+pub fn standing_at(reply: Reply, path: Str) -> Text {
+  scores = List.filled_by(reply.int_at("{path}.scores.size"), race => {
+    score = "{path}.scores.{race}"
+    (points, status) = (points_at(reply, "{score}.points"), reply.text_at("{score}.status"))
+    shown = if status == "finished" { points } else { "{points} {status}" }
+    if reply.json_at("{score}.discarded") == "true" { "({shown})" } else { shown }
+  })
+
+  (total, net) = (points_at(reply, "{path}.total"), points_at(reply, "{path}.net"))
+  "{reply.int_at("{path}.rank")}: {scores.join(", ")} = {total}, net {net}"
+}
+
+fn points_at(reply: Reply, path: Str) -> Text { reply.json_at(path).trim_suffix(".0") }
+
+// A line for each boat in a series of last year's.
+pub fn standings_of(client: TestClient, name: Str) -> List<Text> {
+  reply = client.get("/seasons/2026/series/{name}")
+  List.filled_by(reply.int_at("standings.size"), at => {
+    "{reply.text_at("standings.{at}.sail")} {standing_at(reply, "standings.{at}")}"
+  })
+}
+
 pub fn open_round(client: TestClient, season: Int, reference: Str, max_change: Int = 30) -> Reply {
   terms = json.object().put("reference", reference).put("max_change", max_change)
   client.put("/rounds/{season}", terms.finish())

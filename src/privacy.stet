@@ -24,6 +24,7 @@ pub type Read =
   | one_boat(Sail)
   | results(Season, Wanted)
   | all_series(Season)
+  | one_series(Season, SeriesName)
   | all_rounds
   | own_ballot(Season)
   | report(Season)
@@ -66,6 +67,8 @@ pub fn ballot_changes_no_read(
     :results(season, wanted) =>
       reads_alike(state, changed, it => races.results_page(it, season, wanted))
     :all_series(season) => reads_alike(state, changed, it => series.all_series(it, season))
+    :one_series(season, name) =>
+      reads_alike(state, changed, it => series.one_series(it, season, name))
     :all_rounds => reads_alike(state, changed, it => rounds.all_rounds(it))
     :own_ballot(season) =>
       reads_alike(state, changed, it => error.found(access.own_ballot(it, season, caller)))

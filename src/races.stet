@@ -4,6 +4,7 @@ import json { Json }
 import server/http { Created, Reply, Request, Response, SignedIn, Staff }
 import server/verbs { Verbs }
 import ./handicap { Sail, Season, Wind }
+import ./points { Places }
 import ./scoring { Elapsed, Run, Score }
 import ./state { database, Entry, Name, Race, State }
 
@@ -42,6 +43,10 @@ fn reply_for(id: Str, race: Race) -> RaceReply {
 
   results = placings_in(race).sorted_by(placing => finishing_order(placing.score))
   RaceReply { id, name: race.name, wind: race.wind, results }
+}
+
+pub fn recorded_places(race: Race) -> Places {
+  Map.of(placings_in(race), it => (it.sail, it.score.place))
 }
 
 pub type PageSize = Int where 1 <= it <= 50

@@ -1,13 +1,17 @@
 // The routes for series, which are the sets of races that trophies go by.
 import error
+import format { Flat }
 import json { Json }
 import server/http { Request, Response, SignedIn, Staff }
 import server/verbs { Verbs }
 import ./handicap { Season }
-import ./state { database, Discards, RaceIds, Series, State }
+import ./races { recorded_places }
+import ./standings { BoatStanding }
+import ./state { database, Discards, Race, RaceIds, Series, State }
 
 pub fn add_routes(edit router: http.Router<Text>) {
   router.read("GET /seasons/:season/series", list)
+  router.read("GET /seasons/:season/series/:name", show)
   router.write("PUT /seasons/:season/series/:name", define)
   router.write("DELETE /seasons/:season/series/:name", remove)
 }
@@ -20,7 +24,7 @@ fn is_series_name(text: Str) -> Bool {
 
 pub data Definition is Json { name: Text, races: List<Text>, discards: Int }
 
-fn definition_of(name: Str, series: Series) -> Definition {
+pub fn definition_of(name: Str, series: Series) -> Definition {
   Definition { name, races: series.races, discards: series.discards }
 }
 
@@ -33,6 +37,27 @@ fn list(_: SignedIn<Text>, request: Request, season: Season) -> SeriesList {
 pub fn all_series(state: State, season: Season) -> SeriesList {
   rows = state.series.all().under(season).to_list()
   SeriesList { series: rows.map((((_, name), series)) => definition_of(name, series)) }
+}
+
+pub fn races_in(state: State, season: Int, series: Series) -> List<Race> {
+  series.races.map(
+    id => state.races.get((season, id)) else panic("a series' races can't be removed")
+  )
+}
+
+pub data SeriesReply is Json { definition: Flat<Definition>, standings: List<BoatStanding> }
+
+fn show(_: SignedIn<Text>, request: Request, season: Season, name: SeriesName) -> SeriesReply {
+  database.read(request, state => one_series(state, season, name))
+}
+
+pub fn one_series(state: State, season: Season, name: SeriesName) -> SeriesReply {
+  series = error.found(state.series.get((season, name)))
+  places = races_in(state, season, series).map(race => recorded_places(race))
+  SeriesReply {
+    definition: Flat(definition_of(name, series)),
+    standings: standings.of_series(places, series.discards),
+  }
 }
 
 pub data NewSeries is Json { races: RaceIds, discards: Discards }

@@ -1,7 +1,9 @@
 import json
 import tasks
 import server/scenarios { TestClient, kill, start }
-import ./club { add_boat, add_race, log_in, define_series, refusal, sail_race, sign_up }
+import ./club {
+  add_boat, add_race, log_in, define_series, refusal, sail_race, sign_up, standings_of,
+}
 import ./main { with_server }
 
 with scenarios
@@ -49,6 +51,7 @@ test "removing a series keeps its races" {
     expect chair.delete("/seasons/2025/series/spring").status() == 404
     expect chair.delete(spring).status() == 204
     expect chair.delete(spring).status() == 404
+    expect chair.get(spring).status() == 404
     expect chair.get("/seasons/2026/series").body == `{"series":[]}`
     expect chair.get("/seasons/2026/races").int_at("races.size") == 3
   })
@@ -126,5 +129,128 @@ test "if a race is removed just as it's put in a series, one of the two is refus
     left = if statuses[0] == 201 { 1 } else { 0 }
     expect chair.get("/seasons/2026/series").int_at("series.size") == left
     expect chair.get("/seasons/2026/races").int_at("races.size") == left
+  })
+}
+
+test "any member sees a series' definition and standings" {
+  with_fleet(chair => {
+    race = add_race(chair, 2026, "light", [("C", none), ("B", 3600), ("A", 3600)]).text_at("id")
+    _ = define_series(chair, "spring", [race])
+    shared_first = `"rank":1,"total":1.5,"net":1.5,`
+      + `"scores":[{"points":1.5,"status":"finished","discarded":false}]}`
+    expect sign_up("ann").get(spring).body
+      == `{"name":"spring","races":["`
+        + race
+        + `"],"discards":0,"standings":[`
+        + `{"sail":"A",`
+        + shared_first
+        + `,{"sail":"B",`
+        + shared_first
+        + `,{"sail":"C","rank":3,"total":4.0,"net":4.0,`
+        + `"scores":[{"points":4.0,"status":"dnf","discarded":false}]}]}`
+
+    expect chair.get("/seasons/2025/series/spring").status() == 404
+  })
+}
+
+test "the best kept scores break a tie, and the earliest of equal scores is discarded" {
+  with_fleet(chair => {
+    races = spring_races(chair)
+    _ = define_series(chair, "spring", races)
+    expect standings_of(chair, "spring") == [
+      "A 1: 1, 1, 4 = 6, net 6",
+      "B 2: 2, 3, 1 = 6, net 6",
+      "C 3: 3, 2, 2 = 7, net 7",
+      "D 4: 4, 4, 3 = 11, net 11",
+    ]
+
+    expect define_series(chair, "spring", races, 1).status() == 200
+    expect standings_of(chair, "spring") == [
+      "A 1: 1, 1, (4) = 6, net 2",
+      "B 2: 2, (3), 1 = 6, net 3",
+      "C 3: (3), 2, 2 = 7, net 4",
+      "D 4: (4), 4, 3 = 11, net 7",
+    ]
+  })
+}
+
+test "boats score for a tie, for no time and for no entry, even once they've left the fleet" {
+  with_fleet(chair => {
+    first = add_race(chair, 2026, "light", [("A", 3600), ("B", 3600), ("C", 3700), ("D", none)])
+    second = add_race(chair, 2026, "light", [("A", none), ("C", 3600)])
+    _ = define_series(chair, "spring", [first.text_at("id"), second.text_at("id")])
+    expected: List<Text> = [
+      "C 1: 3, 1 = 4, net 4",
+      "A 2: 1.5, 3 dnf = 4.5, net 4.5",
+      "B 3: 1.5, 5 dnc = 6.5, net 6.5",
+      "D 4: 5 dnf, 5 dnc = 10, net 10",
+    ]
+
+    expect standings_of(chair, "spring") == expected
+    expect chair.delete("/boats/D").status() == 204
+    expect standings_of(chair, "spring") == expected
+  })
+}
+
+test "the series' last race breaks a tie that the kept scores don't" {
+  with_fleet(chair => {
+    races = ["B C D A", "C A B D", "A B C D"].map(order => sail_race(chair, order))
+    _ = define_series(chair, "spring", races, 1)
+    expect standings_of(chair, "spring") == [
+      "A 1: (4), 2, 1 = 7, net 3",
+      "B 2: 1, (3), 2 = 6, net 3",
+      "C 3: 2, 1, (3) = 6, net 3",
+      "D 4: 3, (4), 4 = 11, net 7",
+    ]
+
+    _ = define_series(chair, "reverse", races.reversed(), 1)
+    expect standings_of(chair, "reverse").map(line => line[..3]) == ["B 1", "C 2", "A 3", "D 4"]
+  })
+}
+
+test "boats that are still level share a rank" {
+  with_fleet(chair => {
+    times: List<(Str, Int?)> = [("D", 3700), ("C", 3600), ("A", 3600), ("B", 3600)]
+    race = add_race(chair, 2026, "light", times).text_at("id")
+    _ = define_series(chair, "spring", [race])
+    expect standings_of(chair, "spring")
+      == ["A 1: 2 = 2, net 2", "B 1: 2 = 2, net 2", "C 1: 2 = 2, net 2", "D 4: 4 = 4, net 4"]
+    expect refusal(define_series(chair, "spring", [race], 1)) == "422 too_many_discards"
+  })
+}
+
+test "level boats are listed as the fleet lists them" {
+  with_fleet(chair => {
+    for sail in ["9", "10", "A-1", "A1", "-"] { _ = add_boat(chair, sail, none) }
+    fleet = chair.get("/boats")
+    sails = List.filled_by(fleet.int_at("boats.size"), at => fleet.text_at("boats.{at}.sail"))
+    var times = List<(Str, Int?)>()
+    for sail in reverse sails { times.push((sail, none)) }
+
+    _ = define_series(chair, "spring", [add_race(chair, 2026, "light", times).text_at("id")])
+    expect standings_of(chair, "spring") == sails.map(sail => "{sail} 1: 11 dnf = 11, net 11")
+  })
+}
+
+test "a corrected race is swapped in before the old one goes" {
+  with_fleet(chair => {
+    races = spring_races(chair)
+    _ = define_series(chair, "spring", races)
+    old_race = "/seasons/2026/races/{races[0]}"
+    expect refusal(chair.delete(old_race)) == "409 race_in_series"
+
+    _ = define_series(chair, "spring", [sail_race(chair, "B A C D"), races[1], races[2]])
+    expect chair.delete(old_race).status() == 204
+    expected: List<Text> = [
+      "B 1: 1, 3, 1 = 5, net 5",
+      "A 2: 2, 1, 4 = 7, net 7",
+      "C 3: 3, 2, 2 = 7, net 7",
+      "D 4: 4, 4, 3 = 11, net 11",
+    ]
+
+    expect standings_of(chair, "spring") == expected
+    kill()
+    start([])
+    expect standings_of(chair, "spring") == expected
   })
 }
