@@ -59,6 +59,7 @@ fn set_up_skipper(name: Str) -> Customer {
   _ = vote(skipper, [("A", "B", 20)], 2028)
   _ = chair.get("/rounds/2027/report")
   _ = chair.get("/rounds/2027/report/races")
+  _ = chair.get("/rounds/2027/report/series/{name}")
   Customer { people: [skipper], staff: [chair], staff_only: committee_routes }
 }
 

@@ -29,6 +29,7 @@ pub type Read =
   | own_ballot(Season)
   | report(Season)
   | rescored(Season, Wanted)
+  | rescored_series(Season, SeriesName)
 
 type Answer<T> = replied(T) | refused(error.Error)
 
@@ -75,6 +76,8 @@ pub fn ballot_changes_no_read(
     :report(season) => reads_alike(state, changed, it => reports.report_on(it, season))
     :rescored(season, wanted) =>
       reads_alike(state, changed, it => reports.rescored_page(it, season, wanted))
+    :rescored_series(season, name) =>
+      reads_alike(state, changed, it => reports.rescored_series(it, season, name))
   }
 }
 

@@ -1,18 +1,23 @@
 // The routes for what the race committee sees once a round has closed.
 import error
+import format { Flat }
 import json { Json }
 import server/http { Request, Staff }
 import server/verbs { Verbs }
 import ./disagreements { Disagreement }
 import ./handicap { Handicap, Sail, Season, Wind }
+import ./points { Places }
 import ./races { finishing_order, Wanted }
 import ./scoring { Elapsed, Run, Score }
+import ./series { Definition, SeriesName }
+import ./standings { Standing }
 import ./state { database, Race, State }
 import ./tally { BoatFigures, Outcome }
 
 pub fn add_routes(edit router: http.Router<Text>) {
   router.read("GET /rounds/:season/report", show)
   router.read("GET /rounds/:season/report/races", list_rescored)
+  router.read("GET /rounds/:season/report/series/:name", show_series)
 }
 
 fn outcome_of(state: State, season: Season) -> Outcome {
@@ -109,4 +114,39 @@ pub fn rescored_page(state: State, season: Season, wanted: Wanted) -> RescoredPa
   rows = state.races.all().under(season - 1)
   page = rows.page(wanted.from, wanted.limit, ((_, id), race) => rescore(id, race, new_handicaps))
   RescoredPage { season: season - 1, races: page.items, next: page.next }
+}
+
+fn rescored_places(race: Race, new_handicaps: Map<Text, Handicap>) -> Places {
+  Map.of(placings_in(race, new_handicaps), it => (it.sail, it.rescored.place))
+}
+
+pub data BothStandings { sail: Text, recorded: Standing, rescored: Standing }
+pub data RescoredSeries is Json { definition: Flat<Definition>, standings: List<BothStandings> }
+
+fn show_series(
+  _: Staff<Text>,
+  request: Request,
+  season: Season,
+  name: SeriesName,
+) -> RescoredSeries {
+  database.read(request, state => rescored_series(state, season, name))
+}
+
+// Tries the round's new handicaps on a series of the season before it.
+pub fn rescored_series(state: State, season: Season, name: SeriesName) -> RescoredSeries {
+  new_handicaps = new_handicaps_in(outcome_of(state, season))
+  defined = error.found(state.series.get((season - 1, name)))
+  sailed = series.races_in(state, season - 1, defined)
+  recorded = standings.of_series(sailed.map(race => races.recorded_places(race)), defined.discards)
+  rescored =
+    standings.of_series(sailed.map(race => rescored_places(race, new_handicaps)), defined.discards)
+
+  recorded_by_sail = Map.of(recorded, it => (it.sail, it.standing.value))
+  both = rescored.map(it => BothStandings {
+    sail: it.sail,
+    recorded: recorded_by_sail.get(it.sail) else panic("rescoring doesn't change who was entered"),
+    rescored: it.standing.value,
+  })
+
+  RescoredSeries { definition: Flat(series.definition_of(name, defined)), standings: both }
 }

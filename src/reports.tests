@@ -1,6 +1,9 @@
 import server/scenarios { Reply, TestClient }
 import server/two_worlds
-import ./club { add_boat, add_race, close_round, open_round, log_in, refusal, skipper_of, vote }
+import ./club {
+  add_boat, add_race, close_round, define_series, open_round, log_in, refusal, sail_race, say,
+  skipper_of, standing_at, standings_of, vote,
+}
 import ./main { with_open_round }
 
 with scenarios
@@ -97,5 +100,92 @@ test "a later round doesn't alter a report, and a boat that missed the round kee
       expect close_round(chair, season).status() == 200
       expect placings(chair, 0) == ["B 3600 1 3630 1", "D 3699 2 3699 2"]
     }
+  })
+}
+
+const spring_report = "/rounds/2027/report/series/spring"
+
+// Two lines for each boat: her recorded standing, and then her rescored one.
+fn both_standings(chair: TestClient) -> List<Text> {
+  reply = chair.get(spring_report)
+  var lines = List<Text>()
+  for at in 0..reply.int_at("standings.size") {
+    sail = reply.text_at("standings.{at}.sail")
+    lines.push("{sail} was {standing_at(reply, "standings.{at}.recorded")}")
+    lines.push("{sail} now {standing_at(reply, "standings.{at}.rescored")}")
+  }
+
+  lines
+}
+
+fn duel(chair: TestClient, wind: Str, time_of_b: Int) -> Text {
+  add_race(chair, 2026, wind, [("A", 3600), ("B", time_of_b)]).text_at("id")
+}
+
+test "the committee sees who would have won a series, and its own standings don't change" {
+  with_open_round(() => {
+    (ann, chair) = (skipper_of("C", "ann"), log_in("chair"))
+    ids: List<Text> = [
+      duel(chair, "strong", 3590),
+      duel(chair, "light", 3580),
+      duel(chair, "light", 3590),
+    ]
+    _ = define_series(chair, "spring", ids)
+    before = ann.get("/seasons/2026/series/spring")
+    _ = say(ann, "B", 20, "A")
+    expect refusal(chair.get(spring_report)) == "409 not_closed"
+
+    _ = close_round(chair)
+    expect both_standings(chair) == [
+      "A was 2: 2, 2, 2 = 6, net 6",
+      "A now 1: 2, 1.5, 1 = 4.5, net 4.5",
+      "B was 1: 1, 1, 1 = 3, net 3",
+      "B now 2: 1, 1.5, 2 = 4.5, net 4.5",
+    ]
+
+    for field in ["name", "races", "discards"] {
+      expect chair.get(spring_report).json_at(field) == before.json_at(field)
+    }
+
+    expect ann.get(spring_report).status() == 403
+    expect standings_of(ann, "spring")[0] == "B 1: 1, 1, 1 = 3, net 3"
+    expect ann.get("/seasons/2026/series/spring").body == before.body
+  })
+}
+
+test "a rescored series is refused for its round first, and is only of the season before" {
+  with_open_round(() => {
+    chair = log_in("chair")
+    this_year = add_race(chair, 2027, "light", [("A", 3600)]).text_at("id")
+    body = `{"discards":0,"races":["` + this_year + `"]}`
+    expect chair.put("/seasons/2027/series/spring", body).status() == 201
+    expect refusal(chair.get(spring_report)) == "409 not_closed"
+
+    _ = close_round(chair)
+    expect chair.get(spring_report).status() == 404
+    expect chair.get("/rounds/2028/report/series/spring").status() == 404
+  })
+}
+
+test "a series is rescored as it now stands, with fresh discards, and keeps a removed boat" {
+  with_open_round(() => {
+    (ann, chair) = (skipper_of("C", "ann"), log_in("chair"))
+    _ = add_boat(chair, "D", none, 99)
+    first = duel(chair, "strong", 3590)
+    second = add_race(chair, 2026, "light", [("A", 3600), ("B", 3590), ("D", 3590)]).text_at("id")
+    _ = define_series(chair, "spring", [first])
+    expect chair.delete("/boats/D").status() == 204
+    _ = say(ann, "B", 20, "A")
+    _ = close_round(chair)
+
+    _ = define_series(chair, "spring", [second, first], 1)
+    expect both_standings(chair) == [
+      "B was 1: (1), 1 = 2, net 1",
+      "B now 1: (2), 1 = 3, net 1",
+      "A was 2: (2), 2 = 4, net 2",
+      "A now 2: 1, (2) = 3, net 1",
+      "D was 3: 3, (4 dnc) = 7, net 3",
+      "D now 3: 3, (4 dnc) = 7, net 3",
+    ]
   })
 }
