@@ -1,5 +1,5 @@
 // Takes the built server through a whole round at its largest: 1,000 boats with the longest names,
-// a full ballot from each skipper, and a full page of races in which they all start.
+// a full ballot from each skipper, and a series of 100 races in which they all start.
 import exec
 import json { Json }
 import random
@@ -12,6 +12,8 @@ import web
 const fleet_size = 1000
 const ballot_size = 200
 const page_size = 50
+const series_size = 100
+const discards = 20
 const password = "a long password"
 
 data Login is Json { name: Text, password: Text }
@@ -19,6 +21,7 @@ data LoggedIn is Json { token: Text }
 data Handicap is Json { light: Int, strong: Int }
 data Boat is Json { sail: Text, name: Text, skipper: Text, handicap: Handicap }
 data Entry is Json { sail: Text, elapsed: Int }
+data Recorded is Json { id: Text }
 data Comparison is Json { boat: Text, rival: Text, light: Int, strong: Int }
 
 fn sail(boat: Int) -> Text { boat.zero_pad(20) }
@@ -83,12 +86,19 @@ fn enter_boats(url: Url, chair: web.Client, first: Int, end: Int) -> List<web.Cl
   })
 }
 
-fn record_races(chair: web.Client, season: Int) {
+// Records the races, and makes them a series. The last boat wins each, and the first comes last.
+fn record_series(chair: web.Client, season: Int) {
   entries =
     List.filled_by(fleet_size, boat => Entry { sail: sail(boat), elapsed: 31_536_000 - boat })
   race =
     json.object().put("name", "Long Haul").put("wind", "light").put("entries", entries).finish()
-  for _ in 0..page_size { send(chair, "POST", "/seasons/{season}/races", race) }
+  var ids = List<Text>()
+  for _ in 0..series_size {
+    ids.push(chair.post_json<Recorded>("/seasons/{season}/races", race).id)
+  }
+
+  series = json.object().put("races", ids).put("discards", discards).finish()
+  send(chair, "PUT", "/seasons/{season}/series/all", series)
 }
 
 fn check_report(chair: web.Client, season: Int) {
@@ -120,7 +130,50 @@ fn check_races(chair: web.Client, path: Url) {
     cursor = page.at("next").opt_text() else break
   }
 
-  if races != page_size { panic("a race is missing or repeated") }
+  if races != series_size { panic("a race is missing or repeated") }
+}
+
+fn timed_standings(chair: web.Client, path: Url) -> json.Doc {
+  started = Clock.monotonic()
+  reply = chair.get(path)
+  if Clock.monotonic() - started > 10s { panic("the standings took over 10 seconds") }
+
+  series = reply.json()
+  if series.at("standings").items().count() != fleet_size { panic("a boat has no standing") }
+  series
+}
+
+// The races are all alike, so a boat scores the same in each, and discards the earliest.
+fn check_standing(standing: json.Node, points: F64) {
+  scores = standing.at("scores").items().list()
+  if scores.size != series_size { panic("a boat has no score for a race") }
+
+  for race, score in scores {
+    if score.at("points").float() != points { panic("a score is wrong") }
+    if score.at("discarded").bool() != (race < discards) { panic("a discard is wrong") }
+  }
+
+  if standing.at("total").float() != points * F64(series_size) { panic("a total is wrong") }
+  if standing.at("net").float() != points * F64(series_size - discards) { panic("a net is wrong") }
+}
+
+fn check_series(chair: web.Client, season: Int) {
+  recorded = timed_standings(chair, "/seasons/{season - 1}/series/all")
+  for at, boat in recorded.at("standings").items().list() {
+    if boat.at("sail").text() != sail(fleet_size - 1 - at) { panic("a boat is out of order") }
+    check_standing(boat, F64(at + 1))
+  }
+
+  // No two boats have the same rescored time, so each has the place that the first race shows.
+  rescored = timed_standings(chair, "/rounds/{season}/report/series/all")
+  page = chair.get("/rounds/{season}/report/races?limit=1").json()
+  results = page.at("races").item(0).at("results").items().list()
+  for at, boat in rescored.at("standings").items().list() {
+    if boat.at("sail").text() != results[at].at("sail").text() { panic("a boat is out of order") }
+    for side in ["recorded", "rescored"] {
+      check_standing(boat.at(side), results[at].at(side).at("place").float())
+    }
+  }
 }
 
 fn main() {
@@ -133,7 +186,7 @@ fn main() {
   var skippers = enter_boats(url, chair, 0, fleet_size / 2)
   restart(edit server)
   skippers += enter_boats(url, chair, fleet_size / 2, fleet_size)
-  record_races(chair, season - 1)
+  record_series(chair, season - 1)
 
   send(chair, "PUT", "/rounds/{season}", json.object().put("reference", sail(0)).finish())
   for boat, skipper in skippers {
@@ -148,6 +201,7 @@ fn main() {
   check_report(chair, season)
   check_races(chair, "/seasons/{season - 1}/races")
   check_races(chair, "/rounds/{season}/report/races")
+  check_series(chair, season)
   if chair.get("/boats").json().at("boats").items().count() != fleet_size {
     panic("a boat is lost")
   }
