@@ -3,6 +3,7 @@ import error
 import format { Flat }
 import json { Json }
 import server/http { Request, Response, SignedIn, Staff }
+import server/store
 import server/verbs { Verbs }
 import ./handicap { Season }
 import ./races { recorded_places }
@@ -72,17 +73,20 @@ fn define(
   database.write(request, caller, (state, _) => put_series(edit state, season, name, new))
 }
 
-pub fn put_series(edit state: State, season: Season, name: SeriesName, new: NewSeries) -> Response {
-  for i, id in new.races {
-    if not state.races.has((season, id)) {
+fn require_races(races: store.Table<(Int, Text), Race>, season: Season, ids: [Text]) {
+  for i, id in ids {
+    if not races.has((season, id)) {
       fail error.new(422, "races[{i}] isn't a race of that season", code: "unknown_race")
     }
 
-    if new.races[..i].has(id) {
+    if ids[..i].has(id) {
       fail error.new(422, "races[{i}] repeats an earlier race", code: "repeated_race")
     }
   }
+}
 
+pub fn put_series(edit state: State, season: Season, name: SeriesName, new: NewSeries) -> Response {
+  require_races(state.races, season, new.races)
   if new.discards >= new.races.size {
     fail error.new(422, "no race would be left to count", code: "too_many_discards")
   }
