@@ -74,6 +74,8 @@ fn define(
 }
 
 fn require_races(races: store.Table<(Int, Text), Race>, season: Season, ids: [Text]) {
+  claim succeeds == (ids.all(id => races.has((season, id))) and ids.all_distinct(id => id))
+
   for i, id in ids {
     if not races.has((season, id)) {
       fail error.new(422, "races[{i}] isn't a race of that season", code: "unknown_race")
@@ -86,6 +88,20 @@ fn require_races(races: store.Table<(Int, Text), Race>, season: Season, ids: [Te
 }
 
 pub fn put_series(edit state: State, season: Season, name: SeriesName, new: NewSeries) -> Response {
+  claim succeeds
+    == (new.races.all(id => (old state).races.has((season, id)))
+      and new.races.all_distinct(id => id)
+      and new.discards < new.races.size)
+  claim if succeeds {
+    state.series.row((season, name)) is some(saved)
+      and saved.races == new.races
+      and saved.discards == new.discards
+  }
+
+  claim every key: (Int, Text) {
+    if fails or key != (season, name) { state.series.row(key) == (old state).series.row(key) }
+  }
+
   require_races(state.races, season, new.races)
   if new.discards >= new.races.size {
     fail error.new(422, "no race would be left to count", code: "too_many_discards")

@@ -121,12 +121,30 @@ pub proof fn new_state_remembers_only_the_past() { claim State {}.remembers_only
 
 // The name of the first series that has this race.
 pub fn State.series_with(self, season: Int, race_id: Str) -> Text? {
+  claim if result is some(name) { @series.row((season, name))?.races.has(race_id) == true }
+  claim every name: Text {
+    if @series.row((season, name)) is some(series) and series.races.has(race_id) {
+      result is not none
+    }
+  }
+
   for ((_, name), series) in @series.all().under(season).to_list() {
     if series.races.has(race_id) { return name }
   }
 
   none
 }
+
+spec fn State.has_every_series_race(self) -> Bool {
+  every key: (Int, Text) {
+    if @series.row(key) is some(series) {
+      every id in series.races { @races.row((key.0, id)) is not none }
+    }
+  }
+}
+
+// That's also true of data that was saved before there were series.
+pub proof fn new_state_has_every_series_race() { claim State {}.has_every_series_race() }
 
 // Every round before this one is closed.
 pub fn State.latest_round(self) -> (Int, Round)? {
@@ -267,6 +285,9 @@ pub State is saved_state.Stored {
     kept_series_races =
       tx.keeps_rule("a series' races exist, and don't change", has_races and leaves_races)
     proved require kept_series_races
+    if not tx.skips_proof {
+      proved require if before.has_every_series_race() { after.has_every_series_race() }
+    }
 
     kept_rounds = tx.keeps_rule(
       "only the committee runs a round",
