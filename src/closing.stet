@@ -31,6 +31,8 @@ fn close(caller: Staff<Text>, request: Request, season: Season) -> Response {
 }
 
 pub fn start_count(edit state: State, season: Season) -> Response {
+  claim identical(state.races, (old state).races) and identical(state.series, (old state).series)
+
   round = error.found(state.rounds.get(season))
   if round.status is :open {
     state.rounds.put(season, Round { ..round, status: :counting })
@@ -40,6 +42,7 @@ pub fn start_count(edit state: State, season: Season) -> Response {
 }
 
 pub fn save_count(edit state: State, season: Season, count: Count?) -> Response {
+  claim identical(state.races, (old state).races) and identical(state.series, (old state).series)
   claim if (old state).rounds.row(season)?.status == :counting {
     state.rounds.row(season)?.status == :closed
       and count is some(saved)

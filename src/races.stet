@@ -46,6 +46,11 @@ fn reply_for(id: Str, race: Race) -> RaceReply {
 }
 
 pub fn recorded_places(race: Race) -> Places {
+  claim every it in placings_in(race) { result.has(it.sail) }
+  claim every sail, place in result {
+    any it in placings_in(race) { it.sail == sail and it.score.place == place }
+  }
+
   Map.of(placings_in(race), it => (it.sail, it.score.place))
 }
 

@@ -117,6 +117,11 @@ pub fn rescored_page(state: State, season: Season, wanted: Wanted) -> RescoredPa
 }
 
 fn rescored_places(race: Race, new_handicaps: Map<Text, Handicap>) -> Places {
+  claim every it in placings_in(race, new_handicaps) { result.has(it.sail) }
+  claim every sail, place in result {
+    any it in placings_in(race, new_handicaps) { it.sail == sail and it.rescored.place == place }
+  }
+
   Map.of(placings_in(race, new_handicaps), it => (it.sail, it.rescored.place))
 }
 
@@ -134,10 +139,29 @@ fn show_series(
 
 // Tries the round's new handicaps on a series of the season before it.
 pub fn rescored_series(state: State, season: Season, name: SeriesName) -> RescoredSeries {
+  claim if succeeds {
+    state.series.row((season - 1, name)) is some(defined)
+      and state.outcomes.row(season) is some(outcome)
+      and result.standings.map(it => (it.sail, it.rescored))
+        == standings.of_series(
+          series.races_in(state, season - 1, defined)
+            .map(race => rescored_places(race, new_handicaps_in(outcome))),
+          defined.discards,
+        ).map(it => (it.sail, it.standing.value))
+  }
+
+  claim if succeeds and state.series.row((season - 1, name)) is some(defined) {
+    every shown in result.standings {
+      any it in series.recorded_standings(state, season - 1, defined) {
+        it.sail == shown.sail and it.standing.value == shown.recorded
+      }
+    }
+  }
+
   new_handicaps = new_handicaps_in(outcome_of(state, season))
   defined = error.found(state.series.get((season - 1, name)))
   sailed = series.races_in(state, season - 1, defined)
-  recorded = standings.of_series(sailed.map(race => races.recorded_places(race)), defined.discards)
+  recorded = series.recorded_standings(state, season - 1, defined)
   rescored =
     standings.of_series(sailed.map(race => rescored_places(race, new_handicaps)), defined.discards)
 

@@ -41,9 +41,22 @@ pub fn all_series(state: State, season: Season) -> SeriesList {
 }
 
 pub fn races_in(state: State, season: Int, series: Series) -> List<Race> {
+  claim result.size == series.races.size
+  claim every at, id in series.races { state.races.row((season, id)) == result[at] }
+
   series.races.map(
     id => state.races.get((season, id)) else panic("a series' races can't be removed")
   )
+}
+
+pub fn recorded_standings(state: State, season: Int, series: Series) -> List<BoatStanding> {
+  claim result == standings.of_series(
+    races_in(state, season, series).map(race => recorded_places(race)),
+    series.discards,
+  )
+
+  places = races_in(state, season, series).map(race => recorded_places(race))
+  standings.of_series(places, series.discards)
 }
 
 pub data SeriesReply is Json { definition: Flat<Definition>, standings: List<BoatStanding> }
@@ -53,12 +66,22 @@ fn show(_: SignedIn<Text>, request: Request, season: Season, name: SeriesName) -
 }
 
 pub fn one_series(state: State, season: Season, name: SeriesName) -> SeriesReply {
+  claim succeeds == state.series.has((season, name))
+  claim if succeeds and state.series.row((season, name)) is some(defined) {
+    result.standings == recorded_standings(state, season, defined)
+  }
+
   series = error.found(state.series.get((season, name)))
-  places = races_in(state, season, series).map(race => recorded_places(race))
   SeriesReply {
     definition: Flat(definition_of(name, series)),
-    standings: standings.of_series(places, series.discards),
+    standings: recorded_standings(state, season, series),
   }
+}
+
+// A closing changes no race and no series, so it can't change a recorded standing.
+pub proof fn standings_go_by_races(a: State, b: State, season: Int, series: Series) {
+  require identical(a.races, b.races)
+  claim recorded_standings(a, season, series) == recorded_standings(b, season, series)
 }
 
 pub data NewSeries is Json { races: RaceIds, discards: Discards }
