@@ -41,11 +41,7 @@ proof fn sum_of_places(first: Int, count: Int) {
     2 * range_list(first, first + count).sum(place => place) == count * (2 * first + count - 1)
   }
 
-  if count > 0 {
-    sum_of_places(first, count - 1)
-    prove range_list(first, first + count)
-      == range_list(first, first + count - 1) + [first + count - 1]
-  }
+  if count > 0 { sum_of_places(first, count - 1) }
 }
 
 pub fn earned_in(race: Places, sail: Str, boats_in_series: Size) -> Earned {

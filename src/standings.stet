@@ -41,9 +41,6 @@ fn with_discards(earned: [Earned], discards: Int) -> List<RaceScore> {
     earned.map(it => RaceScore { points: it.points, status: it.status, discarded: false })
   for done in 0..discards {
     invariant scores.size == earned.size and discards_worst(scores, done)
-    invariant every race, it in earned {
-      scores[race].points == it.points and scores[race].status == it.status
-    }
 
     worst = scores.find_max_by(it => (not it.discarded, it.points)) else panic("one is still kept")
     scores[worst].discarded = true

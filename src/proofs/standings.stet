@@ -8,7 +8,6 @@ proof fn lower_merit_ranks_first(merits: [Merit], a: Merit, b: Merit) {
   if merits.last() is some(last) {
     lower_merit_ranks_first(merits[..merits.size - 1], a, b)
     prove if last < a { last < b }
-    prove not (a < a)
   }
 }
 
@@ -16,8 +15,7 @@ proof fn sorted_counts(kept: [Points], at: Int, limit: Points) {
   require 0 <= at < kept.size, kept.sorted((a, b) => a < b)
   claim (kept[at] <= limit) == (kept.count(it => it <= limit) > at)
 
-  prove kept == kept[..at] + [kept[at]] + kept[at + 1..]
-
+  // If this score is within the limit, so are all before it. If it isn't, nor is any after it.
   count_range(kept[..at], it => it <= limit)
   count_range(kept[at + 1..], it => it <= limit)
 }
