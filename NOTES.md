@@ -1,7 +1,10 @@
 # Notes
 
 ## Open questions about the spec
-None.
+- **May a boat come back with another handicap?** The ticket that lets her leave doesn't say. If she
+  could, removing and registering her would get around rule 4, so that's refused (see below). But then a
+  boat that was refitted while away, or another hull with her sail number, has to start from her old
+  figures too, or take a new number.
 
 ## Rules that must always hold
 1. I can't cast a ballot about a boat that has been mine since the last closing, and nothing that I
@@ -23,6 +26,8 @@ None.
 13. My points come from the very places that the races' own results show, recorded or rescored, and a
     closing never changes my recorded standing.
 14. A series never names a race that's gone.
+15. While a boat is out of the fleet, no new race or ballot names her, and no closing gives her a figure.
+16. A boat's leaving changes no race result, series standing or closed report.
 
 ## Other rules
 - Anyone can sign up, and then read the fleet, the rounds and race results. The committee should check
@@ -33,9 +38,9 @@ None.
 - A ballot is refused whole (422) if it involves the skipper's own boat or an unknown boat, or compares
   a pair twice. Casting another replaces it, unless that one is refused.
 - When a ballot is cast, a skipper's own boats (`own_boat`) are all that have been registered to them
-  since the latest closing, or ever if there has been none, even one that's now removed. Only a closing
-  starts that record afresh, from the skippers of that moment. Data that was saved before there was a
-  record starts from the skippers that it has.
+  since the latest closing, or ever if there has been none, even one that's now removed, which is
+  `unknown_boat` to anyone else. Only a closing starts that record afresh, from the skippers of that
+  moment. Data that was saved before there was a record starts from the skippers that it has.
 - Ownership is checked again at closing. A comparison is then dropped if one of its boats is gone, or is
   its author's at that moment. One that they only had for a while after casting it still counts.
 - A ballot counts until its author withdraws or replaces it, or the round is canceled. Someone with no
@@ -43,6 +48,9 @@ None.
   seller's ballot and the buyer's may both count.
 - A sail number that's removed and registered again is the same boat. Comparisons of her still count,
   her new handicap rescores her old races, and those who have had her still can't name her.
+- A boat that has been through a closing comes back with the handicap that she left with, however long
+  she was away. Any other gets 409 `handicap_differs`, whose message gives hers. She gets her `revisions`
+  back too, so a race of an earlier season uses that season's figures. Her name and skipper may be new.
 - Chains are followed in each wind separately, so a boat may get a new figure in one and not the other.
 - Ballots whose comparisons don't add up don't "agree exactly" in rule 5, even if they're identical. If
   they say that B is level with A and C with B, but that C gains 300 on A, each pair is 100 off.
@@ -54,7 +62,8 @@ None.
 - Authors stay unnamed after closing. But in a very small fleet the committee may guess who gave a
   disputed pair's lowest or highest estimate: with three boats, only one skipper may compare any two.
 - While a round is `counting`, ballots and changes to the fleet are refused (409).
-- The committee can't edit a handicap. To correct a new boat's, remove her and register her again.
+- The committee can't edit a handicap. To correct a boat's before her first closing, remove her and
+  register her again.
 - A race is scored with the handicaps that its season had when it was recorded, and keeps them. So a race
   that's recorded before its season's round closes keeps the previous figures.
 - After a shared place the next is skipped (1, 1, 3). A boat that didn't finish has no time or place.
@@ -70,6 +79,6 @@ None.
   where her sail number would be.
 - A pair isn't listed as a disagreement if it has no chain to the reference, or all its estimates equal
   the fit.
-- Sizes: 1,000 boats (retired ones included), 200 comparisons on a ballot, names of 100 characters, sail
-  numbers of 20 capitals, digits or hyphens, allowances from -2,700 to 10,800 (which also limits a new
-  figure), gains up to 13,500 either way, and elapsed times from a second to a year.
+- Sizes: 1,000 boats (not counting any that left), 200 comparisons on a ballot, names of 100 characters,
+  sail numbers of 20 capitals, digits or hyphens, allowances from -2,700 to 10,800 (which also limits a
+  new figure), gains up to 13,500 either way, and elapsed times from a second to a year.
