@@ -65,6 +65,17 @@ fn find_skipper(tx: Tx, name: Text?) -> Skipper? {
   Skipper { id: member.id, name: member.name }
 }
 
+// Only a closing changes a handicap, even that of a boat that has been away.
+fn require_same_handicap(former: Boat, given: Handicap) {
+  kept = former.latest_handicap()
+  if given != kept {
+    fail error.conflict(
+      "she has to come back with {kept.light} in light wind and {kept.strong} in strong",
+      code: "handicap_differs",
+    )
+  }
+}
+
 pub data NewBoat is Json { sail: Sail, name: Name, skipper: Name?, handicap: Handicap }
 
 fn register(caller: Staff<Text>, request: Request, new: NewBoat) -> Response {
@@ -78,7 +89,15 @@ pub fn insert_boat(edit state: State, tx: Tx, new: NewBoat) -> Response {
   }
 
   skipper = find_skipper(tx, new.skipper)
-  boat = Boat { name: new.name, skipper, first_handicap: new.handicap }
+  boat = match state.former_boats.get(new.sail) {
+    none => Boat { name: new.name, skipper, first_handicap: new.handicap }
+    some(former) => {
+      require_same_handicap(former, new.handicap)
+      Boat { ..former, name: new.name, skipper }
+    }
+  }
+
+  state.former_boats.remove(new.sail)
   state.boats.insert(new.sail, boat)
   Created(reply_for(new.sail, boat)).respond()
 }
@@ -113,15 +132,12 @@ fn remove(caller: Staff<Text>, request: Request, sail: Sail) -> Response {
 pub fn remove_boat(edit state: State, sail: Sail) -> Response {
   require_no_count(state)
   boat = error.found(state.boats.get(sail))
-  if not boat.revisions.is_empty() {
-    fail error.conflict("she has been through a closing", code: "boat_has_history")
-  }
-
   if state.latest_round() is some((_, round)) and round.reference == sail {
     fail error.conflict("she is the round's reference boat", code: "reference_boat")
   }
 
   state.remember_skipper(sail, boat.skipper)
   state.boats.remove(sail)
+  if not boat.revisions.is_empty() { state.former_boats.put(sail, boat) }
   http.empty(204)
 }

@@ -22,7 +22,7 @@ test "closing sets the new handicaps, and ends the voting" {
     expect refusal(ann.delete("/rounds/2027/ballot")) == "409 not_open"
     expect refusal(open_round(chair, 2027, "A")) == "409 not_open"
     expect refusal(chair.delete("/rounds/2027")) == "409 not_open"
-    expect refusal(chair.delete("/boats/B")) == "409 boat_has_history"
+    expect chair.delete("/boats/B").status() == 204
     expect close_round(chair, 2028).status() == 404
   })
 }

@@ -15,7 +15,17 @@ pub fn log_in(name: Str) -> TestClient {
 
 // Registers a boat with the same allowance in both winds.
 pub fn add_boat(client: TestClient, sail: Str, skipper: Str?, allowance: Int = 0) -> Reply {
-  handicap = json.object().put("light", allowance).put("strong", allowance)
+  add_boat_with(client, sail, skipper, allowance, allowance)
+}
+
+pub fn add_boat_with(
+  client: TestClient,
+  sail: Str,
+  skipper: Str?,
+  light: Int,
+  strong: Int,
+) -> Reply {
+  handicap = json.object().put("light", light).put("strong", strong)
   boat = json.object().put("sail", sail).put("name", "Tern").put("skipper", skipper)
   client.post("/boats", boat.object("handicap", handicap).finish())
 }

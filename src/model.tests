@@ -3,7 +3,9 @@
 // boat with her.
 import json
 import server/scenarios { Reply, day, kill, move_clock, start }
-import ./club { add_boat, close_round, log_in, open_round, refusal, say, set_skipper, sign_up }
+import ./club {
+  add_boat, add_boat_with, close_round, log_in, open_round, refusal, say, set_skipper, sign_up,
+}
 import ./main { with_server }
 
 with scenarios
@@ -30,7 +32,7 @@ type Steps = List<Step> where it.size <= 24
 data Model {
   season: Int = 2027,
   fleet: Map<Hull, Member?> = Map(),
-  has_history: Set<Hull> = Set(),
+  allowances: Map<Hull, Int> = Map(),  // in light wind, from each boat's latest closing
   had_since_closing: Set<(Member, Hull)> = Set(),
   ballots: Map<Member, Hull> = Map(),
 }
@@ -44,7 +46,13 @@ fn Model.give(edit self, hull: Hull, member: Member?) {
   if @fleet.has(hull) {
     expect set_skipper(chair, hull.sail(), member?.name).status() == 200
   } else {
-    expect add_boat(chair, hull.sail(), member?.name).status() == 201
+    allowance = @allowances.get(hull) else 0
+    if @allowances.has(hull) {
+      expect refusal(add_boat_with(chair, hull.sail(), member?.name, allowance + 1, 0))
+        == "409 handicap_differs"
+    }
+
+    expect add_boat_with(chair, hull.sail(), member?.name, allowance, 0).status() == 201
   }
 
   @fleet[hull] = member
@@ -53,7 +61,7 @@ fn Model.give(edit self, hull: Hull, member: Member?) {
 
 fn Model.remove(edit self, hull: Hull) {
   status = log_in("chair").delete("/boats/{hull.sail()}").status()
-  expect status == if @has_history.has(hull) { 409 } else if @fleet.has(hull) { 204 } else { 404 }
+  expect status == if @fleet.has(hull) { 204 } else { 404 }
   if status == 204 { _ = @fleet.swap_remove(hull) }
 }
 
@@ -99,13 +107,18 @@ fn Model.close(edit self) {
   chair = log_in("chair")
   expect close_round(chair, @season).status() == 200
   report = chair.get("/rounds/{@season}/report")
-  for hull in @fleet.keys() {
+  expect report.int_at("figures.size") == @fleet.size + 1
+  for at, hull in Hull.all.filter(boat => @fleet.has(boat)) {
     gains = Member.all
       .filter(member => @ballots.get(member) == hull and not @is_skipper_of(member, hull))
       .map(member => member.gain())
     expect counted_for(hull.sail(), report)
       == if gains.is_empty() { none } else { (Int(gains.size), gains[0], gains[gains.size - 1]) }
-    @has_history.add(hull)
+
+    // She starts from her last closing's figure, even if she has been away since.
+    expect report.text_at("figures.{at + 1}.sail") == hull.sail()
+    expect report.int_at("figures.{at + 1}.light.previous") == (@allowances.get(hull) else 0)
+    @allowances[hull] = report.int_at("figures.{at + 1}.light.new")
   }
 
   @had_since_closing = Set.of(@fleet.filter_map((hull, skipper) => (try skipper, hull)))

@@ -123,6 +123,7 @@ fn attempt(edit state: State, tx: Tx, write: Write) -> Answer<Response> {
 // The two states have the same rows, apart from what's inside this ballot.
 spec fn differ_only_inside(a: State, b: State, key: (Int, Text)) -> Bool {
   (every sail: Text { a.boats.row(sail) == b.boats.row(sail) })
+    and (every sail: Text { a.former_boats.row(sail) == b.former_boats.row(sail) })
     and (every id: (Int, Text) { a.races.row(id) == b.races.row(id) })
     and (every id: (Int, Text) { a.series.row(id) == b.series.row(id) })
     and (every season: Int { a.rounds.row(season) == b.rounds.row(season) })

@@ -71,6 +71,10 @@ pub type State {
   pub rounds: store.Table<Int, Round> = store.Table(),        // by season
   pub outcomes: store.Table<Int, Outcome> = store.Table(),    // by season
 
+  // By sail number, each boat that left with a history, as she was then. She comes back with that
+  // history, or removing and registering her would be a way around the limit on a change.
+  pub former_boats: store.Table<Text, Boat> = store.Table(),
+
   // By season and name.
   pub series: store.Table<(Int, Text), Series> = store.Table(),
 
@@ -200,10 +204,27 @@ spec fn is_record_step(before: State, after: State) -> Bool {
   }
 }
 
-// A boat comes and goes only with no history, and her history grows only as a round closes.
-fn is_handicap_step(before: State, after: State, was: Boat?, now: Boat?) -> Bool {
-  (some(old_boat), some(new_boat)) =
-    (was, now) else return [was, now].all(it => it is none or it?.revisions.size == 0)
+// A boat leaves only if any history of hers is kept, and comes in with just the one that was kept.
+fn is_fleet_step(before: State, after: State, sail: Str, was: Boat?, now: Boat?) -> Bool {
+  match (was, now) {
+    (some(old_boat), some(new_boat)) => is_handicap_step(before, after, old_boat, new_boat)
+    (some(left), none) => left.revisions.is_empty() or after.former_boats.get(sail) == left
+    (none, some(new_boat)) => {
+      former = before.former_boats.get(sail) else return new_boat.revisions.is_empty()
+      new_boat.first_handicap == former.first_handicap and new_boat.revisions == former.revisions
+    }
+    (none, none) => true
+  }
+}
+
+// A former boat's row is written only as she leaves, and removed only as she comes back.
+fn is_former_boat_step(before: State, after: State, sail: Str, now: Boat?) -> Bool {
+  if now is none { return not before.boats.has(sail) and after.boats.has(sail) }
+  before.boats.get(sail) == now and not after.boats.has(sail)
+}
+
+// A boat's history grows only as a round closes.
+fn is_handicap_step(before: State, after: State, old_boat: Boat, new_boat: Boat) -> Bool {
   if new_boat.first_handicap != old_boat.first_handicap { return false }
   if new_boat.revisions == old_boat.revisions { return true }
 
@@ -252,7 +273,8 @@ pub State is saved_state.Stored {
   // This runs after every change, and if a rule is broken, nothing is saved.
   fn rules(before: State, after: State, edit tx: Tx) {
     // A new table won't compile until it's listed here.
-    State { boats, races, series, rounds, outcomes, ballots, former_skippers: _ } = after
+    State { boats, former_boats, races, series, rounds, outcomes, ballots, former_skippers: _ } =
+      after
 
     is_committee = tx.role >= committee_role
     kept_fleet = tx.keeps_rule(
@@ -339,9 +361,21 @@ pub State is saved_state.Stored {
 
     kept_limit = tx.keeps_rule(
       "a handicap changes only at a closing, and within its limit",
-      boats.all_changes(before.boats, (_, was, now) => is_handicap_step(before, after, was, now)),
+      boats.all_changes(
+        before.boats,
+        (sail, was, now) => is_fleet_step(before, after, sail, was, now),
+      ),
     )
     proved require kept_limit
+
+    kept_former_boats = tx.keeps_rule(
+      "a boat's history stays as it was while she's away",
+      former_boats.all_changes(
+        before.former_boats,
+        (sail, _, now) => is_former_boat_step(before, after, sail, now),
+      ),
+    )
+    proved require kept_former_boats
 
     is_applied = rounds.all_changes(before.rounds, (season, _, _) => {
       closing_round(before, after, season) is none

@@ -173,6 +173,53 @@ test "a boat's history can't be erased" {
   expect not allows(before, "chair", state => add_boat(edit state, "A"))
 }
 
+fn leave(edit state: State) {
+  state.former_boats.put("A", state.boats.get("A") else panic("she's in the fleet"))
+  state.boats.remove("A")
+}
+
+fn come_back(edit state: State) {
+  state.boats.put("A", state.former_boats.get("A") else panic("she has left"))
+  state.former_boats.remove("A")
+}
+
+test "a boat leaves with her history, and comes back with the same" {
+  var before = with_round(:counting)
+  close_with(edit before, 30)
+  expect allows(before, "chair", state => leave(edit state))
+  expect not allows(before, "chair", state => {
+    revise(edit state, 31)
+    leave(edit state)
+  })
+
+  leave(edit before)
+  expect allows(before, "chair", state => come_back(edit state))
+  expect not allows(before, "chair", state => {
+    come_back(edit state)
+    add_boat(edit state, "A")
+  })
+
+  expect not allows(before, "chair", state => {
+    come_back(edit state)
+    _ = state.boats.update("A", boat => boat.first_handicap.light = 1)
+  })
+}
+
+test "a boat's history stays as it was while she's away" {
+  var before = with_round(:counting)
+  close_with(edit before, 30)
+  boat = before.boats.get("A") else panic("she's in the fleet")
+  for sail in ["A", "B"] {
+    expect not allows(before, "chair", state => state.former_boats.put(sail, boat))
+  }
+
+  leave(edit before)
+  expect not allows(before, "chair", state => state.former_boats.remove("A"))
+  expect not allows(before, "chair", state => {
+    _ = state.former_boats.update("A", former => former.revisions.clear())
+  })
+}
+
 // Whether the rules allow a closing that moves boat A to 10, and then makes this edit too.
 fn allows_closing(make_edit: fn(edit State)) -> Bool {
   allows(with_round(:counting), "chair", state => {
