@@ -56,6 +56,10 @@ pub fn put_ballot(edit state: State, season: Season, skipper_id: Str, ballot: Ba
     }
   }
 
+  claim if succeeds {
+    every said in ballot.comparisons { state.boats.has(said.boat) and state.boats.has(said.rival) }
+  }
+
   if not state.is_skipper(skipper_id) {
     fail error.forbidden("only a boat's skipper has a ballot", code: "not_a_skipper")
   }

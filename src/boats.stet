@@ -130,6 +130,15 @@ fn remove(caller: Staff<Text>, request: Request, sail: Sail) -> Response {
 }
 
 pub fn remove_boat(edit state: State, sail: Sail) -> Response {
+  claim succeeds
+    == ((old state).boats.has(sail)
+      and not (old state).is_counting()
+      and (old state).latest_round()?.1.reference != sail)
+  claim if succeeds { not state.boats.has(sail) }
+  claim every other: Text {
+    if fails or other != sail { state.boats.row(other) == (old state).boats.row(other) }
+  }
+
   require_no_count(state)
   boat = error.found(state.boats.get(sail))
   if state.latest_round() is some((_, round)) and round.reference == sail {

@@ -16,6 +16,7 @@ import ./ballots
 import ./boats
 import ./closing
 import ./committee { chair_role }
+import ./leaving
 import ./privacy
 import ./races
 import ./reports

@@ -1,4 +1,4 @@
-// Proves that no reply gives away what's on someone else's ballot. Nothing calls this code.
+// Proves that no reply gives away what's on someone else's ballot. Only proofs call this code.
 //
 // Each handler passes its inputs to a function that's named here, so put any new logic in that
 // function, and add a case for any new route.
@@ -42,7 +42,11 @@ fn with_ballot(take state: State, key: (Int, Text), sealed: Private<Ballot>) -> 
   state
 }
 
-fn reads_alike<T>(a: State, b: State, reply: fn(State) -> T fails error.Error) -> ProofOnly<Bool> {
+pub fn reads_alike<T>(
+  a: State,
+  b: State,
+  reply: fn(State) -> T fails error.Error,
+) -> ProofOnly<Bool> {
   (first, second) = (answer(() => reply(a)), answer(() => reply(b)))
   proof_only(identical(first, second))
 }

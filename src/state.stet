@@ -236,6 +236,22 @@ fn is_handicap_step(before: State, after: State, old_boat: Boat, new_boat: Boat)
   })
 }
 
+// What's known of a boat, whether she's in the fleet or has left it.
+spec fn State.on_record(self, sail: Text) -> Boat? { @boats.row(sail) else @former_boats.row(sail) }
+
+// Once a boat has been through a closing she's never forgotten, and her figures stay as they are
+// unless she's in the fleet at another.
+spec fn keeps_every_history(before: State, after: State) -> Bool {
+  is_closing = any season: Int { closing_round(before, after, season) is not none }
+  every sail: Text {
+    if before.on_record(sail) is some(was) and not was.revisions.is_empty() {
+      after.on_record(sail) is some(now)
+        and now.first_handicap == was.first_handicap
+        and (now.revisions == was.revisions or (is_closing and before.boats.has(sail)))
+    }
+  }
+}
+
 // The outcome lists each boat once, with the handicap that she had, and her history has gained just
 // its new figures for her.
 fn is_in_effect(before: State, after: State, season: Int, outcome: Outcome) -> Bool {
@@ -288,6 +304,14 @@ pub State is saved_state.Stored {
       races.all_changes(before.races, (_, _, _) => is_committee),
     )
     proved require kept_races
+
+    enters_fleet = races.all_changes(before.races, (_, _, now) => {
+      saved = now else return true
+      saved.entries.all(entry => boats.has(entry.sail))
+    })
+
+    kept_entries = tx.keeps_rule("a new race names only boats in the fleet", enters_fleet)
+    proved require kept_entries
 
     kept_series = tx.keeps_rule(
       "only the committee defines or removes a series",
@@ -376,6 +400,9 @@ pub State is saved_state.Stored {
       ),
     )
     proved require kept_former_boats
+    if not tx.skips_proof {
+      proved require keeps_every_history(before, after)
+    }
 
     is_applied = rounds.all_changes(before.rounds, (season, _, _) => {
       closing_round(before, after, season) is none

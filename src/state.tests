@@ -27,6 +27,19 @@ test "only the committee records or removes a race" {
   expect not allows(State {}, "ann", state => state.races.put((2026, "1"), race))
 }
 
+test "a new race names only boats in the fleet" {
+  entry = Entry { sail: "A", run: Run { elapsed: 3600, allowance: 0 } }
+  race = Race { name: "Spring Cup", wind: :light, entries: [entry] }
+  var before = State {}
+  add_boat(edit before, "A")
+  expect allows(before, "chair", state => state.races.put((2026, "1"), race))
+
+  before.races.put((2026, "1"), race)
+  leave(edit before)
+  expect not allows(before, "chair", state => state.races.put((2026, "2"), race))
+  expect allows(before, "chair", state => state.races.remove((2026, "1")))
+}
+
 fn add_race(edit state: State, season: Int, id: Str) {
   state.races.put((season, id), Race { name: "Spring Cup", wind: :light, entries: [] })
 }
