@@ -1,5 +1,6 @@
 // Takes the built server through a whole round at its largest: 1,000 boats with the longest names,
-// a full ballot from each skipper, and a series of 100 races in which they all start.
+// a full ballot from each skipper, and a series of 100 races in which they all start. Then the
+// boats leave the fleet, and come back.
 import exec
 import json { Json }
 import random
@@ -176,6 +177,25 @@ fn check_series(chair: web.Client, season: Int) {
   }
 }
 
+// Every boat but the reference leaves, which changes no report, and comes back just as she was.
+fn check_leaving(edit server: exec.Child, chair: web.Client, season: Int) {
+  (fleet, report) = (chair.get("/boats"), chair.get("/rounds/{season}/report"))
+  for boat in 1..fleet_size {
+    _ = chair.request("/boats/{sail(boat)}", web.Request { method: "DELETE" })
+  }
+
+  restart(edit server)
+  if chair.get("/boats").json().at("boats").items().count() != 1 { panic("a boat hasn't left") }
+  if chair.get("/rounds/{season}/report").body != report.body { panic("the report has changed") }
+  check_series(chair, season)
+
+  for boat in fleet.json().at("boats").items().list()[1..] {
+    send(chair, "POST", "/boats", json.encode(boat.decode<Boat>()))
+  }
+
+  if chair.get("/boats").body != fleet.body { panic("a boat has come back changed") }
+}
+
 fn main() {
   url = settings.url("URL") else panic("URL isn't set")
   season = Int(time.date(Clock.now()).year) + 1
@@ -205,6 +225,8 @@ fn main() {
   if chair.get("/boats").json().at("boats").items().count() != fleet_size {
     panic("a boat is lost")
   }
+
+  check_leaving(edit server, chair, season)
 
   // On Windows, :term is a kill.
   stopped = exec.stop(server, :term, 10s)
