@@ -55,3 +55,64 @@ Each was tried, and could hurt someone. README.md or NOTES.md allows most of the
 - 1,000 boats with 1,000 full ballots. Honest ones closed in 5 s, and the wildest (chains of 13,500) in
   about a minute. A kill during that count, and then two closings at once under other requests, revised
   the boat that was checked just once. Series of 100 races of 1,000 boats, all tied or not, took under 1 s.
+
+## 2027-01-09, second review, at c974110
+
+Two more bugs, both seen through the built server. The code hasn't changed since the first review, so its
+two are still open. As there, every boat starts on 0, the reference is A, the limit is 30 and the wind is
+light. `B-A 20` says that B gains 20 on A, and a semicolon starts another skipper's ballot. No author has
+a boat that's named.
+
+### 1. A boat that several skippers agree on, and nobody disputes, is moved the wrong way
+- **Input.** Six ballots: `C-A 20, B-A 100`; `C-A 20, B-A 100`; `C-A 20`; `B-A 0`; `B-A 0`; and `B-A 0`.
+- **Right answer.** C gets 20. All three who name her say so, directly against the reference, and she's
+  compared with nothing else. README.md believes a skipper whom nobody contradicts, and SPEC.md reduces
+  the pull of outliers. The only dispute is about B, and is settled at 0 by three to two.
+- **What it did.** C is `fitted` at -30, and gets -30. The report lists A and C as a disagreement of 50,
+  with three estimates that are all the same.
+- **Agreement makes it worse.** Take `C-A 20` off the second ballot and drop the third, so that only one
+  skipper says it, and C gets 20.
+- Two unrelated slips do it too, though each is outvoted: `C-A 20, B-A 200`; `C-A 20, D-A 200`; `C-A 20`;
+  `B-A 0, D-A 0`; and `B-A 0, D-A 0`. B and D get 4, and C is fitted at -83 and gets -30.
+- It's like the first review's bug 1, but that one needs a tie and goes away once the dispute has a
+  majority. This one has a majority, so test a cure for either against both. Rule 5 doesn't cover it, since
+  two ballots dissent.
+
+### 2. Too many full ballots leave a round `counting` for good (unlikely, but there's no way out)
+- **Input.** 1,000 boats with 20-digit sail numbers, which the committee passes on until 3,000 members have
+  cast. Each ballot has 200 separate pairs, in both winds, within 10 of the truth. All are accepted, and
+  the round is closed.
+- **Right answer.** It closes, by rule 9 of NOTES.md, which sets no limit on the number of ballots. Or else
+  the ballots that can't be counted are refused when they're cast.
+- **What it did.** Closing gets 500, "this needs more than a request's memory limit", and does so again after
+  a restart, even with `STET_MEMORY=16G`. Canceling the round, withdrawing a ballot, registering a boat and
+  opening next year's round all get 409.
+- 2,000 such ballots close, in 25 s, so it takes more than two voters for each boat of the largest fleet.
+
+### For the owner to decide
+- **A slip that breaks a circle on one ballot isn't treated as an outlier.** With `B-A 20, C-B 100, C-A -120`
+  (a wrong sign) and `B-A 20`, both skippers say 20 and B gets -20. With 1200 for -120 she's fitted at 200.
+  NOTES.md allows it, but the ballot is accepted with no warning, and anyone who compares every pair of a
+  few boats can do it.
+- **The choice of reference can change which boat is the faster.** Take `B-C -150, A-C 140`;
+  `B-C 150, A-C -140`; and `B-A -10, C-A 140`. B is fitted to gain -45 on A if A is the reference, and 25
+  if B is. Neither page mentions this.
+- **No password can be changed or reset, and no chair can be dismissed.** A new `CHAIR_PASSWORD` is ignored.
+  A new `CHAIR_NAME` adds a second chair, who gets 403 for dismissing the first. So a chair who leaves the
+  club, or whoever learns that password, keeps full control.
+- **Correcting a mistyped first handicap doesn't correct her races.** B was registered with 500 for 50,
+  raced, and was registered again as NOTES.md says. Her race still uses 500.
+
+### What else was tried, and held
+- Data saved by the builds at d719b21, ee4d321 and 22c6850, with one round closed and one open. It read the
+  same, and a boat could then leave, come back and be counted.
+- Each data file cut short, emptied, altered or removed, after a kill and after a clean stop. The server had
+  all its data or refused to start. A linked folder worked, a second server was refused, and writes got 503
+  once the folder was replaced in use.
+- During a count: the closer dismissed, logged out or hanging up, SIGTERM, a repeat with the same key, and
+  21 closings at once. Each round closed, at once or on a repeat, with the same figures.
+- 1,000 full ballots of separate pairs, honest or wild, closed in about 10 s, and the wildest chains in 132 s.
+- 2.7 million drawn rounds through the fit alone, with one rival against ballots that agree to within 1, 5 or
+  10, and no circle on any ballot. No pair that two of those compare ended over 45 outside their estimates.
+- README.md's example, member names that need escaping in a path, paging while races are removed, two skippers
+  with one idempotency key, and canceling and reopening a round.
