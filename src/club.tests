@@ -112,3 +112,12 @@ pub fn close_round(client: TestClient, season: Int = 2027) -> Reply {
 
 // A refusal's status and code, as in "409 sail_taken".
 pub fn refusal(reply: Reply) -> Text { "{reply.status()} {reply.text_at("error")}" }
+
+// Reads ballots such as "C-A 20, B-A 100; B-A 0". The first comparison says that C gains 20 on A,
+// and a semicolon starts another skipper's ballot.
+pub fn ballots_in(said: Str) -> List<List<(Str, Str, Int)>> {
+  said.split(';').map(ballot => ballot.split(',').map(words => {
+    comparison = words.trim()
+    (comparison[..1], comparison[2..3], comparison[4..].to_int() else panic("it isn't a gain"))
+  }))
+}

@@ -1,4 +1,5 @@
 import random
+import ./club { ballots_in }
 import ./opinions { Gain }
 
 fn ballot(gains: [(Size, Size, Int)]) -> List<Estimate> {
@@ -214,4 +215,28 @@ test "so is the longest ballot, with the largest gains" {
 test "two ballots that say the same but don't add up share the difference, and aren't an agreement" {
   circle = ballot([(1, 0, 0), (2, 1, 0), (2, 0, 300)])
   expect gains_on(0, 3, [circle, circle]) == [some(0), some(100), some(200)]
+}
+
+// What each boat gains on A, as in "B 0, C 20".
+fn fitted(said: Str) -> Text {
+  ballots = ballots_in(said).map(own => ballot(own.map(((boat, rival, gain)) => {
+    (Size(boat[0] - 'A'), Size(rival[0] - 'A'), gain)
+  })))
+
+  gains = gains_on(0, 6, ballots)
+  [1, 2, 3, 4, 5].filter_map(boat => "{"ABCDEF"[boat..boat + 1]} {try gains[boat]}").join(", ")
+}
+
+test "a dispute about one boat doesn't move another that's only compared with the reference" {
+  expect fitted("C-A 20, B-A 100; C-A 20, B-A 100; C-A 20; B-A 0; B-A 0; B-A 0") == "B 0, C 20"
+  expect fitted("C-A 20, B-A 200; C-A 20, D-A 200; C-A 20; B-A 0, D-A 0; B-A 0, D-A 0")
+    == "B 11, C 20, D 11"
+  expect fitted("B-A 0, C-A 20; B-A -200") == "B -100, C 20"
+  expect fitted("B-A 0, C-A 20; B-A 200") == "B 100, C 20"
+}
+
+test "nor one that's further along a chain, or in a circle of her own" {
+  expect fitted("B-A 10; D-B 5, C-B 100; C-B -100") == "B 10, C 10, D 15"
+  expect fitted("C-A 20, D-C 5, D-A 25, B-A 100; C-A 20, D-C 5, B-A 100; B-A 0; B-A 0; B-A 0")
+    == "B 0, C 20, D 25"
 }

@@ -1,8 +1,8 @@
 import server/scenarios { Reply, TestClient }
 import server/two_worlds
 import ./club {
-  add_boat, add_race, close_round, define_series, open_round, log_in, refusal, sail_race, say,
-  skipper_of, standing_at, standings_of, vote,
+  add_boat, add_race, ballots_in, close_round, define_series, open_round, log_in, refusal,
+  sail_race, say, skipper_of, standing_at, standings_of, vote,
 }
 import ./main { with_open_round }
 
@@ -29,6 +29,38 @@ test "after closing, the committee sees the figures and the disagreements, witho
     expect report.json_at("disagreements.1")
       == `{"boat":"A","rival":"B","wind":"strong",`
         + `"estimates":3,"lowest":-900,"highest":-40,"fitted":-52,"gap":848}`
+  })
+}
+
+test "a boat that everyone agrees on isn't drawn into a dispute about another" {
+  with_open_round(() => {
+    chair = log_in("chair")
+    _ = add_boat(chair, "C", none)
+    for i, ballot in ballots_in("C-A 20, B-A 100; C-A 20, B-A 100; C-A 20; B-A 0; B-A 0; B-A 0") {
+      expect vote(skipper_of("X{i}", "skipper{i}"), ballot).status() == 204
+    }
+
+    _ = close_round(chair)
+    report = chair.get("/rounds/2027/report")
+    expect ["1", "2"].map(boat => report.int_at("figures.{boat}.light.fitted")) == [0, 20]
+
+    // It's listed once for each wind.
+    expect report.int_at("disagreements.size") == 2
+    for at in 0..2 { expect report.text_at("disagreements.{at}.rival") == "B" }
+  })
+}
+
+test "a skipper can't move their own boat by disputing one that's on none of her chains" {
+  with_open_round(() => {
+    (ann, cy, chair) = (skipper_of("D", "ann"), skipper_of("C", "cy"), log_in("chair"))
+    _ = vote(ann, [("B", "A", 0), ("C", "A", 20)])
+    _ = say(cy, "B", -200, "A")
+    _ = close_round(chair)
+    report = chair.get("/rounds/2027/report")
+    expect report.json_at("figures.1.light")
+      == `{"previous":0,"fitted":-100,"new":-30,"basis":"limited"}`
+    expect report.json_at("figures.2.light")
+      == `{"previous":0,"fitted":20,"new":20,"basis":"fitted"}`
   })
 }
 
