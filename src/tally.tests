@@ -2,12 +2,11 @@ import random
 import ./eligibility { Entrant }
 import ./opinions { Comparison, Gain }
 
-// Boats "0" to "4" all start on 100 and 200, and each has a skipper of the same name. "0" is the
-// reference.
-fn count_with(casts: [Cast]) -> Outcome {
+// Boats "0", "1" and so on all start on 100 and 200, and each has a skipper of the same name.
+fn count_with(casts: [Cast], fleet_size: Size = 5, reference: Size = 0) -> Outcome {
   handicap = Handicap { light: 100, strong: 200 }
-  boats = List.filled_by(5, i => Entrant { sail: "{i}", skipper_id: "{i}", handicap })
-  count(Poll { fleet: Fleet(boats), casts: copy casts, reference: 0, max_change: 30 })
+  boats = List.filled_by(fleet_size, i => Entrant { sail: "{i}", skipper_id: "{i}", handicap })
+  count(Poll { fleet: Fleet(boats), casts: copy casts, reference, max_change: 30 })
 }
 
 fn says(skipper_id: Str, boat: Str, rival: Str, light: Gain?, strong: Gain?) -> Cast {
@@ -48,6 +47,73 @@ test "nothing that skippers say about their own boats changes the outcome" (
   outcome = count_with(all)
   expect outcome == count_with(fair)
   expect new_allowances(outcome)[0] == (100, 200)
+}
+
+// The pairs that are on some chain from the end of `chain` to `goal`. This tries every chain.
+fn pairs_on_chains(chain: [Text], goal: Str, pairs: Set<(Text, Text)>) -> Set<(Text, Text)> {
+  last = chain[chain.size - 1]
+  var found = Set<(Text, Text)>()
+  for (boat, rival) in pairs {
+    next = if boat == last { rival } else if rival == last { boat } else { continue }
+    if chain.has(next) { continue }
+    onward = pairs_on_chains(chain + [next], goal, pairs)
+    if next == goal or not onward.is_empty() { found.add((boat, rival)) }
+    found.add_all(onward)
+  }
+
+  found
+}
+
+// Skippers compare some of a few pairs, so that they often dispute one, and the pairs make circles
+// with branches.
+fn draw_casts(edit rng: random.Rng, fleet_size: Size) -> List<Cast> {
+  pairs = List.filled_by(fleet_size + rng.below(4), _ => {
+    boat = rng.below(fleet_size)
+    (boat, (boat + 1 + rng.below(fleet_size - 1)) % fleet_size)
+  })
+
+  step = [1, 7, 100][rng.below(3)]
+  List.filled_by(2 + rng.below(6), skipper => Cast {
+    skipper_id: "{skipper}",
+    comparisons: pairs.filter_map(((boat, rival)) => {
+      (winds, light, strong) = (rng.below(6), step * rng.below(5), step * rng.below(5))
+      if winds > 2 { return none }
+      Comparison {
+        boat: "{boat}",
+        rival: "{rival}",
+        light: if winds == 0 { none } else { light },
+        strong: if winds == 1 { none } else { strong },
+      }
+    }),
+  })
+}
+
+test "a comparison on no chain between a boat and the reference makes no difference to her" (
+  seed: u32,
+) {
+  var rng = random.new(seed)
+  fleet_size = 3 + rng.below(7)
+  (casts, reference) = (draw_casts(edit rng, fleet_size), rng.below(fleet_size))
+  outcome = count_with(casts, fleet_size, reference)
+  for wind in Wind.all {
+    counted = casts.map(cast => Cast {
+      ..cast,
+      comparisons: cast.comparisons.filter(it => {
+        it.gain_in(wind) is not none and it.boat != cast.skipper_id and it.rival != cast.skipper_id
+      }),
+    })
+
+    pairs = Set.of(counted.flat_map(cast => cast.comparisons.map(it => it.pair())))
+    for boat, all in outcome.figures {
+      hers = pairs_on_chains([all.sail], "{reference}", pairs)
+      kept = counted.map(cast => {
+        Cast { ..cast, comparisons: cast.comparisons.filter(it => hers.has(it.pair())) }
+      })
+
+      alone = count_with(kept, fleet_size, reference).figures[boat]
+      expect if wind is :light { alone.light == all.light } else { alone.strong == all.strong }
+    }
+  }
 }
 
 // The rest is about a fleet of two classes, P1, P2, … and Q1, Q2, …, in which every boat starts on
