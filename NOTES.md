@@ -28,6 +28,8 @@
 14. A series never names a race that's gone.
 15. While a boat is out of the fleet, no new race or ballot names her, and no closing gives her a figure.
 16. A boat's leaving changes no race result, series standing or closed report.
+17. In each wind, a comparison that lies on no chain between my boat and the reference makes no
+    difference to her figure. A chain visits no boat twice, and may use anyone's comparisons that count.
 
 ## Other rules
 - Anyone can sign up, and then read the fleet, the rounds and race results. The committee should check

@@ -23,13 +23,15 @@ pub spec fn has_no_chain(estimates: [Estimate], reference: Int, boat: Int) -> Bo
   }
 }
 
-// Returns whether each boat is linked. A comparison links its boats in both directions.
-pub fn linked_boats(fleet_size: Size, estimates: [Estimate], reference: Size) -> List<Bool> {
-  claim result.size == fleet_size and result[reference]
-  claim is_cut_off(result, estimates)
-  claim every boat in 0..fleet_size { result[boat] == not has_no_chain(estimates, reference, boat) }
+// Returns the reference, and then each boat that's linked to her, after some boat that she's
+// compared with. A comparison links its boats in both directions.
+pub fn linked_boats(fleet_size: Size, estimates: [Estimate], reference: Size) -> List<Size> {
+  claim result.first() == reference
+  claim every boat in 0..fleet_size {
+    result.has(boat) == not has_no_chain(estimates, reference, boat)
+  }
 
-  var linked = List.filled(fleet_size, false)
+  var linked = List.filled(fleet_size, false), found: List<Size> = [reference]
   linked[reference] = true
   loop {
     decreases unmarked(linked)
@@ -46,13 +48,14 @@ pub fn linked_boats(fleet_size: Size, estimates: [Estimate], reference: Size) ->
       invariant unmarked(linked) <= at_first - if has_grown { 1 } else { 0 }
 
       if linked[estimate.boat] != linked[estimate.rival] {
-        linked[estimate.boat] = true
-        linked[estimate.rival] = true
+        boat = if linked[estimate.boat] { estimate.rival } else { estimate.boat }
+        linked[boat] = true
+        found.push(boat)
         has_grown = true
       }
     }
 
-    if not has_grown { return linked }
+    if not has_grown { return found }
   }
 }
 
@@ -61,6 +64,6 @@ spec fn unmarked(linked: [Bool]) -> Int { linked.count(is_linked => not is_linke
 test "a chain is followed in either direction and in any order" {
   estimates =
     [(2, 3), (5, 4), (2, 1), (0, 1)].map(((boat, rival)) => Estimate { boat, rival, gain: 0 })
-  expect linked_boats(7, estimates, 0) == [true, true, true, true, false, false, false]
-  expect linked_boats(7, estimates, 6) == [false, false, false, false, false, false, true]
+  expect linked_boats(7, estimates, 0) == [0, 1, 2, 3]
+  expect linked_boats(7, estimates, 6) == [6]
 }

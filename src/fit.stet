@@ -5,6 +5,7 @@ import ./consensus
 import ./majority { Place }
 import ./ordering { in_standard_order }
 import ./rankings { Ranking, rankings_of, whole_seconds }
+import ./sections { sections_of }
 
 // How far the consensus may put a boat from where the majority does, in seconds an hour. Two boats
 // can go opposite ways, so this is at most half of the 15 that NOTES.md promises for a pair.
@@ -32,25 +33,16 @@ pub fn gains_on(reference: Size, fleet_size: Size, ballots: [List<Estimate>]) ->
     }
   }
 
-  lineup = line_up(reference, fleet_size, ballots)
-  gains = fit_all(lineup.boats.size, lineup.ballots)
-  prove every view: View {
-    every boat in 0..fleet_size {
-      every rival in 0..fleet_size {
-        if view.prevails(ballots, boat, rival)
-            and is_ranked_faithfully(reference, fleet_size, ballots)
-            and lineup.points[boat] is some(a)
-            and lineup.points[rival] is some(b) {
-          -14 <= (gains[a] - gains[b]) - view.gain(boat, rival) <= 14
-        }
-      }
-    }
-  } by {
-    (a, b) = (lineup.points[boat] else 0, lineup.points[rival] else 0)
-    prove renumbered(view, lineup.boats).gain(a, b) == view.gain(boat, rival)
+  // Each section is fitted alone, so that a dispute in it only moves the boats that it leads to.
+  var gains: List<Int?> = List.filled(fleet_size, none)
+  gains[reference] = 0
+  for boats in sections_of(fleet_size, all_of(ballots), reference) {
+    at_gate = gains[boats[0]] else panic("a gate is fitted before its section")
+    on_gate = fit_all(boats.size, line_up(boats, fleet_size, ballots))
+    for point, boat in boats { gains[boat] = at_gate + on_gate[point] - on_gate[0] }
   }
 
-  lineup.points.map(point => gains[try point] - gains[0])
+  gains
 }
 
 pub spec fn is_ranked_faithfully(
@@ -58,8 +50,12 @@ pub spec fn is_ranked_faithfully(
   fleet_size: Size,
   ballots: [List<Estimate>],
 ) -> Bool {
-  lineup = line_up(reference, fleet_size, ballots)
-  are_faithful(opinions_of(lineup.ballots), lineup.ballots)
+  every boats in sections_of(fleet_size, all_of(ballots), reference) {
+    are_faithful(
+      opinions_of(line_up(boats, fleet_size, ballots)),
+      line_up(boats, fleet_size, ballots),
+    )
+  }
 }
 
 pub fn all_of(ballots: [List<Estimate>]) -> List<Estimate> {
@@ -77,37 +73,26 @@ pub fn all_of(ballots: [List<Estimate>]) -> List<Estimate> {
   ballots.flat_map(ballot => ballot)
 }
 
-// The linked boats, from the reference on. The fit knows each by her position here, which is her
-// *point*, and so do these ballots.
-type Lineup { boats: List<Size>, points: List<Int?>, ballots: List<List<Estimate>> }
-
 spec fn renumbered(view: View, boats: [Size]) -> View {
   View { gains: boats.map(boat => view.gains.get(boat) else 0) }
 }
 
-fn line_up(reference: Size, fleet_size: Size, ballots: [List<Estimate>]) -> Lineup {
-  claim result.points.size == fleet_size and result.points.get(reference) == some(some(0))
-  claim every boat, point in result.points {
-    (point is none) == has_no_chain(all_of(ballots), reference, boat)
-      and (if point is some(at) { result.boats.get(at) == boat })
-  }
-
+// Returns what each ballot says among these boats. The fit knows each by her position in `boats`,
+// which is her *point*, and so does the result.
+fn line_up(boats: [Size], fleet_size: Size, ballots: [List<Estimate>]) -> List<List<Estimate>> {
   claim every view: View {
     every boat in 0..fleet_size {
       every rival in 0..fleet_size {
         if view.prevails(ballots, boat, rival)
-            and result.points[boat] is some(a)
-            and result.points[rival] is some(b) {
-          renumbered(view, result.boats).prevails(result.ballots, a, b)
+            and boats.find(boat) is some(a)
+            and boats.find(rival) is some(b) {
+          renumbered(view, boats).prevails(result, a, b)
         }
       }
     }
   }
 
-  linked = chains.linked_boats(fleet_size, all_of(ballots), reference)
-  fleet: List<Size> = List.filled_by(fleet_size, boat => boat)
-  boats = [reference] + fleet.filter(boat => linked[boat] and boat != reference)
-  points = fleet.map(boat => boats.find(boat))
+  points = List.filled_by(fleet_size, boat => boats.find(boat))
   by_point = ballots.map(ballot => renumber(ballot, points))
 
   prove every view: View {
@@ -138,7 +123,7 @@ fn line_up(reference: Size, fleet_size: Size, ballots: [List<Estimate>]) -> Line
   }
 
   // Rounding depends on which boat or ballot comes first, and can tip a close vote.
-  Lineup { boats, points, ballots: in_standard_order(by_point) }
+  in_standard_order(by_point)
 }
 
 fn renumber(ballot: [Estimate], points: [Int?]) -> List<Estimate> {

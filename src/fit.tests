@@ -83,8 +83,9 @@ test "a tie with the far end of a wild chain is settled in the middle" {
   fair = ballot([(2, 3, 259), (3, 4, 233)])
   gains = gains_on(0, 10, [wild, fair])
 
-  // They put boat 2 at 121,500 and 27,492, and boat 3 at 13,500 and 27,233.
-  expect gains[2..5] == [some(74_496), some(20_367), some(27_000)]
+  // Nobody disputes boat 3. On her, they put boat 2 at 108,000 and 259, and boat 4 at 13,500 and
+  // -233.
+  expect gains[2..5] == [some(67_630), some(13_500), some(20_134)]
 }
 
 test "an outvoted skipper is still believed about a boat that nobody else rates" {
