@@ -1,8 +1,12 @@
+import random
 import server/scenarios { TestClient, kill, start }
 import ./club {
   add_boat, ballots_in, close_round, log_in, open_round, refusal, sign_up, skipper_of, vote,
 }
+import ./handicap { Handicap, Wind }
 import ./main { with_open_round }
+import ./opinions { Comparison }
+import ./state { Boat, Round, Skipper }
 
 with scenarios
 
@@ -123,4 +127,92 @@ test "a circle has to be in one wind, and is refused only if nothing else is wro
     expect answer_to(ann, "{slip}, Z-A 0") == "422 unknown_boat"
     expect answer_to(ann, "{slip}, A-B -20") == "422 repeated_pair"
   })
+}
+
+// A round that's open, and a fleet in which "ann" has just boat X.
+fn open_round_of(sails: [Text]) -> State {
+  var state = State {}
+  for sail in sails + ["X"] {
+    skipper = if sail == "X" { some(Skipper { id: "ann", name: "ann" }) } else { none }
+    first_handicap = Handicap { light: 0, strong: 0 }
+    state.boats.put(sail, Boat { name: "Tern", skipper, first_handicap })
+  }
+
+  state.rounds.put(2027, Round { reference: "X", max_change: 30, status: :open })
+  state
+}
+
+// The positions in each circle that's out by over 30 a comparison, and begins with these boats.
+// This tries every way on from them. `used` and `total` are the positions and the gain so far.
+fn bad_circles(
+  ballot: Ballot,
+  wind: Wind,
+  boats: [Text],
+  used: [Int],
+  total: Int,
+) -> List<List<Int>> {
+  last = boats[boats.size - 1]
+  var found = List<List<Int>>()
+  for at, it in ballot.comparisons {
+    gain = it.gain_in(wind) else continue
+    if used.has(at) or (it.boat != last and it.rival != last) { continue }
+    (next, sum) = if it.rival == last { (it.boat, total + gain) } else { (it.rival, total - gain) }
+    if not boats.has(next) {
+      found += bad_circles(ballot, wind, boats + [next], used + [at], sum)
+    } else if next == boats[0] and sum.abs() > 30 * (used.size + 1) {
+      found.push((used + [at]).sorted())
+    }
+  }
+
+  found
+}
+
+// The gains are out by about 30, so that many circles are at the limit or just past it.
+fn draw_ballot(edit rng: random.Rng, sails: [Text]) -> Ballot {
+  truth = sails.map(_ => rng.below(13_000))
+  var comparisons = List<Comparison>()
+  for a in 0..sails.size {
+    for b in 0..a {
+      if a > 1 and rng.below(2) == 0 { continue }
+      (boat, rival) = if rng.below(2) == 0 { (a, b) } else { (b, a) }
+      gains = List.filled_by(2, _ => {
+        truth[boat] - truth[rival] + [-31, -30, -30, 0, 30, 30, 31, 90][rng.below(8)]
+      })
+
+      winds = rng.below(6)
+      comparisons.push(Comparison {
+        boat: sails[boat],
+        rival: sails[rival],
+        light: if winds == 0 { none } else { gains[0] },
+        strong: if winds == 1 { none } else { gains[1] },
+      })
+    }
+  }
+
+  rng.shuffle(edit comparisons)
+  Ballot { comparisons }
+}
+
+test "a ballot is refused exactly when it has a circle that's too far out, and one is named" (
+  seed: u32,
+) {
+  var rng = random.new(seed)
+  sails = List.filled_by(3 + rng.below(5), boat => "{boat}")
+  var state = open_round_of(sails)
+  for _ in 0..10 {
+    ballot = draw_ballot(edit rng, sails)
+    messages = Wind.all.flat_map(wind => {
+      sails.flat_map(sail => bad_circles(ballot, wind, [sail], [], 0)).map(circle => {
+        listed = circle.map(at => "comparisons[{at}]").join(", ")
+        "in {wind} wind, {listed} go round a circle and don't add up"
+      })
+    })
+
+    _ = put_ballot(edit state, 2027, "ann", ballot) catch e {
+      expect e.client_code() == "contradictory" and messages.has(e.public_message())
+      continue
+    }
+
+    expect messages.is_empty()
+  }
 }
