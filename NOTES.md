@@ -30,6 +30,8 @@
 16. A boat's leaving changes no race result, series standing or closed report.
 17. In each wind, a comparison that lies on no chain between my boat and the reference makes no
     difference to her figure. A chain visits no boat twice, and may use anyone's comparisons that count.
+18. My ballot is refused as `contradictory` only if, in one wind, some of its comparisons go round a
+    circle and fail to add up by more than 30 for each of them. It's never accepted with such a circle.
 
 ## Other rules
 - Anyone can sign up, and then read the fleet, the rounds and race results. The committee should check
@@ -38,7 +40,8 @@
 - A boat has one skipper or none, and a skipper may have several boats but one ballot. A committee
   member who is a skipper votes like any other.
 - A ballot is refused whole (422) if it involves the skipper's own boat or an unknown boat, or compares
-  a pair twice. Casting another replaces it, unless that one is refused.
+  a pair twice, and failing those, if it's `contradictory`. Casting another replaces it, unless that one
+  is refused. A contradictory ballot that was accepted before there was that rule still counts.
 - When a ballot is cast, a skipper's own boats (`own_boat`) are all that have been registered to them
   since the latest closing, or ever if there has been none, even one that's now removed, which is
   `unknown_boat` to anyone else. Only a closing starts that record afresh, from the skippers of that
@@ -55,7 +58,7 @@
   back too, so a race of an earlier season uses that season's figures. Her name and skipper may be new.
 - Chains are followed in each wind separately, so a boat may get a new figure in one and not the other.
 - Ballots whose comparisons don't add up don't "agree exactly" in rule 5, even if they're identical. If
-  they say that B is level with A and C with B, but that C gains 300 on A, each pair is 100 off.
+  they say that B is level with A and C with B, but that C gains 90 on A, each pair is 30 off.
 - Every boat is fitted before any is limited, so one boat's limit doesn't hold back another.
 - A fitted gain is rounded to whole seconds an hour, with a half going away from zero.
 - A round is for the current year (UTC) or the next. Only one is open at a time, and its season is later

@@ -1,10 +1,11 @@
 // The routes for a skipper's own sealed ballot. No route names anyone else's.
-import error
+import error { Sentence }
 import server/http { Request, Response, SignedIn }
 import server/private_rows { Private }
 import server/verbs { Verbs }
 import ./access
-import ./handicap { Season }
+import ./circles
+import ./handicap { Season, Wind }
 import ./opinions { Ballot }
 import ./rounds
 import ./state { database, State }
@@ -40,6 +41,16 @@ fn require_fair(state: State, skipper_id: Str, ballot: Ballot) {
   }
 }
 
+// Only its author can tell which comparison is the slip, so the message lists the whole circle.
+fn require_consistent(ballot: Ballot) {
+  for wind in Wind.all {
+    circle = circles.contradiction_in(ballot, wind) else continue
+    var listed: Sentence = "in {wind} wind"
+    for i in circle { listed = "{listed}, comparisons[{i}]" }
+    fail error.new(422, "{listed} go round a circle and don't add up", code: "contradictory")
+  }
+}
+
 fn cast(caller: SignedIn<Text>, request: Request, season: Season, ballot: Ballot) -> Response {
   database.write(request, caller, (state, tx) => put_ballot(edit state, season, tx.user_id, ballot))
 }
@@ -66,6 +77,7 @@ pub fn put_ballot(edit state: State, season: Season, skipper_id: Str, ballot: Ba
 
   rounds.require_open(state, season)
   require_fair(state, skipper_id, ballot)
+  require_consistent(ballot)
   state.ballots.put((season, skipper_id), Private(skipper_id, ballot))
   http.empty(204)
 }

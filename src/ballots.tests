@@ -3,6 +3,7 @@ import server/scenarios { TestClient, kill, start }
 import ./club {
   add_boat, ballots_in, close_round, log_in, open_round, refusal, sign_up, skipper_of, vote,
 }
+import ./closing
 import ./handicap { Handicap, Wind }
 import ./main { with_open_round }
 import ./opinions { Comparison }
@@ -129,7 +130,7 @@ test "a circle has to be in one wind, and is refused only if nothing else is wro
   })
 }
 
-// A round that's open, and a fleet in which "ann" has just boat X.
+// These boats and X, which is ann's, in an open round whose reference is the first.
 fn open_round_of(sails: [Text]) -> State {
   var state = State {}
   for sail in sails + ["X"] {
@@ -138,7 +139,7 @@ fn open_round_of(sails: [Text]) -> State {
     state.boats.put(sail, Boat { name: "Tern", skipper, first_handicap })
   }
 
-  state.rounds.put(2027, Round { reference: "X", max_change: 30, status: :open })
+  state.rounds.put(2027, Round { reference: sails[0], max_change: 30, status: :open })
   state
 }
 
@@ -215,4 +216,35 @@ test "a ballot is refused exactly when it has a circle that's too far out, and o
 
     expect messages.is_empty()
   }
+}
+
+test "the longest circle is found, and its whole list reaches the skipper" {
+  with_open_round(() => {
+    (ann, chair) = (skipper_of("X", "ann"), log_in("chair"))
+    sails = List.filled_by(200, boat => "{boat}")
+    for sail in sails { _ = add_boat(chair, sail, none) }
+    var ring = List.filled_by(200, i => (sails[i][..], sails[(i + 1) % 200][..], 30))
+    expect vote(ann, ring).status() == 204
+
+    ring[77].2 = 31
+    listed = List.filled_by(200, at => "comparisons[{at}]").join(", ")
+    expect vote(ann, ring).text_at("message")
+      == "in light wind, {listed} go round a circle and don't add up"
+  })
+}
+
+// Stores a ballot for light wind without checking it, as an earlier build might have.
+fn store_ballot(edit state: State, skipper_id: Str, said: Str) {
+  comparisons = ballots_in(said)[0]
+    .map(((boat, rival, gain)) => { Comparison { boat, rival, light: gain, strong: none } })
+
+  state.ballots.put((2027, skipper_id), Private(skipper_id, Ballot { comparisons }))
+}
+
+test "a contradictory ballot that was already accepted still counts" {
+  var state = open_round_of(["A", "B", "C"])
+  store_ballot(edit state, "ann", "B-A 20, C-B 100, C-A -120")
+  store_ballot(edit state, "bob", "B-A 20")
+  _ = closing.start_count(edit state, 2027)
+  expect access.count_ballots(state, 2027).outcome.figures[1].light.fitted == -20
 }
