@@ -1,7 +1,9 @@
 import random
+import tasks
 import server/scenarios { TestClient, kill, start }
 import ./club {
-  add_boat, ballots_in, close_round, log_in, open_round, refusal, sign_up, skipper_of, vote,
+  add_boat, ballots_in, close_round, log_in, open_round, refusal, set_skipper, sign_up, skipper_of,
+  vote,
 }
 import ./closing
 import ./handicap { Handicap, Wind }
@@ -247,4 +249,55 @@ test "a contradictory ballot that was already accepted still counts" {
   store_ballot(edit state, "bob", "B-A 20")
   _ = closing.start_count(edit state, 2027)
   expect access.count_ballots(state, 2027).outcome.figures[1].light.fitted == -20
+}
+
+// Signs up a member, and gives them boat X.
+fn next_skipper(chair: TestClient, name: Str) -> TestClient {
+  member = sign_up(name)
+  expect set_skipper(chair, "X", name).status() == 200
+  member
+}
+
+test "a round takes 1,000 ballots, and then only a replacement until one is withdrawn" {
+  set_time_limit(5m)
+  with_open_round(() => {
+    (first, chair) = (skipper_of("X", "first"), log_in("chair"))
+    expect answer_to(first, "B-A 20") == "204"
+    for i in 1..1000 {
+      // One address may only sign up 600 members at a time, and a restart forgets that count.
+      if i == 500 {
+        kill()
+        start([])
+      }
+
+      expect answer_to(next_skipper(chair, "member{i}"), "B-A 20") == "204"
+    }
+
+    last = next_skipper(chair, "last")
+    expect answer_to(last, "B-A 20") == "409 round_full"
+    expect chair.get("/rounds").int_at("rounds.0.ballots") == 1000
+
+    // Every other refusal comes first.
+    _ = add_boat(chair, "C", none)
+    expect answer_to(sign_up("boatless"), "B-A 20") == "403 not_a_skipper"
+    expect answer_to(last, "X-A 20") == "422 own_boat"
+    expect answer_to(last, "B-A 20, C-B 100, C-A -120") == "422 contradictory"
+
+    _ = set_skipper(chair, "C", "first")
+    expect answer_to(first, "B-A 21") == "204"
+    expect first.delete("/rounds/2027/ballot").status() == 204
+    expect answer_to(last, "B-A 20") == "204"
+
+    // Only one of two who cast at once gets a free place.
+    expect last.delete("/rounds/2027/ballot").status() == 204
+    answers = tasks.map([first, last], skipper => answer_to(skipper, "B-A 20"))
+    expect answers.sorted() == ["204", "409 round_full"]
+
+    expect close_round(chair).int_at("ballots") == 1000
+    expect chair.get("/boats/B").int_at("handicap.light") == 20
+
+    // The next round has places of its own.
+    _ = open_round(chair, 2028, "A")
+    expect vote(last, [("B", "A", 20)], 2028).status() == 204
+  })
 }
