@@ -9,6 +9,7 @@ import ./tally { BoatFigures, Outcome }
 
 pub const committee_role = 1
 pub const max_boats = 1000
+pub const max_ballots = 1000  // in one round
 
 pub type Name = Text
   where 1 <= it.char_count() <= 100 and not it.is_blank(), "must be 1 to 100 characters"
@@ -369,6 +370,14 @@ pub State is saved_state.Stored {
       is_own_and_in_time,
     )
     proved require kept_ballots
+
+    // A round that was saved before there was this limit keeps all of its ballots.
+    has_room = ballots.all_changes(before.ballots, ((season, _), was, _) => {
+      was is not none or ballots.count_under(season) <= max_ballots
+    })
+
+    kept_room = tx.keeps_rule("a round takes at most 1,000 ballots", has_room)
+    proved require kept_room
 
     is_still = not after.is_counting() or boats.all_changes(before.boats, (_, _, _) => false)
     tx.guard_rule("the fleet stands still during a count", is_still)

@@ -141,6 +141,15 @@ test "only its skipper changes a ballot, while the round is open" {
   expect not allows(before, "chair", state => state.ballots.remove((2027, "ann")))
 }
 
+test "a round takes at most 1,000 ballots" {
+  ballots = each(999, 1000, 1002)
+  var before = with_round(:open)
+  for i in 0..ballots { cast(edit before, "{i}", "{i}") }
+  expect allows(before, "bo", state => cast(edit state, "bo", "bo")) == (ballots < 1000)
+  expect allows(before, "0", state => cast(edit state, "0", "0"))
+  expect allows(before, "0", state => state.ballots.remove((2027, "0")))
+}
+
 test "the fleet stands still during a count" {
   status = each(Status.all)
   expect allows(with_round(status), "chair", state => add_boat(edit state, "B"))
