@@ -18,7 +18,8 @@
 6. My corrected time is rounded once, to a whole second, and equal times share a place.
 7. Once a round is closed, its figures never change.
 8. The order of the ballots, and which way round a comparison is put, make no difference.
-9. Nothing that's on a ballot can keep a round from closing.
+9. Nothing that's on a ballot can keep a round from closing, and no ballot is accepted that would leave
+   its round unable to close.
 10. Once my ballot is accepted, taking my boat away doesn't stop it from counting.
 11. A round's limit changes only when the committee gives a new one.
 12. If I score no more than a rival in every race of a series, and less in one, I rank ahead of her,
@@ -51,6 +52,8 @@
 - A ballot counts until its author withdraws or replaces it, or the round is canceled. Someone with no
   boat can read and withdraw theirs, but can't cast one (403). If a boat is sold during a round, the
   seller's ballot and the buyer's may both count.
+- A round that had over 1,000 ballots before there was that limit keeps them, and counts them all. They
+  can be replaced, but it takes no new one until it has fewer than 1,000.
 - A sail number that's removed and registered again is the same boat. Comparisons of her still count,
   her new handicap rescores her old races, and those who have had her still can't name her.
 - A boat that has been through a closing comes back with the handicap that she left with, however long

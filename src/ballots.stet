@@ -8,7 +8,7 @@ import ./circles
 import ./handicap { Season, Wind }
 import ./opinions { Ballot }
 import ./rounds
-import ./state { database, State }
+import ./state { database, max_ballots, State }
 
 pub fn add_routes(edit router: http.Router<Text>) {
   router.read("GET /rounds/:season/ballot", show)
@@ -78,6 +78,11 @@ pub fn put_ballot(edit state: State, season: Season, skipper_id: Str, ballot: Ba
   rounds.require_open(state, season)
   require_fair(state, skipper_id, ballot)
   require_consistent(ballot)
+  is_new = not state.ballots.has((season, skipper_id))
+  if is_new and state.ballots.count_under(season) >= max_ballots {
+    fail error.conflict("that round can't take any more ballots", code: "round_full")
+  }
+
   state.ballots.put((season, skipper_id), Private(skipper_id, ballot))
   http.empty(204)
 }

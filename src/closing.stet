@@ -4,6 +4,7 @@
 // one change starts the count, the fit runs outside it, and a second change saves the outcome. If
 // the server stops in between, the round stays `counting`, and the same request finishes it.
 import error
+import system
 import server/http { Request, Response, Staff }
 import server/store
 import server/verbs { Verbs }
@@ -14,7 +15,9 @@ import ./tally { BoatFigures }
 import ./state { Boat, database, is_revised_to, Revision, Round, State }
 
 pub fn add_routes(edit router: http.Router<Text>) {
-  router.with(http.Options { time_limit: 10m, cpu: 60s }, group => {
+  // Nothing else can end a count, so it gets whatever memory its ballots need. A round that was
+  // saved before there was a limit on ballots may have any number.
+  router.with(http.Options { time_limit: 10m, cpu: 60s, memory: system.no_limit }, group => {
     group.write("POST /rounds/:season/close", close)
   })
 }
