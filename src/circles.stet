@@ -27,6 +27,8 @@ pub fn contradiction_in(ballot: Ballot, wind: Wind) -> List<Int>? {
   }
 
   network = graph.Network.from_edges(points.size, edges) else panic("every boat has a point")
+
+  // allow(slow-guard): the search goes through every point anyway.
   _ = network.bellman_ford(points.values(), costs) catch circle {
     return circle.edges.map(edge => positions[edge]).sorted()
   }
