@@ -241,3 +241,15 @@ test "nor one that's further along a chain, or in a circle of her own" {
   expect fitted("C-A 20, D-C 5, D-A 25, B-A 100; C-A 20, D-C 5, B-A 100; B-A 0; B-A 0; B-A 0")
     == "B 0, C 20, D 25"
 }
+
+test "gains are added along a chain before they're rounded" {
+  expect fitted("B-A 0; B-A 41; C-B 2; C-B 3") == "B 21, C 23"
+  expect fitted("B-A 0; B-A -41; C-B -2; C-B -3") == "B -21, C -23"
+  expect fitted("B-A 20; C-B -2; C-B -3") == "B 20, C 18"
+  expect fitted("B-A 2; B-A 3; C-B 2; C-B 3; D-C 2; D-C 3; E-D 2; E-D 3") == "B 3, C 5, D 8, E 10"
+}
+
+test "so are those within a circle, and those that the vote decides" {
+  expect fitted("B-A 0; B-A 41; C-B 2; C-B 3; C-A 23") == "B 21, C 23"
+  expect fitted("B-A 0; B-A 0; B-A 1001; B-A 10000; C-B 2; C-B 3") == "B 501, C 503"
+}
