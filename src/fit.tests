@@ -253,3 +253,75 @@ test "so are those within a circle, and those that the vote decides" {
   expect fitted("B-A 0; B-A 41; C-B 2; C-B 3; C-A 23") == "B 21, C 23"
   expect fitted("B-A 0; B-A 0; B-A 1001; B-A 10000; C-B 2; C-B 3") == "B 501, C 503"
 }
+
+// A half goes away from 0.
+fn nearest_second(sixths: Int) -> Int { sixths.sign() * ((sixths.abs() + 3) / 6) }
+
+// Returns some ballots on what `boat` gains on `rival`, and that gain in sixths of a second. They
+// may also name `spare`.
+fn draw_link(
+  edit rng: random.Rng,
+  boat: Size,
+  rival: Size,
+  spare: Size,
+) -> (List<List<Estimate>>, Int) {
+  (low, width) = (-rng.below(3000), rng.below([4, 60, 13_000][rng.below(3)]))
+  (gains, sixths): (List<Int>, Int) = match rng.below(4) {
+    0 => ([low], 6 * low)
+
+    // Two skippers meet in the middle.
+    1 => ([low, low + width], 6 * low + 3 * width)
+
+    // The consensus is too far from the median, which stands.
+    2 => ([low, low, low + 1001, low + 10_000], 6 * low + 3 * 1001)
+
+    // A circle's three comparisons share its error.
+    else => {
+      circle = ballot([(boat, rival, low), (spare, rival, width % 91), (boat, spare, low)])
+      return ([circle], 6 * low + 2 * (width % 91))
+    }
+  }
+
+  (gains.map(gain => ballot([(boat, rival, gain)])), sixths)
+}
+
+test "a boat's figure is her exact gain on the reference, rounded once" (seed: u32) {
+  var rng = random.new(seed), ballots = List<List<Estimate>>(), sixths: List<Int> = [0]
+  boats = 2 + rng.below(40)
+  for boat in 1..boats {
+    rival = max(boat - 1 - rng.below(2), 0)
+    (said, gain) = draw_link(edit rng, boat, rival, boats + boat)
+    ballots += said
+    sixths.push(sixths[rival] + gain)
+  }
+
+  reference = rng.below(boats)
+  expect gains_on(reference, 2 * boats, ballots)[..boats]
+    == sixths.map(own => some(nearest_second(own - sixths[reference])))
+}
+
+// Two skippers each give a gain for every boat on the one before. If `is_ring`, a third says just
+// what all of those come to, so their widths have to add up to an even number.
+fn expect_halves_add_up(links: [(Int, Int)], is_ring: Bool) {
+  var ballots = List<List<Estimate>>(), sixths: List<Int> = [0]
+  for rival, (low, width) in links {
+    for gain in [low, low + width] { ballots.push(ballot([(rival + 1, rival, gain)])) }
+    sixths.push(sixths[rival] + 6 * low + 3 * width)
+  }
+
+  if is_ring {
+    ballots.push(ballot([(links.size, 0, sixths[links.size] / 6)]))
+  }
+
+  expect gains_on(0, sixths.size, ballots) == sixths.map(own => some(nearest_second(own)))
+}
+
+test "that's so all round a ring, where the chain is one section" (seed: u32) {
+  var rng = random.new(seed)
+  links = List.filled_by(2 + 2 * rng.below(20), _ => (rng.below(200) - 100, 1 + 2 * rng.below(25)))
+  expect_halves_add_up(links, is_ring: true)
+}
+
+test "and along the longest chain, where the same small error at each link would add up" {
+  expect_halves_add_up(List.filled(999, (2, each(1, 41, 13_497))), is_ring: false)
+}
