@@ -63,7 +63,8 @@
 - Ballots whose comparisons don't add up don't "agree exactly" in rule 5, even if they're identical. If
   they say that B is level with A and C with B, but that C gains 90 on A, each pair is 30 off.
 - Every boat is fitted before any is limited, so one boat's limit doesn't hold back another.
-- A fitted gain is rounded to whole seconds an hour, with a half going away from zero.
+- Only a boat's whole gain on the reference is rounded, to seconds an hour. A half goes away from zero,
+  and so does what's a half to three decimal places.
 - A round is for the current year (UTC) or the next. Only one is open at a time, and its season is later
   than any that has closed. It closes when the committee says so, and has no deadline.
 - New handicaps take effect at closing. They need no approval, and a closed round can't be reopened.

@@ -2,12 +2,12 @@
 part proofs/agreement
 
 import ./chains { Estimate }
+import ./ticks
 
-// One of a skipper's rankings, as (boat, gain). It's in whole seconds so that equal votes are
-// equal.
+// One of a skipper's rankings, as (boat, gain). The gains are in ticks.
 pub data Opinion { skipper: Size, gains: List<(Size, Int)> }
 
-// A gain for each boat, and the one skipper who needn't agree with them.
+// A gain in ticks for each boat, and the one skipper who needn't agree with them.
 pub spec data Accord { gains: List<Int>, dissenter: Int }
 
 // How far this gain is above the boat's agreed one.
@@ -42,7 +42,7 @@ pub spec fn Accord.covers(self, opinions: [Opinion], pair: Pair) -> Bool {
     and opinions[pair.second].rates(pair.rival)
 }
 
-// A gain for each boat.
+// A gain in seconds an hour for each boat.
 pub spec data View { gains: List<Int> }
 
 pub spec fn View.gain(self, boat: Int, rival: Int) -> Int {
@@ -81,7 +81,7 @@ pub spec fn are_faithful(opinions: [Opinion], ballots: [List<Estimate>]) -> Bool
       opinion.skipper < ballots.size and every view: View {
         if view.is_held_by(ballots[opinion.skipper]) {
           every a in opinion.gains {
-            every b in opinion.gains { a.1 - b.1 == view.gain(a.0, b.0) }
+            every b in opinion.gains { a.1 - b.1 == view.gain(a.0, b.0) * ticks.per_second }
           }
         }
       }

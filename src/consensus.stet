@@ -13,8 +13,9 @@ import ./springs { Springs }
 // In seconds an hour. A miss of this size pulls 70% as hard as any can.
 const tolerance = 10.0
 
-// The search ends once no step of this many seconds an hour lowers the cost.
-const precision = 0.0001
+// The search ends once no step of this many seconds an hour lowers the cost. It's under a tick,
+// since the errors in a chain of 1,000 boats may all add up.
+const precision = 1e-7
 
 // A fall in the cost only counts if it's more than this share of the changes that add up to it.
 // Between two estimates that are far apart, the cost is so flat that rounding can make both a step
@@ -25,7 +26,7 @@ const rounding = 1e-15
 // with the best gains that it has found, so that even the largest round closes within minutes.
 const step_limit = 500
 
-// Enough to bring a step of 10^26 down to `precision`.
+// Enough to bring a step of 10^23 down to `precision`.
 const max_halvings = 100
 
 // `expected_pull` is the dual variable. It trails `pull()`, and meets it at the minimum.

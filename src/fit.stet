@@ -4,12 +4,16 @@ import ./chains { Estimate, has_no_chain, joined }
 import ./consensus
 import ./majority { Place }
 import ./ordering { in_standard_order }
-import ./rankings { Ranking, rankings_of, whole_seconds }
+import ./rankings { Ranking, rankings_of }
 import ./sections { sections_of }
+import ./ticks { whole_seconds }
 
-// How far the consensus may put a boat from where the majority does, in seconds an hour. Two boats
-// can go opposite ways, so this is at most half of the 15 that NOTES.md promises for a pair.
+// How far the consensus may put a boat from where the majority does, in whole seconds an hour. Two
+// boats can go opposite ways, so this is under half of the 15 that NOTES.md promises for a pair.
 const leeway = 7
+
+// This many ticks are far enough under 15 seconds that rounding both boats can't make them 16.
+spec fn is_small(miss: Int) -> Bool { -14_999_000 < miss < 14_999_000 }
 
 // Returns how many seconds an hour each boat gains on the reference, or none for a boat that no
 // chain links to it. Each of `ballots` is one skipper's estimates.
@@ -27,7 +31,7 @@ pub fn gains_on(reference: Size, fleet_size: Size, ballots: [List<Estimate>]) ->
             and is_ranked_faithfully(reference, fleet_size, ballots)
             and result[boat] is some(a)
             and result[rival] is some(b) {
-          -14 <= (a - b) - view.gain(boat, rival) <= 14
+          -15 <= (a - b) - view.gain(boat, rival) <= 15
         }
       }
     }
@@ -42,7 +46,7 @@ pub fn gains_on(reference: Size, fleet_size: Size, ballots: [List<Estimate>]) ->
     for point, boat in boats { gains[boat] = at_gate + on_gate[point] - on_gate[0] }
   }
 
-  gains
+  gains.map(gain => whole_seconds(try gain))
 }
 
 pub spec fn is_ranked_faithfully(
@@ -142,14 +146,14 @@ fn opinions_of(ballots: [List<Estimate>]) -> List<Opinion> {
   majority.opinions_in(rank_all(ballots))
 }
 
-// Returns each boat's gain on boat 0. The ballots have to link her to all the others.
+// Returns each boat's gain on boat 0, in ticks. The ballots have to link her to all the others.
 fn fit_all(boats: Size, ballots: [List<Estimate>]) -> List<Int> {
   claim result.size == boats
   claim every view: View {
     every boat in 0..boats {
       every rival in 0..boats {
         if view.prevails(ballots, boat, rival) and are_faithful(opinions_of(ballots), ballots) {
-          -14 <= (result[boat] - result[rival]) - view.gain(boat, rival) <= 14
+          is_small((result[boat] - result[rival]) - view.gain(boat, rival) * ticks.per_second)
         }
       }
     }
@@ -164,7 +168,7 @@ fn fit_all(boats: Size, ballots: [List<Estimate>]) -> List<Int> {
       every rival in 0..boats {
         if view.prevails(ballots, boat, rival) and are_faithful(opinions, ballots) {
           voted[boat].block == voted[rival].block
-            and voted[boat].gain - voted[rival].gain == view.gain(boat, rival)
+            and voted[boat].gain - voted[rival].gain == view.gain(boat, rival) * ticks.per_second
         }
       }
     }
@@ -176,23 +180,28 @@ fn fit_all(boats: Size, ballots: [List<Estimate>]) -> List<Int> {
 
   // Each block now moves as one boat. The estimates within it are left out, so that one which was
   // outvoted doesn't bend what its skipper says about other boats.
-  between = ballots.flat_map(ballot => rankings_of(ballot.filter_map(estimate => {
-    (boat, rival) = (places[estimate.boat], places[estimate.rival])
-    if boat.block == rival.block { return none }
-    Estimate { boat: boat.block, rival: rival.block, gain: estimate.gain - boat.gain + rival.gain }
-  })))
+  between = ballots.flat_map(ballot => {
+    across = ballot.filter_map(estimate => {
+      (boat, rival) = (places[estimate.boat], places[estimate.rival])
+      if boat.block == rival.block { return none }
+      gain = estimate.gain * ticks.per_second - boat.gain + rival.gain
+      Estimate { boat: boat.block, rival: rival.block, gain }
+    })
+
+    rankings_of(across, ticks.per_second)
+  })
 
   gains = consensus.agreed_gains(blocks, between)
-  places.map(place => whole_seconds(gains[place.block]) + place.gain)
+  places.map(place => ticks.from_seconds(gains[place.block]) + place.gain)
 }
 
-// Two boats that were voted into one block are still in one, and within 14 of the vote.
+// Two boats that were voted into one block are still in one, and about as far apart as was voted.
 spec fn is_near(voted: [Place], places: [Place]) -> Bool {
   places.size == voted.size and every a in 0..voted.size {
     every b in 0..voted.size {
       if voted[a].block == voted[b].block {
         places[a].block == places[b].block
-          and -14 <= (places[a].gain - places[b].gain) - (voted[a].gain - voted[b].gain) <= 14
+          and is_small((places[a].gain - places[b].gain) - (voted[a].gain - voted[b].gain))
       }
     }
   }
@@ -209,8 +218,8 @@ fn fit_within_blocks(voted: [Place], agreed: [F64]) -> (Size, List<Place>) {
     invariant is_near(voted, places)
 
     gains = refine(
-      members.map(boat => voted[boat].gain),
-      members.map(boat => whole_seconds(agreed[boat] - agreed[members[0]])),
+      members.map(boat => voted[boat].gain - voted[members[0]].gain),
+      members.map(boat => ticks.from_seconds(agreed[boat] - agreed[members[0]])),
     )
 
     prove every boat in 0..voted.size {
@@ -244,12 +253,14 @@ fn fit_within_blocks(voted: [Place], agreed: [F64]) -> (Size, List<Place>) {
 fn refine(voted: [Int], agreed: [Int]) -> List<Int> {
   claim result.size == voted.size
   claim every a in 0..voted.size {
-    every b in 0..voted.size { -14 <= (result[a] - result[b]) - (voted[a] - voted[b]) <= 14 }
+    every b in 0..voted.size { is_small((result[a] - result[b]) - (voted[a] - voted[b])) }
   }
 
-  slide = majority.median(List.filled_by(voted.size, boat => agreed[boat] - voted[boat]))
+  // Which boats are near is decided in whole seconds, but their gains aren't rounded.
+  offsets = List.filled_by(voted.size, boat => whole_seconds(agreed[boat] - voted[boat]))
+  slide = majority.median(offsets) * ticks.per_second
   List.filled_by(voted.size, boat => {
     proposed = agreed[boat] - slide
-    if (proposed - voted[boat]).abs() <= leeway { proposed } else { voted[boat] }
+    if whole_seconds(proposed - voted[boat]).abs() <= leeway { proposed } else { voted[boat] }
   })
 }

@@ -184,7 +184,7 @@ fn expect_faithful(truth: [Int], pairs: [(Size, Size)]) {
   opinions = opinions_of([wild, [], fair])
   for opinion in opinions {
     expect opinion.skipper is 0 | 2
-    excesses = opinion.gains.map(((boat, gain)) => gain - truth[boat])
+    excesses = opinion.gains.map(((boat, gain)) => gain - truth[boat] * ticks.per_second)
     if opinion.skipper == 2 { expect excesses.min() == excesses.max() }
   }
 
@@ -211,6 +211,19 @@ test "so is the longest ballot, with the largest gains" {
 
   ring: List<(Size, Size)> = List.filled_by(200, boat => ((boat + 1) % 200, boat))
   expect_faithful(List.filled_by(200, boat => min(boat, 200 - boat) * 13_499), ring)
+}
+
+test "and a long one in any order, whose small errors might come to a tick" (seed: u32) {
+  var rng = random.new(seed), order: List<Size> = List.filled_by(200, boat => boat)
+  rng.shuffle(edit order)
+  var truth = List.filled(200, 0), pairs = List<(Size, Size)>()
+  for i in 1..200 {
+    truth[order[i]] = truth[order[i - 1]] + 13_500 - rng.below(100)
+    pairs.push((order[i], order[i - 1]))
+  }
+
+  rng.shuffle(edit pairs)
+  expect_faithful(truth, pairs)
 }
 
 test "two ballots that say the same but don't add up share the difference, and aren't an agreement" {
@@ -323,5 +336,7 @@ test "that's so all round a ring, where the chain is one section" (seed: u32) {
 }
 
 test "and along the longest chain, where the same small error at each link would add up" {
-  expect_halves_add_up(List.filled(999, (2, each(1, 41, 13_497))), is_ring: false)
+  // The first links put all the rest on one side of 0, and an error only shows on one side.
+  first = List.filled(99, (each(-13_500, 13_500), 0))
+  expect_halves_add_up(first + List.filled(900, (2, each(1, 41, 667, 13_497))), is_ring: false)
 }

@@ -11,12 +11,13 @@
 part proofs/majority
 
 import ./agreement { Accord, Opinion, Pair }
-import ./rankings { Ranking, whole_seconds }
+import ./rankings { Ranking }
+import ./ticks
 
-// If there are only two votes, they make a majority when they're this close, in seconds an hour.
-const widest_agreement = 30
+// If there are only two votes, they make a majority when they're this close.
+const widest_agreement = 30 * ticks.per_second
 
-// Only the differences between the gains in one block mean anything.
+// Gains are in ticks. Only the differences between those in one block mean anything.
 pub data Place { block: Size, gain: Int }
 
 // Two blocks that have a majority. `gap` is how far apart the votes are if there are just two, and
@@ -400,7 +401,7 @@ pub fn opinions_in(ballots: [List<Ranking>]) -> List<Opinion> {
   var opinions = List<Opinion>()
   for skipper, ballot in ballots {
     for ranking in ballot {
-      gains = ranking.ratings.map(rating => (rating.boat, whole_seconds(rating.gain)))
+      gains = ranking.ratings.map(rating => (rating.boat, ticks.from_seconds(rating.gain)))
       opinions.push(Opinion { skipper, gains })
     }
   }

@@ -9,7 +9,10 @@ fn voted(boats: Size, ballots: [Said]) -> List<Int?> {
   })
 
   found = places(boats, opinions_in(ranked))
-  found.map(place => if place.block == found[0].block { place.gain - found[0].gain } else { none })
+  found.map(place => {
+    if place.block != found[0].block { return none }
+    ticks.whole_seconds(place.gain - found[0].gain)
+  })
 }
 
 fn voted_gain(gains: [Int]) -> Int? { voted(2, gains.map(gain => [(Size(1), Size(0), gain)]))[1] }

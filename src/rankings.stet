@@ -12,15 +12,18 @@ pub data Rating { boat: Size, gain: F64 }
 // anything.
 pub data Ranking { ratings: List<Rating> }
 
-// Returns a ranking for each group of boats that the estimates link.
-pub fn rankings_of(estimates: [Estimate]) -> List<Ranking> {
+// Returns a ranking for each group of boats that the estimates link. Its gains are in seconds an
+// hour, each of which is `per_second` of the estimates' units.
+pub fn rankings_of(estimates: [Estimate], per_second: Int = 1) -> List<Ranking> {
   var groups = graph.UnionFind()
   for estimate in estimates { _ = groups.union(estimate.boat, estimate.rival) }
-  estimates.group_by(estimate => groups.find(estimate.boat)).map((_, group) => rank(group))
+  estimates
+    .group_by(estimate => groups.find(estimate.boat))
+    .map((_, group) => rank(group, per_second))
 }
 
 // If the estimates go round in a circle and don't add up, the difference is shared among them.
-fn rank(estimates: [Estimate]) -> Ranking {
+fn rank(estimates: [Estimate], per_second: Int) -> Ranking {
   var points = Map<Size, Size>()  // by boat
   for estimate in estimates {
     for boat in [estimate.boat, estimate.rival] {
@@ -37,10 +40,7 @@ fn rank(estimates: [Estimate]) -> Ranking {
   }
 
   gains = springs.settle()
-  Ranking { ratings: points.map((boat, point) => Rating { boat, gain: gains[point] }) }
-}
-
-// A half rounds away from 0. The search's last digits are dropped first, or they would decide it.
-pub fn whole_seconds(gain: F64) -> Int {
-  ((gain * 1000.0).round() / 1000.0).round().to_int() else panic("the fit isn't a number")
+  Ranking {
+    ratings: points.map((boat, point) => Rating { boat, gain: gains[point] / F64(per_second) }),
+  }
 }

@@ -2,7 +2,10 @@
 part of agreement
 
 pub spec fn View.accord(self, ballots: [List<Estimate>]) -> Accord {
-  Accord { gains: @gains, dissenter: ballots.find_where(ballot => not @is_held_by(ballot)) else -1 }
+  Accord {
+    gains: @gains.map(gain => gain * ticks.per_second),
+    dissenter: ballots.find_where(ballot => not @is_held_by(ballot)) else -1,
+  }
 }
 
 // What prevails on the ballots is an accord among the opinions.
