@@ -51,6 +51,13 @@ fn require_consistent(ballot: Ballot) {
   }
 }
 
+fn require_room(state: State, season: Season, skipper_id: Str) {
+  is_new = not state.ballots.has((season, skipper_id))
+  if is_new and state.ballots.count_under(season) >= max_ballots {
+    fail error.conflict("that round can't take any more ballots", code: "round_full")
+  }
+}
+
 fn cast(caller: SignedIn<Text>, request: Request, season: Season, ballot: Ballot) -> Response {
   database.write(request, caller, (state, tx) => put_ballot(edit state, season, tx.user_id, ballot))
 }
@@ -78,11 +85,7 @@ pub fn put_ballot(edit state: State, season: Season, skipper_id: Str, ballot: Ba
   rounds.require_open(state, season)
   require_fair(state, skipper_id, ballot)
   require_consistent(ballot)
-  is_new = not state.ballots.has((season, skipper_id))
-  if is_new and state.ballots.count_under(season) >= max_ballots {
-    fail error.conflict("that round can't take any more ballots", code: "round_full")
-  }
-
+  require_room(state, season, skipper_id)
   state.ballots.put((season, skipper_id), Private(skipper_id, ballot))
   http.empty(204)
 }

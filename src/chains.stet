@@ -27,6 +27,8 @@ pub spec fn has_no_chain(estimates: [Estimate], reference: Int, boat: Int) -> Bo
 // compared with. A comparison links its boats in both directions.
 pub fn linked_boats(fleet_size: Size, estimates: [Estimate], reference: Size) -> List<Size> {
   claim result.first() == reference
+  claim result.all_distinct(boat => boat) and every boat in result { boat < fleet_size }
+  claim every it in estimates { result.has(it.boat) == result.has(it.rival) }
   claim every boat in 0..fleet_size {
     result.has(boat) == not has_no_chain(estimates, reference, boat)
   }
@@ -42,10 +44,16 @@ pub fn linked_boats(fleet_size: Size, estimates: [Estimate], reference: Size) ->
       if linked[boat] { not has_no_chain(estimates, reference, boat) }
     }
 
+    invariant found.first() == reference
+    invariant found.all_distinct(boat => boat) and every boat in found { boat < fleet_size }
+    invariant every boat in 0..fleet_size { found.has(boat) == linked[boat] }
+
     spec at_first = unmarked(linked)
     var has_grown = false
     for estimate in estimates {
       invariant unmarked(linked) <= at_first - if has_grown { 1 } else { 0 }
+      invariant found.all_distinct(boat => boat) and every boat in found { boat < fleet_size }
+      invariant every boat in 0..fleet_size { found.has(boat) == linked[boat] }
 
       if linked[estimate.boat] != linked[estimate.rival] {
         boat = if linked[estimate.boat] { estimate.rival } else { estimate.boat }
@@ -55,7 +63,10 @@ pub fn linked_boats(fleet_size: Size, estimates: [Estimate], reference: Size) ->
       }
     }
 
-    if not has_grown { return found }
+    if not has_grown {
+      prove is_cut_off(linked, estimates)
+      return found
+    }
   }
 }
 

@@ -38,12 +38,36 @@ pub fn gains_on(reference: Size, fleet_size: Size, ballots: [List<Estimate>]) ->
   }
 
   // Each section is fitted alone, so that a dispute in it only moves the boats that it leads to.
+  sections = sections_of(fleet_size, all_of(ballots), reference)
   var gains: List<Int?> = List.filled(fleet_size, none)
   gains[reference] = 0
-  for boats in sections_of(fleet_size, all_of(ballots), reference) {
-    at_gate = gains[boats[0]] else panic("a gate is fitted before its section")
-    on_gate = fit_all(boats.size, line_up(boats, fleet_size, ballots))
-    for point, boat in boats { gains[boat] = at_gate + on_gate[point] - on_gate[0] }
+  for done, boats in sections {
+    invariant gains.size == fleet_size and gains[reference] == 0
+    invariant every boat in 0..fleet_size {
+      (gains[boat] is not none)
+        == (boat == reference or any earlier in sections[..done] { earlier.has(boat) })
+    }
+
+    invariant every earlier in sections[..done] {
+      if is_ranked_faithfully(reference, fleet_size, ballots) {
+        follows_majority(gains, earlier, ballots)
+      }
+    }
+
+    fit_section(edit gains, boats, ballots)
+  }
+
+  prove every view: View {
+    every boat in 0..fleet_size {
+      every rival in 0..fleet_size {
+        if view.prevails(ballots, boat, rival)
+            and boat != rival
+            and gains[boat] is not none
+            and gains[rival] is not none {
+          any boats in sections { boats.has(boat) and boats.has(rival) }
+        }
+      }
+    }
   }
 
   gains.map(gain => whole_seconds(try gain))
@@ -55,10 +79,67 @@ pub spec fn is_ranked_faithfully(
   ballots: [List<Estimate>],
 ) -> Bool {
   every boats in sections_of(fleet_size, all_of(ballots), reference) {
-    are_faithful(
-      opinions_of(line_up(boats, fleet_size, ballots)),
-      line_up(boats, fleet_size, ballots),
-    )
+    is_faithful(line_up(boats, fleet_size, ballots))
+  }
+}
+
+spec fn is_faithful(ballots: [List<Estimate>]) -> Bool {
+  are_faithful(opinions_of(ballots), ballots)
+}
+
+// Wherever a view prevails on two of these boats, their gains in ticks are near it.
+spec fn follows_majority(gains: [Int?], boats: [Size], ballots: [List<Estimate>]) -> Bool {
+  every view: View {
+    every boat in boats {
+      every rival in boats {
+        if view.prevails(ballots, boat, rival)
+            and gains.get(boat) is some(some(a))
+            and gains.get(rival) is some(some(b)) {
+          is_small((a - b) - view.gain(boat, rival) * ticks.per_second)
+        }
+      }
+    }
+  }
+}
+
+// Gives a section's boats their gains on the reference, in ticks. Its gate, which comes first,
+// already has hers.
+fn fit_section(edit gains: List<Int?>, boats: [Size], ballots: [List<Estimate>]) {
+  proved require boats.all_distinct(boat => boat)
+  claim gains.size == (old gains).size
+  claim every boat, gain in gains {
+    (boats[1..].has(boat) or gain == (old gains)[boat])
+      and (if boats.has(boat) { gain is not none })
+  }
+
+  claim if is_faithful(line_up(boats, gains.size, ballots)) {
+    follows_majority(gains, boats, ballots)
+  }
+
+  at_gate = gains[boats[0]] else panic("a gate is fitted before its section")
+  on_gate = fit_all(boats.size, line_up(boats, gains.size, ballots))
+  for point, boat in boats {
+    invariant every i in 0..point {
+      gains.get(boats[i]) == some(some(at_gate + on_gate[i] - on_gate[0]))
+    }
+
+    invariant every other, gain in gains { boats[..point].has(other) or gain == (old gains)[other] }
+
+    gains[boat] = at_gate + on_gate[point] - on_gate[0]
+  }
+
+  prove every view: View {
+    every a, boat in boats {
+      every b, rival in boats {
+        if view.prevails(ballots, boat, rival)
+            and is_faithful(line_up(boats, gains.size, ballots)) {
+          is_small((on_gate[a] - on_gate[b]) - view.gain(boat, rival) * ticks.per_second)
+        }
+      }
+    }
+  } by {
+    prove boats.find(boat) == a and boats.find(rival) == b
+    prove renumbered(view, boats).gain(a, b) == view.gain(boat, rival)
   }
 }
 
@@ -152,7 +233,7 @@ fn fit_all(boats: Size, ballots: [List<Estimate>]) -> List<Int> {
   claim every view: View {
     every boat in 0..boats {
       every rival in 0..boats {
-        if view.prevails(ballots, boat, rival) and are_faithful(opinions_of(ballots), ballots) {
+        if view.prevails(ballots, boat, rival) and is_faithful(ballots) {
           is_small((result[boat] - result[rival]) - view.gain(boat, rival) * ticks.per_second)
         }
       }

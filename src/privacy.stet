@@ -149,6 +149,13 @@ pub fn ballot_changes_no_write(
 
   sealed = state.ballots.get(key) else return proof_only(true)
   var changed = with_ballot(copy state, key, Private(sealed.owner, other))
+
+  // Whether a round has room for a ballot depends only on who has cast one.
+  prove if write is :put_ballot(season, _) {
+    state.ballots.count_in(:under(season)) == changed.ballots.count_in(:under(season))
+      and state.ballots.has((season, tx.user_id)) == changed.ballots.has((season, tx.user_id))
+  }
+
   first = attempt(edit state, tx, write)
 
   // allow(lost-edit): this copy is only compared.
