@@ -44,8 +44,6 @@ pub fn linked_boats(fleet_size: Size, estimates: [Estimate], reference: Size) ->
       if linked[boat] { not has_no_chain(estimates, reference, boat) }
     }
 
-    invariant found.first() == reference
-    invariant found.all_distinct(boat => boat) and every boat in found { boat < fleet_size }
     invariant every boat in 0..fleet_size { found.has(boat) == linked[boat] }
 
     spec at_first = unmarked(linked)
@@ -53,7 +51,6 @@ pub fn linked_boats(fleet_size: Size, estimates: [Estimate], reference: Size) ->
     for estimate in estimates {
       invariant unmarked(linked) <= at_first - if has_grown { 1 } else { 0 }
       invariant found.all_distinct(boat => boat) and every boat in found { boat < fleet_size }
-      invariant every boat in 0..fleet_size { found.has(boat) == linked[boat] }
 
       if linked[estimate.boat] != linked[estimate.rival] {
         boat = if linked[estimate.boat] { estimate.rival } else { estimate.boat }

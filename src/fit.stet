@@ -57,6 +57,7 @@ pub fn gains_on(reference: Size, fleet_size: Size, ballots: [List<Estimate>]) ->
     fit_section(edit gains, boats, ballots)
   }
 
+  // A pair that skippers compare is in one section.
   prove every view: View {
     every boat in 0..fleet_size {
       every rival in 0..fleet_size {
@@ -122,8 +123,6 @@ fn fit_section(edit gains: List<Int?>, boats: [Size], ballots: [List<Estimate>])
     invariant every i in 0..point {
       gains.get(boats[i]) == some(some(at_gate + on_gate[i] - on_gate[0]))
     }
-
-    invariant every other, gain in gains { boats[..point].has(other) or gain == (old gains)[other] }
 
     gains[boat] = at_gate + on_gate[point] - on_gate[0]
   }

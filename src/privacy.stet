@@ -160,7 +160,7 @@ pub fn ballot_changes_no_write(
 
   // allow(lost-edit): this copy is only compared.
   second = attempt(edit changed, tx, write)
-  prove identical(first, second) by { cases write }
-  prove differ_only_inside(state, changed, key) by { cases write }
+  prove identical(first, second)
+  prove differ_only_inside(state, changed, key)
   proof_only(identical(first, second) and differ_only_inside(state, changed, key))
 }

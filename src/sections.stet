@@ -45,7 +45,6 @@ fn Sections.close_circle(edit self, a: Size, b: Size) {
 
   while not @are_together(a, b) {
     decreases @heads[a] + @heads[b]
-    invariant keeps_together(old self, self)
 
     (near, far) = if @gate(a) < @gate(b) { (a, b) } else { (b, a) }
     @merge(far, if @gate(near) == @gate(far) { near } else { @gate(far) })
@@ -64,13 +63,7 @@ fn Sections.new(boats: Size, pairs: [(Size, Size)]) -> Sections {
 
   // Each boat starts in a section with just her first rival.
   var sections = Sections { first_rivals, heads: List.filled_by(boats, boat => boat) }
-  for done, (a, b) in pairs {
-    invariant sections.heads.size == boats
-    invariant every pair in pairs[..done] { sections.are_together(pair.0, pair.1) }
-
-    sections.close_circle(a, b)
-  }
-
+  for (a, b) in pairs { sections.close_circle(a, b) }
   sections
 }
 
@@ -114,6 +107,7 @@ pub fn sections_of(fleet_size: Size, estimates: [Estimate], reference: Size) -> 
     [linked[sections.first_rivals[head]]] + rest
   })
 
+  // A boat is listed under her head, and may be the gate of later sections.
   prove every at, boat in linked { positions[boat] == at }
   prove every head, boats in by_head {
     boats.size > 0
