@@ -1,10 +1,7 @@
 # Notes
 
 ## Open questions about the spec
-- **May a boat come back with another handicap?** The ticket that lets her leave doesn't say. If she
-  could, removing and registering her would get around rule 4, so that's refused (see below). But then a
-  boat that was refitted while away, or another hull with her sail number, has to start from her old
-  figures too, or take a new number.
+None.
 
 ## Rules that must always hold
 1. I can't cast a ballot about a boat that has been mine since the last closing, and nothing that I

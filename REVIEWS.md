@@ -1,5 +1,8 @@
 # Reviews
 
+The four bugs below are fixed, and a ballot with a large slip in a circle is now refused. The owner has
+settled the other questions as built.
+
 ## 2027-01-09, at bd99d20
 
 Two bugs, both in the fit, and both seen through the built server. In the examples every boat starts on
