@@ -7,29 +7,28 @@ None.
 1. I can't cast a ballot about a boat that has been mine since the last closing, and nothing that I
    said about a boat counts if she's mine when the round closes.
 2. Nobody else can read or change my ballot, and nothing from it is shown before closing.
-3. If no chain of comparisons links my boat to the reference boat, she keeps her old handicap.
-4. My handicap changes only at a closing, once a season, and by no more than that round's limit.
+3. In each wind, only the comparisons that lie on a chain between my boat and the reference make any
+   difference to her figure, and with no such chain she keeps her old one. A chain visits no boat twice,
+   and may use anyone's comparisons that count.
+4. My handicap changes only at a closing, once a season, and by no more than that round's limit. The
+   limit changes only when the committee gives a new one.
 5. One rival can't outvote several who agree, however long that rival's ballot is. In each wind, if
    all ballots but one agree exactly, and at least two of those compare a pair of boats, the pair's
    fitted gain is within 15 seconds an hour of what they say.
 6. My corrected time is rounded once, to a whole second, and equal times share a place.
-7. Once a round is closed, its figures never change.
+7. Results stay as they are. A closed round's figures never change, a closing never changes my recorded
+   standing, and a boat's leaving changes no race result, series standing or closed report.
 8. The order of the ballots, and which way round a comparison is put, make no difference.
 9. Nothing that's on a ballot can keep a round from closing, and no ballot is accepted that would leave
    its round unable to close.
 10. Once my ballot is accepted, taking my boat away doesn't stop it from counting.
-11. A round's limit changes only when the committee gives a new one.
+11. My ballot is refused as `contradictory` only if, in one wind, some of its comparisons go round a
+    circle and fail to add up by more than 30 for each of them. It's never accepted with such a circle.
 12. If I score no more than a rival in every race of a series, and less in one, I rank ahead of her,
     whatever is discarded.
-13. My points come from the very places that the races' own results show, recorded or rescored, and a
-    closing never changes my recorded standing.
-14. A series never names a race that's gone.
-15. While a boat is out of the fleet, no new race or ballot names her, and no closing gives her a figure.
-16. A boat's leaving changes no race result, series standing or closed report.
-17. In each wind, a comparison that lies on no chain between my boat and the reference makes no
-    difference to her figure. A chain visits no boat twice, and may use anyone's comparisons that count.
-18. My ballot is refused as `contradictory` only if, in one wind, some of its comparisons go round a
-    circle and fail to add up by more than 30 for each of them. It's never accepted with such a circle.
+13. A series never names a race that's gone, and my points come from the very places that its races' own
+    results show, recorded or rescored.
+14. While a boat is out of the fleet, no new race or ballot names her, and no closing gives her a figure.
 
 ## Other rules
 - Anyone can sign up, and then read the fleet, the rounds and race results. The committee should check
