@@ -2,8 +2,8 @@ import random
 import tasks
 import server/scenarios { TestClient, kill, start }
 import ./club {
-  add_boat, ballots_in, close_round, log_in, open_round, refusal, set_skipper, sign_up, skipper_of,
-  vote,
+  add_boat, ballots_in, close_round, log_in, open_round, refusal, say, set_skipper, sign_up,
+  skipper_of, vote,
 }
 import ./closing
 import ./handicap { Handicap, Wind }
@@ -56,6 +56,35 @@ test "a ballot comes from a skipper, in an open round, and compares known pairs 
     expect vote(ann, [("A", "B", 13_501)]).status() == 400
     expect ann.put("/rounds/2027/ballot", `{"comparisons":[{"boat":"A","rival":"B"}]}`).status()
       == 400
+  })
+}
+
+test "a ballot is refused for its first bad comparison, which the message names" {
+  with_open_round(() => {
+    ann = skipper_of("C", "ann")
+    for (said, code, at) in [
+      ("B-A 1, A-B -1, C-A 1", "422 repeated_pair", 1),
+      ("B-A 1, C-A 1, A-B -1", "422 own_boat", 1),
+      ("Z-A 1, C-A 1", "422 unknown_boat", 0),
+    ] {
+      reply = vote(ann, ballots_in(said)[0])
+      expect refusal(reply) == code and reply.text_at("message").starts_with("comparisons[{at}] ")
+    }
+
+    expect vote(ann, List.filled(201, ("B", "A", 1))).status() == 400
+  })
+}
+
+test "a skipper's ballot outlasts logging out, though their token doesn't" {
+  with_open_round(() => {
+    (ann, chair) = (skipper_of("C", "ann"), log_in("chair"))
+    expect say(ann, "B", 20, "A").status() == 204
+    expect ann.post("/logout", "").status() == 204
+    expect ann.get("/rounds/2027/ballot").status() == 401
+    expect log_in("ann").get("/rounds/2027/ballot").int_at("comparisons.0.light") == 20
+
+    expect close_round(chair).status() == 200
+    expect chair.get("/boats/B").int_at("handicap.light") == 20
   })
 }
 
@@ -249,6 +278,33 @@ test "a contradictory ballot that was already accepted still counts" {
   store_ballot(edit state, "bob", "B-A 20")
   _ = closing.start_count(edit state, 2027)
   expect access.count_ballots(state, 2027).outcome.figures[1].light.fitted == -20
+}
+
+fn give_boat(edit state: State, sail: Str, member: Str) {
+  _ = state.boats.update(sail, boat => boat.skipper = Skipper { id: member, name: member })
+}
+
+// No route can save such a round any more, so this calls the routes' functions on a State.
+test "a round that was saved with over 1,000 ballots takes only replacements, and counts them all" {
+  var state = open_round_of(["A", "B", "C"])
+  for i in 0..1002 { store_ballot(edit state, "member{i}", "B-A 20") }
+  ballot = Ballot { comparisons: [Comparison { boat: "B", rival: "A", light: 25, strong: none }] }
+
+  give_boat(edit state, "C", "member0")
+  expect put_ballot(edit state, 2027, "member0", ballot) succeeds
+  give_boat(edit state, "C", "newcomer")
+  var answer = "accepted"
+  _ = put_ballot(edit state, 2027, "newcomer", ballot) catch e {
+    answer = "{e.status} {e.client_code()}"
+  }
+
+  expect answer == "409 round_full"
+
+  _ = closing.start_count(edit state, 2027)
+  count = access.count_ballots(state, 2027)
+  _ = closing.save_count(edit state, 2027, count)
+  expect state.boats.get("B")?.latest_handicap().light == 20
+  expect count.outcome.disagreements.map(it => (it.estimates, it.gap)) == [(1002, 5)]
 }
 
 // Signs up a member, and gives them boat X.

@@ -51,6 +51,16 @@ pub fn sail_race(client: TestClient, order: Str) -> Text {
   add_race(client, 2026, "light", times).text_at("id")
 }
 
+// Each boat's place and corrected time in one race of a page, as in "1: B 3590". `score` names the
+// field that has them.
+pub fn results_in(page: Reply, race: Int, score: Str) -> List<Text> {
+  List.filled_by(page.int_at("races.{race}.results.size"), at => {
+    row = "races.{race}.results.{at}"
+    (place, time) = (page.json_at("{row}.{score}.place"), page.json_at("{row}.{score}.corrected"))
+    "{place}: {page.text_at("{row}.sail")} {time}"
+  })
+}
+
 pub fn define_series(client: TestClient, name: Str, races: [Text], discards: Int = 0) -> Reply {
   series = json.object().put("races", copy races).put("discards", discards)
   client.put("/seasons/2026/series/{name}", series.finish())

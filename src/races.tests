@@ -1,6 +1,6 @@
 import server/scenarios { TestClient }
-import ./club { add_boat, add_race, log_in, refusal }
-import ./main { with_server }
+import ./club { add_boat, add_race, close_round, log_in, refusal, results_in, say, skipper_of }
+import ./main { with_open_round, with_server }
 
 with scenarios
 
@@ -51,5 +51,20 @@ test "a season's races come in pages, in the order that they were recorded" {
     second = chair.get("/seasons/2026/races?limit=1&from={first.text_at("next")}")
     expect first.text_at("races.0.id") == ids[0] and second.text_at("races.0.id") == ids[2]
     expect second.json_at("next") == "null"
+  })
+}
+
+test "a race keeps the handicaps that it was recorded with, and a later one gets the new" {
+  with_open_round(() => {
+    (ann, chair) = (skipper_of("C", "ann"), log_in("chair"))
+    times: List<(Str, Int?)> = [("A", 3600), ("B", 3590)]
+    expect add_race(chair, 2027, "light", times).status() == 201
+    expect say(ann, "B", 20, "A").status() == 204
+    expect close_round(chair).status() == 200
+    expect add_race(chair, 2027, "light", times).status() == 201
+
+    page = ann.get("/seasons/2027/races")
+    expect results_in(page, 0, "score") == ["1: B 3590", "2: A 3600"]
+    expect results_in(page, 1, "score") == ["1: A 3600", "2: B 3610"]
   })
 }

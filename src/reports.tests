@@ -2,9 +2,9 @@ import server/scenarios { Reply, TestClient }
 import server/two_worlds
 import ./club {
   add_boat, add_race, ballots_in, close_round, define_series, open_round, log_in, refusal,
-  sail_race, say, skipper_of, standing_at, standings_of, vote,
+  results_in, sail_race, say, skipper_of, standing_at, standings_of, vote,
 }
-import ./main { with_open_round }
+import ./main { with_open_round, with_server }
 
 with scenarios
 
@@ -29,6 +29,22 @@ test "after closing, the committee sees the figures and the disagreements, witho
     expect report.json_at("disagreements.1")
       == `{"boat":"A","rival":"B","wind":"strong",`
         + `"estimates":3,"lowest":-900,"highest":-40,"fitted":-52,"gap":848}`
+  })
+}
+
+test "the highest allowance limits a new figure, which isn't a disagreement" {
+  with_server(() => {
+    (ann, chair) = (skipper_of("C", "ann"), log_in("chair"))
+    _ = add_boat(chair, "A", none, 10_800)
+    _ = add_boat(chair, "B", none, 10_790)
+    _ = open_round(chair, 2027, "A")
+    expect say(ann, "B", 15, "A").status() == 204
+    expect close_round(chair).status() == 200
+
+    report = chair.get("/rounds/2027/report")
+    expect report.json_at("figures.1.light")
+      == `{"previous":10790,"fitted":10815,"new":10800,"basis":"limited"}`
+    expect report.json_at("disagreements") == "[]"
   })
 }
 
@@ -131,6 +147,45 @@ test "a later round doesn't alter a report, and a boat that missed the round kee
       _ = vote(ann, [("B", "A", 500)], season)
       expect close_round(chair, season).status() == 200
       expect placings(chair, 0) == ["B 3600 1 3630 1", "D 3699 2 3699 2"]
+    }
+  })
+}
+
+test "the report has last season's races as they now stand, even one with a boat that's new" {
+  with_open_round(() => {
+    (ann, chair) = (skipper_of("C", "ann"), log_in("chair"))
+    expect say(ann, "B", 20, "A").status() == 204
+    expect close_round(chair).status() == 200
+    expect add_boat(chair, "D", none, 5).status() == 201
+    race = add_race(chair, 2026, "light", [("A", 3600), ("B", 3590), ("D", 3600)]).text_at("id")
+
+    page = chair.get("/rounds/2027/report/races")
+    expect page.int_at("races.size") == 1 and page.text_at("races.0.id") == race
+    expect results_in(page, 0, "recorded").sorted() == ["1: B 3590", "2: A 3600", "3: D 3605"]
+    expect results_in(page, 0, "rescored") == ["1: A 3600", "2: D 3605", "3: B 3610"]
+
+    expect chair.delete("/seasons/2026/races/{race}").status() == 204
+    expect chair.get("/rounds/2027/report/races").json_at("races") == "[]"
+  })
+}
+
+fn ids_on(page: Reply) -> List<Text> {
+  List.filled_by(page.int_at("races.size"), at => page.text_at("races.{at}.id"))
+}
+
+test "a page of results or of rescored races has 20 races, or a limit of 1 to 50" {
+  with_open_round(() => {
+    chair = log_in("chair")
+    ids = List.filled_by(21, _ => sail_race(chair, "A B"))
+    expect close_round(chair).status() == 200
+    for path in ["/seasons/2026/races", "/rounds/2027/report/races"] {
+      first = chair.get(path)
+      expect ids_on(first) == ids[..20]
+
+      last = chair.get("{path}?from={first.text_at("next")}")
+      expect ids_on(last) == ids[20..] and last.json_at("next") == "null"
+      expect ids_on(chair.get("{path}?limit=50")) == ids
+      for limit in [0, 51] { expect chair.get("{path}?limit={limit}").status() == 400 }
     }
   })
 }

@@ -88,6 +88,15 @@ test "a refusal leaves a series as it was" {
   })
 }
 
+test "a series' first bad id decides its refusal, ahead of too many discards" {
+  with_fleet(chair => {
+    race = sail_race(chair, "A B")
+    expect refusal(define_series(chair, "spring", [race, race, "unknown"], 3))
+      == "422 repeated_race"
+    expect refusal(define_series(chair, "spring", [race, "unknown", race], 3)) == "422 unknown_race"
+  })
+}
+
 test "a series has up to 100 races, and a name of up to 40 lower-case letters, digits or hyphens" {
   with_fleet(chair => {
     races = List.filled_by(101, _ => sail_race(chair, "A"))
