@@ -4,16 +4,22 @@ import ./chains { Estimate, has_no_chain, joined }
 import ./consensus
 import ./majority { Place }
 import ./ordering { in_standard_order }
-import ./rankings { Ranking, rankings_of }
+import ./rankings { Ranking, rankings_of, rankings_of_ticks, TickEstimate }
 import ./sections { sections_of }
-import ./ticks { whole_seconds }
+import ./ticks { Ticks, whole_seconds }
 
-// How far the consensus may put a boat from where the majority does, in whole seconds an hour. Two
-// boats can go opposite ways, so this is under half of the 15 that NOTES.md promises for a pair.
+// How far the consensus may put a boat from where the vote does, to the nearest second an hour.
 const leeway = 7
 
-// This many ticks are far enough under 15 seconds that rounding both boats can't make them 16.
-spec fn is_small(miss: Int) -> Bool { -14_999_000 < miss < 14_999_000 }
+// Rounding would take a boat that had strayed this far to 8 seconds, so every boat strays less.
+const stray_limit: Ticks = (leeway + 1) * ticks.per_second - ticks.max_rounding
+
+// The two boats of a pair may stray opposite ways, and then each is rounded. That comes to less
+// than 16 seconds, and so to at most the 15 of rule 5 in NOTES.md.
+expect 2 * stray_limit + 2 * ticks.max_rounding == 16 * ticks.per_second
+
+// Whether a pair's gain is out by no more ticks than its boats' straying allows.
+spec fn is_within_leeway(miss: Int) -> Bool { -2 * stray_limit < miss < 2 * stray_limit }
 
 // Returns how many seconds an hour each boat gains on the reference, or none for a boat that no
 // chain links to it. Each of `ballots` is one skipper's estimates.
@@ -39,7 +45,7 @@ pub fn gains_on(reference: Size, fleet_size: Size, ballots: [List<Estimate>]) ->
 
   // Each section is fitted alone, so that a dispute in it only moves the boats that it leads to.
   sections = sections_of(fleet_size, all_of(ballots), reference)
-  var gains: List<Int?> = List.filled(fleet_size, none)
+  var gains: List<Ticks?> = List.filled(fleet_size, none)
   gains[reference] = 0
   for done, boats in sections {
     invariant gains.size == fleet_size and gains[reference] == 0
@@ -96,7 +102,7 @@ spec fn follows_majority(gains: [Int?], boats: [Size], ballots: [List<Estimate>]
         if view.prevails(ballots, boat, rival)
             and gains.get(boat) is some(some(a))
             and gains.get(rival) is some(some(b)) {
-          is_small((a - b) - view.gain(boat, rival) * ticks.per_second)
+          is_within_leeway((a - b) - view.gain(boat, rival) * ticks.per_second)
         }
       }
     }
@@ -105,7 +111,7 @@ spec fn follows_majority(gains: [Int?], boats: [Size], ballots: [List<Estimate>]
 
 // Gives a section's boats their gains on the reference, in ticks. Its gate, which comes first,
 // already has hers.
-fn fit_section(edit gains: List<Int?>, boats: [Size], ballots: [List<Estimate>]) {
+fn fit_section(edit gains: List<Ticks?>, boats: [Size], ballots: [List<Estimate>]) {
   proved require boats.all_distinct(boat => boat)
   claim gains.size == (old gains).size
   claim every boat, gain in gains {
@@ -132,7 +138,7 @@ fn fit_section(edit gains: List<Int?>, boats: [Size], ballots: [List<Estimate>])
       every b, rival in boats {
         if view.prevails(ballots, boat, rival)
             and is_faithful(line_up(boats, gains.size, ballots)) {
-          is_small((on_gate[a] - on_gate[b]) - view.gain(boat, rival) * ticks.per_second)
+          is_within_leeway((on_gate[a] - on_gate[b]) - view.gain(boat, rival) * ticks.per_second)
         }
       }
     }
@@ -227,13 +233,15 @@ fn opinions_of(ballots: [List<Estimate>]) -> List<Opinion> {
 }
 
 // Returns each boat's gain on boat 0, in ticks. The ballots have to link her to all the others.
-fn fit_all(boats: Size, ballots: [List<Estimate>]) -> List<Int> {
+fn fit_all(boats: Size, ballots: [List<Estimate>]) -> List<Ticks> {
   claim result.size == boats
   claim every view: View {
     every boat in 0..boats {
       every rival in 0..boats {
         if view.prevails(ballots, boat, rival) and is_faithful(ballots) {
-          is_small((result[boat] - result[rival]) - view.gain(boat, rival) * ticks.per_second)
+          is_within_leeway(
+            (result[boat] - result[rival]) - view.gain(boat, rival) * ticks.per_second
+          )
         }
       }
     }
@@ -265,10 +273,10 @@ fn fit_all(boats: Size, ballots: [List<Estimate>]) -> List<Int> {
       (boat, rival) = (places[estimate.boat], places[estimate.rival])
       if boat.block == rival.block { return none }
       gain = estimate.gain * ticks.per_second - boat.gain + rival.gain
-      Estimate { boat: boat.block, rival: rival.block, gain }
+      TickEstimate { boat: boat.block, rival: rival.block, gain }
     })
 
-    rankings_of(across, ticks.per_second)
+    rankings_of_ticks(across)
   })
 
   gains = consensus.agreed_gains(blocks, between)
@@ -281,7 +289,7 @@ spec fn is_near(voted: [Place], places: [Place]) -> Bool {
     every b in 0..voted.size {
       if voted[a].block == voted[b].block {
         places[a].block == places[b].block
-          and is_small((places[a].gain - places[b].gain) - (voted[a].gain - voted[b].gain))
+          and is_within_leeway((places[a].gain - places[b].gain) - (voted[a].gain - voted[b].gain))
       }
     }
   }
@@ -330,10 +338,12 @@ fn fit_within_blocks(voted: [Place], agreed: [F64]) -> (Size, List<Place>) {
 // Chooses the gains of one block's boats. The consensus averages out small errors better than the
 // vote does, but a skipper who rates many boats can drag it anywhere. So it's only followed for the
 // boats that it puts near their voted places.
-fn refine(voted: [Int], agreed: [Int]) -> List<Int> {
+fn refine(voted: [Ticks], agreed: [Ticks]) -> List<Ticks> {
   claim result.size == voted.size
   claim every a in 0..voted.size {
-    every b in 0..voted.size { is_small((result[a] - result[b]) - (voted[a] - voted[b])) }
+    every b in 0..voted.size {
+      is_within_leeway((result[a] - result[b]) - (voted[a] - voted[b]))
+    }
   }
 
   // Which boats are near is decided in whole seconds, but their gains aren't rounded.

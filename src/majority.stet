@@ -12,17 +12,17 @@ part proofs/majority
 
 import ./agreement { Accord, Opinion, Pair }
 import ./rankings { Ranking }
-import ./ticks
+import ./ticks { Ticks }
 
 // If there are only two votes, they make a majority when they're this close.
 const widest_agreement = 30 * ticks.per_second
 
-// Gains are in ticks. Only the differences between those in one block mean anything.
-pub data Place { block: Size, gain: Int }
+// Only the differences between the gains in one block mean anything.
+pub data Place { block: Size, gain: Ticks }
 
 // Two blocks that have a majority. `gap` is how far apart the votes are if there are just two, and
 // otherwise 0.
-type Link { block: Size, rival: Size, votes: Int, gap: Int }
+type Link { block: Size, rival: Size, votes: Int, gap: Ticks }
 
 fn is_stronger(a: Link, b: Link) -> Bool {
   (-a.votes, a.gap, a.block, a.rival) < (-b.votes, b.gap, b.block, b.rival)
@@ -70,7 +70,7 @@ fn Group.has(self, boat: Size, block: Size) -> Bool {
 
 // How far above their places an opinion rates the boats in `group`, or none if it rates none of
 // them.
-fn Blocks.level(self, opinion: Opinion, group: Group) -> Int? {
+fn Blocks.level(self, opinion: Opinion, group: Group) -> Ticks? {
   claim (result is none) == every (boat, _) in opinion.gains { not @is_in(group, boat) }
   claim if result is some(level) {
     (any (boat, gain) in opinion.gains { @is_in(group, boat) and gain - @gain_of(boat) <= level })
@@ -87,7 +87,7 @@ fn Blocks.level(self, opinion: Opinion, group: Group) -> Int? {
 }
 
 // How far an opinion would move `group` against `rivals`, or none if it doesn't rate both.
-fn Blocks.move(self, opinion: Opinion, group: Group, rivals: Group) -> Int? {
+fn Blocks.move(self, opinion: Opinion, group: Group, rivals: Group) -> Ticks? {
   claim (result is not none) == @has_say(opinion, group, rivals)
   claim every move: Move {
     if @calls_for(opinion, group, rivals, move) { result is none or result == move.gain }
@@ -97,7 +97,7 @@ fn Blocks.move(self, opinion: Opinion, group: Group, rivals: Group) -> Int? {
 }
 
 // The moves that these opinions call for, by skipper.
-fn Blocks.moves(self, opinions: Set<Size>, group: Group, rivals: Group) -> Map<Size, List<Int>> {
+fn Blocks.moves(self, opinions: Set<Size>, group: Group, rivals: Group) -> Map<Size, List<Ticks>> {
   claim if opinions.is_empty() { result.is_empty() }
   claim every at in opinions {
     if @opinions.get(at) is some(opinion) and @has_say(opinion, group, rivals) {
@@ -113,7 +113,7 @@ fn Blocks.moves(self, opinions: Set<Size>, group: Group, rivals: Group) -> Map<S
     }
   }
 
-  var moves = Map<Size, List<Int>>()
+  var moves = Map<Size, List<Ticks>>()
   for at in opinions {
     invariant every skipper, own in moves {
       every given in own {
@@ -134,7 +134,7 @@ fn Blocks.moves(self, opinions: Set<Size>, group: Group, rivals: Group) -> Map<S
 
 // How far `group` should move against `rivals`, according to each skipper who has ranked them
 // together in one of these opinions.
-fn Blocks.poll(self, opinions: Set<Size>, group: Group, rivals: Group) -> List<Int> {
+fn Blocks.poll(self, opinions: Set<Size>, group: Group, rivals: Group) -> List<Ticks> {
   claim if opinions.is_empty() { result.is_empty() }
 
   // A skipper has only one vote.
@@ -167,7 +167,7 @@ fn Blocks.poll(self, opinions: Set<Size>, group: Group, rivals: Group) -> List<I
 }
 
 // The votes on what `block` gains on `rival`.
-fn Blocks.votes(self, block: Size, rival: Size) -> List<Int> {
+fn Blocks.votes(self, block: Size, rival: Size) -> List<Ticks> {
   claim result.is_empty() or (@is_rated(block) and @is_rated(rival))
   claim every accord: Accord {
     every a in 0..@places.size {
@@ -274,7 +274,7 @@ fn Blocks.add_links(self, block: Size, max_gap: Size, edit links: Heap<Link>) {
 }
 
 // Replaces two blocks with a new one, and returns it.
-fn Blocks.join(edit self, block: Size, rival: Size, gain: Int) -> Size {
+fn Blocks.join(edit self, block: Size, rival: Size, gain: Ticks) -> Size {
   claim result == old @mentions.size and @opinions == old @opinions
   claim @places.size == old @places.size
   claim if block != rival and (old self).is_rated(block) and (old self).is_rated(rival) {
@@ -298,7 +298,7 @@ fn Blocks.join(edit self, block: Size, rival: Size, gain: Int) -> Size {
   joined
 }
 
-fn is_majority(votes: [Int], max_gap: Size) -> Bool {
+fn is_majority(votes: [Ticks], max_gap: Size) -> Bool {
   claim every move: Move {
     if two_are(votes, move) { result }
   }

@@ -5,42 +5,62 @@
 import graph
 import ./chains { Estimate }
 import ./springs { Springs }
+import ./ticks { Ticks }
 
+// `gain` is in seconds an hour.
 pub data Rating { boat: Size, gain: F64 }
 
 // Boats that one skipper has linked to one another. Only the differences between their gains mean
 // anything.
 pub data Ranking { ratings: List<Rating> }
 
-// Returns a ranking for each group of boats that the estimates link. Its gains are in seconds an
-// hour, each of which is `per_second` of the estimates' units.
-pub fn rankings_of(estimates: [Estimate], per_second: Int = 1) -> List<Ranking> {
-  var groups = graph.UnionFind()
-  for estimate in estimates { _ = groups.union(estimate.boat, estimate.rival) }
-  estimates
-    .group_by(estimate => groups.find(estimate.boat))
-    .map((_, group) => rank(group, per_second))
+// Returns a ranking for each group of boats that the estimates link.
+pub fn rankings_of(estimates: [Estimate]) -> List<Ranking> {
+  seconds = estimates.map(it => Difference { boat: it.boat, rival: it.rival, amount: F64(it.gain) })
+  linked_groups(seconds).map((_, group) => Ranking {
+    ratings: least_squares(group).map(((boat, gain)) => Rating { boat, gain }),
+  })
 }
 
-// If the estimates go round in a circle and don't add up, the difference is shared among them.
-fn rank(estimates: [Estimate], per_second: Int) -> Ranking {
+// An estimate that has been worked out from others, and so isn't in whole seconds.
+pub data TickEstimate { boat: Size, rival: Size, gain: Ticks }
+
+// Does what `rankings_of` does. The ratings are still in seconds an hour.
+pub fn rankings_of_ticks(estimates: [TickEstimate]) -> List<Ranking> {
+  exact = estimates.map(it => Difference { boat: it.boat, rival: it.rival, amount: F64(it.gain) })
+  linked_groups(exact).map((_, group) => Ranking {
+    ratings: least_squares(group)
+      .map(((boat, gain)) => Rating { boat, gain: gain / F64(ticks.per_second) }),
+  })
+}
+
+// How far `boat` is above `rival`, in any unit.
+data Difference { boat: Size, rival: Size, amount: F64 }
+
+fn linked_groups(differences: [Difference]) -> Map<Int, List<Difference>> {
+  var groups = graph.UnionFind()
+  for it in differences { _ = groups.union(it.boat, it.rival) }
+  differences.group_by(it => groups.find(it.boat))
+}
+
+// Returns how far each boat is above the first, in the differences' own unit. If they go round a
+// circle and don't add up, the error is shared among them.
+fn least_squares(differences: [Difference]) -> List<(Size, F64)> {
   var points = Map<Size, Size>()  // by boat
-  for estimate in estimates {
-    for boat in [estimate.boat, estimate.rival] {
+  for it in differences {
+    for boat in [it.boat, it.rival] {
       if not points.has(boat) { points[boat] = points.size }
     }
   }
 
   var springs = Springs(points.size)
-  for estimate in estimates {
-    (boat, rival) = (points[estimate.boat], points[estimate.rival])
+  for it in differences {
+    (boat, rival) = (points[it.boat], points[it.rival])
     springs.join(boat, rival, 1.0)
-    springs.push(boat, F64(estimate.gain))
-    springs.push(rival, -F64(estimate.gain))
+    springs.push(boat, it.amount)
+    springs.push(rival, -it.amount)
   }
 
-  gains = springs.settle()
-  Ranking {
-    ratings: points.map((boat, point) => Rating { boat, gain: gains[point] / F64(per_second) }),
-  }
+  positions = springs.settle()
+  points.map((boat, point) => (boat, positions[point]))
 }

@@ -1,16 +1,22 @@
-// The unit in which the fit adds gains. A *tick* is a millionth of a second an hour. Ticks are
-// whole numbers so that equal votes are equal, and small so that a chain of them loses nothing.
+// The unit in which the fit adds gains.
+
+// Millionths of a second an hour. Ticks are whole numbers so that equal votes are equal, and small
+// so that a chain of them loses nothing.
+pub type Ticks = Int
 
 pub const per_second = 1_000_000
 
-pub fn from_seconds(gain: F64) -> Int {
+// The furthest that `whole_seconds` moves a gain. What's a half to three decimal places rounds as a
+// half does, or else the search's last digits would decide it.
+pub const max_rounding = per_second / 2 + per_second / 2000
+
+pub fn from_seconds(gain: F64) -> Ticks {
   (gain * F64(per_second)).round().to_int() else panic("the fit isn't a number")
 }
 
-// A half rounds away from 0. So does what's a half to three places, or else the search's last
-// digits would decide it.
-pub fn whole_seconds(gain: Int) -> Int {
-  gain.sign() * ((gain.abs() + per_second / 2 + per_second / 2000) / per_second)
+// A half rounds away from 0.
+pub fn whole_seconds(gain: Ticks) -> Int {
+  gain.sign() * ((gain.abs() + max_rounding) / per_second)
 }
 
 test whole_seconds {
