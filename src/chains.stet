@@ -10,6 +10,21 @@ pub spec fn joined(ballots: [List<Estimate>]) -> List<Estimate> {
   ballots.flat_map(ballot => ballot)
 }
 
+pub fn all_of(ballots: [List<Estimate>]) -> List<Estimate> {
+  claim result == joined(ballots)
+
+  // The claims about chains rest on this, so it mustn't lose an estimate or make one up.
+  claim every ballot in ballots {
+    every estimate in ballot { result.has(estimate) }
+  }
+
+  claim every estimate in result {
+    any ballot in ballots { ballot.has(estimate) }
+  }
+
+  ballots.flat_map(ballot => ballot)
+}
+
 // No estimate compares a boat inside this group with one outside it.
 pub spec fn is_cut_off(group: [Bool], estimates: [Estimate]) -> Bool {
   every estimate in estimates { group.get(estimate.boat) == group.get(estimate.rival) }

@@ -1,25 +1,13 @@
 // Fits the comparisons for one wind.
 import ./agreement { are_faithful, compares, Opinion, View }
-import ./chains { Estimate, has_no_chain, joined }
+import ./blocks { is_within_leeway }
+import ./chains { all_of, Estimate, has_no_chain }
 import ./consensus
-import ./majority { Place }
+import ./majority
 import ./ordering { in_standard_order }
-import ./rankings { Ranking, rankings_of, rankings_of_ticks, TickEstimate }
+import ./rankings { Ranking, rankings_of }
 import ./sections { sections_of }
 import ./ticks { Ticks, whole_seconds }
-
-// How far the consensus may put a boat from where the vote does, to the nearest second an hour.
-const leeway = 7
-
-// Rounding would take a boat that had strayed this far to 8 seconds, so every boat strays less.
-const stray_limit: Ticks = (leeway + 1) * ticks.per_second - ticks.max_rounding
-
-// The two boats of a pair may stray opposite ways, and then each is rounded. That comes to less
-// than 16 seconds, and so to at most the 15 of rule 5 in NOTES.md.
-expect 2 * stray_limit + 2 * ticks.max_rounding == 16 * ticks.per_second
-
-// Whether a pair's gain is out by no more ticks than its boats' straying allows.
-spec fn is_within_leeway(miss: Int) -> Bool { -2 * stray_limit < miss < 2 * stray_limit }
 
 // Returns how many seconds an hour each boat gains on the reference, or none for a boat that no
 // chain links to it. Each of `ballots` is one skipper's estimates.
@@ -148,21 +136,6 @@ fn fit_section(edit gains: List<Ticks?>, boats: [Size], ballots: [List<Estimate>
   }
 }
 
-pub fn all_of(ballots: [List<Estimate>]) -> List<Estimate> {
-  claim result == joined(ballots)
-
-  // The claims about chains rest on this, so it mustn't lose an estimate or make one up.
-  claim every ballot in ballots {
-    every estimate in ballot { result.has(estimate) }
-  }
-
-  claim every estimate in result {
-    any ballot in ballots { ballot.has(estimate) }
-  }
-
-  ballots.flat_map(ballot => ballot)
-}
-
 spec fn renumbered(view: View, boats: [Size]) -> View {
   View { gains: boats.map(boat => view.gains.get(boat) else 0) }
 }
@@ -264,93 +237,5 @@ fn fit_all(boats: Size, ballots: [List<Estimate>]) -> List<Ticks> {
     agreement.prevailing_view_is_accord(view, ballots, opinions, boat, rival)
   }
 
-  (blocks, places) = fit_within_blocks(voted, agreed)
-
-  // Each block now moves as one boat. The estimates within it are left out, so that one which was
-  // outvoted doesn't bend what its skipper says about other boats.
-  between = ballots.flat_map(ballot => {
-    across = ballot.filter_map(estimate => {
-      (boat, rival) = (places[estimate.boat], places[estimate.rival])
-      if boat.block == rival.block { return none }
-      gain = estimate.gain * ticks.per_second - boat.gain + rival.gain
-      TickEstimate { boat: boat.block, rival: rival.block, gain }
-    })
-
-    rankings_of_ticks(across)
-  })
-
-  gains = consensus.agreed_gains(blocks, between)
-  places.map(place => ticks.from_seconds(gains[place.block]) + place.gain)
-}
-
-// Two boats that were voted into one block are still in one, and about as far apart as was voted.
-spec fn is_near(voted: [Place], places: [Place]) -> Bool {
-  places.size == voted.size and every a in 0..voted.size {
-    every b in 0..voted.size {
-      if voted[a].block == voted[b].block {
-        places[a].block == places[b].block
-          and is_within_leeway((places[a].gain - places[b].gain) - (voted[a].gain - voted[b].gain))
-      }
-    }
-  }
-}
-
-// Returns the number of blocks, and each boat's place. Boat 0 is in block 0, with a gain of 0.
-fn fit_within_blocks(voted: [Place], agreed: [F64]) -> (Size, List<Place>) {
-  claim is_near(voted, result.1)
-
-  var places = copy voted
-  boats: List<Size> = List.filled_by(voted.size, boat => boat)
-  blocks = boats.group_by(boat => voted[boat].block).values()
-  for block, members in blocks {
-    invariant is_near(voted, places)
-
-    gains = refine(
-      members.map(boat => voted[boat].gain - voted[members[0]].gain),
-      members.map(boat => ticks.from_seconds(agreed[boat] - agreed[members[0]])),
-    )
-
-    prove every boat in 0..voted.size {
-      if voted[boat].block == voted[members[0]].block { members.has(boat) }
-    }
-
-    spec earlier = places
-    for i, boat in members {
-      invariant every other in 0..voted.size {
-        if members[..i].has(other) {
-          any j in 0..i {
-            members[j] == other
-              and places[other].block == block
-              and places[other].gain == gains[j] - gains[0]
-          }
-        } else {
-          places[other] == earlier[other]
-        }
-      }
-
-      places[boat] = Place { block, gain: gains[i] - gains[0] }
-    }
-  }
-
-  (blocks.size, places)
-}
-
-// Chooses the gains of one block's boats. The consensus averages out small errors better than the
-// vote does, but a skipper who rates many boats can drag it anywhere. So it's only followed for the
-// boats that it puts near their voted places.
-fn refine(voted: [Ticks], agreed: [Ticks]) -> List<Ticks> {
-  claim result.size == voted.size
-  claim every a in 0..voted.size {
-    every b in 0..voted.size {
-      is_within_leeway((result[a] - result[b]) - (voted[a] - voted[b]))
-    }
-  }
-
-  // Which boats are near is decided in whole seconds, but their gains aren't rounded.
-  offsets = List.filled_by(voted.size, boat => whole_seconds(agreed[boat] - voted[boat]))
-  slide = majority.median(offsets) * ticks.per_second
-  List.filled_by(voted.size, boat => {
-    proposed = agreed[boat] - slide
-    if whole_seconds(proposed - voted[boat]).abs() <= leeway { proposed } else { voted[boat] }
-  })
+  blocks.fit(voted, agreed, ballots)
 }

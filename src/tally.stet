@@ -1,11 +1,11 @@
 // Counts a round's ballots, and gives every boat her new figures.
 import json { Json }
 import ./agreement { View }
-import ./chains { Estimate, has_no_chain, joined }
+import ./chains { all_of, Estimate, has_no_chain, joined }
 import ./disagreements { Disagreement, miss }
 import ./eligibility { Cast, Fleet }
 import ./figures { Figure }
-import ./fit { all_of }
+import ./fit
 import ./handicap { Handicap, MaxChange, Wind }
 import ./ordering { are_alike, in_standard_order }
 
