@@ -49,6 +49,11 @@ pub spec fn View.gain(self, boat: Int, rival: Int) -> Int {
   (@gains.get(boat) else 0) - (@gains.get(rival) else 0)
 }
 
+// The same view of just these boats, each numbered by her position in the list.
+pub spec fn View.among(self, boats: [Size]) -> View {
+  View { gains: boats.map(boat => @gains.get(boat) else 0) }
+}
+
 pub spec fn View.is_held_by(self, ballot: [Estimate]) -> Bool {
   every estimate in ballot { estimate.gain == @gain(estimate.boat, estimate.rival) }
 }

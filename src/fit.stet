@@ -3,8 +3,8 @@ import ./agreement { are_faithful, compares, Opinion, View }
 import ./blocks { is_within_leeway }
 import ./chains { all_of, Estimate, has_no_chain }
 import ./consensus
+import ./lineup { line_up }
 import ./majority
-import ./ordering { in_standard_order }
 import ./rankings { Ranking, rankings_of }
 import ./sections { sections_of }
 import ./ticks { Ticks, whole_seconds }
@@ -132,69 +132,8 @@ fn fit_section(edit gains: List<Ticks?>, boats: [Size], ballots: [List<Estimate>
     }
   } by {
     prove boats.find(boat) == a and boats.find(rival) == b
-    prove renumbered(view, boats).gain(a, b) == view.gain(boat, rival)
+    prove view.among(boats).gain(a, b) == view.gain(boat, rival)
   }
-}
-
-spec fn renumbered(view: View, boats: [Size]) -> View {
-  View { gains: boats.map(boat => view.gains.get(boat) else 0) }
-}
-
-// Returns what each ballot says among these boats. The fit knows each by her position in `boats`,
-// which is her *point*, and so does the result.
-fn line_up(boats: [Size], fleet_size: Size, ballots: [List<Estimate>]) -> List<List<Estimate>> {
-  claim every view: View {
-    every boat in 0..fleet_size {
-      every rival in 0..fleet_size {
-        if view.prevails(ballots, boat, rival)
-            and boats.find(boat) is some(a)
-            and boats.find(rival) is some(b) {
-          renumbered(view, boats).prevails(result, a, b)
-        }
-      }
-    }
-  }
-
-  points = List.filled_by(fleet_size, boat => boats.find(boat))
-  by_point = ballots.map(ballot => renumber(ballot, points))
-
-  prove every view: View {
-    every boat in 0..fleet_size {
-      every rival in 0..fleet_size {
-        if view.prevails(ballots, boat, rival)
-            and points[boat] is some(a)
-            and points[rival] is some(b) {
-          renumbered(view, boats).prevails(in_standard_order(by_point), a, b)
-        }
-      }
-    }
-  } by {
-    (a, b) = (points[boat] else 0, points[rival] else 0)
-    prove every i in 0..ballots.size {
-      if view.is_held_by(ballots[i]) { renumbered(view, boats).is_held_by(by_point[i]) }
-    }
-
-    agreement.still_prevails(
-      view,
-      ballots,
-      (boat, rival),
-      renumbered(view, boats),
-      by_point,
-      (a, b),
-    )
-    ordering.view_survives(renumbered(view, boats), by_point, a, b)
-  }
-
-  // Rounding depends on which boat or ballot comes first, and can tip a close vote.
-  in_standard_order(by_point)
-}
-
-fn renumber(ballot: [Estimate], points: [Int?]) -> List<Estimate> {
-  ballot.filter_map(estimate => Estimate {
-    ..estimate,
-    boat: try points[estimate.boat],
-    rival: try points[estimate.rival],
-  })
 }
 
 fn rank_all(ballots: [List<Estimate>]) -> List<List<Ranking>> {
