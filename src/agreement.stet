@@ -49,6 +49,8 @@ pub spec fn View.gain(self, boat: Int, rival: Int) -> Int {
   (@gains.get(boat) else 0) - (@gains.get(rival) else 0)
 }
 
+pub spec fn View.ticks(self, boat: Int, rival: Int) -> Int { @gain(boat, rival) * ticks.per_second }
+
 // The same view of just these boats, each numbered by her position in the list.
 pub spec fn View.among(self, boats: [Size]) -> View {
   View { gains: boats.map(boat => @gains.get(boat) else 0) }
@@ -71,8 +73,7 @@ pub spec fn View.prevails(self, ballots: [List<Estimate>], boat: Int, rival: Int
 }
 
 // Each pair on a ballot is ranked together, and a ballot that adds up is ranked just as it says.
-// Ranking uses floating point, so this is tested, and the proofs take it as a condition.
-pub spec fn are_faithful(opinions: [Opinion], ballots: [List<Estimate>]) -> Bool {
+pub spec fn match_ballots(opinions: [Opinion], ballots: [List<Estimate>]) -> Bool {
   (every skipper, ballot in ballots {
     every estimate in ballot {
       any opinion in opinions {
@@ -86,7 +87,7 @@ pub spec fn are_faithful(opinions: [Opinion], ballots: [List<Estimate>]) -> Bool
       opinion.skipper < ballots.size and every view: View {
         if view.is_held_by(ballots[opinion.skipper]) {
           every a in opinion.gains {
-            every b in opinion.gains { a.1 - b.1 == view.gain(a.0, b.0) * ticks.per_second }
+            every b in opinion.gains { a.1 - b.1 == view.ticks(a.0, b.0) }
           }
         }
       }

@@ -1,10 +1,12 @@
-// Fits the comparisons for one wind.
-import ./agreement { are_faithful, compares, Opinion, View }
+// Fits the comparisons for one wind, a section at a time.
+part proofs/fit
+
+import ./agreement { match_ballots, Opinion, View }
 import ./blocks { is_within_leeway }
 import ./chains { all_of, Estimate, has_no_chain }
 import ./consensus
 import ./lineup { line_up }
-import ./majority
+import ./majority { Place }
 import ./rankings { Ranking, rankings_of }
 import ./sections { sections_of }
 import ./ticks { Ticks, whole_seconds }
@@ -22,7 +24,7 @@ pub fn gains_on(reference: Size, fleet_size: Size, ballots: [List<Estimate>]) ->
     every boat in 0..fleet_size {
       every rival in 0..fleet_size {
         if view.prevails(ballots, boat, rival)
-            and is_ranked_faithfully(reference, fleet_size, ballots)
+            and every_section_ranks_correctly(reference, fleet_size, ballots)
             and result[boat] is some(a)
             and result[rival] is some(b) {
           -15 <= (a - b) - view.gain(boat, rival) <= 15
@@ -36,70 +38,21 @@ pub fn gains_on(reference: Size, fleet_size: Size, ballots: [List<Estimate>]) ->
   var gains: List<Ticks?> = List.filled(fleet_size, none)
   gains[reference] = 0
   for done, boats in sections {
-    invariant gains.size == fleet_size and gains[reference] == 0
-    invariant every boat in 0..fleet_size {
-      (gains[boat] is not none)
-        == (boat == reference or any earlier in sections[..done] { earlier.has(boat) })
+    invariant gains.size == fleet_size and has_reached(gains, reference, sections[..done])
+    invariant if every_section_ranks_correctly(reference, fleet_size, ballots) {
+      every earlier in sections[..done] { follows_majority(gains, earlier, ballots) }
     }
 
-    invariant every earlier in sections[..done] {
-      if is_ranked_faithfully(reference, fleet_size, ballots) {
-        follows_majority(gains, earlier, ballots)
-      }
-    }
-
-    fit_section(edit gains, boats, ballots)
+    add_section(edit gains, boats, ballots)
   }
 
-  // A pair that skippers compare is in one section.
-  prove every view: View {
-    every boat in 0..fleet_size {
-      every rival in 0..fleet_size {
-        if view.prevails(ballots, boat, rival)
-            and boat != rival
-            and gains[boat] is not none
-            and gains[rival] is not none {
-          any boats in sections { boats.has(boat) and boats.has(rival) }
-        }
-      }
-    }
-  }
-
+  proof compared_pairs_share_a_section(reference, fleet_size, ballots, sections)
   gains.map(gain => whole_seconds(try gain))
 }
 
-pub spec fn is_ranked_faithfully(
-  reference: Size,
-  fleet_size: Size,
-  ballots: [List<Estimate>],
-) -> Bool {
-  every boats in sections_of(fleet_size, all_of(ballots), reference) {
-    is_faithful(line_up(boats, fleet_size, ballots))
-  }
-}
-
-spec fn is_faithful(ballots: [List<Estimate>]) -> Bool {
-  are_faithful(opinions_of(ballots), ballots)
-}
-
-// Wherever a view prevails on two of these boats, their gains in ticks are near it.
-spec fn follows_majority(gains: [Int?], boats: [Size], ballots: [List<Estimate>]) -> Bool {
-  every view: View {
-    every boat in boats {
-      every rival in boats {
-        if view.prevails(ballots, boat, rival)
-            and gains.get(boat) is some(some(a))
-            and gains.get(rival) is some(some(b)) {
-          is_within_leeway((a - b) - view.gain(boat, rival) * ticks.per_second)
-        }
-      }
-    }
-  }
-}
-
-// Gives a section's boats their gains on the reference, in ticks. Its gate, which comes first,
-// already has hers.
-fn fit_section(edit gains: List<Ticks?>, boats: [Size], ballots: [List<Estimate>]) {
+// Gives a section's boats their gains on the reference. Its gate, which comes first, already has
+// hers.
+fn add_section(edit gains: List<Ticks?>, boats: [Size], ballots: [List<Estimate>]) {
   proved require boats.all_distinct(boat => boat)
   claim gains.size == (old gains).size
   claim every boat, gain in gains {
@@ -107,53 +60,31 @@ fn fit_section(edit gains: List<Ticks?>, boats: [Size], ballots: [List<Estimate>
       and (if boats.has(boat) { gain is not none })
   }
 
-  claim if is_faithful(line_up(boats, gains.size, ballots)) {
+  claim if section_ranks_correctly(line_up(boats, gains.size, ballots)) {
     follows_majority(gains, boats, ballots)
   }
 
   at_gate = gains[boats[0]] else panic("a gate is fitted before its section")
-  on_gate = fit_all(boats.size, line_up(boats, gains.size, ballots))
-  for point, boat in boats {
-    invariant every i in 0..point {
+  on_gate = fit_section(boats.size, line_up(boats, gains.size, ballots))
+  for at, boat in boats {
+    invariant every i in 0..at {
       gains.get(boats[i]) == some(some(at_gate + on_gate[i] - on_gate[0]))
     }
 
-    gains[boat] = at_gate + on_gate[point] - on_gate[0]
+    gains[boat] = at_gate + on_gate[at] - on_gate[0]
   }
 
-  prove every view: View {
-    every a, boat in boats {
-      every b, rival in boats {
-        if view.prevails(ballots, boat, rival)
-            and is_faithful(line_up(boats, gains.size, ballots)) {
-          is_within_leeway((on_gate[a] - on_gate[b]) - view.gain(boat, rival) * ticks.per_second)
-        }
-      }
-    }
-  } by {
-    prove boats.find(boat) == a and boats.find(rival) == b
-    prove view.among(boats).gain(a, b) == view.gain(boat, rival)
-  }
+  proof numbers_keep_views(boats)
 }
 
-fn rank_all(ballots: [List<Estimate>]) -> List<List<Ranking>> {
-  ballots.map(ballot => rankings_of(ballot))
-}
-
-fn opinions_of(ballots: [List<Estimate>]) -> List<Opinion> {
-  majority.opinions_in(rank_all(ballots))
-}
-
-// Returns each boat's gain on boat 0, in ticks. The ballots have to link her to all the others.
-fn fit_all(boats: Size, ballots: [List<Estimate>]) -> List<Ticks> {
+// Returns each boat's gain on the gate, which is boat 0. The ballots have to link her to them all.
+fn fit_section(boats: Size, ballots: [List<Estimate>]) -> List<Ticks> {
   claim result.size == boats
   claim every view: View {
     every boat in 0..boats {
       every rival in 0..boats {
-        if view.prevails(ballots, boat, rival) and is_faithful(ballots) {
-          is_within_leeway(
-            (result[boat] - result[rival]) - view.gain(boat, rival) * ticks.per_second
-          )
+        if view.prevails(ballots, boat, rival) and section_ranks_correctly(ballots) {
+          is_within_leeway((result[boat] - result[rival]) - view.ticks(boat, rival))
         }
       }
     }
@@ -163,18 +94,21 @@ fn fit_all(boats: Size, ballots: [List<Estimate>]) -> List<Ticks> {
   agreed = consensus.agreed_gains(boats, ranked.flat_map(own => own))
   opinions = majority.opinions_in(ranked)
   voted = majority.places(boats, opinions)
-  prove every view: View {
-    every boat in 0..boats {
-      every rival in 0..boats {
-        if view.prevails(ballots, boat, rival) and are_faithful(opinions, ballots) {
-          voted[boat].block == voted[rival].block
-            and voted[boat].gain - voted[rival].gain == view.gain(boat, rival) * ticks.per_second
-        }
-      }
-    }
-  } by {
-    agreement.prevailing_view_is_accord(view, ballots, opinions, boat, rival)
-  }
-
+  proof vote_follows_views(boats, ballots, opinions, voted)
   blocks.fit(voted, agreed, ballots)
+}
+
+fn rank_all(ballots: [List<Estimate>]) -> List<List<Ranking>> {
+  ballots.map(ballot => rankings_of(ballot))
+}
+
+// The condition on the proof of rule 5. Ranking uses floating point, so this is only tested.
+pub spec fn every_section_ranks_correctly(
+  reference: Size,
+  fleet_size: Size,
+  ballots: [List<Estimate>],
+) -> Bool {
+  every boats in sections_of(fleet_size, all_of(ballots), reference) {
+    section_ranks_correctly(line_up(boats, fleet_size, ballots))
+  }
 }

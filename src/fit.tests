@@ -176,12 +176,12 @@ test "a round with a rival is fitted the same when it's shuffled and turned roun
   expect gains_on(0, truth.size, shuffled) == gains_on(0, truth.size, fair + [unfair])
 }
 
-// The proof that one rival can't outvote several takes `are_faithful` as a condition. These check
+// The proof that one rival can't outvote several takes `match_ballots` as a condition. These check
 // it for a ballot that gives the true gain of each pair.
-fn expect_faithful(truth: [Int], pairs: [(Size, Size)]) {
+fn expect_ranked_correctly(truth: [Int], pairs: [(Size, Size)]) {
   fair = ballot(pairs.map(((boat, rival)) => (boat, rival, truth[boat] - truth[rival])))
   wild = ballot(pairs.map(((boat, rival)) => (boat, rival, truth[boat])))
-  opinions = opinions_of([wild, [], fair])
+  opinions = majority.opinions_in(rank_all([wild, [], fair]))
   for opinion in opinions {
     expect opinion.skipper is 0 | 2
     excesses = opinion.gains.map(((boat, gain)) => gain - truth[boat] * ticks.per_second)
@@ -201,16 +201,16 @@ test "a ballot that adds up is ranked exactly, and each of its pairs is ranked t
   var rng = random.new(seed)
   fleet: List<Size> = List.filled_by(2 + rng.below(20), boat => boat)
   truth = fleet.map(_ => rng.below(13_501))
-  expect_faithful(truth, draw_pairs(edit rng, fleet))
+  expect_ranked_correctly(truth, draw_pairs(edit rng, fleet))
 }
 
 test "so is the longest ballot, with the largest gains" {
   chain: List<(Size, Size)> = List.filled_by(200, boat => (boat + 1, boat))
-  expect_faithful(List.filled_by(201, boat => boat * 13_500), chain)
-  expect_faithful(List.filled_by(201, boat => boat * 13_499), chain.reversed())
+  expect_ranked_correctly(List.filled_by(201, boat => boat * 13_500), chain)
+  expect_ranked_correctly(List.filled_by(201, boat => boat * 13_499), chain.reversed())
 
   ring: List<(Size, Size)> = List.filled_by(200, boat => ((boat + 1) % 200, boat))
-  expect_faithful(List.filled_by(200, boat => min(boat, 200 - boat) * 13_499), ring)
+  expect_ranked_correctly(List.filled_by(200, boat => min(boat, 200 - boat) * 13_499), ring)
 }
 
 test "and a long one in any order, whose small errors might come to a tick" (seed: u32) {
@@ -223,7 +223,7 @@ test "and a long one in any order, whose small errors might come to a tick" (see
   }
 
   rng.shuffle(edit pairs)
-  expect_faithful(truth, pairs)
+  expect_ranked_correctly(truth, pairs)
 }
 
 test "two ballots that say the same but don't add up share the difference, and aren't an agreement" {

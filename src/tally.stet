@@ -82,8 +82,8 @@ spec fn resists_one_rival(poll: Poll, wind: Wind, revised: [Figure]) -> Bool {
   }
 }
 
-spec fn Pool.is_ranked_faithfully(self, wind: Wind) -> Bool {
-  fit.is_ranked_faithfully(@reference, @fleet.boats.size, @ballots(wind))
+spec fn Pool.ranks_correctly(self, wind: Wind) -> Bool {
+  fit.every_section_ranks_correctly(@reference, @fleet.boats.size, @ballots(wind))
 }
 
 // What's listed for this wind is true. An estimate that differs from the fit is only left out if
@@ -118,7 +118,7 @@ fn figures_for(pool: Pool, wind: Wind) -> List<Figure> {
   claim every view: View {
     every boat, figure in result {
       every rival, other in result {
-        if pool.is_ranked_faithfully(wind)
+        if pool.ranks_correctly(wind)
             and view.prevails(pool.ballots(wind), boat, rival)
             and figure.fitted is some(a)
             and other.fitted is some(b) {
@@ -204,11 +204,11 @@ pub fn count(poll: Poll) -> Outcome {
     result.disagreements,
   )
   claim is_ranked(result.disagreements)
-  claim if pool_of(poll).is_ranked_faithfully(:light) {
+  claim if pool_of(poll).ranks_correctly(:light) {
     resists_one_rival(poll, :light, result.figures.map(it => it.light))
   }
 
-  claim if pool_of(poll).is_ranked_faithfully(:strong) {
+  claim if pool_of(poll).ranks_correctly(:strong) {
     resists_one_rival(poll, :strong, result.figures.map(it => it.strong))
   }
 

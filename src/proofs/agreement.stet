@@ -16,7 +16,7 @@ pub proof fn prevailing_view_is_accord(
   boat: Size,
   rival: Size,
 ) {
-  require view.prevails(ballots, boat, rival), are_faithful(opinions, ballots)
+  require view.prevails(ballots, boat, rival), match_ballots(opinions, ballots)
   require opinions.size <= Size.max_items()
   claim view.accord(ballots).is_shared_by(opinions)
   claim any pair: Pair {

@@ -1,0 +1,83 @@
+// The terms and lemmas that the claims on fit.stet's helpers use.
+part of fit
+
+// The rankings that `fit_section` makes of these ballots match them.
+spec fn section_ranks_correctly(ballots: [List<Estimate>]) -> Bool {
+  match_ballots(majority.opinions_in(rank_all(ballots)), ballots)
+}
+
+// The reference is at 0, and just she and these sections' boats have a gain.
+spec fn has_reached(gains: [Int?], reference: Size, sections: [List<Size>]) -> Bool {
+  gains.get(reference) == some(some(0)) and every boat in 0..gains.size {
+    (gains[boat] is not none) == (boat == reference or any boats in sections { boats.has(boat) })
+  }
+}
+
+// Wherever a view prevails on two of these boats, their gains in ticks are near it.
+spec fn follows_majority(gains: [Int?], boats: [Size], ballots: [List<Estimate>]) -> Bool {
+  every view: View {
+    every boat in boats {
+      every rival in boats {
+        if view.prevails(ballots, boat, rival)
+            and gains.get(boat) is some(some(a))
+            and gains.get(rival) is some(some(b)) {
+          is_within_leeway((a - b) - view.ticks(boat, rival))
+        }
+      }
+    }
+  }
+}
+
+proof fn compared_pairs_share_a_section(
+  reference: Size,
+  fleet_size: Size,
+  ballots: List<List<Estimate>>,
+  sections: List<List<Size>>,
+) {
+  require sections == sections_of(fleet_size, all_of(ballots), reference)
+  claim every view: View {
+    every boat in 0..fleet_size {
+      every rival in 0..fleet_size {
+        if view.prevails(ballots, boat, rival)
+            and boat != rival
+            and not has_no_chain(all_of(ballots), reference, boat)
+            and not has_no_chain(all_of(ballots), reference, rival) {
+          any boats in sections { boats.has(boat) and boats.has(rival) }
+        }
+      }
+    }
+  }
+}
+
+// Two boats are as far apart in a view under their numbers in a section as they are in the fleet.
+proof fn numbers_keep_views(boats: List<Size>) {
+  require boats.all_distinct(boat => boat)
+  claim every at, boat in boats { boats.find(boat) == at }
+  claim every view: View {
+    every a, boat in boats {
+      every b, rival in boats { view.among(boats).gain(a, b) == view.gain(boat, rival) }
+    }
+  }
+}
+
+// The vote puts a pair in one block, and just as far apart as a view that prevails on it says.
+proof fn vote_follows_views(
+  boats: Size,
+  ballots: List<List<Estimate>>,
+  opinions: List<Opinion>,
+  voted: List<Place>,
+) {
+  require voted == majority.places(boats, opinions)
+  claim every view: View {
+    every boat in 0..boats {
+      every rival in 0..boats {
+        if view.prevails(ballots, boat, rival) and match_ballots(opinions, ballots) {
+          voted[boat].block == voted[rival].block
+            and voted[boat].gain - voted[rival].gain == view.ticks(boat, rival)
+        }
+      }
+    }
+  } by {
+    agreement.prevailing_view_is_accord(view, ballots, opinions, boat, rival)
+  }
+}
