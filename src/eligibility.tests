@@ -1,3 +1,5 @@
+import ./notation { ballot_from }
+
 // Ann has boats A and B, Bo has C, and D has no skipper.
 fn fleet() -> Fleet {
   skippers: List<(Text, Text?)> = [("A", "ann"), ("B", "ann"), ("C", "bo"), ("D", none)]
@@ -7,8 +9,8 @@ fn fleet() -> Fleet {
 
 // The gains that count from a ballot that only covers light wind.
 fn counted(skipper_id: Str, wind: Wind) -> List<Int> {
-  said = [("A", "C", 1), ("D", "B", 2), ("C", "D", 3), ("A", "B", 4), ("D", "GONE", 5)]
-  comparisons = said.map(((boat, rival, light)) => Comparison { boat, rival, light, strong: none })
+  said = "A-C 1 light, D-B 2 light, C-D 3 light, A-B 4 light, D-GONE 5 light"
+  comparisons = ballot_from(said).comparisons
   fleet().usable_ballots([Cast { skipper_id, comparisons }], wind)[0].map(estimate => estimate.gain)
 }
 

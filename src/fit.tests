@@ -1,18 +1,14 @@
 import random
-import ./club { ballots_in }
+import ./notation { estimates_by_ballot, estimates_from }
 import ./opinions { Gain }
 
-fn ballot(gains: [(Size, Size, Int)]) -> List<Estimate> {
-  gains.map(((boat, rival, gain)) => Estimate { boat, rival, gain })
-}
-
-// What boat 1 gains on boat 0, when each skipper gives one estimate of it.
+// What B gains on A, when each skipper gives one estimate of it.
 fn agreed(gains: [Int]) -> Int {
-  gains_on(0, 2, gains.map(gain => ballot([(1, 0, gain)])))[1] else panic("she is linked")
+  gains_on(0, 2, gains.map(gain => estimates_from("B-A {gain}")))[1] else panic("she is linked")
 }
 
 test "gains add up along a chain through several skippers, and other boats aren't fitted" {
-  ballots = [ballot([(0, 1, 40), (4, 5, 9)]), ballot([(2, 1, -15)]), ballot([(3, 2, 100)])]
+  ballots = estimates_by_ballot("A-B 40, E-F 9; C-B -15; D-C 100")
   expect gains_on(1, 7, ballots) == [some(40), some(0), some(-15), some(85), none, none, none]
   expect gains_on(0, 2, []) == [some(0), none]
 }
@@ -38,9 +34,9 @@ test "a skipper gets no more say on a boat by comparing her with every other" {
   expect gains_on(0, 21, [fair, smear, fair]) == List.filled(20, some(0)) + [some(6)]
 }
 
-type Boat = Int where 0 <= it <= 5
+type Number = Int where 0 <= it <= 5  // of a skipper or a boat
 
-fn ballots_from(drawn: [(Boat, Boat, Boat, Int)]) -> List<List<Estimate>> {
+fn ballots_from(drawn: [(Number, Number, Number, Int)]) -> List<List<Estimate>> {
   var ballots = List.filled(6, List<Estimate>())
   for (skipper, boat, rival, gain) in drawn {
     if boat != rival { ballots[skipper].push(Estimate { boat, rival, gain }) }
@@ -49,7 +45,10 @@ fn ballots_from(drawn: [(Boat, Boat, Boat, Int)]) -> List<List<Estimate>> {
   ballots
 }
 
-test "if everyone is right, the fit is exact" (truth: [Gain; 6], pairs: List<(Boat, Boat, Boat)>) {
+test "if everyone is right, the fit is exact" (
+  truth: [Gain; 6],
+  pairs: List<(Number, Number, Number)>,
+) {
   drawn = pairs.map(((skipper, boat, rival)) => (skipper, boat, rival, truth[boat] - truth[rival]))
   for boat, fitted in gains_on(2, 6, ballots_from(drawn)) {
     if fitted is some(gain) { expect gain == truth[boat] - truth[2] }
@@ -57,7 +56,7 @@ test "if everyone is right, the fit is exact" (truth: [Gain; 6], pairs: List<(Bo
 }
 
 test "neither the order of the ballots nor the direction of a comparison matters" (
-  drawn: List<(Boat, Boat, Boat, Gain)>,
+  drawn: List<(Number, Number, Number, Gain)>,
 ) {
   forward = drawn.map(((skipper, boat, rival, gain)) => (skipper, boat, rival, Int(gain)))
   backward = forward.reversed().map(((skipper, boat, rival, gain)) => (skipper, rival, boat, -gain))
@@ -65,32 +64,24 @@ test "neither the order of the ballots nor the direction of a comparison matters
 }
 
 test "nor do they decide which way a gain of half a second is rounded" {
-  said: List<(Boat, Boat, Boat, Int)> = [
-    (0, 1, 0, -182),
-    (2, 0, 2, 8305),
-    (1, 2, 1, 0),
-    (2, 2, 1, 4425),
-    (0, 2, 0, 0),
-    (2, 0, 1, 0),
-  ]
-  turned = said.reversed().map(((skipper, boat, rival, gain)) => (skipper, rival, boat, -gain))
-  expect gains_on(0, 6, ballots_from(said)) == gains_on(0, 6, ballots_from(turned).reversed())
+  forward = estimates_by_ballot("B-A -182, C-A 0; C-B 0; A-C 8305, C-B 4425, A-B 0; ; ; ")
+  backward = estimates_by_ballot("; ; ; B-A 0, B-C -4425, C-A -8305; B-C 0; A-C 0, A-B 182")
+  expect gains_on(0, 6, forward) == gains_on(0, 6, backward)
 }
 
 test "a tie with the far end of a wild chain is settled in the middle" {
-  chain: List<Size> = [0, 3, 4, 6, 9, 5, 7, 8, 1, 2]
-  wild = ballot(List.filled_by(9, i => (chain[i + 1], chain[i], 13_500)))
-  fair = ballot([(2, 3, 259), (3, 4, 233)])
+  links = ["D-A", "E-D", "G-E", "J-G", "F-J", "H-F", "I-H", "B-I", "C-B"]
+  wild = links.flat_map(pair => estimates_from("{pair} 13500"))
+  fair = estimates_from("C-D 259, D-E 233")
   gains = gains_on(0, 10, [wild, fair])
 
-  // Nobody disputes boat 3. On her, they put boat 2 at 108,000 and 259, and boat 4 at 13,500 and
-  // -233.
+  // Nobody disputes D. On her, they put C at 108,000 and 259, and E at 13,500 and -233.
   expect gains[2..5] == [some(67_630), some(13_500), some(20_134)]
 }
 
 test "an outvoted skipper is still believed about a boat that nobody else rates" {
-  fair = ballot([(1, 0, 0), (2, 0, 0)])
-  outvoted = ballot([(1, 0, 300), (2, 0, 300), (3, 0, 20)])
+  fair = estimates_from("B-A 0, C-A 0")
+  outvoted = estimates_from("B-A 300, C-A 300, D-A 20")
   expect gains_on(0, 4, [fair, fair, outvoted])[3] == 20
 }
 
@@ -126,13 +117,18 @@ fn draw_round(seed: Int, error: Int) -> (List<Int>, List<List<Estimate>>, List<E
     class = rng.below(classes)
     rated = fleet.filter(boat => rng.below(12) < if boat % classes == class { 9 } else { 1 })
     pairs = draw_pairs(edit rng, rated)
-    ballot(pairs.map(((a, b)) => (a, b, truth[a] - truth[b] + rng.below(2 * error + 1) - error)))
+    pairs.map(((boat, rival)) => {
+      Estimate { boat, rival, gain: truth[boat] - truth[rival] + rng.below(2 * error + 1) - error }
+    })
   })
 
   (push, scatter) = ([12, -25, 60, 300, -3000][rng.below(5)], [1, 1, 30, 3000][rng.below(4)])
   story = fleet.map(boat => truth[boat] + push * (boat % classes))
-  pairs = draw_pairs(edit rng, fleet)
-  (truth, fair, ballot(pairs.map(((a, b)) => (a, b, story[a] - story[b] + rng.below(scatter)))))
+  unfair = draw_pairs(edit rng, fleet).map(((boat, rival)) => {
+    Estimate { boat, rival, gain: story[boat] - story[rival] + rng.below(scatter) }
+  })
+
+  (truth, fair, unfair)
 }
 
 // How far the fit is from the truth, on each pair that at least `witnesses` fair ballots compare.
@@ -179,8 +175,8 @@ test "a round with a rival is fitted the same when it's shuffled and turned roun
 // The proof that one rival can't outvote several takes `match_ballots` as a condition. These check
 // it for a ballot that gives the true gain of each pair.
 fn expect_ranked_correctly(truth: [Int], pairs: [(Size, Size)]) {
-  fair = ballot(pairs.map(((boat, rival)) => (boat, rival, truth[boat] - truth[rival])))
-  wild = ballot(pairs.map(((boat, rival)) => (boat, rival, truth[boat])))
+  fair = pairs.map(((boat, rival)) => Estimate { boat, rival, gain: truth[boat] - truth[rival] })
+  wild = pairs.map(((boat, rival)) => Estimate { boat, rival, gain: truth[boat] })
   opinions = majority.opinions_in(rank_all([wild, [], fair]))
   for opinion in opinions {
     expect opinion.skipper is 0 | 2
@@ -227,17 +223,13 @@ test "and a long one in any order, whose small errors might come to a tick" (see
 }
 
 test "two ballots that say the same but don't add up share the difference, and aren't an agreement" {
-  circle = ballot([(1, 0, 0), (2, 1, 0), (2, 0, 300)])
+  circle = estimates_from("B-A 0, C-B 0, C-A 300")
   expect gains_on(0, 3, [circle, circle]) == [some(0), some(100), some(200)]
 }
 
 // What each boat gains on A, as in "B 0, C 20".
 fn fitted(said: Str) -> Text {
-  ballots = ballots_in(said).map(own => ballot(own.map(((boat, rival, gain)) => {
-    (Size(boat[0] - 'A'), Size(rival[0] - 'A'), gain)
-  })))
-
-  gains = gains_on(0, 6, ballots)
+  gains = gains_on(0, 6, estimates_by_ballot(said))
   [1, 2, 3, 4, 5].filter_map(boat => "{"ABCDEF"[boat..boat + 1]} {try gains[boat]}").join(", ")
 }
 
@@ -290,12 +282,16 @@ fn draw_link(
 
     // A circle's three comparisons share its error.
     else => {
-      circle = ballot([(boat, rival, low), (spare, rival, width % 91), (boat, spare, low)])
+      circle: List<Estimate> = [
+        Estimate { boat, rival, gain: low },
+        Estimate { boat: spare, rival, gain: width % 91 },
+        Estimate { boat, rival: spare, gain: low },
+      ]
       return ([circle], 6 * low + 2 * (width % 91))
     }
   }
 
-  (gains.map(gain => ballot([(boat, rival, gain)])), sixths)
+  (gains.map(gain => List.filled(1, Estimate { boat, rival, gain })), sixths)
 }
 
 test "a boat's figure is her exact gain on the reference, rounded once" (seed: u32) {
@@ -318,12 +314,12 @@ test "a boat's figure is her exact gain on the reference, rounded once" (seed: u
 fn expect_halves_add_up(links: [(Int, Int)], is_ring: Bool) {
   var ballots = List<List<Estimate>>(), sixths: List<Int> = [0]
   for rival, (low, width) in links {
-    for gain in [low, low + width] { ballots.push(ballot([(rival + 1, rival, gain)])) }
+    for gain in [low, low + width] { ballots.push([Estimate { boat: rival + 1, rival, gain }]) }
     sixths.push(sixths[rival] + 6 * low + 3 * width)
   }
 
   if is_ring {
-    ballots.push(ballot([(links.size, 0, sixths[links.size] / 6)]))
+    ballots.push([Estimate { boat: links.size, rival: 0, gain: sixths[links.size] / 6 }])
   }
 
   expect gains_on(0, sixths.size, ballots) == sixths.map(own => some(nearest_second(own)))

@@ -1,13 +1,8 @@
-import ./chains { Estimate }
+import ./notation { estimates_by_ballot }
 
-type Said = List<(Size, Size, Int)>
-
-// What each boat gains on boat 0, if they end up in one block.
-fn voted(boats: Size, ballots: [Said]) -> List<Int?> {
-  ranked = ballots.map(said => {
-    rankings.rankings_of(said.map(((boat, rival, gain)) => Estimate { boat, rival, gain }))
-  })
-
+// What each boat gains on A, if they end up in one block.
+fn voted(boats: Size, said: Str) -> List<Int?> {
+  ranked = estimates_by_ballot(said).map(ballot => rankings.rankings_of(ballot))
   found = places(boats, opinions_in(ranked))
   found.map(place => {
     if place.block != found[0].block { return none }
@@ -15,7 +10,7 @@ fn voted(boats: Size, ballots: [Said]) -> List<Int?> {
   })
 }
 
-fn voted_gain(gains: [Int]) -> Int? { voted(2, gains.map(gain => [(Size(1), Size(0), gain)]))[1] }
+fn voted_gain(gains: [Int]) -> Int? { voted(2, gains.map(gain => "B-A {gain}").join("; "))[1] }
 
 test "three votes join two boats at the median, and two only if they're close" {
   expect voted_gain([900, 40, -5]) == 40
@@ -26,32 +21,26 @@ test "three votes join two boats at the median, and two only if they're close" {
 }
 
 test "a skipper has one vote between two blocks, whichever of their boats are compared" {
-  classes: Said = [(1, 0, 0), (2, 0, 0), (4, 3, 0), (5, 3, 0)]
-  star: Said = [(3, 0, 300), (4, 0, 300), (5, 0, 300)]
-  pairs: Said = [(3, 0, 300), (4, 1, 300), (5, 2, 300)]
-  expect voted(6, [classes, classes, [(3, 1, 20)], [(2, 4, -20)], each(star, pairs)])
+  classes = "B-A 0, C-A 0, E-D 0, F-D 0"
+  unfair = each("D-A 300, E-A 300, F-A 300", "D-A 300, E-B 300, F-C 300")
+  expect voted(6, "{classes}; {classes}; D-B 20; C-E -20; {unfair}")
     == [some(0), some(0), some(0), some(20), some(20), some(20)]
 }
 
 test "more votes go before fewer, and equal votes before close ones" {
-  (first, second, across): (Said, Said, Said) = ([(1, 0, 0)], [(2, 1, 0)], [(2, 0, 300)])
-  expect voted(3, [across, across, first, first, first, second, second, second])[2] == 0
-
-  (equal, unfair): (Said, Said) = ([(2, 0, 0), (3, 1, 0)], [(1, 0, 30), (3, 2, -30)])
-  expect voted(4, [equal, equal, first, [(3, 2, 0)], unfair]).all(gain => gain == 0)
+  expect voted(3, "C-A 300; C-A 300; B-A 0; B-A 0; B-A 0; C-B 0; C-B 0; C-B 0")[2] == 0
+  expect voted(4, "C-A 0, D-B 0; C-A 0, D-B 0; B-A 0; D-C 0; B-A 30, D-C -30")
+    .all(gain => gain == 0)
 }
 
 test "a majority on one pair doesn't stand against more skippers who compare the boat with others" {
-  class: Said = [(1, 0, 0), (2, 0, 0), (3, 0, 0)]
-  wild: Said = [(4, 0, 300)]
-  fair: List<Said> = List.filled_by(4, rival => [(4, rival, 0)])
-  expect voted(5, fair + [class, class, wild, wild])[4] == 0
+  (class, fair) = ("B-A 0, C-A 0, D-A 0", "E-A 0; E-B 0; E-C 0; E-D 0")
+  expect voted(5, "{fair}; {class}; {class}; E-A 300; E-A 300")[4] == 0
 }
 
 test "nor does it when no two votes are equal" {
-  classes: List<Said> = [0, 2].map(step => List.filled_by(4, i => (i + 1, 0, step * (i + 1))))
-  wild: List<Said> = [[(5, 0, 300)], [(5, 0, 301)]]
-  fair: List<Said> = List.filled_by(4, i => [(5, i + 1, 0)])
-  gains = voted(6, classes + wild + fair).map(gain => gain else panic("they're all joined"))
+  classes = "B-A 0, C-A 0, D-A 0, E-A 0; B-A 2, C-A 4, D-A 6, E-A 8"
+  (wild, fair) = ("F-A 300; F-A 301", "F-B 0; F-C 0; F-D 0; F-E 0")
+  gains = voted(6, "{classes}; {wild}; {fair}").map(gain => gain else panic("they're all joined"))
   expect 0 <= gains[1] <= gains[5] <= gains[4] <= 15
 }

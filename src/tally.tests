@@ -1,5 +1,6 @@
 import random
 import ./eligibility { Entrant }
+import ./notation { ballot_from }
 import ./opinions { Comparison, Gain }
 
 // Boats "0", "1" and so on all start on 100 and 200, and each has a skipper of the same name.
@@ -9,8 +10,8 @@ fn count_with(casts: [Cast], fleet_size: Size = 5, reference: Size = 0) -> Outco
   count(Poll { fleet: Fleet(boats), casts: copy casts, reference, max_change: 30 })
 }
 
-fn says(skipper_id: Str, boat: Str, rival: Str, light: Gain?, strong: Gain?) -> Cast {
-  Cast { skipper_id, comparisons: [Comparison { boat, rival, light, strong }] }
+fn cast_by(skipper_id: Str, said: Str) -> Cast {
+  Cast { skipper_id, comparisons: ballot_from(said).comparisons }
 }
 
 fn new_allowances(outcome: Outcome) -> List<(Int, Int)> {
@@ -18,7 +19,7 @@ fn new_allowances(outcome: Outcome) -> List<(Int, Int)> {
 }
 
 test "each wind is fitted from the reference's allowance, and then limited" {
-  outcome = count_with([says("4", "1", "0", 50, -20), says("3", "2", "1", -45, none)])
+  outcome = count_with([cast_by("4", "1-0 50 light -20 strong"), cast_by("3", "2-1 -45 light")])
 
   // Boat 2 is measured from boat 1's fitted 150, and not from her limited 130.
   expect new_allowances(outcome) == [(100, 200), (130, 180), (105, 200), (100, 200), (100, 200)]
@@ -27,7 +28,7 @@ test "each wind is fitted from the reference's allowance, and then limited" {
 }
 
 test "a skipper's word about their own boat doesn't even make a chain" {
-  outcome = count_with([says("1", "1", "0", -20, -20), says("3", "2", "1", 10, 10)])
+  outcome = count_with([cast_by("1", "1-0 -20"), cast_by("3", "2-1 10")])
   expect new_allowances(outcome) == List.filled(5, (100, 200))
 }
 
@@ -117,47 +118,39 @@ test "a comparison on no chain between a boat and the reference makes no differe
 }
 
 // The rest is about a fleet of two classes, P1, P2, … and Q1, Q2, …, in which every boat starts on
-// 0 and has a skipper of the same name. P1 is the reference.
-data Said { skipper: Text, boat: Text, rival: Text, gain: Int }
+// 0 and has a skipper of the same name. P1 is the reference. Each cast has one comparison, and
+// `count_classes` puts a skipper's together.
 
 // Each skipper says that their classmates are level, and from P2 on, `witnesses` of them say that
 // Q1 is level with P1.
-fn fair_ballots(class_size: Size, witnesses: Size) -> List<Said> {
-  var said = List<Said>()
+fn fair_ballots(class_size: Size, witnesses: Size) -> List<Cast> {
+  var said = List<Cast>()
   for letter in ["P", "Q"] {
     sails = List.filled_by(class_size, i => "{letter}{i + 1}")
     for skipper in sails {
       others = sails.filter(sail => sail != skipper)
-      for boat in others[1..] { said.push(Said { skipper, boat, rival: others[0], gain: 0 }) }
+      for boat in others[1..] { said.push(cast_by(skipper, "{boat}-{others[0]} 0")) }
     }
   }
 
-  said
-    + List.filled_by(witnesses, i => Said { skipper: "P{i + 2}", boat: "Q1", rival: "P1", gain: 0 })
+  said + List.filled_by(witnesses, i => cast_by("P{i + 2}", "Q1-P1 0"))
 }
 
 // The last P boat's skipper says that every Q boat gains this much on P1.
-fn smear(class_size: Size, gain: Int) -> List<Said> {
-  List.filled_by(class_size, i => Said {
-    skipper: "P{class_size}",
-    boat: "Q{i + 1}",
-    rival: "P1",
-    gain,
-  })
+fn smear(class_size: Size, gain: Int) -> List<Cast> {
+  List.filled_by(class_size, i => cast_by("P{class_size}", "Q{i + 1}-P1 {gain}"))
 }
 
 // Returns the figures of the P boats, and then of the Q boats.
-fn count_classes(class_size: Size, said: [Said], wind: Wind = :light) -> List<Figure> {
+fn count_classes(class_size: Size, said: [Cast], wind: Wind = :light) -> List<Figure> {
   sails = ["P", "Q"].flat_map(letter => List.filled_by(class_size, i => "{letter}{i + 1}"))
   handicap = Handicap { light: 0, strong: 0 }
   fleet = Fleet(sails.map(sail => Entrant { sail, skipper_id: sail, handicap }))
-  casts = said.group_by(it => it.skipper).map((skipper_id, own) => Cast {
+  casts = said.group_by(it => it.skipper_id).map((skipper_id, own) => Cast {
     skipper_id,
-    comparisons: own.map(it => Comparison {
-      boat: it.boat,
-      rival: it.rival,
-      light: if wind is :light { it.gain } else { none },
-      strong: if wind is :strong { it.gain } else { none },
+    comparisons: own.flat_map(it => it.comparisons).map(it => match wind {
+      :light => Comparison { ..it, strong: none }
+      :strong => Comparison { ..it, light: none }
     }),
   })
 
@@ -177,8 +170,8 @@ test "one skipper who smears a whole class doesn't outvote two or three" {
 }
 
 test "nor does one who does it in separate pairs" {
-  pairs = [1, 2, 3, 4].map(i => Said { skipper: "P5", boat: "Q{i}", rival: "P{i}", gain: 300 })
-  said = fair_ballots(5, 3).filter(it => it.skipper != "P5") + pairs
+  pairs = [1, 2, 3, 4].map(i => cast_by("P5", "Q{i}-P{i} 300"))
+  said = fair_ballots(5, 3).filter(it => it.skipper_id != "P5") + pairs
   for figure in count_classes(5, said) { expect figure.fitted is some(-15..=15) }
 }
 
@@ -186,7 +179,11 @@ test "skippers who agree only roughly still outvote one who smears a class" {
   fits = List
     .filled_by(20, seed => {
       var rng = random.new(seed), said = fair_ballots(8, 5) + smear(8, 300)
-      for edit it in said { it.gain += rng.below(21) - 10 }
+      for edit it in said {
+        gain = it.comparisons[0].light else panic("it's for both winds")
+        it.comparisons[0].light = gain + rng.below(21) - 10
+      }
+
       count_classes(8, said)[8].fitted else panic("Q1 is linked")
     })
     .sorted()
@@ -201,7 +198,7 @@ test "a skipper whom nobody contradicts is believed about a whole class, up to t
 }
 
 test "skippers outvote a smear even if each compares a different pair across the classes" {
-  across = [2, 3].map(i => Said { skipper: "P{i}", boat: "Q{i}", rival: "P{i + 1}", gain: 0 })
+  across = [2, 3].map(i => cast_by("P{i}", "Q{i}-P{i + 1} 0"))
   for figure in count_classes(5, fair_ballots(5, 0) + across + smear(5, 300)) {
     expect figure.fitted is some(-15..=15)
   }
