@@ -6,10 +6,11 @@ import ./club {
   skipper_of, vote,
 }
 import ./closing
-import ./handicap { Handicap, Wind }
+import ./handicap { Wind }
 import ./main { with_open_round }
+import ./notation { ballot_from }
 import ./opinions { Comparison }
-import ./state { Boat, Round, Skipper }
+import ./stored { state_with_round, store_ballot, store_boat }
 
 with scenarios
 
@@ -161,19 +162,6 @@ test "a circle has to be in one wind, and is refused only if nothing else is wro
   })
 }
 
-// These boats and X, which is ann's, in an open round whose reference is the first.
-fn open_round_of(sails: [Text]) -> State {
-  var state = State {}
-  for sail in sails + ["X"] {
-    skipper = if sail == "X" { some(Skipper { id: "ann", name: "ann" }) } else { none }
-    first_handicap = Handicap { light: 0, strong: 0 }
-    state.boats.put(sail, Boat { name: "Tern", skipper, first_handicap })
-  }
-
-  state.rounds.put(2027, Round { reference: sails[0], max_change: 30, status: :open })
-  state
-}
-
 // The positions in each circle that's out by over 30 a comparison, and begins with these boats.
 // This tries every way on from them. `used` and `total` are the positions and the gain so far.
 fn bad_circles(
@@ -229,8 +217,9 @@ test "a ballot is refused exactly when it has a circle that's too far out, and o
   seed: u32,
 ) {
   var rng = random.new(seed)
-  sails = List.filled_by(3 + rng.below(5), boat => "{boat}")
-  var state = open_round_of(sails)
+  sails = List.filled_by(3 + rng.below(5), boat => "{Char(u8(boat) + 'A')}")
+  var state = state_with_round(:open, sails.join(" "))
+  store_boat(edit state, "X", "ann")
   for _ in 0..10 {
     ballot = draw_ballot(edit rng, sails)
     messages = Wind.all.flat_map(wind => {
@@ -264,35 +253,23 @@ test "the longest circle is found, and its whole list reaches the skipper" {
   })
 }
 
-// Stores a ballot for light wind without checking it, as an earlier build might have.
-fn store_ballot(edit state: State, skipper_id: Str, said: Str) {
-  comparisons = ballots_in(said)[0]
-    .map(((boat, rival, gain)) => { Comparison { boat, rival, light: gain, strong: none } })
-
-  state.ballots.put((2027, skipper_id), Private(skipper_id, Ballot { comparisons }))
-}
-
 test "a contradictory ballot that was already accepted still counts" {
-  var state = open_round_of(["A", "B", "C"])
-  store_ballot(edit state, "ann", "B-A 20, C-B 100, C-A -120")
-  store_ballot(edit state, "bob", "B-A 20")
+  var state = state_with_round(:open, "A B C")
+  store_ballot(edit state, "ann", "B-A 20 light, C-B 100 light, C-A -120 light")
+  store_ballot(edit state, "bob", "B-A 20 light")
   _ = closing.start_count(edit state, 2027)
   expect access.count_ballots(state, 2027).outcome.figures[1].light.fitted == -20
 }
 
-fn give_boat(edit state: State, sail: Str, member: Str) {
-  _ = state.boats.update(sail, boat => boat.skipper = Skipper { id: member, name: member })
-}
-
 // No route can save such a round any more, so this calls the routes' functions on a State.
 test "a round that was saved with over 1,000 ballots takes only replacements, and counts them all" {
-  var state = open_round_of(["A", "B", "C"])
-  for i in 0..1002 { store_ballot(edit state, "member{i}", "B-A 20") }
-  ballot = Ballot { comparisons: [Comparison { boat: "B", rival: "A", light: 25, strong: none }] }
+  var state = state_with_round(:open, "A B C")
+  for i in 0..1002 { store_ballot(edit state, "member{i}", "B-A 20 light") }
+  ballot = ballot_from("B-A 25 light")
 
-  give_boat(edit state, "C", "member0")
+  store_boat(edit state, "C", "member0")
   expect put_ballot(edit state, 2027, "member0", ballot) succeeds
-  give_boat(edit state, "C", "newcomer")
+  store_boat(edit state, "C", "newcomer")
   var answer = "accepted"
   _ = put_ballot(edit state, 2027, "newcomer", ballot) catch e {
     answer = "{e.status} {e.client_code()}"

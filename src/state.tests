@@ -1,6 +1,10 @@
 // These tests break each rule in `State.rules` on purpose. The routes never do, so nothing else
 // would notice if a rule were weakened or removed.
 import ./figures
+import ./notation { ballot_from }
+import ./stored {
+  state_with_round, store_ballot, store_boat, store_race, store_round, store_series,
+}
 
 // Returns whether the rules let a member make this edit. "chair" is on the committee.
 fn allows(before: State, user_id: Str, make_edit: fn(edit State)) -> Bool {
@@ -11,14 +15,9 @@ fn allows(before: State, user_id: Str, make_edit: fn(edit State)) -> Bool {
   tx.broken_rule is none
 }
 
-fn add_boat(edit state: State, sail: Str) {
-  first_handicap = Handicap { light: 0, strong: 0 }
-  state.boats.put(sail, Boat { name: "Tern", skipper: none, first_handicap })
-}
-
 test "only the committee changes the fleet" {
-  expect allows(State {}, "chair", state => add_boat(edit state, "A"))
-  expect not allows(State {}, "ann", state => add_boat(edit state, "A"))
+  expect allows(State {}, "chair", state => store_boat(edit state, "A"))
+  expect not allows(State {}, "ann", state => store_boat(edit state, "A"))
 }
 
 test "only the committee records or removes a race" {
@@ -31,7 +30,7 @@ test "a new race names only boats in the fleet" {
   entry = Entry { sail: "A", run: Run { elapsed: 3600, allowance: 0 } }
   race = Race { name: "Spring Cup", wind: :light, entries: [entry] }
   var before = State {}
-  add_boat(edit before, "A")
+  store_boat(edit before, "A")
   expect allows(before, "chair", state => state.races.put((2026, "1"), race))
 
   before.races.put((2026, "1"), race)
@@ -40,32 +39,24 @@ test "a new race names only boats in the fleet" {
   expect allows(before, "chair", state => state.races.remove((2026, "1")))
 }
 
-fn add_race(edit state: State, season: Int, id: Str) {
-  state.races.put((season, id), Race { name: "Spring Cup", wind: :light, entries: [] })
-}
-
-fn add_series(edit state: State, races: RaceIds) {
-  state.series.put((2026, "spring"), Series { races, discards: 0 })
-}
-
 test "only the committee defines or removes a series" {
   user_id = each("chair", "ann")
   var before = State {}
-  add_race(edit before, 2026, "1")
-  expect allows(before, user_id, state => add_series(edit state, ["1"])) == (user_id == "chair")
+  store_race(edit before, 2026, "1")
+  expect allows(before, user_id, state => store_series(edit state, ["1"])) == (user_id == "chair")
 
-  add_series(edit before, ["1"])
+  store_series(edit before, ["1"])
   expect allows(before, user_id, state => state.series.remove((2026, "spring")))
     == (user_id == "chair")
 }
 
 test "a series' races exist, and don't change" {
   var before = State {}
-  for id in ["1", "2"] { add_race(edit before, 2026, id) }
-  for id in ["1", "3"] { add_race(edit before, 2025, id) }
-  expect not allows(before, "chair", state => add_series(edit state, ["1", "3"]))
+  for id in ["1", "2"] { store_race(edit before, 2026, id) }
+  for id in ["1", "3"] { store_race(edit before, 2025, id) }
+  expect not allows(before, "chair", state => store_series(edit state, ["1", "3"]))
 
-  add_series(edit before, ["1"])
+  store_series(edit before, ["1"])
   expect allows(before, "chair", state => state.races.remove((2026, "2")))
   expect allows(before, "chair", state => state.races.remove((2025, "1")))
   expect not allows(before, "chair", state => state.races.remove((2026, "1")))
@@ -75,34 +66,22 @@ test "a series' races exist, and don't change" {
 }
 
 test "the fleet has at most 1,000 boats" {
-  expect allows(State {}, "chair", state => for i in 0..1000 { add_boat(edit state, "{i}") })
-  expect not allows(State {}, "chair", state => for i in 0..1001 { add_boat(edit state, "{i}") })
-}
-
-fn set_round(edit state: State, season: Int, status: Status, max_change: MaxChange = 30) {
-  state.rounds.put(season, Round { reference: "A", max_change, status })
-}
-
-// Boat A, and a round for 2027.
-fn with_round(status: Status) -> State {
-  var state = State {}
-  add_boat(edit state, "A")
-  set_round(edit state, 2027, status)
-  state
+  expect allows(State {}, "chair", state => for i in 0..1000 { store_boat(edit state, "{i}") })
+  expect not allows(State {}, "chair", state => for i in 0..1001 { store_boat(edit state, "{i}") })
 }
 
 test "only the committee runs a round" {
-  expect allows(State {}, "chair", state => set_round(edit state, 2027, :open))
-  expect not allows(State {}, "ann", state => set_round(edit state, 2027, :open))
+  expect allows(State {}, "chair", state => store_round(edit state, 2027, :open))
+  expect not allows(State {}, "ann", state => store_round(edit state, 2027, :open))
 }
 
 test "a round is opened, counted and closed, in that order" {
   (from, to) = (each(Status.all), each(Status.all))
-  before = with_round(from)
+  before = state_with_round(from)
   for max_change in [30, 99] {
     is_allowed = allows(before, "chair", state => {
       if from is :counting and to is :closed { close_with(edit state, 0) }
-      set_round(edit state, 2027, to, max_change)
+      store_round(edit state, 2027, to, max_change)
     })
 
     expect is_allowed
@@ -117,42 +96,45 @@ test "a round is opened, counted and closed, in that order" {
 }
 
 test "a new round follows the last one's closing" {
-  expect allows(with_round(:closed), "chair", state => set_round(edit state, 2028, :open))
-  expect not allows(with_round(:closed), "chair", state => set_round(edit state, 2026, :open))
-  expect not allows(with_round(:counting), "chair", state => set_round(edit state, 2028, :open))
-}
-
-fn cast(edit state: State, skipper_id: Str, owner: Str) {
-  ballot = Ballot {
-    comparisons: [opinions.Comparison { boat: "A", rival: "B", light: 5, strong: 5 }],
-  }
-
-  state.ballots.put((2027, skipper_id), Private(owner, ballot))
+  expect allows(state_with_round(:closed), "chair", state => store_round(edit state, 2028, :open))
+  expect not allows(
+    state_with_round(:closed),
+    "chair",
+    state => store_round(edit state, 2026, :open),
+  )
+  expect not allows(
+    state_with_round(:counting),
+    "chair",
+    state => store_round(edit state, 2028, :open),
+  )
 }
 
 test "only its skipper changes a ballot, while the round is open" {
   status = each(Status.all)
-  var before = with_round(status)
-  cast(edit before, "ann", "ann")
-  expect allows(before, "bo", state => cast(edit state, "bo", "bo")) == (status is :open)
+  var before = state_with_round(status)
+  store_ballot(edit before, "ann")
+  expect allows(before, "bo", state => store_ballot(edit state, "bo")) == (status is :open)
   expect allows(before, "ann", state => state.ballots.remove((2027, "ann"))) == (status is :open)
-  expect not allows(before, "bo", state => cast(edit state, "bo", "ann"))
-  expect not allows(before, "chair", state => cast(edit state, "bo", "bo"))
+  expect not allows(before, "bo", state => {
+    state.ballots.put((2027, "bo"), Private("ann", ballot_from("A-B 5")))
+  })
+
+  expect not allows(before, "chair", state => store_ballot(edit state, "bo"))
   expect not allows(before, "chair", state => state.ballots.remove((2027, "ann")))
 }
 
 test "a round takes at most 1,000 ballots" {
   ballots = each(999, 1000, 1002)
-  var before = with_round(:open)
-  for i in 0..ballots { cast(edit before, "{i}", "{i}") }
-  expect allows(before, "bo", state => cast(edit state, "bo", "bo")) == (ballots < 1000)
-  expect allows(before, "0", state => cast(edit state, "0", "0"))
+  var before = state_with_round(:open)
+  for i in 0..ballots { store_ballot(edit before, "{i}") }
+  expect allows(before, "bo", state => store_ballot(edit state, "bo")) == (ballots < 1000)
+  expect allows(before, "0", state => store_ballot(edit state, "0"))
   expect allows(before, "0", state => state.ballots.remove((2027, "0")))
 }
 
 test "the fleet stands still during a count" {
   status = each(Status.all)
-  expect allows(with_round(status), "chair", state => add_boat(edit state, "B"))
+  expect allows(state_with_round(status), "chair", state => store_boat(edit state, "B"))
     == (status is not :counting)
 }
 
@@ -173,26 +155,26 @@ fn report(edit state: State, sails: [Str], strong: Int, previous: Int = 0) {
 
 // Closes the round, and gives boat A this allowance in strong wind.
 fn close_with(edit state: State, strong: Int) {
-  set_round(edit state, 2027, :closed)
+  store_round(edit state, 2027, :closed)
   revise(edit state, strong)
   report(edit state, ["A"], strong)
 }
 
 test "a handicap changes only at a closing, and within its limit" {
   strong = each(-31, -30, 30, 31)
-  expect allows(with_round(:counting), "chair", state => close_with(edit state, strong))
+  expect allows(state_with_round(:counting), "chair", state => close_with(edit state, strong))
     == (strong.abs() == 30)
-  expect not allows(with_round(:closed), "chair", state => revise(edit state, 1))
-  expect not allows(with_round(:open), "chair", state => {
+  expect not allows(state_with_round(:closed), "chair", state => revise(edit state, 1))
+  expect not allows(state_with_round(:open), "chair", state => {
     _ = state.boats.update("A", boat => boat.first_handicap.light = 1)
   })
 }
 
 test "a boat's history can't be erased" {
-  var before = with_round(:counting)
+  var before = state_with_round(:counting)
   close_with(edit before, 30)
   expect not allows(before, "chair", state => state.boats.remove("A"))
-  expect not allows(before, "chair", state => add_boat(edit state, "A"))
+  expect not allows(before, "chair", state => store_boat(edit state, "A"))
 }
 
 fn leave(edit state: State) {
@@ -206,7 +188,7 @@ fn come_back(edit state: State) {
 }
 
 test "a boat leaves with her history, and comes back with the same" {
-  var before = with_round(:counting)
+  var before = state_with_round(:counting)
   close_with(edit before, 30)
   expect allows(before, "chair", state => leave(edit state))
   expect not allows(before, "chair", state => {
@@ -218,7 +200,7 @@ test "a boat leaves with her history, and comes back with the same" {
   expect allows(before, "chair", state => come_back(edit state))
   expect not allows(before, "chair", state => {
     come_back(edit state)
-    add_boat(edit state, "A")
+    store_boat(edit state, "A")
   })
 
   expect not allows(before, "chair", state => {
@@ -228,7 +210,7 @@ test "a boat leaves with her history, and comes back with the same" {
 }
 
 test "a boat's history stays as it was while she's away" {
-  var before = with_round(:counting)
+  var before = state_with_round(:counting)
   close_with(edit before, 30)
   boat = before.boats.get("A") else panic("she's in the fleet")
   for sail in ["A", "B"] {
@@ -244,7 +226,7 @@ test "a boat's history stays as it was while she's away" {
 
 // Whether the rules allow a closing that moves boat A to 10, and then makes this edit too.
 fn allows_closing(make_edit: fn(edit State)) -> Bool {
-  allows(with_round(:counting), "chair", state => {
+  allows(state_with_round(:counting), "chair", state => {
     close_with(edit state, 10)
     make_edit(edit state)
   })
@@ -259,12 +241,12 @@ test "a closing gives every boat the figures in its report" {
   expect not allows_closing(state => report(edit state, [], 10))
   expect not allows_closing(state => state.outcomes.remove(2027))
   expect not allows_closing(state => revise(edit state, 10))
-  expect not allows_closing(state => add_boat(edit state, "A"))
-  expect not allows_closing(state => add_boat(edit state, "B"))
+  expect not allows_closing(state => store_boat(edit state, "A"))
+  expect not allows_closing(state => store_boat(edit state, "B"))
 }
 
 test "an outcome is saved as its round closes, and never changes" {
-  var before = with_round(:counting)
+  var before = state_with_round(:counting)
   expect not allows(before, "chair", state => report(edit state, ["A"], 10))
   expect allows(before, "chair", state => close_with(edit state, 10))
 
