@@ -2,8 +2,7 @@ import random
 import tasks
 import server/scenarios { TestClient, kill, start }
 import ./club {
-  add_boat, ballots_in, close_round, log_in, open_round, refusal, say, set_skipper, sign_up,
-  skipper_of, vote,
+  add_boat, cast_ballot, close_round, log_in, open_round, refusal, set_skipper, sign_up, skipper_of,
 }
 import ./closing
 import ./handicap { Wind }
@@ -17,15 +16,15 @@ with scenarios
 test "a skipper casts a ballot, replaces it after a crash and withdraws it" {
   with_open_round(() => {
     (ann, chair) = (skipper_of("C", "ann"), log_in("chair"))
-    ballot = `{"comparisons":[{"boat":"A","rival":"B","light":-40}]}`
-    expect ann.put("/rounds/2027/ballot", ballot).status() == 204
+    expect cast_ballot(ann, "A-B -40 light").status() == 204
 
     kill()
     start([])
-    expect ann.get("/rounds/2027/ballot").body == ballot
+    expect ann.get("/rounds/2027/ballot").body
+      == `{"comparisons":[{"boat":"A","rival":"B","light":-40}]}`
     expect chair.get("/rounds/2027/ballot").status() == 404
 
-    expect vote(ann, [("B", "A", 7)]).status() == 204
+    expect cast_ballot(ann, "B-A 7").status() == 204
     expect ann.get("/rounds/2027/ballot").int_at("comparisons.0.light") == 7
     expect chair.get("/rounds").int_at("rounds.0.ballots") == 1
 
@@ -39,8 +38,8 @@ test "a ballot is refused whole if it involves any of the skipper's own boats" {
   with_open_round(() => {
     ann = skipper_of("C", "ann")
     _ = add_boat(log_in("chair"), "D", "ann")
-    expect refusal(vote(ann, [("A", "B", 1), ("C", "A", 1)])) == "422 own_boat"
-    expect refusal(vote(ann, [("A", "D", 1)])) == "422 own_boat"
+    expect refusal(cast_ballot(ann, "A-B 1, C-A 1")) == "422 own_boat"
+    expect refusal(cast_ballot(ann, "A-D 1")) == "422 own_boat"
     expect ann.get("/rounds/2027/ballot").status() == 404
   })
 }
@@ -48,15 +47,14 @@ test "a ballot is refused whole if it involves any of the skipper's own boats" {
 test "a ballot comes from a skipper, in an open round, and compares known pairs once each" {
   with_open_round(() => {
     ann = skipper_of("C", "ann")
-    expect refusal(vote(sign_up("bo"), [("A", "B", 1)])) == "403 not_a_skipper"
-    expect vote(ann, [("A", "B", 1)], season: 2028).status() == 404
-    expect refusal(vote(ann, [("A", "Z", 1)])) == "422 unknown_boat"
-    expect refusal(vote(ann, [("A", "B", 1), ("B", "A", -1)])) == "422 repeated_pair"
-    expect vote(ann, []).status() == 400
-    expect vote(ann, [("A", "A", 1)]).status() == 400
-    expect vote(ann, [("A", "B", 13_501)]).status() == 400
-    expect ann.put("/rounds/2027/ballot", `{"comparisons":[{"boat":"A","rival":"B"}]}`).status()
-      == 400
+    expect refusal(cast_ballot(sign_up("bo"), "A-B 1")) == "403 not_a_skipper"
+    expect cast_ballot(ann, "A-B 1", season: 2028).status() == 404
+    expect refusal(cast_ballot(ann, "A-Z 1")) == "422 unknown_boat"
+    expect refusal(cast_ballot(ann, "A-B 1, B-A -1")) == "422 repeated_pair"
+    expect cast_ballot(ann, "").status() == 400
+    expect cast_ballot(ann, "A-A 1").status() == 400
+    expect cast_ballot(ann, "A-B 13501").status() == 400
+    expect cast_ballot(ann, "A-B").status() == 400
   })
 }
 
@@ -68,18 +66,18 @@ test "a ballot is refused for its first bad comparison, which the message names"
       ("B-A 1, C-A 1, A-B -1", "422 own_boat", 1),
       ("Z-A 1, C-A 1", "422 unknown_boat", 0),
     ] {
-      reply = vote(ann, ballots_in(said)[0])
+      reply = cast_ballot(ann, said)
       expect refusal(reply) == code and reply.text_at("message").starts_with("comparisons[{at}] ")
     }
 
-    expect vote(ann, List.filled(201, ("B", "A", 1))).status() == 400
+    expect cast_ballot(ann, List.filled(201, "B-A 1").join(", ")).status() == 400
   })
 }
 
 test "a skipper's ballot outlasts logging out, though their token doesn't" {
   with_open_round(() => {
     (ann, chair) = (skipper_of("C", "ann"), log_in("chair"))
-    expect say(ann, "B", 20, "A").status() == 204
+    expect cast_ballot(ann, "B-A 20 light").status() == 204
     expect ann.post("/logout", "").status() == 204
     expect ann.get("/rounds/2027/ballot").status() == 401
     expect log_in("ann").get("/rounds/2027/ballot").int_at("comparisons.0.light") == 20
@@ -92,34 +90,28 @@ test "a skipper's ballot outlasts logging out, though their token doesn't" {
 test "canceling a round destroys its ballots" {
   with_open_round(() => {
     (ann, chair) = (skipper_of("C", "ann"), log_in("chair"))
-    expect vote(ann, [("A", "B", 1)]).status() == 204
+    expect cast_ballot(ann, "A-B 1").status() == 204
     expect chair.delete("/rounds/2027").status() == 204
     expect open_round(chair, 2027, "A").int_at("ballots") == 0
     expect ann.get("/rounds/2027/ballot").status() == 404
   })
 }
 
-// Casts one ballot, and returns 204 or the refusal.
-fn answer_to(skipper: TestClient, said: Str) -> Text {
-  reply = vote(skipper, ballots_in(said)[0])
-  if reply.status() == 204 { "204" } else { refusal(reply) }
-}
-
 test "a ballot with a wrong sign is refused, so the slip reverses no figure" {
   with_open_round(() => {
     (ann, bob, chair) = (skipper_of("X", "ann"), skipper_of("Y", "bob"), log_in("chair"))
     _ = add_boat(chair, "C", none)
-    expect answer_to(ann, "B-A 20") == "204"
+    expect cast_ballot(ann, "B-A 20").status() == 204
     first = ann.get("/rounds/2027/ballot").body
 
-    slip = vote(ann, ballots_in("B-A 20, C-B 100, C-A -120")[0])
+    slip = cast_ballot(ann, "B-A 20, C-B 100, C-A -120")
     expect slip.status() == 422 and slip.text_at("error") == "contradictory"
     expect slip.text_at("message")
       == "in light wind, comparisons[0], comparisons[1], comparisons[2] go round a circle and don't add up"
     expect ann.get("/rounds/2027/ballot").body == first
 
-    expect answer_to(ann, "B-A 20, C-B 100, C-A 120") == "204"
-    expect answer_to(bob, "B-A 20") == "204"
+    expect cast_ballot(ann, "B-A 20, C-B 100, C-A 120").status() == 204
+    expect cast_ballot(bob, "B-A 20").status() == 204
     _ = close_round(chair)
     report = chair.get("/rounds/2027/report")
     expect ["1", "2"].map(boat => report.int_at("figures.{boat}.light.fitted")) == [20, 120]
@@ -131,34 +123,29 @@ test "a circle may be out by 30 for each of its comparisons, and no more" {
     ann = skipper_of("X", "ann")
     for sail in ["C", "D"] { _ = add_boat(log_in("chair"), sail, none) }
     for third in ["C-A 30", "C-A 210", "A-C -210"] {
-      expect answer_to(ann, "B-A 20, C-B 100, {third}") == "204"
+      expect cast_ballot(ann, "B-A 20, C-B 100, {third}").status() == 204
     }
 
     for third in ["C-A 29", "C-A 211", "A-C -211"] {
-      expect answer_to(ann, "B-A 20, C-B 100, {third}") == "422 contradictory"
+      expect refusal(cast_ballot(ann, "B-A 20, C-B 100, {third}")) == "422 contradictory"
     }
 
-    expect answer_to(ann, "B-A 0, C-B 0, D-C 0, D-A 120") == "204"
-    expect answer_to(ann, "B-A 0, C-B 0, D-C 0, D-A 121") == "422 contradictory"
+    expect cast_ballot(ann, "B-A 0, C-B 0, D-C 0, D-A 120").status() == 204
+    expect refusal(cast_ballot(ann, "B-A 0, C-B 0, D-C 0, D-A 121")) == "422 contradictory"
   })
 }
 
 test "a circle has to be in one wind, and is refused only if nothing else is wrong" {
   with_open_round(() => {
     (ann, cy) = (skipper_of("X", "ann"), skipper_of("C", "cy"))
-    all_strong = `{"comparisons":[{"boat":"B","rival":"A","strong":20},`
-      + `{"boat":"C","rival":"B","strong":100},{"boat":"C","rival":"A","strong":-120}]}`
-    reply = ann.put("/rounds/2027/ballot", all_strong)
+    reply = cast_ballot(ann, "B-A 20 strong, C-B 100 strong, C-A -120 strong")
     expect reply.status() == 422 and reply.text_at("message").starts_with("in strong wind")
-
-    last_strong =
-      all_strong.replace(`"strong":20`, `"light":20`).replace(`"strong":100`, `"light":100`)
-    expect ann.put("/rounds/2027/ballot", last_strong).status() == 204
+    expect cast_ballot(ann, "B-A 20 light, C-B 100 light, C-A -120 strong").status() == 204
 
     slip = "B-A 20, C-B 100, C-A -120"
-    expect answer_to(cy, slip) == "422 own_boat"
-    expect answer_to(ann, "{slip}, Z-A 0") == "422 unknown_boat"
-    expect answer_to(ann, "{slip}, A-B -20") == "422 repeated_pair"
+    expect refusal(cast_ballot(cy, slip)) == "422 own_boat"
+    expect refusal(cast_ballot(ann, "{slip}, Z-A 0")) == "422 unknown_boat"
+    expect refusal(cast_ballot(ann, "{slip}, A-B -20")) == "422 repeated_pair"
   })
 }
 
@@ -241,14 +228,13 @@ test "a ballot is refused exactly when it has a circle that's too far out, and o
 test "the longest circle is found, and its whole list reaches the skipper" {
   with_open_round(() => {
     (ann, chair) = (skipper_of("X", "ann"), log_in("chair"))
-    sails = List.filled_by(200, boat => "{boat}")
-    for sail in sails { _ = add_boat(chair, sail, none) }
-    var ring = List.filled_by(200, i => (sails[i][..], sails[(i + 1) % 200][..], 30))
-    expect vote(ann, ring).status() == 204
+    for boat in 0..200 { _ = add_boat(chair, "{boat}", none) }
+    var ring = List.filled_by(200, i => "{i}-{(i + 1) % 200} 30")
+    expect cast_ballot(ann, ring.join(", ")).status() == 204
 
-    ring[77].2 = 31
+    ring[77] = "77-78 31"
     listed = List.filled_by(200, at => "comparisons[{at}]").join(", ")
-    expect vote(ann, ring).text_at("message")
+    expect cast_ballot(ann, ring.join(", ")).text_at("message")
       == "in light wind, {listed} go round a circle and don't add up"
   })
 }
@@ -295,7 +281,7 @@ test "a round takes 1,000 ballots, and then only a replacement until one is with
   set_time_limit(5m)
   with_open_round(() => {
     (first, chair) = (skipper_of("X", "first"), log_in("chair"))
-    expect answer_to(first, "B-A 20") == "204"
+    expect cast_ballot(first, "B-A 20").status() == 204
     for i in 1..1000 {
       // One address may only sign up 600 members at a time, and a restart forgets that count.
       if i == 500 {
@@ -303,34 +289,34 @@ test "a round takes 1,000 ballots, and then only a replacement until one is with
         start([])
       }
 
-      expect answer_to(next_skipper(chair, "member{i}"), "B-A 20") == "204"
+      expect cast_ballot(next_skipper(chair, "member{i}"), "B-A 20").status() == 204
     }
 
     last = next_skipper(chair, "last")
-    expect answer_to(last, "B-A 20") == "409 round_full"
+    expect refusal(cast_ballot(last, "B-A 20")) == "409 round_full"
     expect chair.get("/rounds").int_at("rounds.0.ballots") == 1000
 
     // Every other refusal comes first.
     _ = add_boat(chair, "C", none)
-    expect answer_to(sign_up("boatless"), "B-A 20") == "403 not_a_skipper"
-    expect answer_to(last, "X-A 20") == "422 own_boat"
-    expect answer_to(last, "B-A 20, C-B 100, C-A -120") == "422 contradictory"
+    expect refusal(cast_ballot(sign_up("boatless"), "B-A 20")) == "403 not_a_skipper"
+    expect refusal(cast_ballot(last, "X-A 20")) == "422 own_boat"
+    expect refusal(cast_ballot(last, "B-A 20, C-B 100, C-A -120")) == "422 contradictory"
 
     _ = set_skipper(chair, "C", "first")
-    expect answer_to(first, "B-A 21") == "204"
+    expect cast_ballot(first, "B-A 21").status() == 204
     expect first.delete("/rounds/2027/ballot").status() == 204
-    expect answer_to(last, "B-A 20") == "204"
+    expect cast_ballot(last, "B-A 20").status() == 204
 
     // Only one of two who cast at once gets a free place.
     expect last.delete("/rounds/2027/ballot").status() == 204
-    answers = tasks.map([first, last], skipper => answer_to(skipper, "B-A 20"))
-    expect answers.sorted() == ["204", "409 round_full"]
+    replies = tasks.map([first, last], it => cast_ballot(it, "B-A 20")).sorted_by(it => it.status())
+    expect replies[0].status() == 204 and refusal(replies[1]) == "409 round_full"
 
     expect close_round(chair).int_at("ballots") == 1000
     expect chair.get("/boats/B").int_at("handicap.light") == 20
 
     // The next round has places of its own.
     _ = open_round(chair, 2028, "A")
-    expect vote(last, [("B", "A", 20)], 2028).status() == 204
+    expect cast_ballot(last, "B-A 20", 2028).status() == 204
   })
 }

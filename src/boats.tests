@@ -1,5 +1,5 @@
 import server/scenarios { kill, start }
-import ./club { log_in, refusal, add_boat, sign_up }
+import ./club { add_boat, log_in, refusal, sign_up }
 import ./main { with_server }
 
 with scenarios

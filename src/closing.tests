@@ -1,6 +1,8 @@
 import tasks
 import server/scenarios { TestClient, day, wait }
-import ./club { add_boat, add_race, close_round, log_in, open_round, refusal, skipper_of, vote }
+import ./club {
+  add_boat, add_race, cast_ballot, close_round, log_in, open_round, refusal, skipper_of,
+}
 import ./main { with_open_round }
 
 with scenarios
@@ -12,13 +14,13 @@ fn allowance_of(client: TestClient, sail: Str) -> Int {
 test "closing sets the new handicaps, and ends the voting" {
   with_open_round(() => {
     (ann, chair) = (skipper_of("C", "ann", 77), log_in("chair"))
-    _ = vote(ann, [("B", "A", 20)])
+    _ = cast_ballot(ann, "B-A 20")
     expect close_round(chair).text_at("status") == "closed"
     expect ["A", "B", "C"].map(sail => allowance_of(ann, sail)) == [0, 20, 77]
     expect ann.get("/boats/B").json_at("revisions")
       == `[{"season":2027,"handicap":{"light":20,"strong":20}}]`
 
-    expect refusal(vote(ann, [("B", "A", 5)])) == "409 not_open"
+    expect refusal(cast_ballot(ann, "B-A 5")) == "409 not_open"
     expect refusal(ann.delete("/rounds/2027/ballot")) == "409 not_open"
     expect refusal(open_round(chair, 2027, "A")) == "409 not_open"
     expect refusal(chair.delete("/rounds/2027")) == "409 not_open"
@@ -33,14 +35,14 @@ test "a closing that's refused for its idempotency key doesn't end the voting" {
     chair = log_in("chair").with_header("idempotency-key", "round-2027")
     expect open_round(chair, 2027, "A").status() == 200
     expect refusal(close_round(chair)) == "409 key_reused"
-    expect vote(ann, [("B", "A", 20)]).status() == 204
+    expect cast_ballot(ann, "B-A 20").status() == 204
   })
 }
 
 test "a comparison isn't used if its skipper has since taken over one of the boats" {
   with_open_round(() => {
     (ann, chair) = (skipper_of("C", "ann"), log_in("chair"))
-    expect vote(ann, [("B", "A", -25)]).status() == 204
+    expect cast_ballot(ann, "B-A -25").status() == 204
     expect chair.put("/boats/B", `{"name":"Tern","skipper":"ann"}`).status() == 200
     expect close_round(chair).status() == 200
     expect allowance_of(chair, "B") == 0
@@ -52,7 +54,7 @@ test "a handicap moves by one limit a season, and a race uses its own season's" 
     (ann, chair) = (skipper_of("C", "ann"), log_in("chair"))
     for season in [2027, 2028] {
       _ = open_round(chair, season, "A")
-      _ = vote(ann, [("B", "A", 500)], season)
+      _ = cast_ballot(ann, "B-A 500", season)
       for _ in 0..2 { expect close_round(chair, season).status() == 200 }
     }
 
@@ -81,7 +83,7 @@ test "as a round closes twice at once, a ballot or a new boat is either refused 
   with_open_round(() => {
     (ann, chair) = (skipper_of("C", "ann"), log_in("chair"))
     statuses = simulate(only: [], () => tasks.map_index(4, i => match i {
-      0 => vote(ann, [("B", "A", 500)]).status()
+      0 => cast_ballot(ann, "B-A 500").status()
       1 => add_boat(chair, "D", "chair").status()
       else => close_round(chair).status()
     }))
@@ -98,7 +100,7 @@ test "whatever fails during a closing, it can be finished, and it takes effect o
   with_open_round(() => {
     (ann, chair) = (skipper_of("C", "ann"), log_in("chair"))
     closer = if has_key { chair.with_header("idempotency-key", "close-2027") } else { chair }
-    _ = vote(ann, [("B", "A", 500)])
+    _ = cast_ballot(ann, "B-A 500")
     reply = simulate(() => close_round(closer))
 
     status = chair.get("/rounds").text_at("rounds.0.status")
@@ -106,7 +108,7 @@ test "whatever fails during a closing, it can be finished, and it takes effect o
     expect allowance_of(chair, "B") == if status == "closed" { 30 } else { 0 }
     if status == "counting" {
       expect refusal(add_boat(chair, "D", "chair")) == "409 counting"
-      expect refusal(vote(ann, [("B", "A", 5)])) == "409 not_open"
+      expect refusal(cast_ballot(ann, "B-A 5")) == "409 not_open"
     }
 
     expect close_round(closer).text_at("status") == "closed"

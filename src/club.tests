@@ -1,6 +1,7 @@
 // Helpers for the scenes, which run the real server on a simulated network, disk and clock.
 import json
 import server/scenarios { Reply, TestClient, anonymous, as_user }
+import ./notation { ballot_json }
 
 pub const chair_settings: List<Text> = ["CHAIR_NAME=chair", "CHAIR_PASSWORD=chair password"]
 
@@ -101,19 +102,9 @@ pub fn skipper_of(sail: Str, name: Str, allowance: Int = 0) -> TestClient {
   skipper
 }
 
-data Opinion is json.Json { boat: Text, rival: Text, light: Int, strong: Int? }
-
-// Casts a ballot that gives each gain for both winds.
-pub fn vote(client: TestClient, gains: [(Str, Str, Int)], season: Int = 2027) -> Reply {
-  comparisons =
-    gains.map(((boat, rival, gain)) => Opinion { boat, rival, light: gain, strong: gain })
-  client.put("/rounds/{season}/ballot", json.object().put("comparisons", comparisons).finish())
-}
-
-// Casts a ballot of one comparison, for light wind.
-pub fn say(client: TestClient, boat: Str, gain: Int, rival: Str, season: Int = 2027) -> Reply {
-  comparisons: List<Opinion> = [Opinion { boat, rival, light: gain, strong: none }]
-  client.put("/rounds/{season}/ballot", json.object().put("comparisons", comparisons).finish())
+// `said` is in the notation of notation.tests.
+pub fn cast_ballot(client: TestClient, said: Str, season: Int = 2027) -> Reply {
+  client.put("/rounds/{season}/ballot", ballot_json(said))
 }
 
 pub fn close_round(client: TestClient, season: Int = 2027) -> Reply {
@@ -122,12 +113,3 @@ pub fn close_round(client: TestClient, season: Int = 2027) -> Reply {
 
 // A refusal's status and code, as in "409 sail_taken".
 pub fn refusal(reply: Reply) -> Text { "{reply.status()} {reply.text_at("error")}" }
-
-// Reads ballots such as "C-A 20, B-A 100; B-A 0". The first comparison says that C gains 20 on A,
-// and a semicolon starts another skipper's ballot.
-pub fn ballots_in(said: Str) -> List<List<(Str, Str, Int)>> {
-  said.split(';').map(ballot => ballot.split(',').map(words => {
-    comparison = words.trim()
-    (comparison[..1], comparison[2..3], comparison[4..].to_int() else panic("it isn't a gain"))
-  }))
-}

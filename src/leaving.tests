@@ -2,8 +2,8 @@
 import tasks
 import server/scenarios { TestClient, kill, start }
 import ./club {
-  add_boat, add_boat_with, add_race, close_round, define_series, log_in, open_round, refusal, say,
-  skipper_of, standings_of,
+  add_boat, add_boat_with, add_race, cast_ballot, close_round, define_series, log_in, open_round,
+  refusal, skipper_of, standings_of,
 }
 import ./main { with_server }
 
@@ -21,7 +21,7 @@ fn with_closed_round(scene: fn(TestClient)) {
     race_id = add_race(chair, 2026, "light", [("A", 3600), ("B", 3590)]).text_at("id")
     expect define_series(chair, "spring", [race_id]).status() == 201
     expect open_round(chair, 2027, "A").status() == 201
-    expect say(log_in("dan"), "B", 20, "A").status() == 204
+    expect cast_ballot(log_in("dan"), "B-A 20 light").status() == 204
     expect close_round(chair).status() == 200
     scene(chair)
   })
@@ -57,7 +57,7 @@ test "a boat that comes back can race and be compared again" {
     expect add_race(chair, 2027, "light", [("B", 3590)]).int_at("results.0.score.corrected") == 3610
 
     expect open_round(chair, 2028, "A").status() == 201
-    expect say(log_in("dan"), "B", 25, "A", 2028).status() == 204
+    expect cast_ballot(log_in("dan"), "B-A 25 light", 2028).status() == 204
   })
 }
 
@@ -144,8 +144,8 @@ test "a boat that has left can't be named, and her skipper has no ballot" {
     expect refusal(open_round(chair, 2028, "B")) == "422 unknown_boat"
     expect open_round(chair, 2028, "A").status() == 201
     expect refusal(add_race(chair, 2027, "light", [("B", 3590)])) == "422 unknown_boat"
-    expect refusal(say(log_in("dan"), "B", 20, "A", 2028)) == "422 unknown_boat"
-    expect refusal(say(log_in("bob"), "C", 20, "A", 2028)) == "403 not_a_skipper"
+    expect refusal(cast_ballot(log_in("dan"), "B-A 20 light", 2028)) == "422 unknown_boat"
+    expect refusal(cast_ballot(log_in("bob"), "C-A 20 light", 2028)) == "403 not_a_skipper"
   })
 }
 
@@ -153,9 +153,7 @@ test "a closing drops what was said about a boat that has left, unless she's bac
   is_back = each(false, true)
   with_closed_round(chair => {
     expect open_round(chair, 2028, "A").status() == 201
-    ballot =
-      `{"comparisons":[{"boat":"B","rival":"A","light":25},{"boat":"C","rival":"B","light":10}]}`
-    expect log_in("dan").put("/rounds/2028/ballot", ballot).status() == 204
+    expect cast_ballot(log_in("dan"), "B-A 25 light, C-B 10 light", 2028).status() == 204
     expect chair.delete("/boats/B").status() == 204
     if is_back {
       expect add_boat_with(chair, "B", "bob", 20, 0).status() == 201
@@ -211,7 +209,7 @@ test "a boat that has left takes no place in the fleet, and needs one to come ba
 test "as a round closes, a boat either leaves with no new figure or has hers first" {
   with_closed_round(chair => {
     expect open_round(chair, 2028, "A").status() == 201
-    expect say(log_in("dan"), "B", 25, "A", 2028).status() == 204
+    expect cast_ballot(log_in("dan"), "B-A 25 light", 2028).status() == 204
     replies = simulate(only: [], () => tasks.map_index(2, i => match i {
       0 => chair.delete("/boats/B")
       else => close_round(chair, 2028)

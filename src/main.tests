@@ -4,8 +4,8 @@ import server/request_search
 import server/scenarios { Reply, TestClient, anonymous }
 import server/two_worlds
 import ./club {
-  chair_settings, add_boat, add_race, close_round, log_in, open_round, define_series, sail_race,
-  sign_up, skipper_of, vote,
+  add_boat, add_race, cast_ballot, chair_settings, close_round, define_series, log_in, open_round,
+  sail_race, sign_up, skipper_of,
 }
 
 with scenarios
@@ -56,7 +56,7 @@ fn set_up_skipper(name: Str) -> Customer {
   _ = chair.delete("/seasons/2026/series/{name}")
   _ = define_series(chair, name, [race_id])
   _ = open_round(chair, 2028, "A")
-  _ = vote(skipper, [("A", "B", 20)], 2028)
+  _ = cast_ballot(skipper, "A-B 20", 2028)
   _ = chair.get("/rounds/2027/report")
   _ = chair.get("/rounds/2027/report/races")
   _ = chair.get("/rounds/2027/report/series/{name}")
@@ -103,7 +103,7 @@ fn send(client: TestClient, write: Write, race_id: Str) -> Reply {
     :remove_series => client.delete("/seasons/2026/series/spring")
     :set_terms => open_round(client, 2027, "D")
     :cancel => client.delete("/rounds/2027")
-    :cast => vote(client, [("C", "D", 5)])
+    :cast => cast_ballot(client, "C-D 5")
     :withdraw => client.delete("/rounds/2027/ballot")
     :close => close_round(client)
   }
@@ -125,7 +125,7 @@ test "whichever write follows another, it changes nothing if it's refused" {
     for sail in ["C", "D"] { _ = skipper_of(sail, "skipper{sail}") }
     race_id = add_race(chair, 2026, "light", [("A", 3600)]).text_at("id")
     _ = define_series(chair, "spring", [sail_race(chair, "A B")])
-    _ = vote(chair, [("C", "D", 20)])
+    _ = cast_ballot(chair, "C-D 20")
 
     keyed = chair.with_header("idempotency-key", "first")
     expect send(keyed, first, race_id).status() < 300
@@ -144,13 +144,13 @@ test "nobody else can tell what's on Ann's ballot" {
     _ = worlds.secretly_either(
       owner: ann,
       outsiders,
-      () => vote(ann, [("A", "B", 20)]),
-      () => vote(ann, [("D", "B", -300), ("A", "D", 5)]),
+      () => cast_ballot(ann, "A-B 20"),
+      () => cast_ballot(ann, "D-B -300, A-D 5"),
     )
 
     for outsider in outsiders {
       _ = outsider.get("/rounds/2027/ballot")
-      _ = vote(outsider, [("A", "B", 20)])
+      _ = cast_ballot(outsider, "A-B 20")
       _ = outsider.delete("/rounds/2027/ballot")
     }
   })

@@ -4,7 +4,8 @@
 import json
 import server/scenarios { Reply, day, kill, move_clock, start }
 import ./club {
-  add_boat, add_boat_with, close_round, log_in, open_round, refusal, say, set_skipper, sign_up,
+  add_boat, add_boat_with, cast_ballot, close_round, log_in, open_round, refusal, set_skipper,
+  sign_up,
 }
 import ./main { with_server }
 
@@ -66,7 +67,7 @@ fn Model.remove(edit self, hull: Hull) {
 }
 
 fn Model.cast(edit self, member: Member, hull: Hull) {
-  reply = say(log_in(member.name), hull.sail(), member.gain(), "A", @season)
+  reply = cast_ballot(log_in(member.name), "{hull.sail()}-A {member.gain()} light", @season)
   if not Hull.all.any(boat => @is_skipper_of(member, boat)) {
     expect refusal(reply) == "403 not_a_skipper"
   } else if @had_since_closing.has((member, hull)) {

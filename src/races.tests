@@ -1,5 +1,7 @@
 import server/scenarios { TestClient }
-import ./club { add_boat, add_race, close_round, log_in, refusal, results_in, say, skipper_of }
+import ./club {
+  add_boat, add_race, cast_ballot, close_round, log_in, refusal, results_in, skipper_of,
+}
 import ./main { with_open_round, with_server }
 
 with scenarios
@@ -59,7 +61,7 @@ test "a race keeps the handicaps that it was recorded with, and a later one gets
     (ann, chair) = (skipper_of("C", "ann"), log_in("chair"))
     times: List<(Str, Int?)> = [("A", 3600), ("B", 3590)]
     expect add_race(chair, 2027, "light", times).status() == 201
-    expect say(ann, "B", 20, "A").status() == 204
+    expect cast_ballot(ann, "B-A 20 light").status() == 204
     expect close_round(chair).status() == 200
     expect add_race(chair, 2027, "light", times).status() == 201
 

@@ -2,7 +2,7 @@
 import tasks
 import server/scenarios { Reply, TestClient, kill, start }
 import ./club {
-  add_boat, close_round, log_in, open_round, refusal, say, set_skipper, sign_up, skipper_of, vote,
+  add_boat, cast_ballot, close_round, log_in, open_round, refusal, set_skipper, sign_up, skipper_of,
 }
 import ./main { with_server }
 
@@ -23,7 +23,7 @@ fn with_six_boats(scene: fn(TestClient)) {
 
 fn cast_four_ballots() {
   for (name, gain) in [("cat", 10), ("dan", 10), ("eve", 10), ("fay", 25)] {
-    expect say(log_in(name), "B", gain, "A").status() == 204
+    expect cast_ballot(log_in(name), "B-A {gain} light").status() == 204
   }
 }
 
@@ -57,7 +57,7 @@ test "someone who has lost their boat can read and withdraw their ballot, but ca
     expect set_skipper(chair, "C", none).status() == 200
 
     cat = log_in("cat")
-    expect refusal(say(cat, "B", 5, "A")) == "403 not_a_skipper"
+    expect refusal(cast_ballot(cat, "B-A 5 light")) == "403 not_a_skipper"
     expect cat.get("/rounds/2027/ballot").int_at("comparisons.0.light") == 10
     expect cat.delete("/rounds/2027/ballot").status() == 204
 
@@ -69,10 +69,10 @@ test "someone who has lost their boat can read and withdraw their ballot, but ca
 
 test "when a boat is sold, the seller's ballot and the buyer's both count" {
   with_six_boats(chair => {
-    expect say(log_in("cat"), "B", 20, "A").status() == 204
+    expect cast_ballot(log_in("cat"), "B-A 20 light").status() == 204
     gus = sign_up("gus")
     expect set_skipper(chair, "C", "gus").status() == 200
-    expect say(gus, "D", 10, "A").status() == 204
+    expect cast_ballot(gus, "D-A 10 light").status() == 204
 
     report = close_and_report(chair)
     expect report.json_at("figures.1.light.fitted") == "20"
@@ -85,24 +85,24 @@ test "a skipper who disowns a boat can't vote on her, whatever is done short of 
     bob = log_in("bob")
     expect set_skipper(chair, "C", "bob").status() == 200
     expect set_skipper(chair, "B", none).status() == 200
-    expect refusal(say(bob, "B", -30, "A")) == "422 own_boat"
-    expect refusal(vote(bob, [("D", "A", 5), ("A", "B", 30)])) == "422 own_boat"
+    expect refusal(cast_ballot(bob, "B-A -30 light")) == "422 own_boat"
+    expect refusal(cast_ballot(bob, "D-A 5, A-B 30")) == "422 own_boat"
 
     kill()
     start([])
-    expect refusal(say(bob, "B", -30, "A")) == "422 own_boat"
+    expect refusal(cast_ballot(bob, "B-A -30 light")) == "422 own_boat"
 
     expect chair.delete("/rounds/2027").status() == 204
     expect open_round(chair, 2027, "A").status() == 201
-    expect refusal(say(bob, "B", -30, "A")) == "422 own_boat"
+    expect refusal(cast_ballot(bob, "B-A -30 light")) == "422 own_boat"
 
     expect chair.delete("/boats/B").status() == 204
-    expect refusal(say(bob, "B", -30, "A")) == "422 own_boat"
+    expect refusal(cast_ballot(bob, "B-A -30 light")) == "422 own_boat"
     expect add_boat(chair, "B", none).status() == 201
-    expect refusal(say(bob, "B", -30, "A")) == "422 own_boat"
+    expect refusal(cast_ballot(bob, "B-A -30 light")) == "422 own_boat"
 
     expect bob.get("/rounds/2027/ballot").status() == 404
-    expect say(bob, "D", 5, "A").status() == 204
+    expect cast_ballot(bob, "D-A 5 light").status() == 204
   })
 }
 
@@ -112,15 +112,17 @@ test "skippers who swap boats can name neither, until a closing frees the ones t
     expect set_skipper(chair, "B", "cat").status() == 200
     expect set_skipper(chair, "C", "bob").status() == 200
     for skipper in [bob, cat] {
-      for sail in ["B", "C"] { expect refusal(say(skipper, sail, 5, "A")) == "422 own_boat" }
+      for sail in ["B", "C"] {
+        expect refusal(cast_ballot(skipper, "{sail}-A 5 light")) == "422 own_boat"
+      }
     }
 
     expect close_round(chair).status() == 200
     expect open_round(chair, 2028, "A").status() == 201
-    expect say(bob, "B", 5, "A", 2028).status() == 204
-    expect say(cat, "C", 5, "A", 2028).status() == 204
-    expect refusal(say(bob, "C", 5, "A", 2028)) == "422 own_boat"
-    expect refusal(say(cat, "B", 5, "A", 2028)) == "422 own_boat"
+    expect cast_ballot(bob, "B-A 5 light", 2028).status() == 204
+    expect cast_ballot(cat, "C-A 5 light", 2028).status() == 204
+    expect refusal(cast_ballot(bob, "C-A 5 light", 2028)) == "422 own_boat"
+    expect refusal(cast_ballot(cat, "B-A 5 light", 2028)) == "422 own_boat"
   })
 }
 
@@ -131,7 +133,7 @@ test "a boat that's given up between rounds is remembered, even if the last clos
     expect set_skipper(chair, "B", none).status() == 200
     expect close_round(chair).status() == 200
     expect open_round(chair, 2028, "A").status() == 201
-    expect refusal(say(log_in("bob"), "B", -30, "A", 2028)) == "422 own_boat"
+    expect refusal(cast_ballot(log_in("bob"), "B-A -30 light", 2028)) == "422 own_boat"
   })
 }
 
@@ -139,10 +141,10 @@ test "what was said about a boat outlasts a loan of her, unless the round closes
   is_returned = each(true, false)
   with_six_boats(chair => {
     dan = log_in("dan")
-    expect say(dan, "B", 20, "A").status() == 204
+    expect cast_ballot(dan, "B-A 20 light").status() == 204
     expect set_skipper(chair, "B", "dan").status() == 200
     if is_returned { expect set_skipper(chair, "B", "bob").status() == 200 }
-    expect refusal(say(dan, "B", 5, "A")) == "422 own_boat"
+    expect refusal(cast_ballot(dan, "B-A 5 light")) == "422 own_boat"
     expect dan.get("/rounds/2027/ballot").int_at("comparisons.0.light") == 20
 
     expect close_and_report(chair).json_at("figures.1.light")
@@ -160,7 +162,7 @@ test "a skipper can't slip a ballot in while their boat is being taken away" {
     expect set_skipper(chair, "C", "bob").status() == 200
     statuses = simulate(only: [], () => tasks.map_index(2, i => match i {
       0 => set_skipper(chair, "B", none).status()
-      else => say(bob, "B", -30, "A").status()
+      else => cast_ballot(bob, "B-A -30 light").status()
     }))
 
     expect statuses == [200, 422]

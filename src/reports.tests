@@ -1,8 +1,8 @@
 import server/scenarios { Reply, TestClient }
 import server/two_worlds
 import ./club {
-  add_boat, add_race, ballots_in, close_round, define_series, open_round, log_in, refusal,
-  results_in, sail_race, say, skipper_of, standing_at, standings_of, vote,
+  add_boat, add_race, cast_ballot, close_round, define_series, log_in, open_round, refusal,
+  results_in, sail_race, skipper_of, standing_at, standings_of,
 }
 import ./main { with_open_round, with_server }
 
@@ -12,9 +12,9 @@ test "after closing, the committee sees the figures and the disagreements, witho
   with_open_round(() => {
     (ann, bo, cy) = (skipper_of("C", "annabel"), skipper_of("D", "boris"), skipper_of("E", "cyril"))
     chair = log_in("chair")
-    _ = vote(ann, [("B", "A", 40)])
-    _ = vote(bo, [("A", "B", -40)])
-    _ = vote(cy, [("B", "A", 900)])
+    _ = cast_ballot(ann, "B-A 40")
+    _ = cast_ballot(bo, "A-B -40")
+    _ = cast_ballot(cy, "B-A 900")
     expect refusal(chair.get("/rounds/2027/report")) == "409 not_closed"
     expect chair.get("/rounds/2028/report").status() == 404
 
@@ -38,7 +38,7 @@ test "the highest allowance limits a new figure, which isn't a disagreement" {
     _ = add_boat(chair, "A", none, 10_800)
     _ = add_boat(chair, "B", none, 10_790)
     _ = open_round(chair, 2027, "A")
-    expect say(ann, "B", 15, "A").status() == 204
+    expect cast_ballot(ann, "B-A 15 light").status() == 204
     expect close_round(chair).status() == 200
 
     report = chair.get("/rounds/2027/report")
@@ -52,8 +52,9 @@ test "a boat that everyone agrees on isn't drawn into a dispute about another" {
   with_open_round(() => {
     chair = log_in("chair")
     _ = add_boat(chair, "C", none)
-    for i, ballot in ballots_in("C-A 20, B-A 100; C-A 20, B-A 100; C-A 20; B-A 0; B-A 0; B-A 0") {
-      expect vote(skipper_of("X{i}", "skipper{i}"), ballot).status() == 204
+    ballots = ["C-A 20, B-A 100", "C-A 20, B-A 100", "C-A 20", "B-A 0", "B-A 0", "B-A 0"]
+    for i, ballot in ballots {
+      expect cast_ballot(skipper_of("X{i}", "skipper{i}"), ballot).status() == 204
     }
 
     _ = close_round(chair)
@@ -69,8 +70,8 @@ test "a boat that everyone agrees on isn't drawn into a dispute about another" {
 test "a skipper can't move their own boat by disputing one that's on none of her chains" {
   with_open_round(() => {
     (ann, cy, chair) = (skipper_of("D", "ann"), skipper_of("C", "cy"), log_in("chair"))
-    _ = vote(ann, [("B", "A", 0), ("C", "A", 20)])
-    _ = say(cy, "B", -200, "A")
+    _ = cast_ballot(ann, "B-A 0, C-A 20")
+    _ = cast_ballot(cy, "B-A -200 light")
     _ = close_round(chair)
     report = chair.get("/rounds/2027/report")
     expect report.json_at("figures.1.light")
@@ -87,8 +88,8 @@ test "after closing, nobody else can tell which skipper gave which estimate" {
     _ = worlds.secretly_either(
       owner: ann,
       outsiders: [chair, cy],
-      () => vote_in_turn(ann, bo),
-      () => vote_in_turn(bo, ann),
+      () => cast_in_turn(ann, bo),
+      () => cast_in_turn(bo, ann),
     )
 
     _ = close_round(chair)
@@ -99,9 +100,9 @@ test "after closing, nobody else can tell which skipper gave which estimate" {
   })
 }
 
-fn vote_in_turn(first: TestClient, second: TestClient) -> Reply {
-  _ = vote(first, [("B", "A", 40)])
-  vote(second, [("A", "B", 300)])
+fn cast_in_turn(first: TestClient, second: TestClient) -> Reply {
+  _ = cast_ballot(first, "B-A 40")
+  cast_ballot(second, "A-B 300")
 }
 
 // Each boat's recorded and rescored time and place, in one race of the 2027 report.
@@ -122,8 +123,7 @@ test "last season's races are rescored with the new handicap for their wind" {
     for season in [2025, 2027] { _ = add_race(chair, season, "light", times) }
     recorded = ann.get("/seasons/2026/races").body
 
-    ballot = `{"comparisons":[{"boat":"B","rival":"A","light":30,"strong":500}]}`
-    _ = ann.put("/rounds/2027/ballot", ballot)
+    _ = cast_ballot(ann, "B-A 30 light 500 strong")
     _ = open_round(chair, 2027, "A", max_change: 50)
     expect refusal(chair.get("/rounds/2027/report/races")) == "409 not_closed"
     _ = close_round(chair)
@@ -144,7 +144,7 @@ test "a later round doesn't alter a report, and a boat that missed the round kee
 
     for season in [2027, 2028] {
       _ = open_round(chair, season, "A")
-      _ = vote(ann, [("B", "A", 500)], season)
+      _ = cast_ballot(ann, "B-A 500", season)
       expect close_round(chair, season).status() == 200
       expect placings(chair, 0) == ["B 3600 1 3630 1", "D 3699 2 3699 2"]
     }
@@ -154,7 +154,7 @@ test "a later round doesn't alter a report, and a boat that missed the round kee
 test "the report has last season's races as they now stand, even one with a boat that's new" {
   with_open_round(() => {
     (ann, chair) = (skipper_of("C", "ann"), log_in("chair"))
-    expect say(ann, "B", 20, "A").status() == 204
+    expect cast_ballot(ann, "B-A 20 light").status() == 204
     expect close_round(chair).status() == 200
     expect add_boat(chair, "D", none, 5).status() == 201
     race = add_race(chair, 2026, "light", [("A", 3600), ("B", 3590), ("D", 3600)]).text_at("id")
@@ -219,7 +219,7 @@ test "the committee sees who would have won a series, and its own standings don'
     ]
     _ = define_series(chair, "spring", ids)
     before = ann.get("/seasons/2026/series/spring")
-    _ = say(ann, "B", 20, "A")
+    _ = cast_ballot(ann, "B-A 20 light")
     expect refusal(chair.get(spring_report)) == "409 not_closed"
 
     _ = close_round(chair)
@@ -262,7 +262,7 @@ test "a series is rescored as it now stands, with fresh discards, and keeps a re
     second = add_race(chair, 2026, "light", [("A", 3600), ("B", 3590), ("D", 3590)]).text_at("id")
     _ = define_series(chair, "spring", [first])
     expect chair.delete("/boats/D").status() == 204
-    _ = say(ann, "B", 20, "A")
+    _ = cast_ballot(ann, "B-A 20 light")
     _ = close_round(chair)
 
     _ = define_series(chair, "spring", [second, first], 1)

@@ -1,6 +1,6 @@
 import tasks
 import server/scenarios
-import ./club { add_boat, close_round, log_in, open_round, refusal, say, skipper_of }
+import ./club { add_boat, cast_ballot, close_round, log_in, open_round, refusal, skipper_of }
 import ./main { with_server }
 
 // A scene starts on 1 March 2027.
@@ -36,7 +36,7 @@ test "an open round keeps its limit when only its reference is changed, and a ne
       == `{"season":2027,"status":"open","reference":"C","max_change":10,"ballots":0}`
     expect chair.put("/rounds/2027", `{"reference":"C","max_change":null}`).status() == 400
 
-    expect say(dan, "B", 25, "C").status() == 204
+    expect cast_ballot(dan, "B-C 25 light").status() == 204
     expect close_round(chair).status() == 200
     expect chair.get("/rounds/2027/report").json_at("figures.1.light")
       == `{"previous":0,"fitted":25,"new":10,"basis":"limited"}`

@@ -2,7 +2,7 @@ import json
 import tasks
 import server/scenarios { TestClient, kill, start }
 import ./club {
-  add_boat, add_race, log_in, define_series, refusal, sail_race, sign_up, standings_of,
+  add_boat, add_race, define_series, log_in, refusal, sail_race, sign_up, standings_of,
 }
 import ./main { with_server }
 
