@@ -2,7 +2,7 @@ import random
 import tasks
 import server/scenarios { TestClient, kill, start }
 import ./club {
-  add_boat, cast_ballot, close_round, log_in, open_round, refusal, set_skipper, sign_up, skipper_of,
+  add_boat, cast_ballot, close_round, log_in, open_round, refusal, set_skipper, sign_up,
 }
 import ./closing
 import ./handicap { Wind }
@@ -14,8 +14,8 @@ import ./stored { state_with_round, store_ballot, store_boat }
 with scenarios
 
 test "a skipper casts a ballot, replaces it after a crash and withdraws it" {
-  with_open_round(() => {
-    (ann, chair) = (skipper_of("C", "ann"), log_in("chair"))
+  with_open_round("A chair, B, C ann", chair => {
+    ann = log_in("ann")
     expect cast_ballot(ann, "A-B -40 light").status() == 204
 
     kill()
@@ -35,9 +35,9 @@ test "a skipper casts a ballot, replaces it after a crash and withdraws it" {
 }
 
 test "a ballot is refused whole if it involves any of the skipper's own boats" {
-  with_open_round(() => {
-    ann = skipper_of("C", "ann")
-    _ = add_boat(log_in("chair"), "D", "ann")
+  with_open_round("A, B, C ann", chair => {
+    ann = log_in("ann")
+    _ = add_boat(chair, "D", "ann")
     expect refusal(cast_ballot(ann, "A-B 1, C-A 1")) == "422 own_boat"
     expect refusal(cast_ballot(ann, "A-D 1")) == "422 own_boat"
     expect ann.get("/rounds/2027/ballot").status() == 404
@@ -45,8 +45,8 @@ test "a ballot is refused whole if it involves any of the skipper's own boats" {
 }
 
 test "a ballot comes from a skipper, in an open round, and compares known pairs once each" {
-  with_open_round(() => {
-    ann = skipper_of("C", "ann")
+  with_open_round("A, B, C ann", _ => {
+    ann = log_in("ann")
     expect refusal(cast_ballot(sign_up("bo"), "A-B 1")) == "403 not_a_skipper"
     expect cast_ballot(ann, "A-B 1", season: 2028).status() == 404
     expect refusal(cast_ballot(ann, "A-Z 1")) == "422 unknown_boat"
@@ -59,8 +59,8 @@ test "a ballot comes from a skipper, in an open round, and compares known pairs 
 }
 
 test "a ballot is refused for its first bad comparison, which the message names" {
-  with_open_round(() => {
-    ann = skipper_of("C", "ann")
+  with_open_round("A, B, C ann", _ => {
+    ann = log_in("ann")
     for (said, code, at) in [
       ("B-A 1, A-B -1, C-A 1", "422 repeated_pair", 1),
       ("B-A 1, C-A 1, A-B -1", "422 own_boat", 1),
@@ -75,8 +75,8 @@ test "a ballot is refused for its first bad comparison, which the message names"
 }
 
 test "a skipper's ballot outlasts logging out, though their token doesn't" {
-  with_open_round(() => {
-    (ann, chair) = (skipper_of("C", "ann"), log_in("chair"))
+  with_open_round("A, B, C ann", chair => {
+    ann = log_in("ann")
     expect cast_ballot(ann, "B-A 20 light").status() == 204
     expect ann.post("/logout", "").status() == 204
     expect ann.get("/rounds/2027/ballot").status() == 401
@@ -88,8 +88,8 @@ test "a skipper's ballot outlasts logging out, though their token doesn't" {
 }
 
 test "canceling a round destroys its ballots" {
-  with_open_round(() => {
-    (ann, chair) = (skipper_of("C", "ann"), log_in("chair"))
+  with_open_round("A, B, C ann", chair => {
+    ann = log_in("ann")
     expect cast_ballot(ann, "A-B 1").status() == 204
     expect chair.delete("/rounds/2027").status() == 204
     expect open_round(chair, 2027, "A").int_at("ballots") == 0
@@ -98,9 +98,8 @@ test "canceling a round destroys its ballots" {
 }
 
 test "a ballot with a wrong sign is refused, so the slip reverses no figure" {
-  with_open_round(() => {
-    (ann, bob, chair) = (skipper_of("X", "ann"), skipper_of("Y", "bob"), log_in("chair"))
-    _ = add_boat(chair, "C", none)
+  with_open_round("A, B, C, X ann, Y bob", chair => {
+    (ann, bob) = (log_in("ann"), log_in("bob"))
     expect cast_ballot(ann, "B-A 20").status() == 204
     first = ann.get("/rounds/2027/ballot").body
 
@@ -119,9 +118,8 @@ test "a ballot with a wrong sign is refused, so the slip reverses no figure" {
 }
 
 test "a circle may be out by 30 for each of its comparisons, and no more" {
-  with_open_round(() => {
-    ann = skipper_of("X", "ann")
-    for sail in ["C", "D"] { _ = add_boat(log_in("chair"), sail, none) }
+  with_open_round("A, B, C, D, X ann", _ => {
+    ann = log_in("ann")
     for third in ["C-A 30", "C-A 210", "A-C -210"] {
       expect cast_ballot(ann, "B-A 20, C-B 100, {third}").status() == 204
     }
@@ -136,8 +134,8 @@ test "a circle may be out by 30 for each of its comparisons, and no more" {
 }
 
 test "a circle has to be in one wind, and is refused only if nothing else is wrong" {
-  with_open_round(() => {
-    (ann, cy) = (skipper_of("X", "ann"), skipper_of("C", "cy"))
+  with_open_round("A, B, X ann, C cy", _ => {
+    (ann, cy) = (log_in("ann"), log_in("cy"))
     reply = cast_ballot(ann, "B-A 20 strong, C-B 100 strong, C-A -120 strong")
     expect reply.status() == 422 and reply.text_at("message").starts_with("in strong wind")
     expect cast_ballot(ann, "B-A 20 light, C-B 100 light, C-A -120 strong").status() == 204
@@ -226,8 +224,8 @@ test "a ballot is refused exactly when it has a circle that's too far out, and o
 }
 
 test "the longest circle is found, and its whole list reaches the skipper" {
-  with_open_round(() => {
-    (ann, chair) = (skipper_of("X", "ann"), log_in("chair"))
+  with_open_round("A, B, X ann", chair => {
+    ann = log_in("ann")
     for boat in 0..200 { _ = add_boat(chair, "{boat}", none) }
     var ring = List.filled_by(200, i => "{i}-{(i + 1) % 200} 30")
     expect cast_ballot(ann, ring.join(", ")).status() == 204
@@ -279,8 +277,8 @@ fn next_skipper(chair: TestClient, name: Str) -> TestClient {
 
 test "a round takes 1,000 ballots, and then only a replacement until one is withdrawn" {
   set_time_limit(5m)
-  with_open_round(() => {
-    (first, chair) = (skipper_of("X", "first"), log_in("chair"))
+  with_open_round("A, B, X first", chair => {
+    first = log_in("first")
     expect cast_ballot(first, "B-A 20").status() == 204
     for i in 1..1000 {
       // One address may only sign up 600 members at a time, and a restart forgets that count.

@@ -1,12 +1,12 @@
 import server/scenarios { kill, start }
-import ./club { add_boat, log_in, refusal, sign_up }
-import ./main { with_server }
+import ./club { add_boat, refusal, sign_up }
+import ./main { with_club }
 
 with scenarios
 
 test "the committee registers a boat once, and she outlasts a crash" {
-  with_server(() => {
-    (ann, chair) = (sign_up("ann"), log_in("chair"))
+  with_club("", chair => {
+    ann = sign_up("ann")
     expect add_boat(ann, "A", "ann").status() == 403
     expect add_boat(chair, "A", "Ann", 120).body
       == `{"sail":"A","name":"Tern","skipper":"ann","handicap":{"light":120,"strong":120},`
@@ -19,8 +19,7 @@ test "the committee registers a boat once, and she outlasts a crash" {
 }
 
 test "a boat needs a sail number, a known skipper and a handicap in range" {
-  with_server(() => {
-    chair = log_in("chair")
+  with_club("", chair => {
     expect add_boat(chair, "a", "chair").status() == 400
     expect refusal(add_boat(chair, "A", "nobody")) == "422 unknown_member"
     expect add_boat(chair, "A", "chair", -2701).status() == 400
@@ -29,8 +28,8 @@ test "a boat needs a sail number, a known skipper and a handicap in range" {
 }
 
 test "the committee renames a boat and changes her skipper, but not her handicap" {
-  with_server(() => {
-    (ann, chair) = (sign_up("ann"), log_in("chair"))
+  with_club("", chair => {
+    ann = sign_up("ann")
     _ = add_boat(chair, "A", "chair", 120)
     expect chair.put("/boats/A", `{"name":"Skua","skipper":"ann"}`).status() == 200
     expect ann.get("/boats/A").body
@@ -46,9 +45,7 @@ test "the committee renames a boat and changes her skipper, but not her handicap
 }
 
 test "the fleet is listed by sail number, without a boat that was removed" {
-  with_server(() => {
-    chair = log_in("chair")
-    for sail in ["C", "B", "A"] { _ = add_boat(chair, sail, "chair") }
+  with_club("C, B, A", chair => {
     expect chair.delete("/boats/B").status() == 204
     expect chair.delete("/boats/B").status() == 404
 

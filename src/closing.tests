@@ -1,8 +1,6 @@
 import tasks
 import server/scenarios { TestClient, day, wait }
-import ./club {
-  add_boat, add_race, cast_ballot, close_round, log_in, open_round, refusal, skipper_of,
-}
+import ./club { add_boat, add_race, cast_ballot, close_round, log_in, open_round, refusal, sign_up }
 import ./main { with_open_round }
 
 with scenarios
@@ -12,8 +10,9 @@ fn allowance_of(client: TestClient, sail: Str) -> Int {
 }
 
 test "closing sets the new handicaps, and ends the voting" {
-  with_open_round(() => {
-    (ann, chair) = (skipper_of("C", "ann", 77), log_in("chair"))
+  with_open_round("A, B", chair => {
+    ann = sign_up("ann")
+    _ = add_boat(chair, "C", "ann", 77)
     _ = cast_ballot(ann, "B-A 20")
     expect close_round(chair).text_at("status") == "closed"
     expect ["A", "B", "C"].map(sail => allowance_of(ann, sail)) == [0, 20, 77]
@@ -30,18 +29,17 @@ test "closing sets the new handicaps, and ends the voting" {
 }
 
 test "a closing that's refused for its idempotency key doesn't end the voting" {
-  with_open_round(() => {
-    ann = skipper_of("C", "ann")
-    chair = log_in("chair").with_header("idempotency-key", "round-2027")
-    expect open_round(chair, 2027, "A").status() == 200
-    expect refusal(close_round(chair)) == "409 key_reused"
-    expect cast_ballot(ann, "B-A 20").status() == 204
+  with_open_round("A, B, C ann", chair => {
+    keyed = chair.with_header("idempotency-key", "round-2027")
+    expect open_round(keyed, 2027, "A").status() == 200
+    expect refusal(close_round(keyed)) == "409 key_reused"
+    expect cast_ballot(log_in("ann"), "B-A 20").status() == 204
   })
 }
 
 test "a comparison isn't used if its skipper has since taken over one of the boats" {
-  with_open_round(() => {
-    (ann, chair) = (skipper_of("C", "ann"), log_in("chair"))
+  with_open_round("A, B, C ann", chair => {
+    ann = log_in("ann")
     expect cast_ballot(ann, "B-A -25").status() == 204
     expect chair.put("/boats/B", `{"name":"Tern","skipper":"ann"}`).status() == 200
     expect close_round(chair).status() == 200
@@ -50,8 +48,8 @@ test "a comparison isn't used if its skipper has since taken over one of the boa
 }
 
 test "a handicap moves by one limit a season, and a race uses its own season's" {
-  with_open_round(() => {
-    (ann, chair) = (skipper_of("C", "ann"), log_in("chair"))
+  with_open_round("A, B, C ann", chair => {
+    ann = log_in("ann")
     for season in [2027, 2028] {
       _ = open_round(chair, season, "A")
       _ = cast_ballot(ann, "B-A 500", season)
@@ -70,8 +68,7 @@ test "a handicap moves by one limit a season, and a race uses its own season's" 
 }
 
 test "a round can't be opened for a season before one that has closed" {
-  with_open_round(() => {
-    chair = log_in("chair")
+  with_open_round("A, B", chair => {
     _ = chair.delete("/rounds/2027")
     _ = open_round(chair, 2028, "A")
     _ = close_round(chair, 2028)
@@ -80,8 +77,8 @@ test "a round can't be opened for a season before one that has closed" {
 }
 
 test "as a round closes twice at once, a ballot or a new boat is either refused or counted" {
-  with_open_round(() => {
-    (ann, chair) = (skipper_of("C", "ann"), log_in("chair"))
+  with_open_round("A, B, C ann", chair => {
+    ann = log_in("ann")
     statuses = simulate(only: [], () => tasks.map_index(4, i => match i {
       0 => cast_ballot(ann, "B-A 500").status()
       1 => add_boat(chair, "D", "chair").status()
@@ -97,8 +94,8 @@ test "as a round closes twice at once, a ballot or a new boat is either refused 
 
 test "whatever fails during a closing, it can be finished, and it takes effect once" {
   has_key = each(false, true)
-  with_open_round(() => {
-    (ann, chair) = (skipper_of("C", "ann"), log_in("chair"))
+  with_open_round("A, B, C ann", chair => {
+    ann = log_in("ann")
     closer = if has_key { chair.with_header("idempotency-key", "close-2027") } else { chair }
     _ = cast_ballot(ann, "B-A 500")
     reply = simulate(() => close_round(closer))

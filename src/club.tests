@@ -95,13 +95,6 @@ pub fn open_round(client: TestClient, season: Int, reference: Str, max_change: I
   client.put("/rounds/{season}", terms.finish())
 }
 
-// Signs a member up, and registers their boat.
-pub fn skipper_of(sail: Str, name: Str, allowance: Int = 0) -> TestClient {
-  skipper = sign_up(name)
-  expect add_boat(log_in("chair"), sail, name, allowance).status() == 201
-  skipper
-}
-
 // `said` is in the notation of notation.tests.
 pub fn cast_ballot(client: TestClient, said: Str, season: Int = 2027) -> Reply {
   client.put("/rounds/{season}/ballot", ballot_json(said))

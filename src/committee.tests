@@ -1,12 +1,12 @@
 import server/scenarios
-import ./club { add_boat, log_in, refusal, sign_up }
-import ./main { with_server }
+import ./club { add_boat, refusal, sign_up }
+import ./main { with_club }
 
 with scenarios
 
 test "anyone on the committee appoints, and only the chair dismisses" {
-  with_server(() => {
-    (ann, bo, chair) = (sign_up("ann"), sign_up("bo"), log_in("chair"))
+  with_club("", chair => {
+    (ann, bo) = (sign_up("ann"), sign_up("bo"))
     expect ann.put("/committee/ann", "").status() == 403
     expect chair.put("/committee/nobody", "").status() == 404
     expect chair.put("/committee/ann", "").status() == 204
@@ -21,8 +21,8 @@ test "anyone on the committee appoints, and only the chair dismisses" {
 }
 
 test "a member whose name is an e-mail address can be a skipper, and be on the committee" {
-  with_server(() => {
-    (ann, chair) = (sign_up("ann@example.com"), log_in("chair"))
+  with_club("", chair => {
+    ann = sign_up("ann@example.com")
     expect add_boat(chair, "A", "ann@example.com").text_at("skipper") == "ann@example.com"
     expect chair.put("/committee/ann@example.com", "").status() == 204
     expect add_boat(ann, "B", "chair").status() == 201

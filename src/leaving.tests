@@ -3,24 +3,18 @@ import tasks
 import server/scenarios { TestClient, kill, start }
 import ./club {
   add_boat, add_boat_with, add_race, cast_ballot, close_round, define_series, log_in, open_round,
-  refusal, skipper_of, standings_of,
+  refusal, standings_of,
 }
-import ./main { with_server }
+import ./main { with_open_round }
 
 with scenarios
 
 // Boats A to D, each with her own skipper. B beat A in last year's only race, which is the series
 // `spring`. This year's round has closed, and gave B 20 in light wind.
 fn with_closed_round(scene: fn(TestClient)) {
-  with_server(() => {
-    for name in ["ann", "bob", "cat", "dan"] {
-      _ = skipper_of(name.first_bytes(1).upper_ascii(), name)
-    }
-
-    chair = log_in("chair")
+  with_open_round("A ann, B bob, C cat, D dan", chair => {
     race_id = add_race(chair, 2026, "light", [("A", 3600), ("B", 3590)]).text_at("id")
     expect define_series(chair, "spring", [race_id]).status() == 201
-    expect open_round(chair, 2027, "A").status() == 201
     expect cast_ballot(log_in("dan"), "B-A 20 light").status() == 204
     expect close_round(chair).status() == 200
     scene(chair)

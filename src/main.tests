@@ -5,12 +5,34 @@ import server/scenarios { Reply, TestClient, anonymous }
 import server/two_worlds
 import ./club {
   add_boat, add_race, cast_ballot, chair_settings, close_round, define_series, log_in, open_round,
-  sail_race, sign_up, skipper_of,
+  sail_race, sign_up,
 }
 
 with scenarios
 
-pub fn with_server(scene: fn()) { scenarios.run(main, settings: chair_settings, scene) }
+// Starts the server, registers a fleet such as "A ann, B chair, C", and gives the scene the chair.
+// Each boat has allowances of 0, and her skipper, if one is named, is signed up for her.
+pub fn with_club(fleet: Str, scene: fn(TestClient)) {
+  scenarios.run(main, settings: chair_settings, () => {
+    chair = log_in("chair")
+    for boat in fleet.split(',') {
+      if boat.is_blank() { continue }
+      (sail, skipper) = boat.trim().cut(' ')
+      if skipper is some(name) and name != "chair" { _ = sign_up(name) }
+      expect add_boat(chair, sail, skipper).status() == 201
+    }
+
+    scene(chair)
+  })
+}
+
+// The same, with 2027's round open. Its reference is A, and its limit is 30.
+pub fn with_open_round(fleet: Str, scene: fn(TestClient)) {
+  with_club(fleet, chair => {
+    expect open_round(chair, 2027, "A").status() == 201
+    scene(chair)
+  })
+}
 
 const committee_routes: List<Text> = [
   "/committee/*",
@@ -21,20 +43,9 @@ const committee_routes: List<Text> = [
   "GET /rounds/:season/report/*",
 ]
 
-// A club with two boats of the chair's, and a round that's open.
-pub fn with_open_round(scene: fn()) {
-  with_server(() => {
-    chair = log_in("chair")
-    for sail in ["A", "B"] { _ = add_boat(chair, sail, "chair") }
-    _ = open_round(chair, 2027, "A")
-    scene()
-  })
-}
-
-// The same club a year on, so that there's a closed round as well as an open one.
+// A club with a closed round as well as an open one.
 fn with_second_round(scene: fn()) {
-  with_open_round(() => {
-    chair = log_in("chair")
+  with_open_round("A chair, B chair", chair => {
     _ = close_round(chair)
     _ = open_round(chair, 2028, "A")
     scene()
@@ -120,9 +131,7 @@ fn seen_by(client: TestClient) -> List<Text> {
 test "whichever write follows another, it changes nothing if it's refused" {
   set_time_limit(5m)
   (first, second, shares_key) = (each(Write.all), each(Write.all), each(false, true))
-  with_open_round(() => {
-    chair = log_in("chair")
-    for sail in ["C", "D"] { _ = skipper_of(sail, "skipper{sail}") }
+  with_open_round("A chair, B chair, C cy, D di", chair => {
     race_id = add_race(chair, 2026, "light", [("A", 3600)]).text_at("id")
     _ = define_series(chair, "spring", [sail_race(chair, "A B")])
     _ = cast_ballot(chair, "C-D 20")
@@ -138,20 +147,24 @@ test "whichever write follows another, it changes nothing if it's refused" {
 // The scene runs twice, with a different ballot from Ann. Then the others try every route, and it
 // fails if they're sent anything different.
 test "nobody else can tell what's on Ann's ballot" {
-  two_worlds.run(with_open_round, worlds => {
-    (ann, bo) = (skipper_of("C", "ann"), skipper_of("D", "bo"))
-    outsiders: List<TestClient> = [log_in("chair"), bo, anonymous()]
-    _ = worlds.secretly_either(
-      owner: ann,
-      outsiders,
-      () => cast_ballot(ann, "A-B 20"),
-      () => cast_ballot(ann, "D-B -300, A-D 5"),
-    )
+  fleet = "A chair, B chair, C ann, D bo"
+  two_worlds.run(
+    scene => with_open_round(fleet, _ => scene()),
+    worlds => {
+      (ann, bo) = (log_in("ann"), log_in("bo"))
+      outsiders: List<TestClient> = [log_in("chair"), bo, anonymous()]
+      _ = worlds.secretly_either(
+        owner: ann,
+        outsiders,
+        () => cast_ballot(ann, "A-B 20"),
+        () => cast_ballot(ann, "D-B -300, A-D 5"),
+      )
 
-    for outsider in outsiders {
-      _ = outsider.get("/rounds/2027/ballot")
-      _ = cast_ballot(outsider, "A-B 20")
-      _ = outsider.delete("/rounds/2027/ballot")
-    }
-  })
+      for outsider in outsiders {
+        _ = outsider.get("/rounds/2027/ballot")
+        _ = cast_ballot(outsider, "A-B 20")
+        _ = outsider.delete("/rounds/2027/ballot")
+      }
+    },
+  )
 }

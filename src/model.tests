@@ -4,10 +4,9 @@
 import json
 import server/scenarios { Reply, day, kill, move_clock, start }
 import ./club {
-  add_boat, add_boat_with, cast_ballot, close_round, log_in, open_round, refusal, set_skipper,
-  sign_up,
+  add_boat_with, cast_ballot, close_round, log_in, open_round, refusal, set_skipper, sign_up,
 }
-import ./main { with_server }
+import ./main { with_club }
 
 with scenarios
 
@@ -139,9 +138,8 @@ test "whatever is done to the register, just the right ballots are accepted and 
   ends_with_ballots: Bool,
 ) {
   set_time_limit(5m)
-  with_server(() => {
+  with_club("A", _ => {
     var model = Model {}
-    expect add_boat(log_in("chair"), "A", none).status() == 201
     for member in Member.all {
       _ = sign_up(member.name)
       model.give(Hull.all[Int(member)], member)

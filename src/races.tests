@@ -1,21 +1,12 @@
 import server/scenarios { TestClient }
-import ./club {
-  add_boat, add_race, cast_ballot, close_round, log_in, refusal, results_in, skipper_of,
-}
-import ./main { with_open_round, with_server }
+import ./club { add_boat_with, add_race, cast_ballot, close_round, log_in, refusal, results_in }
+import ./main { with_club, with_open_round }
 
 with scenarios
 
-fn chair_of_fleet() -> TestClient {
-  chair = log_in("chair")
-  _ = chair.post("/boats", `{"sail":"A","name":"Skua","handicap":{"light":360,"strong":-360}}`)
-  for sail in ["B", "C", "D"] { _ = add_boat(chair, sail, "chair") }
-  chair
-}
-
 test "a race is scored with the allowances for its wind, and listed in finishing order" {
-  with_server(() => {
-    chair = chair_of_fleet()
+  with_club("B, C, D", chair => {
+    _ = add_boat_with(chair, "A", none, 360, -360)
     times: List<(Str, Int?)> = [("D", none), ("C", 1101), ("A", 1000), ("B", 1100)]
     light = add_race(chair, 2026, "light", times)
     expect light.json_at("results")
@@ -30,8 +21,7 @@ test "a race is scored with the allowances for its wind, and listed in finishing
 }
 
 test "a race with a bad entry isn't recorded" {
-  with_server(() => {
-    chair = chair_of_fleet()
+  with_club("A", chair => {
     expect refusal(add_race(chair, 2026, "light", [])) == "422 no_entries"
     expect refusal(add_race(chair, 2026, "light", [("A", 5), ("Z", 5)])) == "422 unknown_boat"
     expect refusal(add_race(chair, 2026, "light", [("A", 5), ("A", 6)])) == "422 repeated_boat"
@@ -42,8 +32,7 @@ test "a race with a bad entry isn't recorded" {
 }
 
 test "a season's races come in pages, in the order that they were recorded" {
-  with_server(() => {
-    chair = chair_of_fleet()
+  with_club("A", chair => {
     _ = add_race(chair, 2025, "light", [("A", 5)])
     ids = List.filled_by(3, _ => add_race(chair, 2026, "light", [("A", 5)]).text_at("id"))
     expect chair.delete("/seasons/2025/races/{ids[1]}").status() == 404
@@ -57,8 +46,8 @@ test "a season's races come in pages, in the order that they were recorded" {
 }
 
 test "a race keeps the handicaps that it was recorded with, and a later one gets the new" {
-  with_open_round(() => {
-    (ann, chair) = (skipper_of("C", "ann"), log_in("chair"))
+  with_open_round("A, B, C ann", chair => {
+    ann = log_in("ann")
     times: List<(Str, Int?)> = [("A", 3600), ("B", 3590)]
     expect add_race(chair, 2027, "light", times).status() == 201
     expect cast_ballot(ann, "B-A 20 light").status() == 204

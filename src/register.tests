@@ -2,24 +2,13 @@
 import tasks
 import server/scenarios { Reply, TestClient, kill, start }
 import ./club {
-  add_boat, cast_ballot, close_round, log_in, open_round, refusal, set_skipper, sign_up, skipper_of,
+  add_boat, cast_ballot, close_round, log_in, open_round, refusal, set_skipper, sign_up,
 }
-import ./main { with_server }
+import ./main { with_open_round }
 
 with scenarios
 
-// Boats A to F, each with her own skipper, and an open round whose reference is A.
-fn with_six_boats(scene: fn(TestClient)) {
-  with_server(() => {
-    for name in ["ann", "bob", "cat", "dan", "eve", "fay"] {
-      _ = skipper_of(name.first_bytes(1).upper_ascii(), name)
-    }
-
-    chair = log_in("chair")
-    expect open_round(chair, 2027, "A").status() == 201
-    scene(chair)
-  })
-}
+const six_boats = "A ann, B bob, C cat, D dan, E eve, F fay"
 
 fn cast_four_ballots() {
   for (name, gain) in [("cat", 10), ("dan", 10), ("eve", 10), ("fay", 25)] {
@@ -34,7 +23,7 @@ fn close_and_report(chair: TestClient, season: Int = 2027) -> Reply {
 
 test "ballots still count when their authors' boats are taken away or removed" {
   removes = each(false, true)
-  with_six_boats(chair => {
+  with_open_round(six_boats, chair => {
     cast_four_ballots()
     for sail in ["C", "D", "E"] {
       if removes {
@@ -52,7 +41,7 @@ test "ballots still count when their authors' boats are taken away or removed" {
 }
 
 test "someone who has lost their boat can read and withdraw their ballot, but can't cast one" {
-  with_six_boats(chair => {
+  with_open_round(six_boats, chair => {
     cast_four_ballots()
     expect set_skipper(chair, "C", none).status() == 200
 
@@ -68,7 +57,7 @@ test "someone who has lost their boat can read and withdraw their ballot, but ca
 }
 
 test "when a boat is sold, the seller's ballot and the buyer's both count" {
-  with_six_boats(chair => {
+  with_open_round(six_boats, chair => {
     expect cast_ballot(log_in("cat"), "B-A 20 light").status() == 204
     gus = sign_up("gus")
     expect set_skipper(chair, "C", "gus").status() == 200
@@ -81,7 +70,7 @@ test "when a boat is sold, the seller's ballot and the buyer's both count" {
 }
 
 test "a skipper who disowns a boat can't vote on her, whatever is done short of a closing" {
-  with_six_boats(chair => {
+  with_open_round(six_boats, chair => {
     bob = log_in("bob")
     expect set_skipper(chair, "C", "bob").status() == 200
     expect set_skipper(chair, "B", none).status() == 200
@@ -107,7 +96,7 @@ test "a skipper who disowns a boat can't vote on her, whatever is done short of 
 }
 
 test "skippers who swap boats can name neither, until a closing frees the ones that they gave up" {
-  with_six_boats(chair => {
+  with_open_round(six_boats, chair => {
     (bob, cat) = (log_in("bob"), log_in("cat"))
     expect set_skipper(chair, "B", "cat").status() == 200
     expect set_skipper(chair, "C", "bob").status() == 200
@@ -127,7 +116,7 @@ test "skippers who swap boats can name neither, until a closing frees the ones t
 }
 
 test "a boat that's given up between rounds is remembered, even if the last closing is repeated" {
-  with_six_boats(chair => {
+  with_open_round(six_boats, chair => {
     expect close_round(chair).status() == 200
     expect set_skipper(chair, "C", "bob").status() == 200
     expect set_skipper(chair, "B", none).status() == 200
@@ -139,7 +128,7 @@ test "a boat that's given up between rounds is remembered, even if the last clos
 
 test "what was said about a boat outlasts a loan of her, unless the round closes during it" {
   is_returned = each(true, false)
-  with_six_boats(chair => {
+  with_open_round(six_boats, chair => {
     dan = log_in("dan")
     expect cast_ballot(dan, "B-A 20 light").status() == 204
     expect set_skipper(chair, "B", "dan").status() == 200
@@ -157,7 +146,7 @@ test "what was said about a boat outlasts a loan of her, unless the round closes
 }
 
 test "a skipper can't slip a ballot in while their boat is being taken away" {
-  with_six_boats(chair => {
+  with_open_round(six_boats, chair => {
     bob = log_in("bob")
     expect set_skipper(chair, "C", "bob").status() == 200
     statuses = simulate(only: [], () => tasks.map_index(2, i => match i {

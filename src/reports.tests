@@ -2,16 +2,15 @@ import server/scenarios { Reply, TestClient }
 import server/two_worlds
 import ./club {
   add_boat, add_race, cast_ballot, close_round, define_series, log_in, open_round, refusal,
-  results_in, sail_race, skipper_of, standing_at, standings_of,
+  results_in, sail_race, standing_at, standings_of,
 }
-import ./main { with_open_round, with_server }
+import ./main { with_club, with_open_round }
 
 with scenarios
 
 test "after closing, the committee sees the figures and the disagreements, without names" {
-  with_open_round(() => {
-    (ann, bo, cy) = (skipper_of("C", "annabel"), skipper_of("D", "boris"), skipper_of("E", "cyril"))
-    chair = log_in("chair")
+  with_open_round("A, B, C annabel, D boris, E cyril", chair => {
+    (ann, bo, cy) = (log_in("annabel"), log_in("boris"), log_in("cyril"))
     _ = cast_ballot(ann, "B-A 40")
     _ = cast_ballot(bo, "A-B -40")
     _ = cast_ballot(cy, "B-A 900")
@@ -33,8 +32,8 @@ test "after closing, the committee sees the figures and the disagreements, witho
 }
 
 test "the highest allowance limits a new figure, which isn't a disagreement" {
-  with_server(() => {
-    (ann, chair) = (skipper_of("C", "ann"), log_in("chair"))
+  with_club("C ann", chair => {
+    ann = log_in("ann")
     _ = add_boat(chair, "A", none, 10_800)
     _ = add_boat(chair, "B", none, 10_790)
     _ = open_round(chair, 2027, "A")
@@ -49,13 +48,13 @@ test "the highest allowance limits a new figure, which isn't a disagreement" {
 }
 
 test "a boat that everyone agrees on isn't drawn into a dispute about another" {
-  with_open_round(() => {
-    chair = log_in("chair")
-    _ = add_boat(chair, "C", none)
-    ballots = ["C-A 20, B-A 100", "C-A 20, B-A 100", "C-A 20", "B-A 0", "B-A 0", "B-A 0"]
-    for i, ballot in ballots {
-      expect cast_ballot(skipper_of("X{i}", "skipper{i}"), ballot).status() == 204
+  with_open_round("A, B, C, D ann, E bo, F cy, G di, H ed, I flo", chair => {
+    for name in ["ann", "bo"] {
+      expect cast_ballot(log_in(name), "C-A 20, B-A 100").status() == 204
     }
+
+    expect cast_ballot(log_in("cy"), "C-A 20").status() == 204
+    for name in ["di", "ed", "flo"] { expect cast_ballot(log_in(name), "B-A 0").status() == 204 }
 
     _ = close_round(chair)
     report = chair.get("/rounds/2027/report")
@@ -68,8 +67,8 @@ test "a boat that everyone agrees on isn't drawn into a dispute about another" {
 }
 
 test "a skipper can't move their own boat by disputing one that's on none of her chains" {
-  with_open_round(() => {
-    (ann, cy, chair) = (skipper_of("D", "ann"), skipper_of("C", "cy"), log_in("chair"))
+  with_open_round("A, B, D ann, C cy", chair => {
+    (ann, cy) = (log_in("ann"), log_in("cy"))
     _ = cast_ballot(ann, "B-A 0, C-A 20")
     _ = cast_ballot(cy, "B-A -200 light")
     _ = close_round(chair)
@@ -82,22 +81,25 @@ test "a skipper can't move their own boat by disputing one that's on none of her
 }
 
 test "after closing, nobody else can tell which skipper gave which estimate" {
-  two_worlds.run(with_open_round, worlds => {
-    (ann, bo, cy) = (skipper_of("C", "ann"), skipper_of("D", "bo"), skipper_of("E", "cy"))
-    chair = log_in("chair")
-    _ = worlds.secretly_either(
-      owner: ann,
-      outsiders: [chair, cy],
-      () => cast_in_turn(ann, bo),
-      () => cast_in_turn(bo, ann),
-    )
+  fleet = "A chair, B chair, C ann, D bo, E cy"
+  two_worlds.run(
+    scene => with_open_round(fleet, _ => scene()),
+    worlds => {
+      (ann, bo, cy, chair) = (log_in("ann"), log_in("bo"), log_in("cy"), log_in("chair"))
+      _ = worlds.secretly_either(
+        owner: ann,
+        outsiders: [chair, cy],
+        () => cast_in_turn(ann, bo),
+        () => cast_in_turn(bo, ann),
+      )
 
-    _ = close_round(chair)
-    for outsider in [chair, cy] {
-      _ = outsider.get("/rounds/2027/report")
-      for path in ["/rounds/2027", "/rounds/2027/ballot"] { _ = outsider.delete(path) }
-    }
-  })
+      _ = close_round(chair)
+      for outsider in [chair, cy] {
+        _ = outsider.get("/rounds/2027/report")
+        for path in ["/rounds/2027", "/rounds/2027/ballot"] { _ = outsider.delete(path) }
+      }
+    },
+  )
 }
 
 fn cast_in_turn(first: TestClient, second: TestClient) -> Reply {
@@ -116,8 +118,8 @@ fn placings(chair: TestClient, race: Int) -> List<Text> {
 }
 
 test "last season's races are rescored with the new handicap for their wind" {
-  with_open_round(() => {
-    (ann, chair) = (skipper_of("C", "ann"), log_in("chair"))
+  with_open_round("A, B, C ann", chair => {
+    ann = log_in("ann")
     times: List<(Str, Int?)> = [("B", 3600), ("C", none), ("A", 3630)]
     for wind in ["light", "strong"] { _ = add_race(chair, 2026, wind, times) }
     for season in [2025, 2027] { _ = add_race(chair, season, "light", times) }
@@ -136,8 +138,8 @@ test "last season's races are rescored with the new handicap for their wind" {
 }
 
 test "a later round doesn't alter a report, and a boat that missed the round keeps her allowance" {
-  with_open_round(() => {
-    (ann, chair) = (skipper_of("C", "ann"), log_in("chair"))
+  with_open_round("A, B, C ann", chair => {
+    ann = log_in("ann")
     _ = add_boat(chair, "D", "chair", 99)
     _ = add_race(chair, 2026, "light", [("B", 3600), ("D", 3600)])
     expect chair.delete("/boats/D").status() == 204
@@ -152,8 +154,8 @@ test "a later round doesn't alter a report, and a boat that missed the round kee
 }
 
 test "the report has last season's races as they now stand, even one with a boat that's new" {
-  with_open_round(() => {
-    (ann, chair) = (skipper_of("C", "ann"), log_in("chair"))
+  with_open_round("A, B, C ann", chair => {
+    ann = log_in("ann")
     expect cast_ballot(ann, "B-A 20 light").status() == 204
     expect close_round(chair).status() == 200
     expect add_boat(chair, "D", none, 5).status() == 201
@@ -174,8 +176,7 @@ fn ids_on(page: Reply) -> List<Text> {
 }
 
 test "a page of results or of rescored races has 20 races, or a limit of 1 to 50" {
-  with_open_round(() => {
-    chair = log_in("chair")
+  with_open_round("A, B", chair => {
     ids = List.filled_by(21, _ => sail_race(chair, "A B"))
     expect close_round(chair).status() == 200
     for path in ["/seasons/2026/races", "/rounds/2027/report/races"] {
@@ -210,8 +211,8 @@ fn duel(chair: TestClient, wind: Str, time_of_b: Int) -> Text {
 }
 
 test "the committee sees who would have won a series, and its own standings don't change" {
-  with_open_round(() => {
-    (ann, chair) = (skipper_of("C", "ann"), log_in("chair"))
+  with_open_round("A, B, C ann", chair => {
+    ann = log_in("ann")
     ids: List<Text> = [
       duel(chair, "strong", 3590),
       duel(chair, "light", 3580),
@@ -241,8 +242,7 @@ test "the committee sees who would have won a series, and its own standings don'
 }
 
 test "a rescored series is refused for its round first, and is only of the season before" {
-  with_open_round(() => {
-    chair = log_in("chair")
+  with_open_round("A, B", chair => {
     this_year = add_race(chair, 2027, "light", [("A", 3600)]).text_at("id")
     body = `{"discards":0,"races":["` + this_year + `"]}`
     expect chair.put("/seasons/2027/series/spring", body).status() == 201
@@ -255,8 +255,8 @@ test "a rescored series is refused for its round first, and is only of the seaso
 }
 
 test "a series is rescored as it now stands, with fresh discards, and keeps a removed boat" {
-  with_open_round(() => {
-    (ann, chair) = (skipper_of("C", "ann"), log_in("chair"))
+  with_open_round("A, B, C ann", chair => {
+    ann = log_in("ann")
     _ = add_boat(chair, "D", none, 99)
     first = duel(chair, "strong", 3590)
     second = add_race(chair, 2026, "light", [("A", 3600), ("B", 3590), ("D", 3590)]).text_at("id")

@@ -1,14 +1,13 @@
 import tasks
 import server/scenarios
-import ./club { add_boat, cast_ballot, close_round, log_in, open_round, refusal, skipper_of }
-import ./main { with_server }
+import ./club { add_boat, cast_ballot, close_round, log_in, open_round, refusal }
+import ./main { with_club, with_open_round }
 
 // A scene starts on 1 March 2027.
 with scenarios
 
 test "the committee opens a round, changes its terms and cancels it" {
-  with_server(() => {
-    chair = log_in("chair")
+  with_club("", chair => {
     expect refusal(open_round(chair, 2027, "A")) == "422 unknown_boat"
 
     for sail in ["A", "B"] { _ = add_boat(chair, sail, "chair") }
@@ -27,10 +26,8 @@ test "the committee opens a round, changes its terms and cancels it" {
 }
 
 test "an open round keeps its limit when only its reference is changed, and a new one gets 30" {
-  with_server(() => {
-    (dan, chair) = (skipper_of("D", "dan"), log_in("chair"))
-    for sail in ["A", "B", "C"] { _ = add_boat(chair, sail, "chair") }
-    _ = open_round(chair, 2027, "A")
+  with_open_round("A, B, C, D dan", chair => {
+    dan = log_in("dan")
     expect open_round(chair, 2027, "A", max_change: 10).status() == 200
     expect chair.put("/rounds/2027", `{"reference":"C"}`).body
       == `{"season":2027,"status":"open","reference":"C","max_change":10,"ballots":0}`
@@ -50,9 +47,7 @@ test "an open round keeps its limit when only its reference is changed, and a ne
 }
 
 test "a round is for this year or the next, and only one is open at a time" {
-  with_server(() => {
-    chair = log_in("chair")
-    _ = add_boat(chair, "A", "chair")
+  with_club("A", chair => {
     for season in [2026, 2029] {
       expect refusal(open_round(chair, season, "A")) == "422 wrong_season"
     }

@@ -1,23 +1,13 @@
 import json
 import tasks
 import server/scenarios { TestClient, kill, start }
-import ./club {
-  add_boat, add_race, define_series, log_in, refusal, sail_race, sign_up, standings_of,
-}
-import ./main { with_server }
+import ./club { add_boat, add_race, define_series, refusal, sail_race, sign_up, standings_of }
+import ./main { with_club }
 
 with scenarios
 
 const spring = "/seasons/2026/series/spring"
-
-// A club with the boats A to E, which have allowances of 0.
-fn with_fleet(scene: fn(TestClient)) {
-  with_server(() => {
-    chair = log_in("chair")
-    for sail in "A B C D E".words() { _ = add_boat(chair, sail, none) }
-    scene(chair)
-  })
-}
+const five_boats = "A, B, C, D, E"
 
 fn spring_races(chair: TestClient) -> List<Text> {
   ["A B C D", "A C B D", "B C D A"].map(order => sail_race(chair, order))
@@ -28,7 +18,7 @@ fn definition(name: Str, races: List<Text>, discards: Int) -> Text {
 }
 
 test "a series is defined, replaced and listed in order of name, and outlasts a restart" {
-  with_fleet(chair => {
+  with_club(five_boats, chair => {
     races = spring_races(chair)
     created = define_series(chair, "spring", races)
     expect created.status() == 201 and created.body == definition("spring", races, 0)
@@ -46,7 +36,7 @@ test "a series is defined, replaced and listed in order of name, and outlasts a 
 }
 
 test "removing a series keeps its races" {
-  with_fleet(chair => {
+  with_club(five_boats, chair => {
     _ = define_series(chair, "spring", spring_races(chair))
     expect chair.delete("/seasons/2025/series/spring").status() == 404
     expect chair.delete(spring).status() == 204
@@ -58,7 +48,7 @@ test "removing a series keeps its races" {
 }
 
 test "a refusal leaves a series as it was" {
-  with_fleet(chair => {
+  with_club(five_boats, chair => {
     (races, ann) = (spring_races(chair), sign_up("ann"))
     _ = define_series(chair, "spring", races)
     before = ann.get("/seasons/2026/series").body
@@ -89,7 +79,7 @@ test "a refusal leaves a series as it was" {
 }
 
 test "a series' first bad id decides its refusal, ahead of too many discards" {
-  with_fleet(chair => {
+  with_club(five_boats, chair => {
     race = sail_race(chair, "A B")
     expect refusal(define_series(chair, "spring", [race, race, "unknown"], 3))
       == "422 repeated_race"
@@ -98,7 +88,7 @@ test "a series' first bad id decides its refusal, ahead of too many discards" {
 }
 
 test "a series has up to 100 races, and a name of up to 40 lower-case letters, digits or hyphens" {
-  with_fleet(chair => {
+  with_club(five_boats, chair => {
     races = List.filled_by(101, _ => sail_race(chair, "A"))
     expect define_series(chair, "spring", races).status() == 400
     expect define_series(chair, "a".repeat(40), races[..100], 99).status() == 201
@@ -109,7 +99,7 @@ test "a series has up to 100 races, and a name of up to 40 lower-case letters, d
 }
 
 test "a race can't be removed until it has left every series" {
-  with_fleet(chair => {
+  with_club(five_boats, chair => {
     races = spring_races(chair)
     _ = define_series(chair, "spring", races)
     _ = define_series(chair, "whole-year", races.reversed())
@@ -127,7 +117,7 @@ test "a race can't be removed until it has left every series" {
 }
 
 test "if a race is removed just as it's put in a series, one of the two is refused" {
-  with_fleet(chair => {
+  with_club(five_boats, chair => {
     race = sail_race(chair, "A B")
     statuses = simulate(only: [], () => tasks.map_index(2, i => match i {
       0 => define_series(chair, "spring", [race]).status()
@@ -142,7 +132,7 @@ test "if a race is removed just as it's put in a series, one of the two is refus
 }
 
 test "any member sees a series' definition and standings" {
-  with_fleet(chair => {
+  with_club(five_boats, chair => {
     race = add_race(chair, 2026, "light", [("C", none), ("B", 3600), ("A", 3600)]).text_at("id")
     _ = define_series(chair, "spring", [race])
     shared_first = `"rank":1,"total":1.5,"net":1.5,`
@@ -163,7 +153,7 @@ test "any member sees a series' definition and standings" {
 }
 
 test "the best kept scores break a tie, and the earliest of equal scores is discarded" {
-  with_fleet(chair => {
+  with_club(five_boats, chair => {
     races = spring_races(chair)
     _ = define_series(chair, "spring", races)
     expect standings_of(chair, "spring") == [
@@ -184,7 +174,7 @@ test "the best kept scores break a tie, and the earliest of equal scores is disc
 }
 
 test "boats score for a tie, for no time and for no entry, even once they've left the fleet" {
-  with_fleet(chair => {
+  with_club(five_boats, chair => {
     first = add_race(chair, 2026, "light", [("A", 3600), ("B", 3600), ("C", 3700), ("D", none)])
     second = add_race(chair, 2026, "light", [("A", none), ("C", 3600)])
     _ = define_series(chair, "spring", [first.text_at("id"), second.text_at("id")])
@@ -202,7 +192,7 @@ test "boats score for a tie, for no time and for no entry, even once they've lef
 }
 
 test "the series' last race breaks a tie that the kept scores don't" {
-  with_fleet(chair => {
+  with_club(five_boats, chair => {
     races = ["B C D A", "C A B D", "A B C D"].map(order => sail_race(chair, order))
     _ = define_series(chair, "spring", races, 1)
     expect standings_of(chair, "spring") == [
@@ -218,7 +208,7 @@ test "the series' last race breaks a tie that the kept scores don't" {
 }
 
 test "boats that are still level share a rank" {
-  with_fleet(chair => {
+  with_club(five_boats, chair => {
     times: List<(Str, Int?)> = [("D", 3700), ("C", 3600), ("A", 3600), ("B", 3600)]
     race = add_race(chair, 2026, "light", times).text_at("id")
     _ = define_series(chair, "spring", [race])
@@ -229,7 +219,7 @@ test "boats that are still level share a rank" {
 }
 
 test "level boats are listed as the fleet lists them" {
-  with_fleet(chair => {
+  with_club(five_boats, chair => {
     for sail in ["9", "10", "A-1", "A1", "-"] { _ = add_boat(chair, sail, none) }
     fleet = chair.get("/boats")
     sails = List.filled_by(fleet.int_at("boats.size"), at => fleet.text_at("boats.{at}.sail"))
@@ -242,7 +232,7 @@ test "level boats are listed as the fleet lists them" {
 }
 
 test "a corrected race is swapped in before the old one goes" {
-  with_fleet(chair => {
+  with_club(five_boats, chair => {
     races = spring_races(chair)
     _ = define_series(chair, "spring", races)
     old_race = "/seasons/2026/races/{races[0]}"
