@@ -62,7 +62,7 @@ fn draw_wild_chains(seed: Int, boats: Size) -> List<Ranking> {
   })
 }
 
-test "it also ends at the minimum of the widest ties, and long before its limit" {
+test "the search ends at the minimum of the widest ties, and long before its limit" {
   for seed in 0..1000 {
     boats = 6 + seed % 15
     rankings = draw_wild_chains(seed, boats)

@@ -33,7 +33,7 @@ test "the widest gap comes first, and then the lowest sail numbers" {
   expect listed.map(it => "{it.boat}{it.rival} {it.gap}") == ["AC 50", "AB 5", "BC 5"]
 }
 
-test "only the twenty strongest are kept" {
+test "only the twenty strongest disagreements are kept" {
   all = List.filled_by(30, i => found("B-A {101 + i}")[0])
   expect strongest(all).map(it => it.gap) == List.filled_by(20, i => 30 - i)
 }

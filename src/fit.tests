@@ -63,7 +63,7 @@ test "neither the order of the ballots nor the direction of a comparison matters
   expect gains_on(0, 6, ballots_from(forward)) == gains_on(0, 6, ballots_from(backward).reversed())
 }
 
-test "nor do they decide which way a gain of half a second is rounded" {
+test "the ballots' order and direction don't decide which way a half second is rounded" {
   forward = estimates_by_ballot("B-A -182, C-A 0; C-B 0; A-C 8305, C-B 4425, A-B 0; ; ; ")
   backward = estimates_by_ballot("; ; ; B-A 0, B-C -4425, C-A -8305; B-C 0; A-C 0, A-B 182")
   expect gains_on(0, 6, forward) == gains_on(0, 6, backward)
@@ -200,7 +200,7 @@ test "a ballot that adds up is ranked exactly, and each of its pairs is ranked t
   expect_ranked_correctly(truth, draw_pairs(edit rng, fleet))
 }
 
-test "so is the longest ballot, with the largest gains" {
+test "the longest ballot, with the largest gains, is ranked exactly" {
   chain: List<(Size, Size)> = List.filled_by(200, boat => (boat + 1, boat))
   expect_ranked_correctly(List.filled_by(201, boat => boat * 13_500), chain)
   expect_ranked_correctly(List.filled_by(201, boat => boat * 13_499), chain.reversed())
@@ -209,7 +209,7 @@ test "so is the longest ballot, with the largest gains" {
   expect_ranked_correctly(List.filled_by(200, boat => min(boat, 200 - boat) * 13_499), ring)
 }
 
-test "and a long one in any order, whose small errors might come to a tick" (seed: u32) {
+test "a long ballot in any order is ranked exactly, and is never a tick out" (seed: u32) {
   var rng = random.new(seed), order: List<Size> = List.filled_by(200, boat => boat)
   rng.shuffle(edit order)
   var truth = List.filled(200, 0), pairs = List<(Size, Size)>()
@@ -241,7 +241,7 @@ test "a dispute about one boat doesn't move another that's only compared with th
   expect fitted("B-A 0, C-A 20; B-A 200") == "B 100, C 20"
 }
 
-test "nor one that's further along a chain, or in a circle of her own" {
+test "a dispute doesn't move a boat that's further along a chain, or in a circle of her own" {
   expect fitted("B-A 10; D-B 5, C-B 100; C-B -100") == "B 10, C 10, D 15"
   expect fitted("C-A 20, D-C 5, D-A 25, B-A 100; C-A 20, D-C 5, B-A 100; B-A 0; B-A 0; B-A 0")
     == "B 0, C 20, D 25"
@@ -254,7 +254,7 @@ test "gains are added along a chain before they're rounded" {
   expect fitted("B-A 2; B-A 3; C-B 2; C-B 3; D-C 2; D-C 3; E-D 2; E-D 3") == "B 3, C 5, D 8, E 10"
 }
 
-test "so are those within a circle, and those that the vote decides" {
+test "gains within a circle, and those that the vote decides, are added before they're rounded" {
   expect fitted("B-A 0; B-A 41; C-B 2; C-B 3; C-A 23") == "B 21, C 23"
   expect fitted("B-A 0; B-A 0; B-A 1001; B-A 10000; C-B 2; C-B 3") == "B 501, C 503"
 }
@@ -325,13 +325,13 @@ fn expect_halves_add_up(links: [(Int, Int)], is_ring: Bool) {
   expect gains_on(0, sixths.size, ballots) == sixths.map(own => some(nearest_second(own)))
 }
 
-test "that's so all round a ring, where the chain is one section" (seed: u32) {
+test "each gain is rounded once all round a ring, where the chain is one section" (seed: u32) {
   var rng = random.new(seed)
   links = List.filled_by(2 + 2 * rng.below(20), _ => (rng.below(200) - 100, 1 + 2 * rng.below(25)))
   expect_halves_add_up(links, is_ring: true)
 }
 
-test "and along the longest chain, where the same small error at each link would add up" {
+test "each gain is rounded once along the longest chain, where a small error would add up" {
   // The first links put all the rest on one side of 0, and an error only shows on one side.
   first = List.filled(99, (each(-13_500, 13_500), 0))
   expect_halves_add_up(first + List.filled(900, (2, each(1, 41, 667, 13_497))), is_ring: false)

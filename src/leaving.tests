@@ -106,7 +106,7 @@ fn results_seen_by(chair: TestClient) -> List<Text> {
   paths.map(path => chair.get(path).body)
 }
 
-test "her races, series and closed reports keep a boat that has left" {
+test "a boat that has left stays in her races, series and closed reports" {
   with_closed_round(chair => {
     before = results_seen_by(chair)
     expect chair.delete("/boats/B").status() == 204

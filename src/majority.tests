@@ -38,7 +38,7 @@ test "a majority on one pair doesn't stand against more skippers who compare the
   expect voted(5, "{fair}; {class}; {class}; E-A 300; E-A 300")[4] == 0
 }
 
-test "nor does it when no two votes are equal" {
+test "two skippers on one pair don't outvote four who compare her with others, all unequally" {
   classes = "B-A 0, C-A 0, D-A 0, E-A 0; B-A 2, C-A 4, D-A 6, E-A 8"
   (wild, fair) = ("F-A 300; F-A 301", "F-B 0; F-C 0; F-D 0; F-E 0")
   gains = voted(6, "{classes}; {wild}; {fair}").map(gain => gain else panic("they're all joined"))

@@ -119,7 +119,7 @@ test "the standings agree with a plain model, whatever is discarded" (races: Rac
 }
 
 // Drawn series seldom get as far as the second way of breaking a tie.
-test "so do those of every series of three races between three boats that all finish" {
+test "the standings agree with the model in every series of three races that three boats finish" {
   var orders = List<[Outing; 4]>()
   for a in 1..=3 {
     for b in 1..=3 {

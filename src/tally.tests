@@ -169,7 +169,7 @@ test "one skipper who smears a whole class doesn't outvote two or three" {
   }
 }
 
-test "nor does one who does it in separate pairs" {
+test "one skipper who smears a class in separate pairs doesn't outvote three" {
   pairs = [1, 2, 3, 4].map(i => cast_by("P5", "Q{i}-P{i} 300"))
   said = fair_ballots(5, 3).filter(it => it.skipper_id != "P5") + pairs
   for figure in count_classes(5, said) { expect figure.fitted is some(-15..=15) }
