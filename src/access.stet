@@ -3,9 +3,9 @@ import server/http { SignedIn }
 import server/private_rows { Private }
 import ./eligibility { Cast, Entrant, Fleet }
 import ./handicap { Season }
-import ./opinions { Ballot }
+import ./comparisons { Ballot }
 import ./state { Round, State }
-import ./tally { Outcome, Poll }
+import ./tally { Outcome, CountInput }
 
 pub fn own_ballot(state: State, season: Season, caller: SignedIn<Text>) -> Ballot? {
   claim if result is not none { state.ballots.row((season, caller.id))?.owner == caller.id }
@@ -58,12 +58,12 @@ pub fn count_ballots(state: State, season: Season) -> Count {
   claim state.rounds.row(season)?.status == :counting
   claim any tally.count(_) returned outcome { outcome == result.outcome }
   claim result.season == season and state.rounds.row(season) == result.round
-  claim before tally.count(poll) { is_stored_fleet(poll.fleet, state) }
-  claim before tally.count(poll) { are_stored_ballots(poll.casts, state, season) }
-  claim before tally.count(poll) {
+  claim before tally.count(input) { is_stored_fleet(input.fleet, state) }
+  claim before tally.count(input) { are_stored_ballots(input.casts, state, season) }
+  claim before tally.count(input) {
     state.rounds.row(season) is some(terms)
-      and poll.max_change == terms.max_change
-      and poll.fleet.boats.get(poll.reference)?.sail == terms.reference
+      and input.max_change == terms.max_change
+      and input.fleet.boats.get(input.reference)?.sail == terms.reference
   }
 
   round = state.rounds.get(season) else panic("only a round that exists is counted")
@@ -77,7 +77,7 @@ pub fn count_ballots(state: State, season: Season) -> Count {
   }))
 
   reference = fleet.position(round.reference) else panic("a reference boat can't be removed")
-  outcome = tally.count(Poll { fleet, casts, reference, max_change: round.max_change })
+  outcome = tally.count(CountInput { fleet, casts, reference, max_change: round.max_change })
   Count { season, round, outcome }
 }
 

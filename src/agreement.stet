@@ -1,11 +1,9 @@
-// What the vote starts from, and what it means for all the skippers but one to agree.
+// What it means for all the skippers but one to agree. These are the terms of rule 5's proof.
 part proofs/agreement
 
 import ./chains { Estimate }
+import ./rankings { TickRanking }
 import ./ticks
-
-// One of a skipper's rankings, as (boat, gain). The gains are in ticks.
-pub data Opinion { skipper: Size, gains: List<(Size, Int)> }
 
 // A gain in ticks for each boat, and the one skipper who needn't agree with them.
 pub spec data Accord { gains: List<Int>, dissenter: Int }
@@ -14,32 +12,28 @@ pub spec data Accord { gains: List<Int>, dissenter: Int }
 pub spec fn Accord.excess(self, boat: Int, gain: Int) -> Int { gain - (@gains.get(boat) else 0) }
 
 // Every other skipper has the agreed difference between any two boats that they rank together.
-pub spec fn Accord.is_shared_by(self, opinions: [Opinion]) -> Bool {
-  every opinion in opinions {
-    opinion.skipper == @dissenter or every a in opinion.gains {
-      every b in opinion.gains { @excess(a.0, a.1) == @excess(b.0, b.1) }
+pub spec fn Accord.is_shared_by(self, rankings: [TickRanking]) -> Bool {
+  every ranking in rankings {
+    ranking.skipper == @dissenter or every a in ranking.gains {
+      every b in ranking.gains { @excess(a.0, a.1) == @excess(b.0, b.1) }
     }
   }
 }
 
-pub spec fn Opinion.rates(self, boat: Int) -> Bool {
-  any rating in @gains { rating.0 == boat }
-}
-
-// Two boats, and the positions of two opinions.
+// Two boats, and the positions of two rankings.
 pub spec data Pair { boat: Size, rival: Size, first: Size, second: Size }
 
-// The opinions are from two skippers who share the accord, and each ranks the two boats together.
-pub spec fn Accord.covers(self, opinions: [Opinion], pair: Pair) -> Bool {
-  pair.first < opinions.size
-    and pair.second < opinions.size
-    and opinions[pair.first].skipper != opinions[pair.second].skipper
-    and opinions[pair.first].skipper != @dissenter
-    and opinions[pair.second].skipper != @dissenter
-    and opinions[pair.first].rates(pair.boat)
-    and opinions[pair.first].rates(pair.rival)
-    and opinions[pair.second].rates(pair.boat)
-    and opinions[pair.second].rates(pair.rival)
+// The rankings are from two skippers who share the accord, and each ranks the two boats together.
+pub spec fn Accord.covers(self, rankings: [TickRanking], pair: Pair) -> Bool {
+  pair.first < rankings.size
+    and pair.second < rankings.size
+    and rankings[pair.first].skipper != rankings[pair.second].skipper
+    and rankings[pair.first].skipper != @dissenter
+    and rankings[pair.second].skipper != @dissenter
+    and rankings[pair.first].rates(pair.boat)
+    and rankings[pair.first].rates(pair.rival)
+    and rankings[pair.second].rates(pair.boat)
+    and rankings[pair.second].rates(pair.rival)
 }
 
 // A gain in seconds an hour for each boat.
@@ -73,21 +67,21 @@ pub spec fn View.prevails(self, ballots: [List<Estimate>], boat: Int, rival: Int
 }
 
 // Each pair on a ballot is ranked together, and a ballot that adds up is ranked just as it says.
-pub spec fn match_ballots(opinions: [Opinion], ballots: [List<Estimate>]) -> Bool {
+pub spec fn match_ballots(rankings: [TickRanking], ballots: [List<Estimate>]) -> Bool {
   (every skipper, ballot in ballots {
     every estimate in ballot {
-      any opinion in opinions {
-        opinion.skipper == skipper
-          and opinion.rates(estimate.boat)
-          and opinion.rates(estimate.rival)
+      any ranking in rankings {
+        ranking.skipper == skipper
+          and ranking.rates(estimate.boat)
+          and ranking.rates(estimate.rival)
       }
     }
   })
-    and every opinion in opinions {
-      opinion.skipper < ballots.size and every view: View {
-        if view.is_held_by(ballots[opinion.skipper]) {
-          every a in opinion.gains {
-            every b in opinion.gains { a.1 - b.1 == view.ticks(a.0, b.0) }
+    and every ranking in rankings {
+      ranking.skipper < ballots.size and every view: View {
+        if view.is_held_by(ballots[ranking.skipper]) {
+          every a in ranking.gains {
+            every b in ranking.gains { a.1 - b.1 == view.ticks(a.0, b.0) }
           }
         }
       }

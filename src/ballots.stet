@@ -6,7 +6,7 @@ import server/verbs { Verbs }
 import ./access
 import ./circles
 import ./handicap { Season, Wind }
-import ./opinions { Ballot }
+import ./comparisons { Ballot }
 import ./rounds
 import ./state { database, max_ballots, State }
 

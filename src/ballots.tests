@@ -8,7 +8,7 @@ import ./closing
 import ./handicap { Wind }
 import ./main { with_open_round }
 import ./notation { ballot_from }
-import ./opinions { Comparison }
+import ./comparisons { Comparison }
 import ./stored { state_with_round, store_ballot, store_boat }
 
 with scenarios

@@ -4,7 +4,7 @@ part proofs/eligibility
 
 import ./chains { Estimate }
 import ./handicap { Handicap, Wind }
-import ./opinions { Comparison }
+import ./comparisons { Comparison }
 
 pub data Entrant { sail: Text, skipper_id: Text?, handicap: Handicap }
 

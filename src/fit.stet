@@ -1,13 +1,13 @@
 // Fits the comparisons for one wind, a section at a time.
 part proofs/fit
 
-import ./agreement { match_ballots, Opinion, View }
+import ./agreement { match_ballots, View }
 import ./blocks { is_within_leeway }
 import ./chains { all_of, Estimate, has_no_chain }
 import ./consensus
 import ./lineup { line_up }
 import ./majority { Place }
-import ./rankings { Ranking, rankings_of }
+import ./rankings { in_ticks, Ranking, rankings_of, TickRanking }
 import ./sections { sections_of }
 import ./ticks { Ticks, whole_seconds }
 
@@ -92,9 +92,9 @@ fn fit_section(boats: Size, ballots: [List<Estimate>]) -> List<Ticks> {
 
   ranked = rank_all(ballots)
   agreed = consensus.agreed_gains(boats, ranked.flat_map(own => own))
-  opinions = majority.opinions_in(ranked)
-  voted = majority.places(boats, opinions)
-  proof vote_follows_views(boats, ballots, opinions, voted)
+  rankings = in_ticks(ranked)
+  voted = majority.places(boats, rankings)
+  proof vote_follows_views(boats, ballots, rankings, voted)
   blocks.fit(voted, agreed, ballots)
 }
 

@@ -1,6 +1,6 @@
 import random
 import ./notation { estimates_by_ballot, estimates_from }
-import ./opinions { Gain }
+import ./comparisons { Gain }
 
 // What B gains on A, when each skipper gives one estimate of it.
 fn agreed(gains: [Int]) -> Int {
@@ -177,16 +177,16 @@ test "a round with a rival is fitted the same when it's shuffled and turned roun
 fn expect_ranked_correctly(truth: [Int], pairs: [(Size, Size)]) {
   fair = pairs.map(((boat, rival)) => Estimate { boat, rival, gain: truth[boat] - truth[rival] })
   wild = pairs.map(((boat, rival)) => Estimate { boat, rival, gain: truth[boat] })
-  opinions = majority.opinions_in(rank_all([wild, [], fair]))
-  for opinion in opinions {
-    expect opinion.skipper is 0 | 2
-    excesses = opinion.gains.map(((boat, gain)) => gain - truth[boat] * ticks.per_second)
-    if opinion.skipper == 2 { expect excesses.min() == excesses.max() }
+  rankings = in_ticks(rank_all([wild, [], fair]))
+  for ranking in rankings {
+    expect ranking.skipper is 0 | 2
+    excesses = ranking.gains.map(((boat, gain)) => gain - truth[boat] * ticks.per_second)
+    if ranking.skipper == 2 { expect excesses.min() == excesses.max() }
   }
 
   for (boat, rival) in pairs {
     together =
-      opinions.filter(it => [boat, rival].all(one => it.gains.any(rated => rated.0 == one)))
+      rankings.filter(it => [boat, rival].all(one => it.gains.any(rated => rated.0 == one)))
     expect together.map(it => it.skipper) == [0, 2]
   }
 }

@@ -10,8 +10,8 @@
 // up in one block, exactly as they said.
 part proofs/majority
 
-import ./agreement { Accord, Opinion, Pair }
-import ./rankings { Ranking }
+import ./agreement { Accord, Pair }
+import ./rankings { TickRanking }
 import ./ticks { Ticks }
 
 // If there are only two votes, they make a majority when they're this close.
@@ -29,32 +29,32 @@ fn is_stronger(a: Link, b: Link) -> Bool {
 }
 
 type Blocks {
-  opinions: List<Opinion>,  // in order of skipper
-  places: List<Place>,      // by boat
-  // The opinions that rate each block. It's empty once the block has been joined to another.
+  rankings: List<TickRanking>,  // in order of skipper
+  places: List<Place>,          // by boat
+  // The rankings that rate each block. It's empty once the block has been joined to another.
   mentions: List<Set<Size>>,
 }
   claim every place in @places { place.block < @mentions.size }
-  claim every at, opinion in @opinions {
-    every (boat, _) in opinion.gains {
+  claim every at, ranking in @rankings {
+    every (boat, _) in ranking.gains {
       @places.get(boat) is some(place) and @mentions.get(place.block)?.has(at) == true
     }
   }
 
-fn Blocks.new(boats: Size, opinions: [Opinion]) -> Blocks {
-  claim result.opinions == opinions and result.places.size == boats
+fn Blocks.new(boats: Size, rankings: [TickRanking]) -> Blocks {
+  claim result.rankings == rankings and result.places.size == boats
   claim every boat, place in result.places { place.block == boat }
 
   var mentions = List.filled(boats, Set<Size>())
-  for at, opinion in opinions {
+  for at, ranking in rankings {
     invariant every i in 0..at {
-      every (boat, _) in opinions[i].gains { mentions.get(boat)?.has(i) == true }
+      every (boat, _) in rankings[i].gains { mentions.get(boat)?.has(i) == true }
     }
 
-    for (boat, _) in opinion.gains { mentions[boat].add(at) }
+    for (boat, _) in ranking.gains { mentions[boat].add(at) }
   }
 
-  Blocks { opinions, places: List.filled_by(boats, block => Place { block, gain: 0 }), mentions }
+  Blocks { rankings, places: List.filled_by(boats, block => Place { block, gain: 0 }), mentions }
 }
 
 // Some of the boats in one block.
@@ -68,40 +68,40 @@ fn Group.has(self, boat: Size, block: Size) -> Bool {
   }
 }
 
-// How far above their places an opinion rates the boats in `group`, or none if it rates none of
+// How far above their places a ranking rates the boats in `group`, or none if it rates none of
 // them.
-fn Blocks.level(self, opinion: Opinion, group: Group) -> Ticks? {
-  claim (result is none) == every (boat, _) in opinion.gains { not @is_in(group, boat) }
+fn Blocks.level(self, ranking: TickRanking, group: Group) -> Ticks? {
+  claim (result is none) == every (boat, _) in ranking.gains { not @is_in(group, boat) }
   claim if result is some(level) {
-    (any (boat, gain) in opinion.gains { @is_in(group, boat) and gain - @gain_of(boat) <= level })
-      and any (boat, gain) in opinion.gains {
+    (any (boat, gain) in ranking.gains { @is_in(group, boat) and gain - @gain_of(boat) <= level })
+      and any (boat, gain) in ranking.gains {
         @is_in(group, boat) and gain - @gain_of(boat) >= level
       }
   }
 
-  levels = opinion.gains.filter_map(((boat, gain)) => {
+  levels = ranking.gains.filter_map(((boat, gain)) => {
     if group.has(boat, @places[boat].block) { gain - @places[boat].gain } else { none }
   })
 
   if levels.is_empty() { none } else { median(levels) }
 }
 
-// How far an opinion would move `group` against `rivals`, or none if it doesn't rate both.
-fn Blocks.move(self, opinion: Opinion, group: Group, rivals: Group) -> Ticks? {
-  claim (result is not none) == @has_say(opinion, group, rivals)
+// How far a ranking would move `group` against `rivals`, or none if it doesn't rate both.
+fn Blocks.move(self, ranking: TickRanking, group: Group, rivals: Group) -> Ticks? {
+  claim (result is not none) == @has_say(ranking, group, rivals)
   claim every move: Move {
-    if @calls_for(opinion, group, rivals, move) { result is none or result == move.gain }
+    if @calls_for(ranking, group, rivals, move) { result is none or result == move.gain }
   }
 
-  (try @level(opinion, group)) - (try @level(opinion, rivals))
+  (try @level(ranking, group)) - (try @level(ranking, rivals))
 }
 
-// The moves that these opinions call for, by skipper.
-fn Blocks.moves(self, opinions: Set<Size>, group: Group, rivals: Group) -> Map<Size, List<Ticks>> {
-  claim if opinions.is_empty() { result.is_empty() }
-  claim every at in opinions {
-    if @opinions.get(at) is some(opinion) and @has_say(opinion, group, rivals) {
-      result.has(opinion.skipper)
+// The moves that the rankings at these positions call for, by skipper.
+fn Blocks.moves(self, mentions: Set<Size>, group: Group, rivals: Group) -> Map<Size, List<Ticks>> {
+  claim if mentions.is_empty() { result.is_empty() }
+  claim every at in mentions {
+    if @rankings.get(at) is some(ranking) and @has_say(ranking, group, rivals) {
+      result.has(ranking.skipper)
     }
   }
 
@@ -114,7 +114,7 @@ fn Blocks.moves(self, opinions: Set<Size>, group: Group, rivals: Group) -> Map<S
   }
 
   var moves = Map<Size, List<Ticks>>()
-  for at in opinions {
+  for at in mentions {
     invariant every skipper, own in moves {
       every given in own {
         every move: Move {
@@ -123,9 +123,9 @@ fn Blocks.moves(self, opinions: Set<Size>, group: Group, rivals: Group) -> Map<S
       }
     }
 
-    opinion = @opinions[at]
-    if @move(opinion, group, rivals) is some(move) {
-      moves.get_or_insert(opinion.skipper, []).push(move)
+    ranking = @rankings[at]
+    if @move(ranking, group, rivals) is some(move) {
+      moves.get_or_insert(ranking.skipper, []).push(move)
     }
   }
 
@@ -133,9 +133,9 @@ fn Blocks.moves(self, opinions: Set<Size>, group: Group, rivals: Group) -> Map<S
 }
 
 // How far `group` should move against `rivals`, according to each skipper who has ranked them
-// together in one of these opinions.
-fn Blocks.poll(self, opinions: Set<Size>, group: Group, rivals: Group) -> List<Ticks> {
-  claim if opinions.is_empty() { result.is_empty() }
+// together in one of the rankings at these positions.
+fn Blocks.poll(self, mentions: Set<Size>, group: Group, rivals: Group) -> List<Ticks> {
+  claim if mentions.is_empty() { result.is_empty() }
 
   // A skipper has only one vote.
   claim every accord: Accord {
@@ -146,11 +146,11 @@ fn Blocks.poll(self, opinions: Set<Size>, group: Group, rivals: Group) -> List<T
 
   claim every accord: Accord {
     every move: Move {
-      every first in opinions {
-        every second in opinions {
+      every first in mentions {
+        every second in mentions {
           if @others_say(accord.dissenter, group, rivals, move)
-              and @opinions.get(first) is some(a)
-              and @opinions.get(second) is some(b)
+              and @rankings.get(first) is some(a)
+              and @rankings.get(second) is some(b)
               and a.skipper != b.skipper
               and a.skipper != accord.dissenter
               and b.skipper != accord.dissenter
@@ -163,7 +163,7 @@ fn Blocks.poll(self, opinions: Set<Size>, group: Group, rivals: Group) -> List<T
     }
   }
 
-  @moves(opinions, group, rivals).map((_, own) => median(own))
+  @moves(mentions, group, rivals).map((_, own) => median(own))
 }
 
 // The votes on what `block` gains on `rival`.
@@ -182,7 +182,7 @@ fn Blocks.votes(self, block: Size, rival: Size) -> List<Ticks> {
   claim every accord: Accord {
     every pair: Pair {
       if @follows(accord)
-          and accord.covers(@opinions, pair)
+          and accord.covers(@rankings, pair)
           and @block_of(pair.boat) == block
           and @block_of(pair.rival) == rival {
         two_are(result, @due(accord, pair.boat, pair.rival))
@@ -209,7 +209,7 @@ fn Blocks.turnouts(self, block: Size) -> List<Int> {
   claim result.size == @mentions.size
   claim every accord: Accord {
     every pair: Pair {
-      if accord.covers(@opinions, pair) and @block_of(pair.boat) == block {
+      if accord.covers(@rankings, pair) and @block_of(pair.boat) == block {
         result.get(@block_of(pair.rival)) is some(votes) and votes >= 2
       }
     }
@@ -223,16 +223,16 @@ fn Blocks.turnouts(self, block: Size) -> List<Int> {
     }
 
     invariant every i in 0..done {
-      @opinions.get(mentions[i]) is some(earlier) and every (boat, _) in earlier.gains {
+      @rankings.get(mentions[i]) is some(earlier) and every (boat, _) in earlier.gains {
         is_counted(turnouts, last_voters, @block_of(boat), earlier.skipper)
       }
     }
 
-    opinion = @opinions[at]
-    for (boat, _) in opinion.gains {
+    ranking = @rankings[at]
+    for (boat, _) in ranking.gains {
       rival = @places[boat].block
-      if last_voters[rival] != opinion.skipper { turnouts[rival] += 1 }
-      last_voters[rival] = opinion.skipper
+      if last_voters[rival] != ranking.skipper { turnouts[rival] += 1 }
+      last_voters[rival] = ranking.skipper
     }
   }
 
@@ -247,7 +247,7 @@ fn Blocks.add_links(self, block: Size, max_gap: Size, edit links: Heap<Link>) {
   claim every accord: Accord {
     every pair: Pair {
       if @follows(accord)
-          and accord.covers(@opinions, pair)
+          and accord.covers(@rankings, pair)
           and @block_of(pair.boat) == block
           and @block_of(pair.rival) < block {
         has_link(links.items(), block, @block_of(pair.rival))
@@ -259,7 +259,7 @@ fn Blocks.add_links(self, block: Size, max_gap: Size, edit links: Heap<Link>) {
     invariant every accord: Accord {
       every pair: Pair {
         if @follows(accord)
-            and accord.covers(@opinions, pair)
+            and accord.covers(@rankings, pair)
             and @block_of(pair.boat) == block
             and @block_of(pair.rival) < rival {
           has_link(links.items(), block, @block_of(pair.rival))
@@ -275,7 +275,7 @@ fn Blocks.add_links(self, block: Size, max_gap: Size, edit links: Heap<Link>) {
 
 // Replaces two blocks with a new one, and returns it.
 fn Blocks.join(edit self, block: Size, rival: Size, gain: Ticks) -> Size {
-  claim result == old @mentions.size and @opinions == old @opinions
+  claim result == old @mentions.size and @rankings == old @rankings
   claim @places.size == old @places.size
   claim if block != rival and (old self).is_rated(block) and (old self).is_rated(rival) {
     @rated_blocks() < (old self).rated_blocks()
@@ -313,7 +313,7 @@ fn is_majority(votes: [Ticks], max_gap: Size) -> Bool {
 }
 
 fn Blocks.join_all(edit self, max_gap: Size) {
-  claim @opinions == old @opinions and keeps_blocks(old @places, @places)
+  claim @rankings == old @rankings and keeps_blocks(old @places, @places)
   claim every accord: Accord {
     if max_gap == 0 and (old self).follows(accord) { @follows(accord) and @has_joined(accord) }
   }
@@ -349,7 +349,7 @@ fn Blocks.join_all(edit self, max_gap: Size) {
 
 // Joins the link's blocks, if they have a majority.
 fn Blocks.settle(edit self, link: Link, max_gap: Size, edit links: Heap<Link>) {
-  claim @opinions == old @opinions and keeps_blocks(old @places, @places)
+  claim @rankings == old @rankings and keeps_blocks(old @places, @places)
   claim if are_between_two((old links).items()) { are_between_two(links.items()) }
   claim if link.block != link.rival {
     @rated_blocks() < (old self).rated_blocks()
@@ -377,15 +377,15 @@ fn Blocks.settle(edit self, link: Link, max_gap: Size, edit links: Heap<Link>) {
 
 // Votes again on where a boat stands in her block. She may have joined it when it was small, on the
 // word of only a few of the skippers who rate her.
-fn Blocks.recount(edit self, boat: Size, opinions: Set<Size>) {
-  claim @opinions == old @opinions and @places.size == old @places.size
+fn Blocks.recount(edit self, boat: Size, mentions: Set<Size>) {
+  claim @rankings == old @rankings and @places.size == old @places.size
   claim every other, was in old @places { other == boat or @places[other] == was }
   claim every accord: Accord {
     if (old self).follows(accord) { @places == old @places }
   }
 
   block = @places[boat].block
-  votes = @poll(opinions, :only(boat), :rest(block, boat))
+  votes = @poll(mentions, :only(boat), :rest(block, boat))
   prove every accord: Accord {
     if @follows(accord) {
       @others_say(accord.dissenter, :only(boat), :rest(block, boat), Move { gain: 0 })
@@ -396,28 +396,15 @@ fn Blocks.recount(edit self, boat: Size, opinions: Set<Size>) {
   if votes.size >= 3 { @places[boat].gain += median(votes) }
 }
 
-// Each of `ballots` is one skipper's rankings.
-pub fn opinions_in(ballots: [List<Ranking>]) -> List<Opinion> {
-  var opinions = List<Opinion>()
-  for skipper, ballot in ballots {
-    for ranking in ballot {
-      gains = ranking.ratings.map(rating => (rating.boat, ticks.from_seconds(rating.gain)))
-      opinions.push(Opinion { skipper, gains })
-    }
-  }
-
-  opinions
-}
-
-// Returns each boat's place. The opinions are in order of skipper.
-pub fn places(boats: Size, opinions: [Opinion]) -> List<Place> {
+// Returns each boat's place. The rankings are in order of skipper.
+pub fn places(boats: Size, rankings: [TickRanking]) -> List<Place> {
   claim result.size == boats
 
   // If all the skippers but one agree, a pair that two of them rank together is in one block, and
   // exactly as far apart as they say.
   claim every accord: Accord {
     every pair: Pair {
-      if accord.is_shared_by(opinions) and accord.covers(opinions, pair) {
+      if accord.is_shared_by(rankings) and accord.covers(rankings, pair) {
         result.get(pair.boat) is some(a)
           and result.get(pair.rival) is some(b)
           and a.block == b.block
@@ -426,12 +413,12 @@ pub fn places(boats: Size, opinions: [Opinion]) -> List<Place> {
     }
   }
 
-  var blocks = Blocks(boats, opinions)
+  var blocks = Blocks(boats, rankings)
   boat_mentions = copy blocks.mentions
   blocks.join_all(max_gap: 0)
   for boat, mentions in boat_mentions {
     invariant every accord: Accord {
-      if accord.is_shared_by(opinions) { blocks.follows(accord) and blocks.has_joined(accord) }
+      if accord.is_shared_by(rankings) { blocks.follows(accord) and blocks.has_joined(accord) }
     }
 
     blocks.recount(boat, mentions)

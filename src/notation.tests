@@ -4,7 +4,7 @@
 // alone, as in "B-A 20 light" or "B-A 30 light 500 strong".
 import json { Json }
 import ./chains { Estimate }
-import ./opinions { Ballot, Comparison }
+import ./comparisons { Ballot, Comparison }
 
 // This can also hold what a Comparison can't, so that a test can send a ballot that's malformed.
 data UncheckedComparison is Json { boat: Text, rival: Text, light: Int?, strong: Int? }

@@ -11,7 +11,7 @@ import ./ballots
 import ./boats { NewBoat }
 import ./closing
 import ./handicap { Sail, Season }
-import ./opinions { Ballot }
+import ./comparisons { Ballot }
 import ./races { NewRace, Wanted }
 import ./reports
 import ./rounds { Terms }

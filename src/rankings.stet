@@ -34,6 +34,26 @@ pub fn rankings_of_ticks(estimates: [TickEstimate]) -> List<Ranking> {
   })
 }
 
+// A ranking as the vote takes it: whose it is, and each boat with her gain in ticks.
+pub data TickRanking { skipper: Size, gains: List<(Size, Ticks)> }
+
+pub spec fn TickRanking.rates(self, boat: Int) -> Bool {
+  any rating in @gains { rating.0 == boat }
+}
+
+// Each of `ballots` is one skipper's rankings.
+pub fn in_ticks(ballots: [List<Ranking>]) -> List<TickRanking> {
+  var all = List<TickRanking>()
+  for skipper, ballot in ballots {
+    for ranking in ballot {
+      gains = ranking.ratings.map(rating => (rating.boat, ticks.from_seconds(rating.gain)))
+      all.push(TickRanking { skipper, gains })
+    }
+  }
+
+  all
+}
+
 // How far `boat` is above `rival`, in any unit.
 data Difference { boat: Size, rival: Size, amount: F64 }
 

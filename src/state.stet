@@ -5,7 +5,7 @@ import server/private_rows { Private }
 import server/saved_state { Tx }
 import server/store
 import ./handicap { Handicap, MaxChange, Sail, Season, Wind }
-import ./opinions { Ballot }
+import ./comparisons { Ballot }
 import ./scoring { Run }
 import ./tally { BoatFigures, Outcome }
 

@@ -22,10 +22,10 @@ pub fn BoatFigures.new_handicap(self) -> Handicap {
 pub data Outcome { figures: List<BoatFigures>, disagreements: List<Disagreement> }
 
 // What a round's count starts from. `reference` is a position in the fleet.
-pub data Poll { fleet: Fleet, casts: List<Cast>, reference: Size, max_change: MaxChange }
+pub data CountInput { fleet: Fleet, casts: List<Cast>, reference: Size, max_change: MaxChange }
 
-// A poll with just the estimates that count, and nothing to say who gave them. The ballots came in
-// order of skipper, so even that order is gone.
+// A count's input with just the estimates that count, and nothing to say who gave them. The ballots
+// came in order of skipper, so even that order is gone.
 data Pool {
   fleet: Fleet,
   light: List<List<Estimate>>,
@@ -34,13 +34,13 @@ data Pool {
   max_change: MaxChange,
 }
 
-fn pool_of(poll: Poll) -> Pool {
+fn pool_of(input: CountInput) -> Pool {
   Pool {
-    fleet: poll.fleet,
-    light: in_standard_order(poll.fleet.usable_ballots(poll.casts, :light)),
-    strong: in_standard_order(poll.fleet.usable_ballots(poll.casts, :strong)),
-    reference: poll.reference,
-    max_change: poll.max_change,
+    fleet: input.fleet,
+    light: in_standard_order(input.fleet.usable_ballots(input.casts, :light)),
+    strong: in_standard_order(input.fleet.usable_ballots(input.casts, :strong)),
+    reference: input.reference,
+    max_change: input.max_change,
   }
 }
 
@@ -55,24 +55,24 @@ fn Pool.ballots(self, wind: Wind) -> [List<Estimate>] {
 // count links her to the reference, and otherwise she doesn't move at all. If she's fitted, she
 // goes as near to the fit as the limit allows. The reference is fitted where she is, and stays
 // there.
-spec fn is_fair(poll: Poll, wind: Wind, boat: Int, previous: Int, figure: Figure) -> Bool {
-  estimates = joined(poll.fleet.usable_ballots(poll.casts, wind))
-  is_unlinked = has_no_chain(estimates, poll.reference, boat)
-  previous - poll.max_change <= figure.new <= previous + poll.max_change
+spec fn is_fair(input: CountInput, wind: Wind, boat: Int, previous: Int, figure: Figure) -> Bool {
+  estimates = joined(input.fleet.usable_ballots(input.casts, wind))
+  is_unlinked = has_no_chain(estimates, input.reference, boat)
+  previous - input.max_change <= figure.new <= previous + input.max_change
     and (figure.fitted is none) == is_unlinked
     and (if is_unlinked { figure.new == previous })
     and figure.previous == previous
-    and figure.follows_fit(poll.max_change)
-    and (if boat == poll.reference { figure.fitted == previous and figure.new == previous })
+    and figure.follows_fit(input.max_change)
+    and (if boat == input.reference { figure.fitted == previous and figure.new == previous })
 }
 
 // If all the ballots but one agree exactly, and two of those compare a pair of linked boats, the
 // pair's fitted gain is within 15 of what they say.
-spec fn resists_one_rival(poll: Poll, wind: Wind, revised: [Figure]) -> Bool {
+spec fn resists_one_rival(input: CountInput, wind: Wind, revised: [Figure]) -> Bool {
   every view: View {
     every boat, figure in revised {
       every rival, other in revised {
-        if view.prevails(poll.fleet.usable_ballots(poll.casts, wind), boat, rival)
+        if view.prevails(input.fleet.usable_ballots(input.casts, wind), boat, rival)
             and figure.fitted is some(a)
             and other.fitted is some(b) {
           -15 <= (a - b) - view.gain(boat, rival) <= 15
@@ -181,51 +181,51 @@ fn count_pool(pool: Pool) -> Outcome {
 }
 
 // Returns the figures in the fleet's order.
-pub fn count(poll: Poll) -> Outcome {
+pub fn count(input: CountInput) -> Outcome {
   // Until a count ends, its round can't be closed or canceled, and the fleet can't change.
   claim terminates
-  claim result.figures.size == poll.fleet.boats.size
-  claim every at, boat in poll.fleet.boats {
+  claim result.figures.size == input.fleet.boats.size
+  claim every at, boat in input.fleet.boats {
     result.figures[at].sail == boat.sail
-      and is_fair(poll, :light, at, boat.handicap.light, result.figures[at].light)
-      and is_fair(poll, :strong, at, boat.handicap.strong, result.figures[at].strong)
+      and is_fair(input, :light, at, boat.handicap.light, result.figures[at].light)
+      and is_fair(input, :strong, at, boat.handicap.strong, result.figures[at].strong)
   }
 
   claim lists_strongest(
-    pool_of(poll),
+    pool_of(input),
     :light,
     result.figures.map(it => it.light),
     result.disagreements,
   )
   claim lists_strongest(
-    pool_of(poll),
+    pool_of(input),
     :strong,
     result.figures.map(it => it.strong),
     result.disagreements,
   )
   claim is_ranked(result.disagreements)
-  claim if pool_of(poll).ranks_correctly(:light) {
-    resists_one_rival(poll, :light, result.figures.map(it => it.light))
+  claim if pool_of(input).ranks_correctly(:light) {
+    resists_one_rival(input, :light, result.figures.map(it => it.light))
   }
 
-  claim if pool_of(poll).ranks_correctly(:strong) {
-    resists_one_rival(poll, :strong, result.figures.map(it => it.strong))
+  claim if pool_of(input).ranks_correctly(:strong) {
+    resists_one_rival(input, :strong, result.figures.map(it => it.strong))
   }
 
-  pool = pool_of(poll)
+  pool = pool_of(input)
   outcome = count_pool(pool)
-  spec light = poll.fleet.usable_ballots(poll.casts, :light)
-  spec strong = poll.fleet.usable_ballots(poll.casts, :strong)
+  spec light = input.fleet.usable_ballots(input.casts, :light)
+  spec strong = input.fleet.usable_ballots(input.casts, :strong)
   proof ordering.views_survive(light)
   proof ordering.views_survive(strong)
-  proof ordering.chains_survive(light, poll.reference)
-  proof ordering.chains_survive(strong, poll.reference)
-  prove every at, boat in poll.fleet.boats {
-    is_fair(poll, :light, at, boat.handicap.light, outcome.figures[at].light)
+  proof ordering.chains_survive(light, input.reference)
+  proof ordering.chains_survive(strong, input.reference)
+  prove every at, boat in input.fleet.boats {
+    is_fair(input, :light, at, boat.handicap.light, outcome.figures[at].light)
   }
 
-  prove every at, boat in poll.fleet.boats {
-    is_fair(poll, :strong, at, boat.handicap.strong, outcome.figures[at].strong)
+  prove every at, boat in input.fleet.boats {
+    is_fair(input, :strong, at, boat.handicap.strong, outcome.figures[at].strong)
   }
 
   outcome
@@ -233,51 +233,52 @@ pub fn count(poll: Poll) -> Outcome {
 
 // The outcome depends only on the estimates that count from each ballot. It doesn't matter who cast
 // which ballot, what order the ballots or their estimates are in, or which way round those are put.
-pub proof fn only_estimates_matter(poll: Poll, casts: List<Cast>) {
+pub proof fn only_estimates_matter(input: CountInput, casts: List<Cast>) {
   require are_alike(
-    poll.fleet.usable_ballots(casts, :light),
-    poll.fleet.usable_ballots(poll.casts, :light),
+    input.fleet.usable_ballots(casts, :light),
+    input.fleet.usable_ballots(input.casts, :light),
   )
   require are_alike(
-    poll.fleet.usable_ballots(casts, :strong),
-    poll.fleet.usable_ballots(poll.casts, :strong),
+    input.fleet.usable_ballots(casts, :strong),
+    input.fleet.usable_ballots(input.casts, :strong),
   )
-  claim if count(poll) returns first and count(Poll { ..poll, casts }) returns second {
+  claim if count(input) returns first and count(CountInput { ..input, casts }) returns second {
     first == second
   }
 
   // In both winds the pool is the same, and the rest of the count sees nothing else.
   ordering.alike_ballots_agree(
-    poll.fleet.usable_ballots(casts, :light),
-    poll.fleet.usable_ballots(poll.casts, :light),
+    input.fleet.usable_ballots(casts, :light),
+    input.fleet.usable_ballots(input.casts, :light),
   )
   ordering.alike_ballots_agree(
-    poll.fleet.usable_ballots(casts, :strong),
-    poll.fleet.usable_ballots(poll.casts, :strong),
+    input.fleet.usable_ballots(casts, :strong),
+    input.fleet.usable_ballots(input.casts, :strong),
   )
-  prove identical(pool_of(Poll { ..poll, casts }), pool_of(poll))
+  prove identical(pool_of(CountInput { ..input, casts }), pool_of(input))
 }
 
 // If two skippers had cast each other's ballots, the outcome would be the same. Neither ballot may
 // name a boat of theirs, since then only one of them could have cast it.
-pub proof fn swap_is_hidden(poll: Poll, a: Size, b: Size, swapped: List<Cast>) {
-  require poll.fleet.is_fair_swap(poll.casts, swapped, a, b)
-  claim if count(poll) returns first and count(Poll { ..poll, casts: swapped }) returns second {
+pub proof fn swap_is_hidden(input: CountInput, a: Size, b: Size, swapped: List<Cast>) {
+  require input.fleet.is_fair_swap(input.casts, swapped, a, b)
+  claim if count(input) returns first
+      and count(CountInput { ..input, casts: swapped }) returns second {
     first == second
   }
 
-  fleet = poll.fleet
+  fleet = input.fleet
 
   // In both winds, the swap only reorders the ballots that count.
-  eligibility.swap_only_reorders(fleet, poll.casts, swapped, a, b, :light)
-  eligibility.swap_only_reorders(fleet, poll.casts, swapped, a, b, :strong)
+  eligibility.swap_only_reorders(fleet, input.casts, swapped, a, b, :light)
+  eligibility.swap_only_reorders(fleet, input.casts, swapped, a, b, :strong)
   ordering.permutations_are_alike(
     fleet.usable_ballots(swapped, :light),
-    fleet.usable_ballots(poll.casts, :light),
+    fleet.usable_ballots(input.casts, :light),
   )
   ordering.permutations_are_alike(
     fleet.usable_ballots(swapped, :strong),
-    fleet.usable_ballots(poll.casts, :strong),
+    fleet.usable_ballots(input.casts, :strong),
   )
-  only_estimates_matter(poll, swapped)
+  only_estimates_matter(input, swapped)
 }

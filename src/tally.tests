@@ -1,13 +1,13 @@
 import random
 import ./eligibility { Entrant }
 import ./notation { ballot_from }
-import ./opinions { Comparison, Gain }
+import ./comparisons { Comparison, Gain }
 
 // Boats "0", "1" and so on all start on 100 and 200, and each has a skipper of the same name.
 fn count_with(casts: [Cast], fleet_size: Size = 5, reference: Size = 0) -> Outcome {
   handicap = Handicap { light: 100, strong: 200 }
   boats = List.filled_by(fleet_size, i => Entrant { sail: "{i}", skipper_id: "{i}", handicap })
-  count(Poll { fleet: Fleet(boats), casts: copy casts, reference, max_change: 30 })
+  count(CountInput { fleet: Fleet(boats), casts: copy casts, reference, max_change: 30 })
 }
 
 fn cast_by(skipper_id: Str, said: Str) -> Cast {
@@ -154,7 +154,7 @@ fn count_classes(class_size: Size, said: [Cast], wind: Wind = :light) -> List<Fi
     }),
   })
 
-  outcome = count(Poll { fleet, casts, reference: 0, max_change: 30 })
+  outcome = count(CountInput { fleet, casts, reference: 0, max_change: 30 })
   outcome.figures.map(boat => if wind is :light { boat.light } else { boat.strong })
 }
 

@@ -8,19 +8,19 @@ pub spec fn View.accord(self, ballots: [List<Estimate>]) -> Accord {
   }
 }
 
-// What prevails on the ballots is an accord among the opinions.
+// What prevails on the ballots is an accord among the rankings.
 pub proof fn prevailing_view_is_accord(
   view: View,
   ballots: [List<Estimate>],
-  opinions: [Opinion],
+  rankings: [TickRanking],
   boat: Size,
   rival: Size,
 ) {
-  require view.prevails(ballots, boat, rival), match_ballots(opinions, ballots)
-  require opinions.size <= Size.max_items()
-  claim view.accord(ballots).is_shared_by(opinions)
+  require view.prevails(ballots, boat, rival), match_ballots(rankings, ballots)
+  require rankings.size <= Size.max_items()
+  claim view.accord(ballots).is_shared_by(rankings)
   claim any pair: Pair {
-    pair.boat == boat and pair.rival == rival and view.accord(ballots).covers(opinions, pair)
+    pair.boat == boat and pair.rival == rival and view.accord(ballots).covers(rankings, pair)
   }
 
   accord = view.accord(ballots)
@@ -34,15 +34,15 @@ pub proof fn prevailing_view_is_accord(
           and view.is_held_by(ballots[j])
           and compares(ballots[j], boat, rival) {
         any pair: Pair {
-          pair.boat == boat and pair.rival == rival and accord.covers(opinions, pair)
+          pair.boat == boat and pair.rival == rival and accord.covers(rankings, pair)
         }
       }
     }
   } by {
-    first = opinions.find_where(it => it.skipper == i and it.rates(boat) and it.rates(rival)) else 0
+    first = rankings.find_where(it => it.skipper == i and it.rates(boat) and it.rates(rival)) else 0
     second =
-      opinions.find_where(it => it.skipper == j and it.rates(boat) and it.rates(rival)) else 0
-    prove accord.covers(opinions, Pair { boat, rival, first, second })
+      rankings.find_where(it => it.skipper == j and it.rates(boat) and it.rates(rival)) else 0
+    prove accord.covers(rankings, Pair { boat, rival, first, second })
   }
 }
 

@@ -3,7 +3,7 @@ part of fit
 
 // The rankings that `fit_section` makes of these ballots match them.
 spec fn section_ranks_correctly(ballots: [List<Estimate>]) -> Bool {
-  match_ballots(majority.opinions_in(rank_all(ballots)), ballots)
+  match_ballots(in_ticks(rank_all(ballots)), ballots)
 }
 
 // The reference is at 0, and just she and these sections' boats have a gain.
@@ -64,20 +64,20 @@ proof fn numbers_keep_views(boats: List<Size>) {
 proof fn vote_follows_views(
   boats: Size,
   ballots: List<List<Estimate>>,
-  opinions: List<Opinion>,
+  rankings: List<TickRanking>,
   voted: List<Place>,
 ) {
-  require voted == majority.places(boats, opinions)
+  require voted == majority.places(boats, rankings)
   claim every view: View {
     every boat in 0..boats {
       every rival in 0..boats {
-        if view.prevails(ballots, boat, rival) and match_ballots(opinions, ballots) {
+        if view.prevails(ballots, boat, rival) and match_ballots(rankings, ballots) {
           voted[boat].block == voted[rival].block
             and voted[boat].gain - voted[rival].gain == view.ticks(boat, rival)
         }
       }
     }
   } by {
-    agreement.prevailing_view_is_accord(view, ballots, opinions, boat, rival)
+    agreement.prevailing_view_is_accord(view, ballots, rankings, boat, rival)
   }
 }

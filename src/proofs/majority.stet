@@ -10,10 +10,16 @@ spec fn Blocks.gain_of(self, boat: Int) -> Int { @places.get(boat)?.gain else 0 
 // A record, so that `every` covers moves of any size.
 spec data Move { gain: Int }
 
-// Whichever boats of the two groups are compared, the opinion would move the first by this much.
-spec fn Blocks.calls_for(self, opinion: Opinion, group: Group, rivals: Group, move: Move) -> Bool {
-  every a in opinion.gains {
-    every b in opinion.gains {
+// Whichever boats of the two groups are compared, the ranking would move the first by this much.
+spec fn Blocks.calls_for(
+  self,
+  ranking: TickRanking,
+  group: Group,
+  rivals: Group,
+  move: Move,
+) -> Bool {
+  every a in ranking.gains {
+    every b in ranking.gains {
       if @is_in(group, a.0) and @is_in(rivals, b.0) {
         (a.1 - @gain_of(a.0)) - (b.1 - @gain_of(b.0)) == move.gain
       }
@@ -21,14 +27,14 @@ spec fn Blocks.calls_for(self, opinion: Opinion, group: Group, rivals: Group, mo
   }
 }
 
-spec fn Blocks.has_say(self, opinion: Opinion, group: Group, rivals: Group) -> Bool {
-  (any a in opinion.gains { @is_in(group, a.0) })
-    and (any b in opinion.gains { @is_in(rivals, b.0) })
+spec fn Blocks.has_say(self, ranking: TickRanking, group: Group, rivals: Group) -> Bool {
+  (any a in ranking.gains { @is_in(group, a.0) })
+    and (any b in ranking.gains { @is_in(rivals, b.0) })
 }
 
 spec fn Blocks.says(self, skipper: Int, group: Group, rivals: Group, move: Move) -> Bool {
-  every opinion in @opinions {
-    opinion.skipper != skipper or @calls_for(opinion, group, rivals, move)
+  every ranking in @rankings {
+    ranking.skipper != skipper or @calls_for(ranking, group, rivals, move)
   }
 }
 
@@ -45,8 +51,8 @@ spec fn two_are(votes: [Int], move: Move) -> Bool {
 }
 
 spec fn Blocks.others_say(self, dissenter: Int, group: Group, rivals: Group, move: Move) -> Bool {
-  every opinion in @opinions {
-    opinion.skipper == dissenter or @calls_for(opinion, group, rivals, move)
+  every ranking in @rankings {
+    ranking.skipper == dissenter or @calls_for(ranking, group, rivals, move)
   }
 }
 
@@ -57,7 +63,7 @@ spec fn excess(places: [Place], accord: Accord, boat: Int) -> Int {
 
 // Every skipper but one shares the accord, and so do the places within each block.
 spec fn Blocks.follows(self, accord: Accord) -> Bool {
-  accord.is_shared_by(@opinions) and every a in 0..@places.size {
+  accord.is_shared_by(@rankings) and every a in 0..@places.size {
     every b in 0..@places.size {
       if @places[a].block == @places[b].block {
         excess(@places, accord, a) == excess(@places, accord, b)
@@ -89,7 +95,7 @@ spec fn are_between_two(links: [Link]) -> Bool {
 
 spec fn Blocks.is_rated(self, block: Size) -> Bool { @mentions.get(block)?.is_empty() == false }
 
-spec fn Blocks.rated_blocks(self) -> Int { @mentions.count(opinions => not opinions.is_empty()) }
+spec fn Blocks.rated_blocks(self) -> Int { @mentions.count(own => not own.is_empty()) }
 
 proof fn one_is_outvoted(votes: [Int]) {
   claim every move: Move {
@@ -114,7 +120,7 @@ spec fn keeps_blocks(before: [Place], after: [Place]) -> Bool {
 // Any two blocks before `end` that two skippers of the accord rank together are waiting in `links`.
 spec fn Blocks.are_queued(self, accord: Accord, links: [Link], end: Int) -> Bool {
   every pair: Pair {
-    if accord.covers(@opinions, pair) and @block_of(pair.rival) < @block_of(pair.boat) < end {
+    if accord.covers(@rankings, pair) and @block_of(pair.rival) < @block_of(pair.boat) < end {
       has_link(links, @block_of(pair.boat), @block_of(pair.rival))
     }
   }
@@ -122,7 +128,7 @@ spec fn Blocks.are_queued(self, accord: Accord, links: [Link], end: Int) -> Bool
 
 spec fn Blocks.has_joined(self, accord: Accord) -> Bool {
   every pair: Pair {
-    if accord.covers(@opinions, pair) { @block_of(pair.boat) == @block_of(pair.rival) }
+    if accord.covers(@rankings, pair) { @block_of(pair.boat) == @block_of(pair.rival) }
   }
 }
 
@@ -131,12 +137,12 @@ proof fn nothing_left_to_join(blocks: Blocks, accord: Accord, links: [Link]) {
   claim blocks.has_joined(accord)
 
   prove every pair: Pair {
-    if accord.covers(blocks.opinions, pair) {
+    if accord.covers(blocks.rankings, pair) {
       blocks.block_of(pair.boat) == blocks.block_of(pair.rival)
     }
   } by {
     turned = Pair { ..pair, boat: pair.rival, rival: pair.boat }
-    prove accord.covers(blocks.opinions, turned)
+    prove accord.covers(blocks.rankings, turned)
     prove 0 <= blocks.block_of(pair.boat) < blocks.mentions.size
     prove 0 <= blocks.block_of(pair.rival) < blocks.mentions.size
     prove not blocks.block_of(turned.rival) < blocks.block_of(turned.boat)
