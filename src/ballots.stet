@@ -22,7 +22,9 @@ fn show(caller: SignedIn<Text>, season: Season) -> Ballot {
   error.found(access.own_ballot(database.state(), season, caller))
 }
 
-fn require_fair(state: State, skipper_id: Str, ballot: Ballot) {
+// A rival is a boat in the fleet that the skipper hasn't had. The first comparison that has a fault
+// decides the refusal.
+fn require_distinct_pairs_of_rivals(state: State, skipper_id: Str, ballot: Ballot) {
   var pairs = Set<(Text, Text)>()
   for i, comparison in ballot.comparisons {
     for sail in [comparison.boat, comparison.rival] {
@@ -83,7 +85,7 @@ pub fn put_ballot(edit state: State, season: Season, skipper_id: Str, ballot: Ba
   }
 
   rounds.require_open(state, season)
-  require_fair(state, skipper_id, ballot)
+  require_distinct_pairs_of_rivals(state, skipper_id, ballot)
   require_consistent(ballot)
   require_room(state, season, skipper_id)
   state.ballots.put((season, skipper_id), Private(skipper_id, ballot))

@@ -3,7 +3,7 @@ part proofs/blocks
 
 import ./chains { Estimate }
 import ./consensus
-import ./majority { Place }
+import ./majority { Berth }
 import ./rankings { rankings_of_ticks, TickEstimate }
 import ./ticks { Ticks, whole_seconds }
 
@@ -22,7 +22,7 @@ pub spec fn is_within_leeway(miss: Int) -> Bool { -2 * stray_limit < miss < 2 * 
 
 // Returns each boat's gain on boat 0. `voted` is what the vote makes of the ballots, and `agreed`
 // is their consensus, in seconds an hour.
-pub fn fit(voted: [Place], agreed: [F64], ballots: [List<Estimate>]) -> List<Ticks> {
+pub fn fit(voted: [Berth], agreed: [F64], ballots: [List<Estimate>]) -> List<Ticks> {
   claim result.size == voted.size
   claim every a in 0..voted.size {
     every b in 0..voted.size {
@@ -32,34 +32,34 @@ pub fn fit(voted: [Place], agreed: [F64], ballots: [List<Estimate>]) -> List<Tic
     }
   }
 
-  (blocks, places) = fit_within_blocks(voted, agreed)
+  (blocks, berths) = fit_within_blocks(voted, agreed)
 
   // Each block now moves as one boat.
-  between = ballots.flat_map(ballot => rankings_of_ticks(between_blocks(ballot, places)))
+  between = ballots.flat_map(ballot => rankings_of_ticks(between_blocks(ballot, berths)))
   gains = consensus.agreed_gains(blocks, between)
-  places.map(place => ticks.from_seconds(gains[place.block]) + place.gain)
+  berths.map(berth => ticks.from_seconds(gains[berth.block]) + berth.gain)
 }
 
 // What a ballot says that one block gains on another. The estimates within a block are left out, so
 // that one which was outvoted doesn't bend what its skipper says about other boats.
-fn between_blocks(ballot: [Estimate], places: [Place]) -> List<TickEstimate> {
+fn between_blocks(ballot: [Estimate], berths: [Berth]) -> List<TickEstimate> {
   ballot.filter_map(estimate => {
-    (boat, rival) = (places[estimate.boat], places[estimate.rival])
+    (boat, rival) = (berths[estimate.boat], berths[estimate.rival])
     if boat.block == rival.block { return none }
     gain = estimate.gain * ticks.per_second - boat.gain + rival.gain
     TickEstimate { boat: boat.block, rival: rival.block, gain }
   })
 }
 
-// Returns the number of blocks, and each boat's place. Boat 0 is in block 0, with a gain of 0.
-fn fit_within_blocks(voted: [Place], agreed: [F64]) -> (Size, List<Place>) {
+// Returns the number of blocks, and each boat's berth. Boat 0 is in block 0, with a gain of 0.
+fn fit_within_blocks(voted: [Berth], agreed: [F64]) -> (Size, List<Berth>) {
   claim is_near(voted, result.1)
 
-  var places = copy voted
+  var berths = copy voted
   boats: List<Size> = List.filled_by(voted.size, boat => boat)
   blocks = boats.group_by(boat => voted[boat].block).values()
   for block, members in blocks {
-    invariant is_near(voted, places)
+    invariant is_near(voted, berths)
 
     gains = refine(
       members.map(boat => voted[boat].gain - voted[members[0]].gain),
@@ -70,26 +70,26 @@ fn fit_within_blocks(voted: [Place], agreed: [F64]) -> (Size, List<Place>) {
       if voted[boat].block == voted[members[0]].block { members.has(boat) }
     }
 
-    put_in_block(edit places, block, members, gains)
+    put_in_block(edit berths, block, members, gains)
   }
 
-  (blocks.size, places)
+  (blocks.size, berths)
 }
 
 // Gives each member her gain on the first.
-fn put_in_block(edit places: List<Place>, block: Size, members: [Size], gains: [Ticks]) {
-  claim are_put_in(old places, places, block, members, gains)
+fn put_in_block(edit berths: List<Berth>, block: Size, members: [Size], gains: [Ticks]) {
+  claim are_put_in(old berths, berths, block, members, gains)
 
   for i, boat in members {
-    invariant are_put_in(old places, places, block, members[..i], gains)
+    invariant are_put_in(old berths, berths, block, members[..i], gains)
 
-    places[boat] = Place { block, gain: gains[i] - gains[0] }
+    berths[boat] = Berth { block, gain: gains[i] - gains[0] }
   }
 }
 
 // Chooses the gains of one block's boats. The consensus averages out small errors better than the
 // vote does, but a skipper who rates many boats can drag it anywhere. So it's only followed for the
-// boats that it puts near their voted places.
+// boats that it puts near their voted berths.
 fn refine(voted: [Ticks], agreed: [Ticks]) -> List<Ticks> {
   claim result.size == voted.size
   claim every a in 0..voted.size {

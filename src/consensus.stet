@@ -29,43 +29,45 @@ const step_limit = 500
 // Enough to bring a step of 10^23 down to `precision`.
 const max_halvings = 100
 
-// `expected_pull` is the dual variable. It trails `pull()`, and meets it at the minimum.
-type Vote { boat: Size, miss: F64, expected_pull: F64 = 0.0 }
+// One rating's miss. `expected_pull` is the dual variable, which trails `pull()` and meets it at
+// the minimum.
+type Residual { boat: Size, miss: F64, expected_pull: F64 = 0.0 }
 
 fn cost(miss: F64) -> F64 { (tolerance * tolerance + miss * miss).sqrt() }
 
 // The slope of the cost, which is between -1 and 1.
-fn Vote.pull(self) -> F64 { @miss / cost(@miss) }
+fn Residual.pull(self) -> F64 { @miss / cost(@miss) }
 
-fn Vote.stiffness(self) -> F64 { (1.0 - @expected_pull * @pull()) / cost(@miss) }
+fn Residual.stiffness(self) -> F64 { (1.0 - @expected_pull * @pull()) / cost(@miss) }
 
 // How much the cost changes if the miss shrinks by `shift`. Subtracting one cost from the other
 // would lose the small changes near the minimum.
-fn Vote.cost_change(self, shift: F64) -> F64 {
+fn Residual.cost_change(self, shift: F64) -> F64 {
   shift * (shift - 2.0 * @miss) / (cost(@miss - shift) + cost(@miss))
 }
 
-// The votes of one ranking.
-type Panel { votes: List<Vote> }
+// The residuals of one ranking.
+type Panel { residuals: List<Residual> }
 
-// Adds the springs that the panel's votes amount to, given that it's free to slide.
+// Adds the springs that the panel's residuals amount to, given that it's free to slide.
 fn Panel.add_springs(self, edit springs: Springs) {
-  stiffnesses = @votes.map(vote => vote.stiffness())
-  (total_stiffness, total_pull) = (stiffnesses.sum(), @votes.sum(vote => vote.pull()))
-  for i, vote in @votes {
+  stiffnesses = @residuals.map(it => it.stiffness())
+  (total_stiffness, total_pull) = (stiffnesses.sum(), @residuals.sum(it => it.pull()))
+  for i, residual in @residuals {
     share = stiffnesses[i] / total_stiffness
-    springs.push(vote.boat, vote.pull() - share * total_pull)
+    springs.push(residual.boat, residual.pull() - share * total_pull)
     for j in 0..i {
-      springs.join(vote.boat, @votes[j].boat, share * stiffnesses[j])
+      springs.join(residual.boat, @residuals[j].boat, share * stiffnesses[j])
     }
   }
 }
 
-// How much each vote's miss shrinks if the boats make these moves, and the panel slides to suit.
+// How much each residual's miss shrinks if the boats make these moves, and the panel slides to
+// suit.
 fn Panel.shifts(self, moves: [F64]) -> List<F64> {
-  slide = @votes.sum(vote => vote.pull() - vote.stiffness() * moves[vote.boat])
-    / @votes.sum(vote => vote.stiffness())
-  @votes.map(vote => slide + moves[vote.boat])
+  slide = @residuals.sum(it => it.pull() - it.stiffness() * moves[it.boat])
+    / @residuals.sum(it => it.stiffness())
+  @residuals.map(residual => slide + moves[residual.boat])
 }
 
 // Returns how much of a step to take so that the cost falls, or none if the search is over.
@@ -81,8 +83,8 @@ fn step_fraction(panels: [Panel], shifts: [List<F64>]) -> F64? {
 
     var change = 0.0, turnover = 0.0
     for p, panel in panels {
-      for v, vote in panel.votes {
-        own = vote.cost_change(fraction * shifts[p][v])
+      for r, residual in panel.residuals {
+        own = residual.cost_change(fraction * shifts[p][r])
         change += own
         turnover += own.abs()
       }
@@ -99,7 +101,7 @@ fn step_fraction(panels: [Panel], shifts: [List<F64>]) -> F64? {
 pub fn agreed_gains(boats: Size, rankings: [Ranking], max_steps: Size = step_limit) -> List<F64> {
   var gains = List.filled(boats, 0.0)
   var panels = rankings.map(ranking => Panel {
-    votes: ranking.ratings.map(rating => Vote { boat: rating.boat, miss: rating.gain }),
+    residuals: ranking.ratings.map(rating => Residual { boat: rating.boat, miss: rating.gain }),
   })
 
   for _ in 0..max_steps {
@@ -111,10 +113,11 @@ pub fn agreed_gains(boats: Size, rankings: [Ranking], max_steps: Size = step_lim
 
     for boat, edit gain in gains { gain += fraction * moves[boat] }
     for p, edit panel in panels {
-      for v, edit vote in panel.votes {
+      for r, edit residual in panel.residuals {
         // The method keeps this within the range of a pull, so that every stiffness is positive.
-        vote.expected_pull = (vote.pull() - vote.stiffness() * shifts[p][v]).clamp(-1.0, 1.0)
-        vote.miss -= fraction * shifts[p][v]
+        residual.expected_pull =
+          (residual.pull() - residual.stiffness() * shifts[p][r]).clamp(-1.0, 1.0)
+        residual.miss -= fraction * shifts[p][r]
       }
     }
   }

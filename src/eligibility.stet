@@ -108,7 +108,7 @@ spec fn Fleet.could_cast(self, cast: Cast) -> Bool {
 }
 
 // The skippers at `a` and `b` have exchanged ballots, and each could have cast either.
-pub spec fn Fleet.is_fair_swap(self, casts: [Cast], swapped: [Cast], a: Size, b: Size) -> Bool {
+pub spec fn Fleet.is_possible_swap(self, casts: [Cast], swapped: [Cast], a: Size, b: Size) -> Bool {
   a < b < casts.size
     and swapped
       == casts

@@ -6,7 +6,7 @@ import ./blocks { is_within_leeway }
 import ./chains { all_of, Estimate, has_no_chain }
 import ./consensus
 import ./lineup { line_up }
-import ./majority { Place }
+import ./majority { Berth }
 import ./rankings { in_ticks, Ranking, rankings_of, TickRanking }
 import ./sections { sections_of }
 import ./ticks { Ticks, whole_seconds }
@@ -93,7 +93,7 @@ fn fit_section(boats: Size, ballots: [List<Estimate>]) -> List<Ticks> {
   ranked = rank_all(ballots)
   agreed = consensus.agreed_gains(boats, ranked.flat_map(own => own))
   rankings = in_ticks(ranked)
-  voted = majority.places(boats, rankings)
+  voted = majority.berths(boats, rankings)
   proof vote_follows_views(boats, ballots, rankings, voted)
   blocks.fit(voted, agreed, ballots)
 }

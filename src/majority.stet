@@ -17,8 +17,9 @@ import ./ticks { Ticks }
 // If there are only two votes, they make a majority when they're this close.
 const widest_agreement = 30 * ticks.per_second
 
-// Only the differences between the gains in one block mean anything.
-pub data Place { block: Size, gain: Ticks }
+// Where a boat lies: her block, and her gain within it. Only the differences between the gains in
+// one block mean anything.
+pub data Berth { block: Size, gain: Ticks }
 
 // Two blocks that have a majority. `gap` is how far apart the votes are if there are just two, and
 // otherwise 0.
@@ -30,20 +31,20 @@ fn is_stronger(a: Link, b: Link) -> Bool {
 
 type Blocks {
   rankings: List<TickRanking>,  // in order of skipper
-  places: List<Place>,          // by boat
+  berths: List<Berth>,          // by boat
   // The rankings that rate each block. It's empty once the block has been joined to another.
   mentions: List<Set<Size>>,
 }
-  claim every place in @places { place.block < @mentions.size }
+  claim every berth in @berths { berth.block < @mentions.size }
   claim every at, ranking in @rankings {
     every (boat, _) in ranking.gains {
-      @places.get(boat) is some(place) and @mentions.get(place.block)?.has(at) == true
+      @berths.get(boat) is some(berth) and @mentions.get(berth.block)?.has(at) == true
     }
   }
 
 fn Blocks.new(boats: Size, rankings: [TickRanking]) -> Blocks {
-  claim result.rankings == rankings and result.places.size == boats
-  claim every boat, place in result.places { place.block == boat }
+  claim result.rankings == rankings and result.berths.size == boats
+  claim every boat, berth in result.berths { berth.block == boat }
 
   var mentions = List.filled(boats, Set<Size>())
   for at, ranking in rankings {
@@ -54,7 +55,7 @@ fn Blocks.new(boats: Size, rankings: [TickRanking]) -> Blocks {
     for (boat, _) in ranking.gains { mentions[boat].add(at) }
   }
 
-  Blocks { rankings, places: List.filled_by(boats, block => Place { block, gain: 0 }), mentions }
+  Blocks { rankings, berths: List.filled_by(boats, block => Berth { block, gain: 0 }), mentions }
 }
 
 // Some of the boats in one block.
@@ -68,7 +69,7 @@ fn Group.has(self, boat: Size, block: Size) -> Bool {
   }
 }
 
-// How far above their places a ranking rates the boats in `group`, or none if it rates none of
+// How far above their berths a ranking rates the boats in `group`, or none if it rates none of
 // them.
 fn Blocks.level(self, ranking: TickRanking, group: Group) -> Ticks? {
   claim (result is none) == every (boat, _) in ranking.gains { not @is_in(group, boat) }
@@ -80,7 +81,7 @@ fn Blocks.level(self, ranking: TickRanking, group: Group) -> Ticks? {
   }
 
   levels = ranking.gains.filter_map(((boat, gain)) => {
-    if group.has(boat, @places[boat].block) { gain - @places[boat].gain } else { none }
+    if group.has(boat, @berths[boat].block) { gain - @berths[boat].gain } else { none }
   })
 
   if levels.is_empty() { none } else { median(levels) }
@@ -170,9 +171,9 @@ fn Blocks.poll(self, mentions: Set<Size>, group: Group, rivals: Group) -> List<T
 fn Blocks.votes(self, block: Size, rival: Size) -> List<Ticks> {
   claim result.is_empty() or (@is_rated(block) and @is_rated(rival))
   claim every accord: Accord {
-    every a in 0..@places.size {
-      every b in 0..@places.size {
-        if @follows(accord) and @places[a].block == block and @places[b].block == rival {
+    every a in 0..@berths.size {
+      every b in 0..@berths.size {
+        if @follows(accord) and @berths[a].block == block and @berths[b].block == rival {
           all_but_one_are(result, @due(accord, a, b))
         }
       }
@@ -191,9 +192,9 @@ fn Blocks.votes(self, block: Size, rival: Size) -> List<Ticks> {
   }
 
   prove every accord: Accord {
-    every a in 0..@places.size {
-      every b in 0..@places.size {
-        if @follows(accord) and @places[a].block == block and @places[b].block == rival {
+    every a in 0..@berths.size {
+      every b in 0..@berths.size {
+        if @follows(accord) and @berths[a].block == block and @berths[b].block == rival {
           @others_say(accord.dissenter, :whole(block), :whole(rival), @due(accord, a, b))
         }
       }
@@ -230,7 +231,7 @@ fn Blocks.turnouts(self, block: Size) -> List<Int> {
 
     ranking = @rankings[at]
     for (boat, _) in ranking.gains {
-      rival = @places[boat].block
+      rival = @berths[boat].block
       if last_voters[rival] != ranking.skipper { turnouts[rival] += 1 }
       last_voters[rival] = ranking.skipper
     }
@@ -276,21 +277,21 @@ fn Blocks.add_links(self, block: Size, max_gap: Size, edit links: Heap<Link>) {
 // Replaces two blocks with a new one, and returns it.
 fn Blocks.join(edit self, block: Size, rival: Size, gain: Ticks) -> Size {
   claim result == old @mentions.size and @rankings == old @rankings
-  claim @places.size == old @places.size
+  claim @berths.size == old @berths.size
   claim if block != rival and (old self).is_rated(block) and (old self).is_rated(rival) {
     @rated_blocks() < (old self).rated_blocks()
   }
 
-  claim every boat, was in old @places {
-    @places[boat].block
+  claim every boat, was in old @berths {
+    @berths[boat].block
         == (if was.block == block or was.block == rival { result } else { was.block })
-      and @places[boat].gain == was.gain + if was.block == block { gain } else { 0 }
+      and @berths[boat].gain == was.gain + if was.block == block { gain } else { 0 }
   }
 
   joined = @mentions.size
-  for edit place in @places {
-    if place.block == block { place.gain += gain }
-    if place.block == block or place.block == rival { place.block = joined }
+  for edit berth in @berths {
+    if berth.block == block { berth.gain += gain }
+    if berth.block == block or berth.block == rival { berth.block = joined }
   }
 
   both = replace(edit @mentions[block], Set()).union(replace(edit @mentions[rival], Set()))
@@ -313,7 +314,7 @@ fn is_majority(votes: [Ticks], max_gap: Size) -> Bool {
 }
 
 fn Blocks.join_all(edit self, max_gap: Size) {
-  claim @rankings == old @rankings and keeps_blocks(old @places, @places)
+  claim @rankings == old @rankings and keeps_blocks(old @berths, @berths)
   claim every accord: Accord {
     if max_gap == 0 and (old self).follows(accord) { @follows(accord) and @has_joined(accord) }
   }
@@ -349,7 +350,7 @@ fn Blocks.join_all(edit self, max_gap: Size) {
 
 // Joins the link's blocks, if they have a majority.
 fn Blocks.settle(edit self, link: Link, max_gap: Size, edit links: Heap<Link>) {
-  claim @rankings == old @rankings and keeps_blocks(old @places, @places)
+  claim @rankings == old @rankings and keeps_blocks(old @berths, @berths)
   claim if are_between_two((old links).items()) { are_between_two(links.items()) }
   claim if link.block != link.rival {
     @rated_blocks() < (old self).rated_blocks()
@@ -378,13 +379,13 @@ fn Blocks.settle(edit self, link: Link, max_gap: Size, edit links: Heap<Link>) {
 // Votes again on where a boat stands in her block. She may have joined it when it was small, on the
 // word of only a few of the skippers who rate her.
 fn Blocks.recount(edit self, boat: Size, mentions: Set<Size>) {
-  claim @rankings == old @rankings and @places.size == old @places.size
-  claim every other, was in old @places { other == boat or @places[other] == was }
+  claim @rankings == old @rankings and @berths.size == old @berths.size
+  claim every other, was in old @berths { other == boat or @berths[other] == was }
   claim every accord: Accord {
-    if (old self).follows(accord) { @places == old @places }
+    if (old self).follows(accord) { @berths == old @berths }
   }
 
-  block = @places[boat].block
+  block = @berths[boat].block
   votes = @poll(mentions, :only(boat), :rest(block, boat))
   prove every accord: Accord {
     if @follows(accord) {
@@ -393,11 +394,11 @@ fn Blocks.recount(edit self, boat: Size, mentions: Set<Size>) {
   }
 
   proof one_is_outvoted(votes)
-  if votes.size >= 3 { @places[boat].gain += median(votes) }
+  if votes.size >= 3 { @berths[boat].gain += median(votes) }
 }
 
-// Returns each boat's place. The rankings are in order of skipper.
-pub fn places(boats: Size, rankings: [TickRanking]) -> List<Place> {
+// Returns each boat's berth. The rankings are in order of skipper.
+pub fn berths(boats: Size, rankings: [TickRanking]) -> List<Berth> {
   claim result.size == boats
 
   // If all the skippers but one agree, a pair that two of them rank together is in one block, and
@@ -426,23 +427,23 @@ pub fn places(boats: Size, rankings: [TickRanking]) -> List<Place> {
 
   // One skipper can sway a join on two unequal votes. So those come last, and after them only the
   // boats that were still alone are recounted.
-  spec settled = blocks.places
-  loners = alone_in(blocks.places)
+  spec settled = blocks.berths
+  loners = alone_in(blocks.berths)
   blocks.join_all(max_gap: widest_agreement)
   for boat in loners {
-    invariant keeps_blocks(settled, blocks.places)
+    invariant keeps_blocks(settled, blocks.berths)
 
     blocks.recount(boat, boat_mentions[boat])
   }
 
-  blocks.places
+  blocks.berths
 }
 
 // Returns the boats that have a block to themselves.
-fn alone_in(all: [Place]) -> List<Size> {
+fn alone_in(all: [Berth]) -> List<Size> {
   claim every boat in result {
     boat < all.size
-      and every other, place in all { other == boat or place.block != all[boat].block }
+      and every other, berth in all { other == boat or berth.block != all[boat].block }
   }
 
   boats: List<Size> = List.filled_by(all.size, boat => boat)

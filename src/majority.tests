@@ -3,10 +3,10 @@ import ./notation { estimates_by_ballot }
 // What each boat gains on A, if they end up in one block.
 fn voted(boats: Size, said: Str) -> List<Int?> {
   ranked = estimates_by_ballot(said).map(ballot => rankings.rankings_of(ballot))
-  found = places(boats, rankings.in_ticks(ranked))
-  found.map(place => {
-    if place.block != found[0].block { return none }
-    ticks.whole_seconds(place.gain - found[0].gain)
+  found = berths(boats, rankings.in_ticks(ranked))
+  found.map(berth => {
+    if berth.block != found[0].block { return none }
+    ticks.whole_seconds(berth.gain - found[0].gain)
   })
 }
 

@@ -261,7 +261,7 @@ pub proof fn only_estimates_matter(input: CountInput, casts: List<Cast>) {
 // If two skippers had cast each other's ballots, the outcome would be the same. Neither ballot may
 // name a boat of theirs, since then only one of them could have cast it.
 pub proof fn swap_is_hidden(input: CountInput, a: Size, b: Size, swapped: List<Cast>) {
-  require input.fleet.is_fair_swap(input.casts, swapped, a, b)
+  require input.fleet.is_possible_swap(input.casts, swapped, a, b)
   claim if count(input) returns first
       and count(CountInput { ..input, casts: swapped }) returns second {
     first == second

@@ -54,7 +54,7 @@ proof fn two_pass<T: Exact>(items: [T], passes: fn(T) -> Bool) {
   if items.size > 0 { two_pass(items[..items.size - 1], passes) }
 }
 
-// A view still prevails if each ballot is put another way that keeps its place in the count.
+// A view still prevails if each ballot is put another way that counts the same.
 pub proof fn still_prevails(
   view: View,
   ballots: [List<Estimate>],

@@ -9,7 +9,7 @@ pub proof fn swap_only_reorders(
   b: Size,
   wind: Wind,
 ) {
-  require fleet.is_fair_swap(casts, swapped, a, b)
+  require fleet.is_possible_swap(casts, swapped, a, b)
   claim is_permutation(fleet.usable_ballots(swapped, wind), fleet.usable_ballots(casts, wind))
 
   author_is_ignored(fleet, casts[a], swapped[b], wind)

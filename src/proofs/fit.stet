@@ -65,9 +65,9 @@ proof fn vote_follows_views(
   boats: Size,
   ballots: List<List<Estimate>>,
   rankings: List<TickRanking>,
-  voted: List<Place>,
+  voted: List<Berth>,
 ) {
-  require voted == majority.places(boats, rankings)
+  require voted == majority.berths(boats, rankings)
   claim every view: View {
     every boat in 0..boats {
       every rival in 0..boats {

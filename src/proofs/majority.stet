@@ -2,10 +2,10 @@
 part of majority
 
 spec fn Blocks.is_in(self, group: Group, boat: Size) -> Bool {
-  @places.get(boat) is some(place) and group.has(boat, place.block)
+  @berths.get(boat) is some(berth) and group.has(boat, berth.block)
 }
 
-spec fn Blocks.gain_of(self, boat: Int) -> Int { @places.get(boat)?.gain else 0 }
+spec fn Blocks.gain_of(self, boat: Int) -> Int { @berths.get(boat)?.gain else 0 }
 
 // A record, so that `every` covers moves of any size.
 spec data Move { gain: Int }
@@ -56,17 +56,17 @@ spec fn Blocks.others_say(self, dissenter: Int, group: Group, rivals: Group, mov
   }
 }
 
-// How far a boat's place is above her agreed gain.
-spec fn excess(places: [Place], accord: Accord, boat: Int) -> Int {
-  accord.excess(boat, places.get(boat)?.gain else 0)
+// How far a boat's berth is above her agreed gain.
+spec fn excess(berths: [Berth], accord: Accord, boat: Int) -> Int {
+  accord.excess(boat, berths.get(boat)?.gain else 0)
 }
 
-// Every skipper but one shares the accord, and so do the places within each block.
+// Every skipper but one shares the accord, and so do the berths within each block.
 spec fn Blocks.follows(self, accord: Accord) -> Bool {
-  accord.is_shared_by(@rankings) and every a in 0..@places.size {
-    every b in 0..@places.size {
-      if @places[a].block == @places[b].block {
-        excess(@places, accord, a) == excess(@places, accord, b)
+  accord.is_shared_by(@rankings) and every a in 0..@berths.size {
+    every b in 0..@berths.size {
+      if @berths[a].block == @berths[b].block {
+        excess(@berths, accord, a) == excess(@berths, accord, b)
       }
     }
   }
@@ -74,10 +74,10 @@ spec fn Blocks.follows(self, accord: Accord) -> Bool {
 
 // The move that would give a boat her agreed gain on a rival.
 spec fn Blocks.due(self, accord: Accord, boat: Int, rival: Int) -> Move {
-  Move { gain: excess(@places, accord, rival) - excess(@places, accord, boat) }
+  Move { gain: excess(@berths, accord, rival) - excess(@berths, accord, boat) }
 }
 
-spec fn Blocks.block_of(self, boat: Int) -> Int { @places.get(boat)?.block else -1 }
+spec fn Blocks.block_of(self, boat: Int) -> Int { @berths.get(boat)?.block else -1 }
 
 // The block has two votes so far, or just this skipper's.
 spec fn is_counted(turnouts: [Int], last_voters: [Int], block: Int, skipper: Int) -> Bool {
@@ -106,7 +106,7 @@ proof fn one_is_outvoted(votes: [Int]) {
 }
 
 // Two boats that shared a block still do, and are as far apart as they were.
-spec fn keeps_blocks(before: [Place], after: [Place]) -> Bool {
+spec fn keeps_blocks(before: [Berth], after: [Berth]) -> Bool {
   after.size == before.size and every a in 0..before.size {
     every b in 0..before.size {
       if before[a].block == before[b].block {
