@@ -4,8 +4,8 @@ import json { Json }
 import server/http { Created, Reply, Request, Response, SignedIn, Staff }
 import server/verbs { Verbs }
 import ./handicap { Sail, Season, Wind }
-import ./points { Places }
-import ./scoring { Elapsed, Run, Score }
+import ./results { Placing, placings_in, RaceReply }
+import ./scoring { Elapsed, Run }
 import ./state { database, Entry, Name, Race, State }
 
 pub fn add_routes(edit router: http.Router<Text>) {
@@ -18,46 +18,14 @@ pub fn add_routes(edit router: http.Router<Text>) {
   })
 }
 
-pub data Placing { sail: Sail, elapsed: Elapsed?, score: Score }
-Placing is Json { writes_null = true }
-
-pub data RaceReply is Json { id: Text, name: Text, wind: Wind, results: List<Placing> }
-
-// The winner comes first, and boats that didn't finish come last.
-pub fn finishing_order(score: Score) -> Int { score.place else Int.max_value() }
-
-fn placings_in(race: Race) -> List<Placing> {
-  claim result.map(it => (it.sail, it.elapsed)) == race.entries.map(it => (it.sail, it.run.elapsed))
-  claim result.map(it => it.score) == scoring.score(race.entries.map(it => it.run))
-
-  scores = scoring.score(race.entries.map(entry => entry.run))
-  List.filled_by(race.entries.size, i => Placing {
-    sail: race.entries[i].sail,
-    elapsed: race.entries[i].run.elapsed,
-    score: scores[i],
-  })
-}
-
-fn reply_for(id: Str, race: Race) -> RaceReply {
-  claim result.id == id and is_permutation(result.results, placings_in(race))
-
-  results = placings_in(race).sorted_by(placing => finishing_order(placing.score))
-  RaceReply { id, name: race.name, wind: race.wind, results }
-}
-
-pub fn recorded_places(race: Race) -> Places {
-  claim every it in placings_in(race) { result.has(it.sail) }
-  claim every sail, place in result {
-    any it in placings_in(race) { it.sail == sail and it.score.place == place }
-  }
-
-  Map.of(placings_in(race), it => (it.sail, it.score.place))
+fn reply_for(id: Str, race: Race) -> RaceReply<Placing> {
+  results.in_finishing_order(id, race, placings_in(race), it => it.score.place)
 }
 
 pub type PageSize = Int where 1 <= it <= 50
 pub data Wanted is http.Query { from: Text = "", limit: PageSize = 20 }
 
-pub data RacePage { races: List<RaceReply>, next: Text? }
+pub data RacePage { races: List<RaceReply<Placing>>, next: Text? }
 RacePage is Json { writes_null = true }
 
 fn list(_: SignedIn<Text>, request: Request, season: Season, wanted: Wanted) -> RacePage {

@@ -5,13 +5,12 @@ import json { Json }
 import server/http { Request, Staff }
 import server/verbs { Verbs }
 import ./disagreements { Disagreement }
-import ./handicap { Handicap, Sail, Season, Wind }
-import ./points { Places }
-import ./races { finishing_order, Wanted }
-import ./scoring { Elapsed, Run, Score }
+import ./handicap { Handicap, Season }
+import ./races { Wanted }
+import ./results { BothScores, both_scores_in, places_in, RaceReply, with_handicaps }
 import ./series { Definition, SeriesName }
 import ./standings { Standing }
-import ./state { database, Race, State }
+import ./state { database, State }
 import ./tally { BoatFigures, Outcome }
 
 pub fn add_routes(edit router: http.Router<Text>) {
@@ -40,48 +39,6 @@ pub fn report_on(state: State, season: Season) -> Report {
   Report { figures: outcome.figures, disagreements: outcome.disagreements }
 }
 
-pub data Placings { sail: Sail, elapsed: Elapsed?, recorded: Score, rescored: Score }
-Placings is Json { writes_null = true }
-
-pub data RescoredRace is Json { id: Text, name: Text, wind: Wind, results: List<Placings> }
-
-fn placings_in(race: Race, new_handicaps: Map<Text, Handicap>) -> List<Placings> {
-  claim result.map(it => (it.sail, it.elapsed)) == race.entries.map(it => (it.sail, it.run.elapsed))
-  claim result.map(it => it.recorded) == scoring.score(race.entries.map(it => it.run))
-  claim result.map(it => it.rescored) == scoring.score(result.map(it => Run {
-    elapsed: it.elapsed,
-    allowance: it.rescored.allowance,
-  }))
-
-  // A boat that wasn't in the fleet at closing has no new handicap.
-  claim every it in result {
-    it.rescored.allowance == match new_handicaps.get(it.sail) {
-      some(new) => if race.wind is :light { new.light } else { new.strong }
-      none => it.recorded.allowance
-    }
-  }
-
-  recorded = scoring.score(race.entries.map(entry => entry.run))
-  rescored = scoring.score(race.entries.map(entry => {
-    allowance = new_handicaps.get(entry.sail)?.in_wind(race.wind) else entry.run.allowance
-    Run { elapsed: entry.run.elapsed, allowance }
-  }))
-
-  List.filled_by(race.entries.size, i => Placings {
-    sail: race.entries[i].sail,
-    elapsed: race.entries[i].run.elapsed,
-    recorded: recorded[i],
-    rescored: rescored[i],
-  })
-}
-
-fn rescore(id: Str, race: Race, new_handicaps: Map<Text, Handicap>) -> RescoredRace {
-  claim result.id == id and is_permutation(result.results, placings_in(race, new_handicaps))
-
-  results = placings_in(race, new_handicaps).sorted_by(it => finishing_order(it.rescored))
-  RescoredRace { id, name: race.name, wind: race.wind, results }
-}
-
 fn new_handicaps_in(outcome: Outcome) -> Map<Text, Handicap> {
   claim every boat in outcome.figures { result.has(boat.sail) }
   claim every sail, new in result {
@@ -93,7 +50,7 @@ fn new_handicaps_in(outcome: Outcome) -> Map<Text, Handicap> {
   Map.of(outcome.figures, it => (it.sail, it.new_handicap()))
 }
 
-pub data RescoredPage { season: Int, races: List<RescoredRace>, next: Text? }
+pub data RescoredPage { season: Int, races: List<RaceReply<BothScores>>, next: Text? }
 RescoredPage is Json { writes_null = true }
 
 fn list_rescored(_: Staff<Text>, request: Request, season: Season, wanted: Wanted) -> RescoredPage {
@@ -106,23 +63,22 @@ pub fn rescored_page(state: State, season: Season, wanted: Wanted) -> RescoredPa
     every shown in result.races {
       state.races.row((season - 1, shown.id)) is some(race)
         and state.outcomes.row(season) is some(outcome)
-        and is_permutation(shown.results, placings_in(race, new_handicaps_in(outcome)))
+        and is_permutation(shown.results, both_scores_in(race, new_handicaps_in(outcome)))
     }
   }
 
   new_handicaps = new_handicaps_in(outcome_of(state, season))
   rows = state.races.all().under(season - 1)
-  page = rows.page(wanted.from, wanted.limit, ((_, id), race) => rescore(id, race, new_handicaps))
+  page = rows.page(wanted.from, wanted.limit, ((_, id), race) => {
+    results.in_finishing_order(
+      id,
+      race,
+      both_scores_in(race, new_handicaps),
+      it => it.rescored.place,
+    )
+  })
+
   RescoredPage { season: season - 1, races: page.items, next: page.next }
-}
-
-fn rescored_places(race: Race, new_handicaps: Map<Text, Handicap>) -> Places {
-  claim every it in placings_in(race, new_handicaps) { result.has(it.sail) }
-  claim every sail, place in result {
-    any it in placings_in(race, new_handicaps) { it.sail == sail and it.rescored.place == place }
-  }
-
-  Map.of(placings_in(race, new_handicaps), it => (it.sail, it.rescored.place))
 }
 
 pub data BothStandings { sail: Text, recorded: Standing, rescored: Standing }
@@ -145,7 +101,7 @@ pub fn rescored_series(state: State, season: Season, name: SeriesName) -> Rescor
       and result.standings.map(it => (it.sail, it.rescored))
         == standings.of_series(
           series.races_in(state, season - 1, defined)
-            .map(race => rescored_places(race, new_handicaps_in(outcome))),
+            .map(race => places_in(with_handicaps(race, new_handicaps_in(outcome)))),
           defined.discards,
         ).map(it => (it.sail, it.standing.value))
   }
@@ -162,8 +118,8 @@ pub fn rescored_series(state: State, season: Season, name: SeriesName) -> Rescor
   defined = error.found(state.series.get((season - 1, name)))
   sailed = series.races_in(state, season - 1, defined)
   recorded = series.recorded_standings(state, season - 1, defined)
-  rescored =
-    standings.of_series(sailed.map(race => rescored_places(race, new_handicaps)), defined.discards)
+  places = sailed.map(race => places_in(with_handicaps(race, new_handicaps)))
+  rescored = standings.of_series(places, defined.discards)
 
   recorded_by_sail = Map.of(recorded, it => (it.sail, it.standing.value))
   both = rescored.map(it => BothStandings {

@@ -6,7 +6,7 @@ import server/http { Request, Response, SignedIn, Staff }
 import server/store
 import server/verbs { Verbs }
 import ./handicap { Season }
-import ./races { recorded_places }
+import ./results { places_in }
 import ./standings { BoatStanding }
 import ./state { database, Discards, Race, RaceIds, Series, State }
 
@@ -51,11 +51,11 @@ pub fn races_in(state: State, season: Int, series: Series) -> List<Race> {
 
 pub fn recorded_standings(state: State, season: Int, series: Series) -> List<BoatStanding> {
   claim result == standings.of_series(
-    races_in(state, season, series).map(race => recorded_places(race)),
+    races_in(state, season, series).map(race => places_in(race)),
     series.discards,
   )
 
-  places = races_in(state, season, series).map(race => recorded_places(race))
+  places = races_in(state, season, series).map(race => places_in(race))
   standings.of_series(places, series.discards)
 }
 
