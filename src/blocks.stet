@@ -59,8 +59,6 @@ fn fit_within_blocks(voted: [Berth], agreed: [F64]) -> (Size, List<Berth>) {
   boats: List<Size> = List.filled_by(voted.size, boat => boat)
   blocks = boats.group_by(boat => voted[boat].block).values()
   for block, members in blocks {
-    invariant is_near(voted, berths)
-
     gains = refine(
       members.map(boat => voted[boat].gain - voted[members[0]].gain),
       members.map(boat => ticks.from_seconds(agreed[boat] - agreed[members[0]])),
@@ -80,11 +78,7 @@ fn fit_within_blocks(voted: [Berth], agreed: [F64]) -> (Size, List<Berth>) {
 fn put_in_block(edit berths: List<Berth>, block: Size, members: [Size], gains: [Ticks]) {
   claim are_put_in(old berths, berths, block, members, gains)
 
-  for i, boat in members {
-    invariant are_put_in(old berths, berths, block, members[..i], gains)
-
-    berths[boat] = Berth { block, gain: gains[i] - gains[0] }
-  }
+  for i, boat in members { berths[boat] = Berth { block, gain: gains[i] - gains[0] } }
 }
 
 // Chooses the gains of one block's boats. The consensus averages out small errors better than the

@@ -65,7 +65,6 @@ pub fn linked_boats(fleet_size: Size, estimates: [Estimate], reference: Size) ->
     var has_grown = false
     for estimate in estimates {
       invariant unmarked(linked) <= at_first - if has_grown { 1 } else { 0 }
-      invariant found.all_distinct(boat => boat) and every boat in found { boat < fleet_size }
 
       if linked[estimate.boat] != linked[estimate.rival] {
         boat = if linked[estimate.boat] { estimate.rival } else { estimate.boat }

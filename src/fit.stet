@@ -47,6 +47,7 @@ pub fn gains_on(reference: Size, fleet_size: Size, ballots: [List<Estimate>]) ->
   }
 
   proof compared_pairs_share_a_section(reference, fleet_size, ballots, sections)
+  proof rounding_keeps_leeway()
   gains.map(gain => whole_seconds(try gain))
 }
 

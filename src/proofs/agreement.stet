@@ -24,7 +24,6 @@ pub proof fn prevailing_view_is_accord(
   }
 
   accord = view.accord(ballots)
-  two_pass(ballots, ballot => not view.is_held_by(ballot))
   prove every i in 0..ballots.size { view.is_held_by(ballots[i]) == (i != accord.dissenter) }
   two_pass(ballots, ballot => view.is_held_by(ballot) and compares(ballot, boat, rival))
   prove every j in 0..ballots.size {
@@ -80,6 +79,8 @@ pub proof fn still_prevails(
   two_pass(ballots, ballot => not view.is_held_by(ballot))
   two_pass(new_ballots, ballot => not new_view.is_held_by(ballot))
   two_pass(ballots, ballot => view.is_held_by(ballot) and compares(ballot, pair.0, pair.1))
+
+  // The pair still has its two witnesses.
   two_pass(
     new_ballots,
     ballot => new_view.is_held_by(ballot) and compares(ballot, new_pair.0, new_pair.1),

@@ -12,7 +12,10 @@ pub proof fn swap_only_reorders(
   require fleet.is_possible_swap(casts, swapped, a, b)
   claim is_permutation(fleet.usable_ballots(swapped, wind), fleet.usable_ballots(casts, wind))
 
+  // The first ballot counts the same under the second skipper's name.
   author_is_ignored(fleet, casts[a], swapped[b], wind)
+
+  // So does the second under the first's.
   author_is_ignored(fleet, casts[b], swapped[a], wind)
 }
 

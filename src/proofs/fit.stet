@@ -49,6 +49,19 @@ proof fn compared_pairs_share_a_section(
   }
 }
 
+// A pair that's within the leeway is within 15 seconds once each boat has been rounded.
+proof fn rounding_keeps_leeway() {
+  claim every a: Ticks {
+    every b: Ticks {
+      every agreed: Int {
+        if is_within_leeway((a - b) - agreed * ticks.per_second) {
+          -15 <= (whole_seconds(a) - whole_seconds(b)) - agreed <= 15
+        }
+      }
+    }
+  }
+}
+
 // Two boats are as far apart in a view under their numbers in a section as they are in the fleet.
 proof fn numbers_keep_views(boats: List<Size>) {
   require boats.all_distinct(boat => boat)

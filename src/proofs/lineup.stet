@@ -35,9 +35,6 @@ proof fn views_survive(
     }
   } by {
     (a, b) = (boats.find(boat) else 0, boats.find(rival) else 0)
-    prove every i in 0..ballots.size {
-      if view.is_held_by(ballots[i]) { view.among(boats).is_held_by(renumbered[i]) }
-    }
 
     agreement.still_prevails(view, ballots, (boat, rival), view.among(boats), renumbered, (a, b))
     ordering.view_survives(view.among(boats), renumbered, a, b)

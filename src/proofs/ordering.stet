@@ -81,14 +81,6 @@ proof fn stays_cut_off(a: [List<Estimate>], b: [List<Estimate>]) {
   }
 }
 
-pub proof fn permutations_are_alike(a: List<List<Estimate>>, b: List<List<Estimate>>) {
-  require is_permutation(a, b)
-  claim are_alike(a, b)
-
-  // Each ballot is its own match. Without this, the search for one is slow.
-  prove match_up(b, b)
-}
-
 pub proof fn view_survives(view: View, ballots: List<List<Estimate>>, boat: Int, rival: Int) {
   claim view.prevails(in_standard_order(ballots), boat, rival)
     == view.prevails(ballots, boat, rival)

@@ -15,8 +15,10 @@ proof fn sorted_counts(kept: [Points], at: Int, limit: Points) {
   require 0 <= at < kept.size, kept.sorted((a, b) => a < b)
   claim (kept[at] <= limit) == (kept.count(it => it <= limit) > at)
 
-  // If this score is within the limit, so are all before it. If it isn't, nor is any after it.
+  // If this score is within the limit, so are all before it.
   count_range(kept[..at], it => it <= limit)
+
+  // If it isn't, nor is any after it.
   count_range(kept[at + 1..], it => it <= limit)
 }
 

@@ -121,8 +121,6 @@ pub proof fn only_estimates_matter(input: CountInput, casts: List<Cast>) {
   prove every wind: Wind { pool_of(other).ballots(wind) == pool_of(input).ballots(wind) } by {
     ordering.alike_ballots_agree(other.ballots(wind), input.ballots(wind))
   }
-
-  prove identical(pool_of(other), pool_of(input))
 }
 
 // If two skippers had cast each other's ballots, the outcome would be the same. Neither ballot may
@@ -140,7 +138,6 @@ pub proof fn swap_is_hidden(input: CountInput, a: Size, b: Size, swapped: List<C
     are_alike(fleet.usable_ballots(swapped, wind), input.ballots(wind))
   } by {
     eligibility.swap_only_reorders(fleet, input.casts, swapped, a, b, wind)
-    ordering.permutations_are_alike(fleet.usable_ballots(swapped, wind), input.ballots(wind))
   }
 
   only_estimates_matter(input, swapped)
