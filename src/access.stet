@@ -1,9 +1,9 @@
 // The only ways to look inside a stored ballot. main.stet claims that there are no others.
 import server/http { SignedIn }
 import server/private_rows { Private }
+import ./comparisons { Ballot }
 import ./eligibility { Cast, Entrant, Fleet }
 import ./handicap { Season }
-import ./comparisons { Ballot }
 import ./state { Round, State }
 import ./tally { Outcome, CountInput }
 

@@ -5,8 +5,8 @@ import server/private_rows { Private }
 import server/verbs { Verbs }
 import ./access
 import ./circles
-import ./handicap { Season, Wind }
 import ./comparisons { Ballot }
+import ./handicap { Season, Wind }
 import ./rounds
 import ./state { database, max_ballots, State }
 

@@ -5,10 +5,10 @@ import ./club {
   add_boat, cast_ballot, close_round, log_in, open_round, refusal, set_skipper, sign_up,
 }
 import ./closing
+import ./comparisons { Comparison }
 import ./handicap { Wind }
 import ./main { with_open_round }
 import ./notation { ballot_from }
-import ./comparisons { Comparison }
 import ./stored { state_with_round, store_ballot, store_boat }
 
 with scenarios

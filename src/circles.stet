@@ -1,7 +1,7 @@
 // Finds comparisons on one ballot that contradict one another.
 import graph
-import ./handicap { Wind }
 import ./comparisons { Ballot }
+import ./handicap { Wind }
 
 // How far a circle may be from adding up, in seconds an hour for each comparison in it.
 const slack = 30

@@ -3,8 +3,8 @@
 part proofs/eligibility
 
 import ./chains { Estimate }
-import ./handicap { Handicap, Wind }
 import ./comparisons { Comparison }
+import ./handicap { Handicap, Wind }
 
 pub data Entrant { sail: Text, skipper_id: Text?, handicap: Handicap }
 

@@ -1,6 +1,6 @@
 import random
-import ./notation { estimates_by_ballot, estimates_from }
 import ./comparisons { Gain }
+import ./notation { estimates_by_ballot, estimates_from }
 
 // What B gains on A, when each skipper gives one estimate of it.
 fn agreed(gains: [Int]) -> Int {

@@ -10,8 +10,8 @@ import ./access { Count }
 import ./ballots
 import ./boats { NewBoat }
 import ./closing
-import ./handicap { Sail, Season }
 import ./comparisons { Ballot }
+import ./handicap { Sail, Season }
 import ./races { NewRace, Wanted }
 import ./reports
 import ./rounds { Terms }

@@ -4,8 +4,8 @@ part state/fleet, state/races, state/rounds, state/rules, proofs/state
 import server/private_rows { Private }
 import server/saved_state { Tx }
 import server/store
-import ./handicap { Handicap, MaxChange, Sail, Season, Wind }
 import ./comparisons { Ballot }
+import ./handicap { Handicap, MaxChange, Sail, Season, Wind }
 import ./scoring { Run }
 import ./tally { BoatFigures, Outcome }
 

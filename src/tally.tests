@@ -1,7 +1,7 @@
 import random
+import ./comparisons { Comparison, Gain }
 import ./eligibility { Entrant }
 import ./notation { ballot_from }
-import ./comparisons { Comparison, Gain }
 
 // Boats "0", "1" and so on all start on 100 and 200, and each has a skipper of the same name.
 fn count_with(casts: [Cast], fleet_size: Size = 5, reference: Size = 0) -> Outcome {

@@ -1,5 +1,5 @@
-// What's proved of all the stored rows, and not just those that a change touches. A new State
-// starts out with each fact, and `State.rules` says that every change keeps it.
+// The facts that `State.rules` proves about all the stored rows, and not just those that a change
+// touches. Where one has to be true before the change, a lemma shows that a new State has it.
 part of state
 
 // No row of `former_skippers` is waiting for a closing that's still to come.
@@ -19,7 +19,7 @@ spec fn State.has_every_series_race(self) -> Bool {
   }
 }
 
-// Data that was saved before there were series has none, so it starts out like a new State in this.
+// Like a new State, data that was saved before there were series has no series.
 pub proof fn new_state_has_every_series_race() { claim State {}.has_every_series_race() }
 
 // Only the latest round can be open or counting, which `is_counting` relies on.

@@ -57,7 +57,7 @@ spec fn Pool.ranks_correctly(self, wind: Wind) -> Bool {
   fit.every_section_ranks_correctly(@reference, @fleet.boats.size, @ballots(wind))
 }
 
-// There are at most twenty, none comes twice, and the widest gap is first.
+// There are at most twenty, none comes twice, the widest gap is first, and each wind's are right.
 spec fn lists_strongest(pool: Pool, revised: [BoatFigures], listed: [Disagreement]) -> Bool {
   listed.size <= 20
     and listed.all_distinct(it => it.subject())
