@@ -46,9 +46,9 @@ pub fn gains_on(reference: Size, fleet_size: Size, ballots: [List<Estimate>]) ->
     add_section(edit gains, boats, ballots)
   }
 
-  proof compared_pairs_share_a_section(reference, fleet_size, ballots, sections)
-  proof rounding_keeps_leeway()
-  gains.map(gain => whole_seconds(try gain))
+  rounded: List<Int?> = gains.map(gain => whole_seconds(try gain))
+  proof bound_holds_for_fleet(reference, ballots, sections, gains, rounded)
+  rounded
 }
 
 // Gives a section's boats their gains on the reference. Its gate, which comes first, already has

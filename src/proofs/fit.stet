@@ -28,37 +28,33 @@ spec fn follows_majority(gains: [Int?], boats: [Size], ballots: [List<Estimate>]
   }
 }
 
-proof fn compared_pairs_share_a_section(
+// A pair that skippers compare is in one section, so what holds in each holds for the fleet. A pair
+// that's within the leeway is within 15 seconds once each boat has been rounded.
+proof fn bound_holds_for_fleet(
   reference: Size,
-  fleet_size: Size,
   ballots: List<List<Estimate>>,
   sections: List<List<Size>>,
+  gains: List<Ticks?>,
+  rounded: List<Int?>,
 ) {
-  require sections == sections_of(fleet_size, all_of(ballots), reference)
+  require sections == sections_of(gains.size, all_of(ballots), reference)
+  require has_reached(gains, reference, sections) and rounded.size == gains.size
+  require every boat, gain in gains { rounded[boat] == gain.map(own => whole_seconds(own)) }
   claim every view: View {
-    every boat in 0..fleet_size {
-      every rival in 0..fleet_size {
-        if view.prevails(ballots, boat, rival)
-            and boat != rival
-            and not has_no_chain(all_of(ballots), reference, boat)
-            and not has_no_chain(all_of(ballots), reference, rival) {
-          any boats in sections { boats.has(boat) and boats.has(rival) }
+    every boat in 0..gains.size {
+      every rival in 0..gains.size {
+        if (every boats in sections { follows_majority(gains, boats, ballots) })
+            and view.prevails(ballots, boat, rival)
+            and rounded[boat] is some(a)
+            and rounded[rival] is some(b) {
+          -15 <= (a - b) - view.gain(boat, rival) <= 15
         }
       }
     }
-  }
-}
-
-// A pair that's within the leeway is within 15 seconds once each boat has been rounded.
-proof fn rounding_keeps_leeway() {
-  claim every a: Ticks {
-    every b: Ticks {
-      every agreed: Int {
-        if is_within_leeway((a - b) - agreed * ticks.per_second) {
-          -15 <= (whole_seconds(a) - whole_seconds(b)) - agreed <= 15
-        }
-      }
-    }
+  } by {
+    prove boat == rival or any boats in sections { boats.has(boat) and boats.has(rival) }
+    (exact, other) = (gains[boat] else 0, gains[rival] else 0)
+    prove is_within_leeway((exact - other) - view.ticks(boat, rival))
   }
 }
 
