@@ -78,9 +78,11 @@ pub proof fn still_prevails(
   // Each of the four counts is only a question of whether two ballots pass.
   two_pass(ballots, ballot => not view.is_held_by(ballot))
   two_pass(new_ballots, ballot => not new_view.is_held_by(ballot))
+
+  // The pair had two witnesses.
   two_pass(ballots, ballot => view.is_held_by(ballot) and compares(ballot, pair.0, pair.1))
 
-  // The pair still has its two witnesses.
+  // It still has them.
   two_pass(
     new_ballots,
     ballot => new_view.is_held_by(ballot) and compares(ballot, new_pair.0, new_pair.1),

@@ -53,8 +53,6 @@ proof fn bound_holds_for_fleet(
     }
   } by {
     prove boat == rival or any boats in sections { boats.has(boat) and boats.has(rival) }
-    (exact, other) = (gains[boat] else 0, gains[rival] else 0)
-    prove is_within_leeway((exact - other) - view.ticks(boat, rival))
   }
 }
 
